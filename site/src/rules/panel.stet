@@ -1,0 +1,77 @@
+// A panel is the grid that lettering is painted on. Its x runs to the right, and its y runs down.
+
+pub const min_side = 3
+pub const max_side = 63
+
+pub type Side = Int where min_side <= it <= max_side
+
+pub data Spot { x: Int, y: Int }
+
+pub table Direction | dx: Int | dy: Int {
+  up                | 0       | -1
+  right             | 1       | 0
+  down              | 0       | 1
+  left              | -1      | 0
+}
+
+pub fn Spot.step(self, direction: Direction, distance: Int = 1) -> Spot {
+  Spot { x: @x + direction.dx * distance, y: @y + direction.dy * distance }
+}
+
+// The four spots that share a side with this one.
+pub fn Spot.neighbors(self) -> List<Spot> { Direction.all.map(direction => @step(direction)) }
+
+// Each cell of ink knows which stroke it was painted as. That's how an accidental join can be told
+// from one that was meant.
+pub data Stroke { id: Int, may_stretch: Bool = false }
+
+// A cell with no stroke is a gap. A gap can be protected too, as the eye of a letter often is.
+pub data Cell { stroke: Stroke? = none, is_protected: Bool = false }
+
+pub fn Cell.is_ink(self) -> Bool { @stroke is not none }
+
+pub fn Cell.is_blank(self) -> Bool { @stroke is none and not @is_protected }
+
+pub type Panel { pub readonly width: Side, pub readonly height: Side, rows: List<List<Cell>> }
+  claim @rows.size == @height
+  claim every row in @rows { row.size == @width }
+
+pub fn Panel.new(width: Side, height: Side) -> Panel {
+  claim result.width == width and result.height == height
+  claim every spot: Spot { result.at(spot) == Cell {} }
+
+  Panel { width, height, rows: List.filled(height, List.filled(width, Cell {})) }
+}
+
+pub fn Panel.has(self, spot: Spot) -> Bool { 0 <= spot.x < @width and 0 <= spot.y < @height }
+
+// Everything beyond the edge is a blank gap.
+pub fn Panel.at(self, spot: Spot) -> Cell {
+  if @has(spot) { @rows[spot.y][spot.x] } else { Cell {} }
+}
+
+pub fn Panel.is_ink(self, spot: Spot) -> Bool { @at(spot).is_ink() }
+
+pub fn Panel.put(edit self, spot: Spot, cell: Cell) {
+  require @has(spot)
+  claim @width == old @width and @height == old @height
+  claim every other: Spot {
+    @at(other) == if other == spot { cell } else { (old self).at(other) }
+  }
+
+  @rows[spot.y][spot.x] = cell
+}
+
+// Every spot, row by row from the top left.
+pub fn Panel.spots(self) -> List<Spot> {
+  claim every spot: Spot { result.has(spot) == @has(spot) }
+
+  var spots = List<Spot>()
+  for y in 0..@height {
+    for x in 0..@width { spots.push(Spot { x, y }) }
+  }
+
+  spots
+}
+
+pub fn Panel.ink(self) -> List<Spot> { @spots().filter(spot => @is_ink(spot)) }
