@@ -23,6 +23,8 @@ table pattern(a: Bool, b: Bool, c: Bool, d: Bool) -> Pattern {
 }
 
 pub fn pattern_at(panel: Panel, block: Spot) -> Pattern {
+  require has_block(panel, block)
+
   [a, b, c, d] = block_cells(block)
   pattern(panel.is_ink(a), panel.is_ink(b), panel.is_ink(c), panel.is_ink(d))
 }

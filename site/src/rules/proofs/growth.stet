@@ -1,0 +1,147 @@
+part of growth
+
+// `leaf` is a blank cell, and any ink that touches it touches `stem` in the same way.
+spec fn is_leaf(panel: Panel, stem: Spot, leaf: Spot) -> Bool {
+  panel.has(leaf)
+    and panel.at(leaf).is_blank()
+    and panel.is_ink(stem)
+    and touch(stem, leaf, :side)
+    and every spot: Spot {
+      if panel.is_ink(spot) and touch(spot, leaf, :side_or_corner) {
+        touch(spot, stem, :side) and (spot == stem or not touch(spot, leaf, :side))
+      }
+    }
+}
+
+spec fn adds_leaf(before: Panel, after: Panel, stem: Spot, leaf: Spot) -> Bool {
+  is_leaf(before, stem, leaf)
+    and after.width == before.width
+    and after.height == before.height
+    and every spot: Spot { spot == leaf or after.at(spot) == before.at(spot) }
+}
+
+proof fn leaf_is_fair(before: Panel, after: Panel, stem: Spot, leaf: Spot) {
+  require adds_leaf(before, after, stem, leaf)
+  claim is_fair(before, after)
+
+  prove every ring: List<Spot> {
+    if is_loop(after, ring) { is_loop(before, ring) }
+  } by {
+    loop_misses_leaf(before, after, stem, leaf, ring)
+  }
+
+  prove every a: Spot {
+    every b: Spot {
+      every contact: Contact {
+        if before.is_ink(a) and before.is_ink(b) and are_linked(after, a, b, contact) {
+          are_linked(before, a, b, contact)
+        }
+      }
+    }
+  } by {
+    link_is_old(before, after, stem, leaf, a, b, contact)
+  }
+}
+
+// A cell in a loop has two neighbors in it, and a leaf has only one.
+proof fn loop_misses_leaf(before: Panel, after: Panel, stem: Spot, leaf: Spot, ring: [Spot]) {
+  require adds_leaf(before, after, stem, leaf) and is_loop(after, ring)
+  claim is_loop(before, ring)
+
+  prove every i in 0..ring.size { ring[i] != leaf } by {
+    not_in_loop(before, after, stem, leaf, ring, i)
+  }
+}
+
+proof fn not_in_loop(before: Panel, after: Panel, stem: Spot, leaf: Spot, ring: [Spot], i: Int) {
+  require adds_leaf(before, after, stem, leaf) and is_loop(after, ring) and 0 <= i < ring.size
+  claim ring[i] != leaf
+
+  previous = ring[if i == 0 { ring.size - 1 } else { i - 1 }]
+  next = ring[if i == ring.size - 1 { 0 } else { i + 1 }]
+  prove previous != next and previous != ring[i] and next != ring[i]
+  prove touch(previous, ring[i], :side) and touch(next, ring[i], :side)
+  prove after.is_ink(previous) and after.is_ink(next)
+}
+
+proof fn link_is_old(
+  before: Panel,
+  after: Panel,
+  stem: Spot,
+  leaf: Spot,
+  a: Spot,
+  b: Spot,
+  contact: Contact,
+) {
+  require adds_leaf(before, after, stem, leaf)
+  require before.is_ink(a) and before.is_ink(b) and are_linked(after, a, b, contact)
+  claim are_linked(before, a, b, contact)
+
+  prove every walk: List<Spot> {
+    if leads(walk, a, b) and is_walk(after, walk, contact) { are_linked(before, a, b, contact) }
+  } by {
+    walk_around_leaf(before, after, stem, leaf, walk, contact)
+  }
+}
+
+// A walk that steps on the leaf could have stepped on its stem instead.
+proof fn walk_around_leaf(
+  before: Panel,
+  after: Panel,
+  stem: Spot,
+  leaf: Spot,
+  walk: List<Spot>,
+  contact: Contact,
+) {
+  require adds_leaf(before, after, stem, leaf) and is_walk(after, walk, contact)
+  require walk.size > 0 and before.is_ink(walk[0]) and before.is_ink(walk[walk.size - 1])
+  claim are_linked(before, walk[0], walk[walk.size - 1], contact)
+
+  detour = walk.map(spot => if spot == leaf { stem } else { spot })
+  prove every i in 0..walk.size { before.is_ink(detour[i]) }
+  prove every i in 1..walk.size { touch(detour[i - 1], detour[i], contact) }
+  walk_links(before, detour, walk[0], walk[walk.size - 1], contact)
+}
+
+proof fn walk_links(panel: Panel, walk: List<Spot>, a: Spot, b: Spot, contact: Contact) {
+  require leads(walk, a, b) and is_walk(panel, walk, contact)
+  claim are_linked(panel, a, b, contact)
+}
+
+proof fn fair_twice(first: Panel, second: Panel, third: Panel) {
+  require is_fair(first, second) and is_fair(second, third)
+  claim is_fair(first, third)
+}
+
+proof fn leaf_has_leave(first: Panel, before: Panel, after: Panel, stem: Spot, leaf: Spot) {
+  require stretches_by_leave(first, before) and adds_leaf(before, after, stem, leaf)
+  require can_sprout(before.at(stem)) and after.at(leaf) == before.at(stem)
+  claim stretches_by_leave(first, after)
+}
+
+proof fn leaf_adds_no_fault(first: Panel, before: Panel, after: Panel, stem: Spot, leaf: Spot) {
+  require adds_no_fault(first, before) and adds_leaf(before, after, stem, leaf)
+  require after.is_ink(leaf) and first.width == before.width and first.height == before.height
+  claim adds_no_fault(first, after)
+
+  prove every block: Spot {
+    if review.has_block(before, block) { is_no_worse(before, after, block) }
+  } by {
+    block_is_no_worse(before, after, stem, leaf, block)
+  }
+}
+
+proof fn block_is_no_worse(before: Panel, after: Panel, stem: Spot, leaf: Spot, block: Spot) {
+  require adds_leaf(before, after, stem, leaf) and after.is_ink(leaf)
+  require review.has_block(before, block)
+  claim is_no_worse(before, after, block)
+
+  (x, y) = (block.x, block.y)
+  (a, b, c, d) = (block, Spot { x: x + 1, y }, Spot { x, y: y + 1 }, Spot { x: x + 1, y: y + 1 })
+  prove review.block_cells(block) == [a, b, c, d]
+  prove every spot in [a, b, c, d] { spot == leaf or after.is_ink(spot) == before.is_ink(spot) }
+  prove if leaf == a and before.is_ink(d) { stem == b or stem == c }
+  prove if leaf == b and before.is_ink(c) { stem == a or stem == d }
+  prove if leaf == c and before.is_ink(b) { stem == a or stem == d }
+  prove if leaf == d and before.is_ink(a) { stem == b or stem == c }
+}
