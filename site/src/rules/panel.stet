@@ -43,6 +43,16 @@ pub fn Panel.new(width: Side, height: Side) -> Panel {
   Panel { width, height, rows: List.filled(height, List.filled(width, Cell {})) }
 }
 
+pub fn Panel.filled_by(width: Side, height: Side, cell_at: pure fn(Spot) -> Cell) -> Panel {
+  claim result.width == width and result.height == height
+  claim every spot: Spot {
+    if result.has(spot) { result.at(spot) == cell_at(spot) }
+  }
+
+  rows = List.filled_by(height, y => List.filled_by(width, x => cell_at(Spot { x, y })))
+  Panel { width, height, rows }
+}
+
 pub fn Panel.has(self, spot: Spot) -> Bool { 0 <= spot.x < @width and 0 <= spot.y < @height }
 
 // Everything beyond the edge is a blank gap.
