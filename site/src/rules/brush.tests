@@ -1,0 +1,88 @@
+import ./helpers { Coordinate, at, drawn, shown }
+import ./review { Review }
+import ./turning
+
+fn stroke(edit design: Design, tool: Tool, from: Spot, to: Spot) {
+  brush = Brush.at(design, tool, from)
+  brush.paint(edit design, from)
+  brush.drag(edit design, from, to)
+  strokes.renumber(edit design.panel)
+}
+
+fn after(rows: Str, tool: Tool, from: Spot, to: Spot) -> Design {
+  var design = Design { panel: drawn(rows) }
+  stroke(edit design, tool, from, to)
+  design
+}
+
+test "a slanting drag paints cells that share sides" {
+  expect shown(after("... ... ...", :ink, at(0, 0), at(2, 2)).panel) == "xx. .xx ..x"
+}
+
+test "a drag that leaves the panel paints only what's inside it" {
+  expect shown(after("... ... ...", :ink, at(1, 1), at(6, 1)).panel) == "... .xx ..."
+}
+
+test "ink that begins beside a stroke continues it" {
+  design = after("+.. ... ...", :ink, at(1, 0), at(2, 0))
+  expect shown(design.panel) == "+++ ... ..." and strokes.all(design.panel).size == 1
+}
+
+test "running into another stroke is a join until it's kept" {
+  var design = after("... ... +++", :ink, at(1, 0), at(1, 1))
+  joins = Review.of(design.panel).joins
+  expect joins == [Join { from: at(1, 1), to: at(1, 2) }]
+  keep_join(edit design, joins[0])
+  expect Review.of(design.panel).joins.is_empty()
+  expect shown(design.panel) == ".x. .x. xxx"
+}
+
+test "a stroke that's cut in two can be allowed to stretch by halves" {
+  var design = after("xxx ... ...", :erase, at(1, 0), at(1, 0))
+  stroke(edit design, :stretch, at(2, 0), at(2, 0))
+  expect shown(design.panel) == "x.+ ... ..."
+}
+
+test "the first cell decides whether a drag sets marks or clears them" {
+  expect shown(after("xX. ... ...", :protect, at(0, 0), at(2, 0)).panel) == "XXo ... ..."
+  expect shown(after("Xxo ... ...", :protect, at(0, 0), at(2, 0)).panel) == "xx. ... ..."
+  expect shown(after("+.x #.x ...", :stretch, at(0, 0), at(2, 0)).panel) == "x.x X.x ..."
+}
+
+test "a cell that's changed by hand loses its protection, and others keep theirs" {
+  expect shown(after("Xo. ... ...", :ink, at(0, 0), at(1, 0)).panel) == "Xx. ... ..."
+  expect shown(after("Xo. ... ...", :erase, at(0, 0), at(1, 0)).panel) == ".o. ... ..."
+}
+
+test "a fourfold design is painted in all four copies, turned and not mirrored" {
+  var design = Design { panel: Panel(5, 5), is_fourfold: true }
+  stroke(edit design, :ink, at(0, 0), at(2, 0))
+  expect shown(design.panel) == "xxx.x ....x x...x x.... x.xxx"
+  expect strokes.all(design.panel).size == 4
+}
+
+test "the middle cell of a fourfold design belongs to no one copy" {
+  var design = Design { panel: Panel(5, 5), is_fourfold: true }
+  stroke(edit design, :ink, at(2, 0), at(2, 2))
+  stroke(edit design, :stretch, at(2, 2), at(2, 2))
+  expect shown(design.panel) == "..x.. ..x.. xx+xx ..x.. ..x.."
+  keep_join(edit design, Review.of(design.panel).joins[0])
+  expect strokes.all(design.panel).size == 1
+}
+
+type Edit = drag(Tool, Coordinate, Coordinate, Coordinate, Coordinate) | keep_first_join | free_all
+
+test "no edit makes the four copies differ" (edits: List<Edit>) {
+  var design = Design { panel: Panel(7, 7), is_fourfold: true }
+  for change in edits {
+    match change {
+      :drag(tool, x, y, to_x, to_y) => stroke(edit design, tool, at(x % 7, y % 7), at(to_x, to_y))
+      :keep_first_join => if Review.of(design.panel).joins.first() is some(join) {
+        keep_join(edit design, join)
+      }
+      :free_all => let_all_stretch(edit design)
+    }
+
+    expect turning.is_fourfold(design.panel)
+  }
+}

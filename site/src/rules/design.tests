@@ -1,0 +1,35 @@
+import ./helpers { Doodle, drawn, shown }
+
+fn moved(rows: Str, edge: Direction, cells: Int) -> Text? {
+  Design { panel: drawn(rows) }.with_edge_moved(edge, cells).map(it => shown(it.panel))
+}
+
+test "each edge moves by itself" {
+  expect moved("x.. .o. ...", :up, 1) == "... x.. .o. ..."
+  expect moved("x.. .o. ...", :down, 1) == "x.. .o. ... ..."
+  expect moved("x.. .o. ...", :left, 1) == ".x.. ..o. ...."
+  expect moved("x... .o.. ....", :right, -1) == "x.. .o. ..."
+}
+
+test "an edge doesn't cut ink or a protected gap, or pass the limits on size" {
+  expect moved("x... .... ....", :left, -1) is none
+  expect moved("...o .... ....", :right, -1) is none
+  expect moved("... ... ...", :up, -1) is none
+  expect Design { panel: Panel(63, 3) }.with_edge_moved(:left, 1) is none
+}
+
+test "a fourfold design grows on every side" {
+  design = Design { panel: drawn("... .x. ..."), is_fourfold: true }
+  expect design.with_edge_moved(:up, 1)?.panel == drawn("..... ..... ..x.. ..... .....")
+}
+
+test "trimming keeps the marks, and at least three cells each way" {
+  expect shown(Design { panel: drawn("...... .x..o. ...... ......") }.trimmed().panel)
+    == ".... x..o ...."
+  expect Design { panel: Panel(5, 7) }.trimmed().panel == Panel(5, 7)
+}
+
+test "trimming twice changes nothing more" (doodle: Doodle) {
+  once = Design { panel: doodle.panel() }.trimmed()
+  expect once.trimmed() == once
+}
