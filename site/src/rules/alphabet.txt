@@ -8,11 +8,11 @@ alif  tooth  wide_tooth  flat_tail  noon_end  yeh_end  hah    hah_end  dal  reh
 #     .      ...         .....      ...       .....    .....  .....    ...  ...
 #     1      2.1         ..3..      ..1       .....    ..1..  ..1..    ..1  ..3
 #     .      ...         .....      ...       .....    .....  .....    ...  ...
-#     #      ..#         2.1.#      ..#       .....    +####  +####    ###  2.1
+#     #      ..#         2.1.#      ..#       .....    +####  +####    +##  2.1
 #     #      ..#         ....#      ..#       .....    ....#  ....#    ..#  ...
 #     +      +#+         +#+##      +.#       ..###    ##+##  #####    +##  ..#
 .     .      ...         .....      #.#       ..#..    .....  #....    ...  ..#
-.     a      b.a         b.a..      ###       +.###    ..a.b  ####+    ...  +##
+.     a      b.a         b.a..      ##+       +.###    ..a.b  ####+    ...  +#+
 .     .      ...         .....      ...       #...#    .....  .....    ...  ...
 .     .      ..c         ..c..      ...       ##+##    ..c..  c.a.b    ...  ...
 
@@ -38,7 +38,7 @@ closed_ain_end  feh  feh_end  qaf_end  kaf    lam  lam_end  meem  meem_end
 ..#..           ..#  ....#    ..#o#    ....#  #    ..#      #o#   #o#
 #####           +##  +#+##    +.###    +#+##  +    +.#      +##   ###
 #....           ...  .....    #...#    .....  .    #.#      ...   #..
-####+           ...  .....    ##+##    .....  .    ###      ...   +..
+####+           ...  .....    ##+##    .....  .    ##+      ...   +..
 .....           ...  .....    .....    .....  .    ...      ...   ...
 .....           ...  .....    .....    .....  .    ...      ...   ...
 
@@ -49,8 +49,8 @@ heh  heh_end  waw  hamza
 #o#  ..#      ...  ...
 ###  ###      ###  ##+
 #o#  #o#      #o#  #..
-+##  ###      ###  +##
++##  +##      ###  +##
 ...  ...      ..#  ...
-...  ...      +##  ...
+...  ...      +#+  ...
 ...  ...      ...  ...
 ...  ...      ...  ...

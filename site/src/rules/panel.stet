@@ -14,6 +14,11 @@ pub table Direction | dx: Int | dy: Int {
   left              | -1      | 0
 }
 
+// Turns are clockwise.
+pub fn Direction.turned(self, quarters: Size) -> Direction {
+  Direction.all[(Int(self) + quarters) % 4]
+}
+
 pub fn Spot.step(self, direction: Direction, distance: Int = 1) -> Spot {
   Spot { x: @x + direction.dx * distance, y: @y + direction.dy * distance }
 }

@@ -1,0 +1,67 @@
+// A plan is a set of suggested extensions: the best of several tries, once `growth` has passed it.
+import ./design { Design }
+import ./growth
+import ./lattice { Lattice }
+import ./panel { Panel, Spot }
+import ./review
+import ./search { Extension, Style }
+
+pub data Plan {
+  style: Style,
+  extensions: List<Extension>,
+  filled: Panel,
+  pockets_left: Int,
+  clutter: Int,
+}
+
+// How many cells the tries for one plan may cover in all, so that a large panel stays quick.
+const effort = 4000
+
+// The same design, style and round always give the same plan.
+pub fn Plan.of(design: Design, style: Style, round: u32) -> Plan {
+  seed = u64(round) * 1000
+  var nodes: Lattice? = Lattice.of(design.panel)
+  var best = try_once(design, style, nodes, seed)
+
+  // Lettering that strays from its lattice may be filled better on another, or on none.
+  if best.pockets_left > 0 {
+    for other in lattice.all.map(it => some(it)) + [none] {
+      plan = try_once(design, style, other, seed + 1)
+      if plan.pockets_left < best.pockets_left { (best, nodes) = (plan, other) }
+    }
+  }
+
+  for i in 0..min(effort / (design.panel.width * design.panel.height), 12) {
+    plan = try_once(design, style, nodes, seed + 2 + u64(i))
+    if (plan.pockets_left, plan.clutter) < (best.pockets_left, best.clutter) { best = plan }
+  }
+
+  best
+}
+
+fn try_once(design: Design, style: Style, nodes: Lattice?, seed: u64) -> Plan {
+  found = search.attempt(design, style, nodes, seed)
+  extensions = found.extensions.filter(extension => fills_a_pocket(design.panel, extension))
+  filled = accept(design, extensions).panel
+  Plan {
+    style,
+    extensions,
+    filled,
+    pockets_left: review.blocks(filled, :pocket).size,
+    clutter: found.clutter,
+  }
+}
+
+// An advance always has an empty block ahead of it, unless it has come to the edge.
+fn fills_a_pocket(panel: Panel, extension: Extension) -> Bool {
+  extension.advances.any(advance => panel.has(advance.to().step(advance.direction)))
+}
+
+// The extensions of a plan don't depend on one another, so any of them can be accepted alone.
+pub fn accept(design: Design, extensions: [Extension]) -> Design {
+  advances = extensions.flat_map(extension => extension.advances)
+  panel = growth.extended(design.panel, advances) else panic("an extension isn't allowed")
+  Design { ..design, panel }
+}
+
+pub fn cells(extension: Extension) -> List<Spot> { extension.advances.map(advance => advance.to()) }

@@ -1,0 +1,74 @@
+import ./helpers { Doodle, at, drawn, shown }
+import ./lettering
+import ./review { Review }
+import ./strokes
+import ./turning { Center }
+
+fn rosette_of(word: Panel) -> Design {
+  center = turning.snug_center(word) else panic("no center")
+  Design { panel: turning.rosette(word, center), is_fourfold: true }
+}
+
+test "a stroke is stretched from its end, into the only place that it can go" {
+  plan = Plan.of(Design { panel: drawn("+.... #.... #####") }, each(Style.all), 0)
+  expect shown(plan.filled) == "+++++ #.... #####"
+  expect plan.extensions.map(it => it.root) == [at(0, 0)] and plan.pockets_left == 0
+}
+
+test "an end is preferred to a branch" {
+  plan = Plan.of(Design { panel: drawn("+.... #.... ##+#+") }, :long_lines, 0)
+  expect plan.clutter == 0 and plan.pockets_left == 0
+}
+
+test "nothing is suggested for fixed strokes, or for a design with no pockets" {
+  expect Plan.of(Design { panel: drawn("x.... x.... xxxxx") }, :shared, 0).extensions.is_empty()
+  expect Plan.of(Design { panel: drawn("... +++ ...") }, :shared, 0).extensions.is_empty()
+}
+
+test "a pocket behind protected gaps is left, and counted" {
+  plan = Plan.of(Design { panel: drawn("+..o. #..o. #####") }, :shared, 0)
+  expect shown(plan.filled) == "+++o. #..o. #####" and plan.pockets_left == 1
+}
+
+test "words are filled until they pass, alone and turned" {
+  word = lettering.set(each("سلام", "علم", "نور", "بركة", "حكمة", "سمرقند"), has_dots: false)
+  design = each(Design { panel: word }, rosette_of(word))
+  expect Review.of(Plan.of(design, each(Style.all), 0).filled).passes()
+}
+
+// Each loop adds a link between neighbors without adding a cell or taking away a piece.
+fn count_loops(panel: Panel) -> Int {
+  ink = panel.ink()
+  links = ink.sum(spot => [spot.step(:right), spot.step(:down)].count(it => panel.is_ink(it)))
+  links - ink.size + count_pieces(panel)
+}
+
+fn count_pieces(panel: Panel) -> Int { strokes.patches(panel.ink(), (_, _) => true).size }
+
+fn expect_fair(before: Panel, after: Panel) {
+  expect count_pieces(after) == count_pieces(before) and count_loops(after) == count_loops(before)
+  expect before.spots().all(spot => before.at(spot).is_blank() or after.at(spot) == before.at(spot))
+  expect Review.of(after).joins == Review.of(before).joins
+  expect Review.of(after).pockets.size < Review.of(before).pockets.size
+}
+
+test "each extension helps by itself, and so does the whole plan" (doodle: Doodle, style: Style) {
+  design = Design { panel: doodle.panel() }
+  plan = Plan.of(design, style, 0)
+  for extension in plan.extensions { expect_fair(design.panel, accept(design, [extension]).panel) }
+  if plan.extensions.size > 0 { expect_fair(design.panel, plan.filled) }
+}
+
+test "a fourfold design stays fourfold" (doodle: Doodle, style: Style, x: i8, y: i8) {
+  panel = turning.rosette(doodle.panel(), Center { x: x % 6, y: y % 6 }) catch _ { return }
+  design = Design { panel, is_fourfold: true }
+  for extension in Plan.of(design, style, 0).extensions {
+    expect turning.is_fourfold(accept(design, [extension]).panel)
+  }
+}
+
+test "a stroke on the lattice fills any open panel" (x: u8, y: u8, style: Style) {
+  var panel = Panel(9, 7)
+  panel.put(at(x % 5 * 2, y % 4 * 2), drawn("+.. ... ...").at(at(0, 0)))
+  expect Review.of(Plan.of(Design { panel }, style, 0).filled).passes()
+}
