@@ -1,0 +1,65 @@
+// Steps and readings that the page tests share.
+import test_tabs { BrowserTab, css }
+
+pub fn point(tab: BrowserTab, x: Int, y: Int) {
+  tab.point_at(css("#board"), F64(x) + 0.5, F64(y) + 0.5)
+}
+
+pub fn drag(tab: BrowserTab, from: (Int, Int), to: (Int, Int)) {
+  point(tab, from.0, from.1)
+  tab.pointer_down()
+  point(tab, to.0, to.1)
+  tab.pointer_up()
+}
+
+pub fn dab(tab: BrowserTab, x: Int, y: Int) { drag(tab, (x, y), (x, y)) }
+
+// The whole numbers at which each part of a path starts.
+pub fn spots(tab: BrowserTab, selector: Str) -> List<(Int, Int)> {
+  path = tab.attribute(css(selector), "d") else ""
+  path.split('M').list().filter_map(part => {
+    (x, rest) = part.cut('h').0.cut(' ')
+    (try x.cut('.').0.to_int(), try (try rest).cut('.').0.to_int())
+  })
+}
+
+pub fn size(tab: BrowserTab, svg: Str) -> (Int, Int) {
+  numbers =
+    (tab.attribute(css(svg), "viewBox") else "").split(' ').list().filter_map(it => it.to_int())
+  (numbers[2], numbers[3])
+}
+
+// What the board draws, in the symbols of a sketch.
+pub fn board(tab: BrowserTab) -> List<Text> {
+  (width, height) = size(tab, "#board")
+  (fixed, stretchy) = (spots(tab, "#board .fixed"), spots(tab, "#board .stretchy"))
+  protected = spots(tab, "#board .protected")
+  List.filled_by(
+    height,
+    y => List
+      .filled_by(width, x => {
+        symbols = if fixed.has((x, y)) {
+          ["x", "X"]
+        } else if stretchy.has((x, y)) {
+          ["+", "#"]
+        } else {
+          [".", "o"]
+        }
+
+        symbols[if protected.has((x, y)) { 1 } else { 0 }]
+      })
+      .join(""),
+  )
+}
+
+pub const samarkand: List<Text> = [
+  "......X.X..............",
+  ".......................",
+  "....X.###..............",
+  "......#o#..............",
+  "+##.#.###.....###.#.#.#",
+  "..#.#...#.....#o#.#.#.#",
+  "+###+#+##...##+#####+##",
+  "............#..........",
+  "..........+#+..........",
+]

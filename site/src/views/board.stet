@@ -1,0 +1,138 @@
+// The grid that the student paints on, with a pointer or the keys.
+import extra/zoomable { Zoomable }
+import ../rules/lattice { Lattice }
+import ../rules/panel { Cell, Direction, Panel, Spot }
+import ../workbench
+import ./shapes
+import ./words
+
+pub view Board() {
+  var pointer: Int? = none
+  var aim = Spot { x: 0, y: 0 }
+  live panel = workbench.design.panel
+  live cursor = nearest_inside(@panel, @aim)
+
+  fn press(event: PointerEvent) {
+    if workbench.tool is none or event.button != 0 { return }
+    event.stop_propagation()
+    if workbench.is_dragging { return }
+    @pointer = event.id
+    @aim = spot_under(@panel, event)
+    workbench.begin_drag(@cursor)
+  }
+
+  fn move(event: PointerEvent) {
+    if workbench.is_dragging and event.id != @pointer { return }
+    spot = spot_under(@panel, event)
+    @aim = spot
+    workbench.drag_to(spot)
+  }
+
+  // Space uses the tool, and Shift drags it along with the cursor.
+  fn use_key(event: KeyEvent) {
+    if workbench.tool is none or workbench.is_dragging or event.ctrl or event.meta or event.alt {
+      return
+    }
+
+    from = copy @cursor
+    if arrow(event.key) is some(direction) {
+      @aim = nearest_inside(@panel, from.step(direction))
+      if event.shift { use_tool(from, @cursor) }
+    } else if event.key == " " or event.key == "Enter" {
+      use_tool(from, from)
+    } else {
+      return
+    }
+
+    event.prevent_default()
+    event.stop_propagation()
+  }
+
+  <Zoomable
+    label="The panel"
+    fills={true}
+    most={6.0}
+    class="easel"
+    key={(@panel.width, @panel.height)}
+  >
+    <svg
+      id="board"
+      class="board"
+      class.movable={workbench.tool is none}
+      viewBox="0 0 {@panel.width} {@panel.height}"
+      style.--columns={@panel.width}
+      style.--rows={@panel.height}
+      role="application"
+      tabindex="0"
+      aria-label="Grid"
+      aria-describedby="tool-hint"
+      on.pointerdown={press(event)}
+      on.pointermove={move(event)}
+      on.pointerup={if event.id == @pointer { workbench.end_drag() }}
+      on.pointercancel={if event.id == @pointer { workbench.cancel_drag() }}
+      on.dblclick={if workbench.tool is not none { event.stop_propagation() }}
+      on.keydown={use_key(event)}
+    >
+      <rect class="ground" width={@panel.width} height={@panel.height}/>
+      <path class="nodes" d={shapes.dots(nodes(workbench.settled.panel))}/>
+      <path
+        class="fixed"
+        d={shapes.cells_where(@panel, cell => cell.stroke?.may_stretch == false)}
+      />
+      <path
+        class="stretchy"
+        d={shapes.cells_where(@panel, cell => cell.stroke?.may_stretch == true)}
+      />
+      <path class="joints" d={shapes.joints(@panel)}/>
+      <path
+        class="protected"
+        d={shapes.dots(@panel.spots().filter(spot => @panel.at(spot).is_protected))}
+      />
+      <path class="cursor" d={shapes.cells(workbench.design.copies(@cursor))}/>
+    </svg>
+  </Zoomable>
+  <p class="readout" role="status">
+    "At {words.place(@panel, @cursor)}: {describe(@panel.at(@cursor))}"
+  </p>
+}
+
+fn use_tool(from: Spot, to: Spot) {
+  workbench.begin_drag(from)
+  workbench.drag_to(to)
+  workbench.end_drag()
+}
+
+// It may be beyond the edge, during a drag.
+fn spot_under(panel: Panel, event: PointerEvent) -> Spot {
+  Spot {
+    x: (event.x / event.width * F64(panel.width)).floor().to_int_clamped(-1, panel.width),
+    y: (event.y / event.height * F64(panel.height)).floor().to_int_clamped(-1, panel.height),
+  }
+}
+
+fn nearest_inside(panel: Panel, spot: Spot) -> Spot {
+  Spot { x: spot.x.clamp(0, panel.width - 1), y: spot.y.clamp(0, panel.height - 1) }
+}
+
+fn nodes(panel: Panel) -> List<Spot> {
+  guide = Lattice.of(panel)
+  panel.spots().filter(spot => guide.has(spot))
+}
+
+table arrow(key: Str) -> Direction? {
+  "ArrowUp"    => :up
+  "ArrowRight" => :right
+  "ArrowDown"  => :down
+  "ArrowLeft"  => :left
+  else         => none
+}
+
+fn describe(cell: Cell) -> Text {
+  kind = match cell.stroke?.may_stretch {
+    none => "gap"
+    some(false) => "fixed ink"
+    some(true) => "ink that may stretch"
+  }
+
+  if cell.is_protected { "{kind}, protected" } else { kind }
+}

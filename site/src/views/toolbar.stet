@@ -1,0 +1,50 @@
+import icons { Icon }
+import ../rules/brush { Tool }
+import ../workbench
+
+pub view Toolbar() {
+  <div class="toolbar">
+    <div class="segmented" role="group" aria-label="Tool">
+      <ToolButton tool={:ink} label="Ink"><Icon name={icons.paintbrush}/></ToolButton>
+      <ToolButton tool={:erase} label="Erase"><Icon name={icons.eraser}/></ToolButton>
+      <ToolButton tool={:protect} label="Protect"><Icon name={icons.shield}/></ToolButton>
+      <ToolButton tool={:stretch} label="Stretch"><Icon name={icons.move_horizontal}/></ToolButton>
+      <ToolButton tool={none} label="Move"><Icon name={icons.hand}/></ToolButton>
+    </div>
+    <div class="row">
+      <button
+        class="ghost icon"
+        aria-label="Undo"
+        data-tip="Undo"
+        disabled={not workbench.can_undo}
+        on.click={workbench.undo()}
+      >
+        <Icon name={icons.undo_2}/>
+      </button>
+      <button
+        class="ghost icon"
+        aria-label="Redo"
+        data-tip="Redo"
+        disabled={not workbench.can_redo}
+        on.click={workbench.redo()}
+      >
+        <Icon name={icons.redo_2}/>
+      </button>
+    </div>
+  </div>
+  <p id="tool-hint" class="hint">{hint(workbench.tool)}</p>
+}
+
+view ToolButton(tool: Tool?, label: Str, children: view()) {
+  <button aria-pressed={workbench.tool == tool} on.click={workbench.pick_up(tool)}>
+    children() {label}
+  </button>
+}
+
+table hint(tool: Tool?) -> Str {
+  some(:ink)     => "Drag to paint. Begin on or beside a stroke to continue it. Strokes that follow the faint dots fill best."
+  some(:erase)   => "Drag over ink to take it away."
+  some(:protect) => "Mark the ink and gaps that make a letter recognizable. No suggestion changes them or grows from them."
+  some(:stretch) => "Click a stroke to let it stretch, and again to fix it."
+  none           => "Zoom in with the buttons or a pinch, and drag to move around."
+}

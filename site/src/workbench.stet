@@ -1,0 +1,70 @@
+// The design that's open, its history, and the drag that's under way.
+import extra/undo
+import ./rules/brush { Brush, Tool }
+import ./rules/design { Design }
+import ./rules/lettering
+import ./rules/panel { Spot }
+import ./rules/strokes
+
+// A drag paints on a draft, so it can be dropped without a trace, or kept as one step of history.
+data Drag { brush: Brush, last: Spot, draft: Design }
+
+var drag: Drag? = none
+var history = undo.History<Design>.new(max_steps: 100)
+
+// With no tool in hand, a drag moves the view.
+pub var tool: Tool? = :ink
+
+// The design as it was when the last change was finished.
+pub var settled = first_design()
+
+pub live design = @drag?.draft else @settled
+pub live is_dragging = @drag is not none
+pub live can_undo = @history.can_undo()
+pub live can_redo = @history.can_redo()
+
+fn first_design() -> Design {
+  Design {
+    panel: lettering.set("سمرقند", has_dots: true) catch _ { panic("Samarkand can't be set") },
+  }
+}
+
+// Makes this the design, as one step that can be undone.
+pub fn change_to(take next: Design) {
+  @drag = none
+  strokes.renumber(edit next.panel)
+  if next == @settled { return }
+  @history.record(@settled)
+  @settled = next
+}
+
+pub fn undo() {
+  @drag = none
+  @history.undo(edit @settled)
+}
+
+pub fn redo() {
+  @drag = none
+  @history.redo(edit @settled)
+}
+
+pub fn pick_up(chosen: Tool?) { @tool = chosen }
+
+pub fn begin_drag(spot: Spot) {
+  brush = Brush.at(@settled, @tool else return, spot)
+  var draft = copy @settled
+  brush.paint(edit draft, spot)
+  @drag = Drag { brush, last: spot, draft }
+}
+
+pub fn drag_to(spot: Spot) {
+  if @drag?.last == spot { return }
+  if edit @drag is some(drag) {
+    drag.brush.drag(edit drag.draft, drag.last, spot)
+    drag.last = spot
+  }
+}
+
+pub fn end_drag() { change_to(@drag?.draft else return) }
+
+pub fn cancel_drag() { @drag = none }
