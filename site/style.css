@@ -10,6 +10,9 @@
   --cobalt: #1b5aa6;
   --turquoise: #2fb5b4;
   --gold: #f2b632;
+  --clay: #c2622d;
+  --red: #e5382f;
+  --magenta: #e637c1;
   --table: light-dark(#f6f0e4, #16151a);
   --font-heading: "Iowan Old Style", "Palatino Linotype", Palatino, Georgia, serif;
 }
@@ -70,5 +73,55 @@
 .nodes { stroke: var(--joint); stroke-width: 0.16; stroke-linecap: round }
 .protected { stroke: var(--gold); stroke-width: 0.22; stroke-linecap: round }
 
+.board .pockets { fill: var(--clay) }
+.board .thick { fill: var(--red); stroke: #fff; stroke-width: 0.07 }
+.board .join { fill: #fff6; stroke: var(--magenta); stroke-width: 0.16 }
+.spotlight { fill: #ffd84d99 }
+
 .cursor { display: none; fill: #fff4; stroke: #000; stroke-width: 0.07 }
 .board:is(:hover, :focus-visible):not(.movable) .cursor { display: inline }
+
+/* The notes beside the grid. */
+.notes {
+  display: flex;
+  flex: 0 0 21rem;
+  flex-direction: column;
+  gap: 1.25rem;
+  padding: 1rem 1.25rem;
+  overflow-y: auto;
+  border-left: 1px solid var(--border);
+}
+
+.notes h2 { margin: 0 0 0.5rem; font-size: 1.125rem }
+.notes details { margin: 0; padding: 0; border: 0 }
+
+.verdict { display: flex; align-items: center; gap: 0.5rem }
+.verdict.passes { color: light-dark(#0b7a5c, #57d6ad) }
+
+.finding { display: flex; align-items: center; gap: 0.625rem; margin: 0; padding: 0.3rem 0 }
+.finding.clear { color: var(--muted-foreground) }
+.finding.clear .swatch { opacity: 0.35 }
+
+.swatch { flex: none; width: 1rem; height: 1rem }
+.thick > .swatch { background: var(--red); rotate: 45deg; scale: 0.8 }
+.pockets > .swatch { background: var(--clay); rotate: 45deg; scale: 0.5 }
+.joins > .swatch { border: 3px solid var(--magenta); border-radius: 50% }
+
+.advice { margin: 0 0 0.5rem; color: var(--muted-foreground); font-size: 0.875rem }
+
+.places { max-height: 12rem; margin: 0 0 0.5rem; padding: 0; overflow-y: auto; list-style: none }
+
+.places li {
+  display: flex;
+  align-items: center;
+  gap: 0.5rem;
+  min-height: 2rem;
+  margin: 0;
+  padding: 0.125rem 0.5rem;
+  border-radius: var(--radius);
+  font-size: 0.875rem;
+}
+
+.places li:is(:hover, :focus-within) { background: var(--muted) }
+.places li > :first-child { flex: 1 }
+.places small { color: var(--muted-foreground) }

@@ -1,5 +1,6 @@
 import widgets/tooltips
 import ./views/board { Board }
+import ./views/findings { Findings }
 import ./views/toolbar { Toolbar }
 
 view Page() {
@@ -12,6 +13,9 @@ view Page() {
         <Toolbar/>
         <Board/>
       </section>
+      <aside class="notes">
+        <Findings/>
+      </aside>
     </main>
     <tooltips.Tooltips/>
   </div>

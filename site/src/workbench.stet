@@ -4,6 +4,7 @@ import ./rules/brush { Brush, Tool }
 import ./rules/design { Design }
 import ./rules/lettering
 import ./rules/panel { Spot }
+import ./rules/review { Join, Review }
 import ./rules/strokes
 
 // A drag paints on a draft, so it can be dropped without a trace, or kept as one step of history.
@@ -18,7 +19,11 @@ pub var tool: Tool? = :ink
 // The design as it was when the last change was finished.
 pub var settled = first_design()
 
+// The cells of the finding or suggestion that the student is pointing at in a list.
+pub var spotlight: List<Spot> = []
+
 pub live design = @drag?.draft else @settled
+pub live findings = Review.of(@design.panel)
 pub live is_dragging = @drag is not none
 pub live can_undo = @history.can_undo()
 pub live can_redo = @history.can_redo()
@@ -31,7 +36,7 @@ fn first_design() -> Design {
 
 // Makes this the design, as one step that can be undone.
 pub fn change_to(take next: Design) {
-  @drag = none
+  let_go()
   strokes.renumber(edit next.panel)
   if next == @settled { return }
   @history.record(@settled)
@@ -39,22 +44,36 @@ pub fn change_to(take next: Design) {
 }
 
 pub fn undo() {
-  @drag = none
+  let_go()
   @history.undo(edit @settled)
 }
 
 pub fn redo() {
-  @drag = none
+  let_go()
   @history.redo(edit @settled)
+}
+
+// A drag or a spotlight would be out of date once the design changes under it.
+fn let_go() {
+  @drag = none
+  @spotlight = []
+}
+
+pub fn shine_on(spots: [Spot]) { @spotlight = spots }
+
+pub fn keep_join(join: Join) {
+  var next = copy @settled
+  brush.keep_join(edit next, join)
+  change_to(next)
 }
 
 pub fn pick_up(chosen: Tool?) { @tool = chosen }
 
 pub fn begin_drag(spot: Spot) {
-  brush = Brush.at(@settled, @tool else return, spot)
+  held = Brush.at(@settled, @tool else return, spot)
   var draft = copy @settled
-  brush.paint(edit draft, spot)
-  @drag = Drag { brush, last: spot, draft }
+  held.paint(edit draft, spot)
+  @drag = Drag { brush: held, last: spot, draft }
 }
 
 pub fn drag_to(spot: Spot) {

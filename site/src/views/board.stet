@@ -88,12 +88,27 @@ pub view Board() {
         class="protected"
         d={shapes.dots(@panel.spots().filter(spot => @panel.at(spot).is_protected))}
       />
+      <Faults/>
+      <path class="spotlight" d={shapes.cells(workbench.spotlight)}/>
       <path class="cursor" d={shapes.cells(workbench.design.copies(@cursor))}/>
     </svg>
   </Zoomable>
   <p class="readout" role="status">
     "At {words.place(@panel, @cursor)}: {describe(@panel.at(@cursor))}"
   </p>
+}
+
+view Faults() {
+  <path class="pockets" d={shapes.diamonds(workbench.findings.pockets, 0.14)}/>
+  <path class="thick" d={shapes.diamonds(workbench.findings.thick, 0.4)}/>
+  for i, join in workbench.findings.joins key i {
+    <circle
+      class="join"
+      cx={F64(join.from.x + join.to.x + 1) / 2.0}
+      cy={F64(join.from.y + join.to.y + 1) / 2.0}
+      r="0.42"
+    />
+  }
 }
 
 fn use_tool(from: Spot, to: Spot) {

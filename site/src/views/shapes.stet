@@ -10,6 +10,12 @@ pub fn cells_where(panel: Panel, is_wanted: fn(Cell) -> Bool) -> Text {
 // A point in the middle of each cell, which a line's cap turns into a dot.
 pub fn dots(spots: [Spot]) -> Text { spots.map(spot => "M{spot.x}.5 {spot.y}.5h0").join("") }
 
+// A diamond on the corner that each block's four cells share.
+pub fn diamonds(blocks: [Spot], radius: F64) -> Text {
+  outline = "m0 {-radius}l{radius} {radius} {-radius} {radius} {-radius} {-radius}z"
+  blocks.map(block => "M{block.x + 1} {block.y + 1}{outline}").join("")
+}
+
 // The lines between the cells.
 pub fn joints(panel: Panel) -> Text {
   across = List.filled_by(panel.height + 1, y => "M0 {y}h{panel.width}")

@@ -1,0 +1,95 @@
+// Says whether the design passes, and lists what keeps it from passing.
+import icons { Icon }
+import ../rules/panel { Spot }
+import ../rules/review { Join }
+import ../workbench
+import ./pointing { PointingRow }
+import ./words
+
+pub view Findings() {
+  live thick = review.gathered(workbench.findings.thick)
+  live pockets = review.gathered(workbench.findings.pockets)
+  live joins = workbench.findings.joins
+
+  <section aria-label="Findings">
+    <Verdict/>
+    <Group
+      kind="thick"
+      count={@thick.size}
+      one="thick spot"
+      many="thick spots"
+      advice="A two-by-two block here is all ink. Erase until the stroke is one cell wide."
+    >
+      for i, blocks in @thick key i { <Patch blocks={blocks}/> }
+    </Group>
+    <Group
+      kind="pockets"
+      count={@pockets.size}
+      one="empty pocket"
+      many="empty pockets"
+      advice="A two-by-two block here is all gap. Stretch a stroke into it."
+    >
+      for i, blocks in @pockets key i { <Patch blocks={blocks}/> }
+    </Group>
+    <Group
+      kind="joins"
+      count={@joins.size}
+      one="accidental join"
+      many="accidental joins"
+      advice="Erase a cell to part the ink. If two strokes were meant to meet, keep the join."
+    >
+      for i, join in @joins key i { <JoinRow join={join}/> }
+    </Group>
+  </section>
+}
+
+pub view Verdict() {
+  live passes = workbench.findings.passes()
+
+  <h2 class="verdict" class.passes={@passes} aria-live="polite">
+    <Icon name={if @passes { icons.badge_check } else { icons.circle_dashed }}/>
+    if @passes { "This design passes" } else { "This design doesn't pass yet" }
+  </h2>
+}
+
+view Group(kind: Literal, count: Int, one: Str, many: Str, advice: Str, children: view()) {
+  if count == 0 {
+    <p class="finding {kind} clear"><span class="swatch"></span>"No {many}"</p>
+  } else {
+    <details class="found-{kind}" name="findings">
+      <summary class="finding {kind}">
+        <span class="swatch"></span>{count.with_noun(one, many)}
+      </summary>
+      <p class="advice">{advice}</p>
+      <ul class="places" tabindex="-1">children()</ul>
+    </details>
+  }
+}
+
+view Patch(blocks: [Spot]) {
+  live cells = Set.of(blocks.flat_map(block => review.block_cells(block))).into_list()
+
+  <PointingRow cells={@cells}>
+    <span tabindex="0">"From {words.place(workbench.design.panel, blocks[0])}"</span>
+    <small>"{@cells.size} cells"</small>
+  </PointingRow>
+}
+
+view JoinRow(join: Join) {
+  live place = words.place(workbench.design.panel, join.from)
+
+  <PointingRow cells={[join.from, join.to]}>
+    <span tabindex="0">"At {@place}"</span>
+    if join.is_at_corner() {
+      <small>"corners touch"</small>
+    } else {
+      <button
+        class="small"
+        aria-label="Keep the join at {@place}"
+        on.click={workbench.keep_join(join)}
+      >
+        "Keep"
+      </button>
+    }
+  </PointingRow>
+}

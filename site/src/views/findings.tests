@@ -1,0 +1,52 @@
+import test_tabs { css, open_tab }
+import ../helpers { board, dab, drag, spots }
+
+with test_tabs
+
+test "the pockets of the first design are counted, placed and measured" {
+  tab = open_tab("/")
+  expect tab.is_visible("This design doesn't pass yet")
+  expect tab.texts(css(".finding")) == ["No thick spots", "4 empty pockets", "No accidental joins"]
+  tab.click(css("summary.pockets"))
+  expect tab.texts(css(".found-pockets li span")) == [
+    "From row 9, column 1",
+    "From row 9, column 10",
+    "From row 2, column 1",
+    "From row 2, column 14",
+  ]
+
+  // The second has four rows of 14 cells, two of 5 and two of 3.
+  expect tab.texts(css(".found-pockets small")) == ["20 cells", "72 cells", "20 cells", "20 cells"]
+}
+
+test "a thick spot is marked where it is, and lit up from the list" {
+  tab = open_tab("/")
+  drag(tab, (14, 0), (15, 0))
+  drag(tab, (14, 1), (15, 1))
+  expect tab.texts(css(".finding.thick")) == ["1 thick spot"]
+  expect (tab.attribute(css("#board .thick"), "d") else "").starts_with("M15 1m")
+  tab.click(css("summary.thick"))
+  tab.hover(css(".found-thick li"))
+  expect spots(tab, ".spotlight") == [(14, 0), (15, 0), (14, 1), (15, 1)]
+  tab.click("Undo")
+  expect tab.is_visible("No thick spots") and spots(tab, ".spotlight").is_empty()
+}
+
+test "a stroke that runs into another is a join until it's kept" {
+  tab = open_tab("/")
+  drag(tab, (20, 0), (20, 3))
+  expect tab.texts(css(".finding.joins")) == ["1 accidental join"]
+  expect (tab.attribute(css(".join"), "cx"), tab.attribute(css(".join"), "cy"))
+    == (some("20.5"), some("4"))
+  tab.click(css("summary.joins"))
+  tab.click("Keep the join at row 6, column 21")
+  expect tab.is_visible("No accidental joins")
+  expect board(tab)[6] == "+###+#+##...XXxXXXXXxXX"
+}
+
+test "a join at a corner can't be kept" {
+  tab = open_tab("/")
+  dab(tab, 13, 3)
+  tab.click(css("summary.joins"))
+  expect tab.texts(css(".found-joins li > *")) == ["At row 6, column 14", "corners touch"]
+}
