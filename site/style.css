@@ -69,11 +69,12 @@
 .ground { fill: var(--brick) }
 .fixed { fill: var(--navy) }
 .stretchy { fill: var(--cobalt) }
+.suggested { fill: var(--turquoise); opacity: 0.55 }
 .joints { fill: none; stroke: var(--joint); stroke-width: 0.05 }
 .nodes { stroke: var(--joint); stroke-width: 0.16; stroke-linecap: round }
 .protected { stroke: var(--gold); stroke-width: 0.22; stroke-linecap: round }
 
-.board .pockets { fill: var(--clay) }
+.board :is(.pockets, .unfilled) { fill: var(--clay) }
 .board .thick { fill: var(--red); stroke: #fff; stroke-width: 0.07 }
 .board .join { fill: #fff6; stroke: var(--magenta); stroke-width: 0.16 }
 .spotlight { fill: #ffd84d99 }
@@ -124,4 +125,36 @@
 
 .places li:is(:hover, :focus-within) { background: var(--muted) }
 .places li > :first-child { flex: 1 }
-.places small { color: var(--muted-foreground) }
+.places small { margin: 0; color: var(--muted-foreground) }
+.places label { margin: 0; font-weight: normal }
+
+.offers { display: grid; grid-template-columns: repeat(3, minmax(0, 1fr)); gap: 0.375rem }
+
+.offer {
+  display: grid;
+  gap: 0.25rem;
+  padding: 0.25rem;
+  border: 2px solid transparent;
+  border-radius: var(--radius);
+  font-size: 0.8125rem;
+  text-align: center;
+}
+
+.offer[aria-pressed="true"] { border-color: var(--turquoise); font-weight: 600 }
+.offer .picture { max-height: 6rem }
+.outcome { margin: 0.75rem 0 }
+.extensions { margin-top: 0.75rem }
+
+.picture { display: block; width: 100%; height: auto }
+.lettering { fill: var(--cobalt) }
+.added { fill: var(--turquoise) }
+
+.desk-foot { display: flex; flex-wrap: wrap; justify-content: space-between; gap: 0.25rem 1rem; padding-top: 0.5rem }
+
+.legend { display: flex; flex-wrap: wrap; gap: 0.25rem 1rem; margin: 0; padding: 0; font-size: 0.875rem }
+.legend li { display: flex; align-items: center; gap: 0.375rem; margin: 0 }
+.legend .swatch { outline: 1px solid var(--border) }
+.key-stretchy .swatch { background: var(--cobalt) }
+.key-fixed .swatch { background: var(--navy) }
+.key-protected .swatch { background: radial-gradient(var(--gold) 25%, var(--cobalt) 30%) }
+.key-suggested .swatch { background: color-mix(in srgb, var(--turquoise) 55%, var(--brick)) }

@@ -1,6 +1,7 @@
 import widgets/tooltips
 import ./views/board { Board }
 import ./views/findings { Findings }
+import ./views/suggestions { Suggestions }
 import ./views/toolbar { Toolbar }
 
 view Page() {
@@ -15,6 +16,7 @@ view Page() {
       </section>
       <aside class="notes">
         <Findings/>
+        <Suggestions/>
       </aside>
     </main>
     <tooltips.Tooltips/>

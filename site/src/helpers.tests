@@ -18,7 +18,7 @@ pub fn dab(tab: BrowserTab, x: Int, y: Int) { drag(tab, (x, y), (x, y)) }
 pub fn spots(tab: BrowserTab, selector: Str) -> List<(Int, Int)> {
   path = tab.attribute(css(selector), "d") else ""
   path.split('M').list().filter_map(part => {
-    (x, rest) = part.cut('h').0.cut(' ')
+    (x, rest) = part.cut('h').0.cut('m').0.cut(' ')
     (try x.cut('.').0.to_int(), try (try rest).cut('.').0.to_int())
   })
 }

@@ -64,4 +64,6 @@ pub fn accept(design: Design, extensions: [Extension]) -> Design {
   Design { ..design, panel }
 }
 
-pub fn cells(extension: Extension) -> List<Spot> { extension.advances.map(advance => advance.to()) }
+pub fn cells(extensions: [Extension]) -> List<Spot> {
+  extensions.flat_map(extension => extension.advances.map(advance => advance.to()))
+}

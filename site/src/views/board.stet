@@ -2,7 +2,10 @@
 import extra/zoomable { Zoomable }
 import ../rules/lattice { Lattice }
 import ../rules/panel { Cell, Direction, Panel, Spot }
+import ../rules/plans
+import ../suggesting
 import ../workbench
+import ./legend { Legend }
 import ./shapes
 import ./words
 
@@ -75,6 +78,9 @@ pub view Board() {
     >
       <rect class="ground" width={@panel.width} height={@panel.height}/>
       <path class="nodes" d={shapes.dots(nodes(workbench.settled.panel))}/>
+      if suggesting.is_shown {
+        <path class="suggested" d={shapes.cells(plans.cells(suggesting.picked))}/>
+      }
       <path
         class="fixed"
         d={shapes.cells_where(@panel, cell => cell.stroke?.may_stretch == false)}
@@ -93,13 +99,19 @@ pub view Board() {
       <path class="cursor" d={shapes.cells(workbench.design.copies(@cursor))}/>
     </svg>
   </Zoomable>
-  <p class="readout" role="status">
-    "At {words.place(@panel, @cursor)}: {describe(@panel.at(@cursor))}"
-  </p>
+  <footer class="desk-foot">
+    <p class="readout" role="status">
+      "At {words.place(@panel, @cursor)}: {describe(@panel.at(@cursor))}"
+    </p>
+    <Legend/>
+  </footer>
 }
 
 view Faults() {
-  <path class="pockets" d={shapes.diamonds(workbench.findings.pockets, 0.14)}/>
+  <path class="pockets" d={shapes.diamonds(workbench.findings.pockets, 0.08)}/>
+  if suggesting.is_shown and not suggesting.picked.is_empty() {
+    <path class="unfilled" d={shapes.diamonds(suggesting.pockets_left, 0.22)}/>
+  }
   <path class="thick" d={shapes.diamonds(workbench.findings.thick, 0.4)}/>
   for i, join in workbench.findings.joins key i {
     <circle

@@ -1,0 +1,82 @@
+import test_tabs { BrowserTab, css, open_tab }
+import ../helpers { board, dab, drag, samarkand, spots }
+
+with test_tabs
+
+fn suggested(tab: BrowserTab) -> List<(Int, Int)> { spots(tab, "#board .suggested") }
+
+// The first design, with these cells added as ink that may stretch.
+fn samarkand_with(added: [(Int, Int)]) -> List<Text> {
+  List.filled_by(
+    9,
+    y => List
+      .filled_by(23, x => if added.has((x, y)) { "+" } else { "{samarkand[y][x..x + 1]}" })
+      .join(""),
+  )
+}
+
+test "accepting inks just the cells that were shown, and the design passes" {
+  tab = open_tab("/")
+  tab.click(each("Long lines", "Shared out", "Meanders"))
+  shown = suggested(tab)
+  expect shown == spots(tab, ".offer[aria-pressed=true] .added")
+
+  // The lattice has 60 nodes and the word is on 28. Each of the others takes two cells to reach.
+  expect shown.size == 64 and tab.is_visible("Adds 64 cells, and fills every pocket.")
+  tab.click(css(".suggestions .primary"))
+  expect board(tab) == samarkand_with(shown)
+  expect tab.is_visible("This design passes")
+    and tab.is_visible("There's no empty space left to fill.")
+  tab.click("Undo")
+  expect board(tab) == samarkand and tab.is_visible("This design doesn't pass yet")
+}
+
+test "an extension that's unticked is left out" {
+  tab = open_tab("/")
+  tab.click("From row 1, column 13")
+  expect tab.is_visible("Adds 54 cells, and leaves 1 pocket.")
+  expect spots(tab, ".unfilled").size == 9
+  tab.click("Accept 3 extensions")
+  expect board(tab)[8] == "+++++++++.+#+.........."
+  expect tab.is_visible("1 empty pocket") and tab.is_visible("Accept 1 extension")
+}
+
+test "with nothing ticked there's nothing to accept" {
+  tab = open_tab("/")
+  for place in ["5, column 1", "3, column 1", "1, column 11", "1, column 13"] {
+    tab.click("From row {place}")
+  }
+
+  expect tab.is_disabled("Accept 0 extensions") and suggested(tab).is_empty()
+  tab.click("From row 3, column 1")
+  expect suggested(tab).size == 10
+}
+
+test "other suggestions can be tried, and hidden" {
+  tab = open_tab("/")
+  tab.click("Meanders")
+  first = suggested(tab)
+  tab.click("Try others")
+  expect suggested(tab) != first and board(tab) == samarkand
+  tab.click("Show them on the grid")
+  expect tab.count(css("#board .suggested")) == 0
+}
+
+test "suggestions go around gaps that are protected" {
+  tab = open_tab("/")
+  expect suggested(tab).has((16, 0))
+  tab.click("Protect")
+  drag(tab, (16, 0), (16, 2))
+  expect [0, 1, 2].all(y => not suggested(tab).has((16, y))) and suggested(tab).has((14, 0))
+}
+
+test "only strokes that may stretch do so" {
+  tab = open_tab("/")
+  tab.click("Stretch")
+  dab(tab, 22, 6)
+  expect not suggested(tab).has((9, 8)) and not suggested(tab).has((13, 8))
+  dab(tab, 0, 6)
+  expect suggested(tab).is_empty()
+  tab.click("Let every stroke stretch")
+  expect suggested(tab).size == 64
+}
