@@ -72,3 +72,9 @@ test "a stroke on the lattice fills any open panel" (x: u8, y: u8, style: Style)
   panel.put(at(x % 5 * 2, y % 4 * 2), drawn("+.. ... ...").at(at(0, 0)))
   expect Review.of(Plan.of(Design { panel }, style, 0).filled).passes()
 }
+
+test "the four copies of a cell have one extension between them" {
+  design = rosette_of(lettering.set("سمرقند", has_dots: true))
+  roots = Plan.of(design, each(Style.all), 0).extensions.flat_map(it => design.copies(it.root))
+  expect Set.of(roots).size == roots.size
+}

@@ -11,7 +11,7 @@ import ./panel { Cell, Direction, Spot }
 // close to other ink. `stride` is how many moves it makes before the next stroke has a turn.
 pub table Style | label: Str   | straightness: F64 | snugness: F64 | stride: Int {
   long_lines    | "Long lines" | 3.0               | 1.0           | 1000
-  shared        | "Shared out" | 1.0               | 1.5           | 1
+  shared        | "Shared out" | 2.5 | 1.0           | 1
   meanders      | "Meanders"   | -1.0              | 1.5           | 3
 }
 
@@ -55,6 +55,9 @@ fn Search.roots(edit self) -> List<Head> {
   var roots = List<Head>()
   for spot in @design.panel.spots() {
     if not growth.can_sprout(@design.panel.at(spot)) { continue }
+
+    // The copies of a cell grow together, so only the first of them gets a head.
+    if @design.copies(spot).any(other => (other.y, other.x) < (spot.y, spot.x)) { continue }
     behind = Direction.all.filter(direction => @design.panel.is_ink(spot.step(direction)))
     facing: Direction? = if behind is [only] { only.turned(2) } else { none }
     roots.push(Head { spot, facing, extension: @extensions.size })
