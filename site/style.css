@@ -158,3 +158,7 @@
 .key-fixed .swatch { background: var(--navy) }
 .key-protected .swatch { background: radial-gradient(var(--gold) 25%, var(--cobalt) 30%) }
 .key-suggested .swatch { background: color-mix(in srgb, var(--turquoise) 55%, var(--brick)) }
+
+.turning { width: 32rem }
+.turning .picture { height: min(24rem, 45dvh) }
+.pivot { fill: var(--red) }

@@ -11,7 +11,7 @@ import ./panel { Cell, Direction, Spot }
 // close to other ink. `stride` is how many moves it makes before the next stroke has a turn.
 pub table Style | label: Str   | straightness: F64 | snugness: F64 | stride: Int {
   long_lines    | "Long lines" | 3.0               | 1.0           | 1000
-  shared        | "Shared out" | 2.5 | 1.0           | 1
+  shared        | "Shared out" | 2.5               | 1.0           | 1
   meanders      | "Meanders"   | -1.0              | 1.5           | 3
 }
 

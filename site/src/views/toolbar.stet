@@ -1,6 +1,9 @@
 import icons { Icon }
 import ../rules/brush { Tool }
+import ../rules/design { Design }
 import ../workbench
+import ./frame { FrameMenu }
+import ./turn_dialog { TurnDialog }
 
 pub view Toolbar() {
   <div class="toolbar">
@@ -31,8 +34,38 @@ pub view Toolbar() {
         <Icon name={icons.redo_2}/>
       </button>
     </div>
+    <Arranging/>
   </div>
   <p id="tool-hint" class="hint">{hint(workbench.tool)}</p>
+}
+
+view Arranging() {
+  var is_turning = false
+
+  <div class="row end">
+    <FrameMenu/>
+    <button
+      class="ghost icon"
+      aria-label="Rotate"
+      data-tip="Rotate a quarter turn"
+      on.click={workbench.change_to(workbench.settled.turned())}
+    >
+      <Icon name={icons.rotate_cw}/>
+    </button>
+    if workbench.settled.is_fourfold {
+      <button
+        data-tip="For now, each change is made to all four"
+        on.click={workbench.change_to(Design { panel: workbench.settled.panel })}
+      >
+        <Icon name={icons.unlink}/>"Unlink the copies"
+      </button>
+    } else {
+      <button disabled={workbench.settled.panel.ink().is_empty()} on.click={@is_turning = true}>
+        <Icon name={icons.fan}/>"Turn four times"
+      </button>
+    }
+  </div>
+  if @is_turning { <TurnDialog on.close={@is_turning = false}/> }
 }
 
 view ToolButton(tool: Tool?, label: Str, children: view()) {

@@ -1,0 +1,69 @@
+import test_tabs { css, open_tab }
+import ../helpers { board, dab, samarkand, size, spots }
+
+with test_tabs
+
+// The rows after a quarter turn clockwise: each column, read from the bottom up.
+fn clockwise(rows: [Text]) -> List<Text> {
+  List.filled_by(rows[0].size, x => rows.reversed().map(row => "{row[x..x + 1]}").join(""))
+}
+
+test "Rotate turns the panel clockwise" {
+  tab = open_tab("/")
+  tab.click("Rotate")
+  expect board(tab)[0] == "..+.+...." and board(tab) == clockwise(samarkand)
+  expect tab.is_visible("9 × 23")
+}
+
+test "edges move out and in, but never through the lettering" {
+  tab = open_tab("/")
+  tab.click("23 × 9")
+  expect tab.is_disabled("Top edge in") and tab.is_disabled("Trim to the lettering")
+  for button in ["Top edge out", "Top edge out", "Top edge in", "Right edge out"] {
+    tab.click(button)
+  }
+
+  expect board(tab) == [".".repeat(24)] + samarkand.map(row => "{row}.")
+  tab.click("Trim to the lettering")
+  expect board(tab) == samarkand
+}
+
+test "a turned word is what the preview showed, is the right way around, and can be filled" {
+  tab = open_tab("/")
+  tab.click("Turn four times")
+  expect tab.is_visible("31 × 31 cells. Suggestions, in turquoise, can fill all of it.")
+  previewed = spots(tab, "dialog .lettering")
+  tab.click("Turn it")
+  expect Set.of(previewed) == Set.of(spots(tab, "#board .fixed") + spots(tab, "#board .stretchy"))
+  expect board(tab)[26..].map(row => "{row[8..]}") == samarkand[4..]
+  tab.click(css(".suggestions .primary"))
+  expect tab.is_visible("This design passes") and board(tab) == clockwise(board(tab))
+}
+
+test "the center can be moved until the copies would overlap, and Cancel changes nothing" {
+  tab = open_tab("/")
+  tab.click("Turn four times")
+  tab.click("Center up")
+  expect size(tab, "dialog .picture") == (35 + 2, 35 + 2)
+  tab.click("Snug fit")
+  expect size(tab, "dialog .picture") == (31 + 2, 31 + 2)
+
+  // Two moves down, the next copy's meem would land on this one's dal.
+  tab.click("Center down")
+  expect tab.is_disabled("Center down")
+  tab.click("Cancel")
+  expect board(tab) == samarkand and tab.is_disabled("Undo")
+}
+
+test "the copies are painted together until they're unlinked" {
+  tab = open_tab("/")
+  tab.click("Turn four times")
+  tab.click("Turn it")
+  dab(tab, 0, 0)
+  corners = [(0, 0), (30, 0), (0, 30), (30, 30)]
+  expect corners.all(corner => spots(tab, "#board .fixed").has(corner))
+  tab.click("Unlink the copies")
+  tab.click("Erase")
+  dab(tab, 0, 0)
+  expect corners.count(corner => spots(tab, "#board .fixed").has(corner)) == 3
+}
