@@ -162,3 +162,12 @@
 .turning { width: 32rem }
 .turning .picture { height: min(24rem, 45dvh) }
 .pivot { fill: var(--red) }
+
+.wording { width: 38rem }
+.wording input[lang] { font-size: 1.5rem; height: auto }
+.samples { display: flex; flex-wrap: wrap; gap: 0.25rem }
+.samples [aria-pressed="true"] { background: var(--primary); color: var(--primary-foreground) }
+.letter-keys { display: grid; grid-template-columns: repeat(auto-fill, minmax(2.3rem, 1fr)); gap: 0.25rem }
+.letter-keys button { min-width: 0; padding: 0; font-size: 1.125rem }
+.proof { display: grid; place-items: center; height: 9rem; color: var(--muted-foreground) }
+.proof .picture { height: 9rem }

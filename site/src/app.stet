@@ -1,14 +1,13 @@
 import widgets/tooltips
 import ./views/board { Board }
 import ./views/findings { Findings }
+import ./views/masthead { Masthead }
 import ./views/suggestions { Suggestions }
 import ./views/toolbar { Toolbar }
 
 view Page() {
   <div class="app">
-    <header class="masthead">
-      <h1>"Square Kufic Workbench"</h1>
-    </header>
+    <Masthead/>
     <main class="bench">
       <section class="desk" aria-label="Drawing">
         <Toolbar/>

@@ -63,6 +63,9 @@ pub fn Letter.spelled(char: Char) -> Letter? {
   Letter.all.first_where(letter => letter.spellings.contains("{char}"))
 }
 
+// Every Arabic letter takes two bytes.
+pub fn Letter.written(self) -> Str { @spellings.first_bytes(2) }
+
 pub fn Letter.joins(self, next: Letter) -> Bool { @leading is not none and next != :hamza }
 
 pub fn Letter.shape(self, follows_join: Bool, joins_next: Bool) -> List<Text> {

@@ -41,12 +41,12 @@ test "what can't be set is refused with the reason" {
 }
 
 test "every letter can be set alone" {
-  expect Review.of(set(each(Letter.all).spellings.first_bytes(2), has_dots: true)).thick.is_empty()
+  expect Review.of(set(each(Letter.all).written(), has_dots: true)).thick.is_empty()
 }
 
 test "any two letters are one stroke just when they join, and never thick or touching" {
   (first, second) = (each(Letter.all), each(Letter.all))
-  word = "{first.spellings.first_bytes(2)}{second.spellings.first_bytes(2)}"
+  word = "{first.written()}{second.written()}"
   review = Review.of(set(word, has_dots: true))
   expect review.thick.is_empty() and review.joins.is_empty()
   stands_apart = "اأدذرزژوةء".contains(word.first_bytes(2)) or word.ends_with("ء")

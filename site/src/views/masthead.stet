@@ -1,0 +1,23 @@
+import icons { Icon }
+import ../rules/design { Design }
+import ../rules/panel { Panel }
+import ../workbench
+import ./word_dialog { WordDialog }
+
+pub view Masthead() {
+  var is_typing = false
+
+  <header class="masthead">
+    <h1>"Square Kufic Workbench"</h1>
+    <div class="row end">
+      <button on.click={@is_typing = true}><Icon name={icons.type}/>"Type a word"</button>
+      <button on.click={start_blank()}><Icon name={icons.grid_3x3}/>"Blank grid"</button>
+    </div>
+  </header>
+  if @is_typing { <WordDialog on.close={@is_typing = false}/> }
+}
+
+fn start_blank() {
+  workbench.change_to(Design { panel: Panel(19, 11) })
+  workbench.pick_up(:ink)
+}

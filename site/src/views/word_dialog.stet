@@ -1,0 +1,100 @@
+// Starts a design from a typed word, for the student to go on with by hand.
+import icons { Icon }
+import widgets/dialog
+import ../rules/alphabet { Letter }
+import ../rules/design { Design }
+import ../rules/lettering { Refusal }
+import ../rules/panel { Panel, max_side }
+import ../workbench
+import ./picture { Picture }
+
+table Sample | word: Str | meaning: Str {
+  peace      | "سلام"    | "Peace"
+  light      | "نور"     | "Light"
+  knowledge  | "علم"     | "Knowledge"
+  wisdom     | "حكمة"    | "Wisdom"
+  patience   | "صبر"     | "Patience"
+  life       | "حياة"    | "Life"
+  bukhara    | "بخارا"   | "Bukhara"
+  samarkand  | "سمرقند"  | "Samarkand"
+}
+
+type Setting = set(Panel) | refused(Refusal)
+
+pub view WordDialog(on.close) {
+  var text: Text = Sample.peace.word
+  var has_dots = true
+  live setting = try_setting(@text, @has_dots)
+
+  fn start() {
+    :set(panel) = @setting else return
+    workbench.change_to(Design { panel })
+    on.close()
+  }
+
+  <dialog.Dialog aria-label="Start from a word" class="wording" on.close={on.close()}>
+    <form on.submit={start()}>
+      <h2>"Start from a word"</h2>
+      <div class="samples" role="group" aria-label="Words to try">
+        for sample in Sample.all {
+          <button
+            type="button"
+            class="small"
+            aria-pressed={@text == sample.word}
+            on.click={@text = sample.word}
+          >
+            {sample.meaning}
+          </button>
+        }
+      </div>
+      <label>
+        "Word in Arabic"
+        <input dir="rtl" lang="ar" autocomplete="off" autofocus value={edit @text}/>
+      </label>
+      <Keys text={edit @text}/>
+      <div class="proof" role="status">
+        match @setting {
+          :set(panel) => <Picture panel={panel} role="img" aria-label="The word in square Kufic"/>
+          :refused(why) => <p>{explain(why)}</p>
+        }
+      </div>
+      <label><input type="checkbox" checked={edit @has_dots}/>"Draw the dots"</label>
+      <footer>
+        <button type="button" on.click={on.close()}>"Cancel"</button>
+        <button class="primary" disabled={@setting is not :set(_)}>"Start"</button>
+      </footer>
+    </form>
+  </dialog.Dialog>
+}
+
+// For those who have no Arabic keyboard.
+view Keys(edit text: Text) {
+  <div class="letter-keys" dir="rtl" role="group" aria-label="Letters">
+    for letter in Letter.all {
+      <button
+        type="button"
+        lang="ar"
+        data-tip={letter.name.replace("_", " ")}
+        on.click={@text.add(letter.written())}
+      >
+        {letter.written()}
+      </button>
+    }
+
+    <button type="button" aria-label="Delete the last letter" on.click={_ = @text.pop()}>
+      <Icon name={icons.delete}/>
+    </button>
+  </div>
+}
+
+fn try_setting(text: Str, has_dots: Bool) -> Setting {
+  :set(lettering.set(text, has_dots) catch why { return :refused(why) })
+}
+
+fn explain(why: Refusal) -> Text {
+  match why {
+    :no_letters => "Type a word, or pick its letters above."
+    :too_long => "That needs more than the widest panel, which is {max_side} cells."
+    :unknown(char) => "There's no shape for “{char}”. Use the letters above."
+  }
+}
