@@ -1,3 +1,4 @@
+import widgets/toasts
 import widgets/tooltips
 import ./views/board { Board }
 import ./views/findings { Findings }
@@ -18,6 +19,7 @@ view Page() {
         <Suggestions/>
       </aside>
     </main>
+    <toasts.ToastList/>
     <tooltips.Tooltips/>
   </div>
 }

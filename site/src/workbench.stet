@@ -1,4 +1,5 @@
 // The design that's open, its history, and the drag that's under way.
+import storage
 import extra/undo
 import ./rules/brush { Brush, Tool }
 import ./rules/design { Design }
@@ -16,11 +17,13 @@ var history = undo.History<Design>.new(max_steps: 100)
 // With no tool in hand, a drag moves the view.
 pub var tool: Tool? = :ink
 
-// The design as it was when the last change was finished.
-pub var settled = first_design()
-
 // The cells of the finding or suggestion that the student is pointing at in a list.
 pub var spotlight: List<Spot> = []
+
+live store = storage.slot("design", first_design(), on.outside_change: forget_history())
+
+// The design as it was when the last change was finished.
+pub live settled = @store.value
 
 pub live design = @drag?.draft else @settled
 pub live findings = Review.of(@design.panel)
@@ -40,17 +43,25 @@ pub fn change_to(take next: Design) {
   strokes.renumber(edit next.panel)
   if next == @settled { return }
   @history.record(@settled)
-  @settled = next
+  @store.set(next)
 }
 
 pub fn undo() {
   let_go()
-  @history.undo(edit @settled)
+  var next = copy @settled
+  if @history.undo(edit next) { @store.set(next) }
 }
 
 pub fn redo() {
   let_go()
-  @history.redo(edit @settled)
+  var next = copy @settled
+  if @history.redo(edit next) { @store.set(next) }
+}
+
+// Undoing past another tab's change would erase it.
+fn forget_history() {
+  let_go()
+  @history.clear()
 }
 
 // A drag or a spotlight would be out of date once the design changes under it.

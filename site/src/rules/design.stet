@@ -1,6 +1,9 @@
 // A design is what the student works on. Once it has been turned four times, whatever is done to
 // one copy of the word is done to all four.
+import json { Json }
 import ./panel { Direction, Panel, Side, Spot, min_side }
+import ./sketch
+import ./strokes
 import ./turning
 
 pub data Design { panel: Panel, is_fourfold: Bool = false }
@@ -67,4 +70,27 @@ fn reframed(panel: Panel, corner: Spot, width: Side, height: Side) -> Panel? {
     x: spot.x + corner.x,
     y: spot.y + corner.y,
   }))
+}
+
+// A design is saved as a sketch, with the number of the stroke that each cell of ink belongs to.
+pub data Saved is Json { rows: List<Text>, stroke_ids: List<Int>, is_fourfold: Bool = false }
+
+pub Design is StandIn {
+  fn stand_in(self) -> Saved {
+    stroke_ids = @panel.spots().filter_map(spot => @panel.at(spot).stroke?.id)
+    Saved { rows: sketch.write(@panel), stroke_ids, is_fourfold: @is_fourfold }
+  }
+
+  fn from_stand_in(take saved: Saved) -> Design? {
+    var panel = try sketch.read(saved.rows)
+    ink = panel.ink()
+    if ink.size != saved.stroke_ids.size { return none }
+    if saved.is_fourfold and not turning.is_fourfold(panel) { return none }
+    for i, spot in ink {
+      panel.put(spot, panel.at(spot).numbered(saved.stroke_ids[i]))
+    }
+
+    strokes.renumber(edit panel)
+    Design { panel, is_fourfold: saved.is_fourfold }
+  }
 }

@@ -33,3 +33,16 @@ test "trimming twice changes nothing more" (doodle: Doodle) {
   once = Design { panel: doodle.panel() }.trimmed()
   expect once.trimmed() == once
 }
+
+test "a saved design reads back" (doodle: Doodle) {
+  design = Design { panel: doodle.panel() }
+  expect json.try_decode<Design>(json.encode(design)) == design
+}
+
+test "a saved design that doesn't add up is refused" {
+  rows: List<Text> = ["x..", "...", "..."]
+  expect Design.from_stand_in(Saved { rows, stroke_ids: [Int.max_value()] })?.panel
+    == drawn("x.. ... ...")
+  expect Design.from_stand_in(Saved { rows, stroke_ids: [] }) is none
+  expect Design.from_stand_in(Saved { rows, stroke_ids: [0], is_fourfold: true }) is none
+}

@@ -37,6 +37,11 @@ pub fn Cell.is_ink(self) -> Bool { @stroke is not none }
 
 pub fn Cell.is_blank(self) -> Bool { @stroke is none and not @is_protected }
 
+// The same cell, as part of the stroke that has this number.
+pub fn Cell.numbered(self, id: Int) -> Cell {
+  Cell { ..self, stroke: @stroke.map(stroke => Stroke { ..stroke, id }) }
+}
+
 pub type Panel { pub readonly width: Side, pub readonly height: Side, rows: List<List<Cell>> }
   claim @rows.size == @height
   claim every row in @rows { row.size == @width }

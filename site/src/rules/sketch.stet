@@ -21,7 +21,7 @@ pub fn cell_for(mark: u8) -> Cell? {
 }
 
 fn mark_for(cell: Cell) -> u8 {
-  unnumbered = Cell { ..cell, stroke: cell.stroke.map(stroke => Stroke { ..stroke, id: 0 }) }
+  unnumbered = cell.numbered(0)
   symbol = Symbol.all.first_where(it => it.cell() == unnumbered) else panic("a cell has no symbol")
   symbol.mark
 }

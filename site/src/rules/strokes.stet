@@ -1,5 +1,5 @@
 // Finds which cells belong together.
-import ./panel { Cell, Panel, Spot, Stroke }
+import ./panel { Panel, Spot }
 
 // Sorts spots into patches. Two neighbors are in the same patch if `belong_together` says so.
 pub fn patches(spots: [Spot], belong_together: fn(Spot, Spot) -> Bool) -> List<List<Spot>> {
@@ -32,9 +32,6 @@ pub fn all(panel: Panel) -> List<List<Spot>> {
 // Numbers the strokes from 0, so that one that the eraser has cut in two becomes two strokes.
 pub fn renumber(edit panel: Panel) {
   for id, spots in all(panel) {
-    for spot in spots {
-      cell = panel.at(spot)
-      panel.put(spot, Cell { ..cell, stroke: cell.stroke.map(stroke => Stroke { ..stroke, id }) })
-    }
+    for spot in spots { panel.put(spot, panel.at(spot).numbered(id)) }
   }
 }

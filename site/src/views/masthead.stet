@@ -1,7 +1,9 @@
 import icons { Icon }
+import widgets/toasts
 import ../rules/design { Design }
 import ../rules/panel { Panel }
 import ../workbench
+import ./files { FileButtons }
 import ./word_dialog { WordDialog }
 
 pub view Masthead() {
@@ -12,6 +14,7 @@ pub view Masthead() {
     <div class="row end">
       <button on.click={@is_typing = true}><Icon name={icons.type}/>"Type a word"</button>
       <button on.click={start_blank()}><Icon name={icons.grid_3x3}/>"Blank grid"</button>
+      <FileButtons/>
     </div>
   </header>
   if @is_typing { <WordDialog on.close={@is_typing = false}/> }
@@ -20,4 +23,5 @@ pub view Masthead() {
 fn start_blank() {
   workbench.change_to(Design { panel: Panel(19, 11) })
   workbench.pick_up(:ink)
+  toasts.show("Here's a blank grid. Undo brings back your last design.")
 }

@@ -1,0 +1,58 @@
+import test_tabs { css, open_tab }
+import ../helpers { board, dab, drag, point, samarkand }
+
+with test_tabs
+
+test "a design lasts through a reload, with its accidental joins" {
+  tab = open_tab("/")
+  drag(tab, (20, 0), (20, 3))
+  tab.click("Stretch")
+  dab(tab, 20, 0)
+  before = board(tab)
+  tab.reload()
+  expect board(tab) == before and tab.is_visible("1 accidental join")
+}
+
+test "a saved file opens as it was, in another browser" {
+  tab = open_tab("/")
+  tab.click("Turn four times")
+  tab.click("Turn it")
+  tab.click("Save as a file")
+  other = open_tab("/", browser: "teacher")
+  other.add_file("mine.json", "application/json", tab.downloads()[0].body)
+  other.type(css("input[type=file]"), "mine.json")
+  expect board(other) == board(tab) and other.is_visible("Unlink the copies")
+}
+
+test "a file that isn't a design is refused" {
+  tab = open_tab("/")
+  tab.add_file("notes.json", "application/json", `{"rows":["x"]}`.bytes)
+  tab.type(css("input[type=file]"), "notes.json")
+  expect tab.is_visible("That file isn't a design from this workbench.") and board(tab) == samarkand
+}
+
+test "another tab's work isn't lost to this tab's Undo or its unfinished drag" {
+  (tab, other) = (open_tab("/"), open_tab("/"))
+  dab(tab, 12, 0)
+  point(tab, 16, 0)
+  tab.pointer_down()
+  other.click("Rotate")
+  tab.pointer_up()
+  expect board(tab) == board(other) and tab.is_visible("9 × 23") and tab.is_disabled("Undo")
+}
+
+test "damaged storage gives the first design" {
+  tab = open_tab("/")
+  tab.store(:local, "design", "nonsense")
+  tab.reload()
+  expect board(tab) == samarkand
+}
+
+test "work goes on when storage is full" {
+  tab = open_tab("/")
+  tab.set_storage_full(true)
+  tab.click("Rotate")
+  expect tab.is_visible("9 × 23")
+  tab.click("Undo")
+  expect board(tab) == samarkand
+}
