@@ -34,7 +34,10 @@
 
 .masthead h1 { margin: 0; font-size: 1.25rem }
 
-.bench { display: flex; min-height: 0 }
+.masthead [role="tablist"] { margin: 0; border: 0; box-shadow: none }
+
+.stage { height: 100%; margin: 0; padding: 0; overflow-y: auto }
+.bench { display: flex; height: 100% }
 
 .desk {
   display: flex;
@@ -171,3 +174,26 @@
 .letter-keys button { min-width: 0; padding: 0; font-size: 1.125rem }
 .proof { display: grid; place-items: center; height: 9rem; color: var(--muted-foreground) }
 .proof .picture { height: 9rem }
+
+/* The brick chart. */
+.chart { display: grid; grid-template-columns: minmax(0, 1fr); gap: 1rem; max-width: 56rem; margin: auto; padding: 1.5rem 1.25rem }
+.chart > *, .chart hgroup > * { margin: 0 }
+.chart > header { display: flex; align-items: start; justify-content: space-between; gap: 1rem }
+.chart h2 { font-size: 1.5rem }
+.chart .verdict { font-size: 1rem }
+
+.elevation { width: 100%; max-height: 44rem; border-radius: var(--radius); background: #fff; break-inside: avoid }
+.elevation .joints { stroke: #9aa3b2 }
+.elevation text { fill: #333; font-size: 0.55px; text-anchor: middle }
+
+.runs { display: flex; flex-wrap: wrap; gap: 2px; print-color-adjust: exact }
+.runs span { min-width: 1.4rem; background: var(--brick); color: #222; font-size: 0.8125rem; text-align: center }
+.runs .glazed { background: var(--cobalt); color: #fff; font-weight: 600 }
+
+@media print {
+  .masthead, .chart button { display: none }
+  .app, .stage { display: block; height: auto; overflow: visible }
+  .chart { display: block; padding: 0 }
+  .chart > * { margin-bottom: 0.75rem }
+  .chart h3 { break-after: avoid }
+}

@@ -1,6 +1,9 @@
+import widgets/tabs
 import widgets/toasts
 import widgets/tooltips
+import ./stage
 import ./views/board { Board }
+import ./views/chart { Chart }
 import ./views/findings { Findings }
 import ./views/masthead { Masthead }
 import ./views/suggestions { Suggestions }
@@ -9,17 +12,28 @@ import ./views/toolbar { Toolbar }
 view Page() {
   <div class="app">
     <Masthead/>
-    <main class="bench">
-      <section class="desk" aria-label="Drawing">
-        <Toolbar/>
-        <Board/>
-      </section>
-      <aside class="notes">
-        <Findings/>
-        <Suggestions/>
-      </aside>
+    <main>
+      <tabs.Panel id="stages" class="stage">
+        match stage.current {
+          :draw => <Bench/>
+          :chart => <Chart/>
+        }
+      </tabs.Panel>
     </main>
     <toasts.ToastList/>
     <tooltips.Tooltips/>
+  </div>
+}
+
+view Bench() {
+  <div class="bench">
+    <section class="desk" aria-label="Drawing">
+      <Toolbar/>
+      <Board/>
+    </section>
+    <aside class="notes">
+      <Findings/>
+      <Suggestions/>
+    </aside>
   </div>
 }

@@ -1,7 +1,9 @@
 import icons { Icon }
+import widgets/tabs
 import widgets/toasts
 import ../rules/design { Design }
 import ../rules/panel { Panel }
+import ../stage { Stage }
 import ../workbench
 import ./files { FileButtons }
 import ./word_dialog { WordDialog }
@@ -11,6 +13,15 @@ pub view Masthead() {
 
   <header class="masthead">
     <h1>"Square Kufic Workbench"</h1>
+    <tabs.Tabs
+      id="stages"
+      aria-label="Views"
+      items={Stage.all}
+      selected={stage.current}
+      on.select={stage.open(value)}
+    >
+      view label(item) { {item.label} }
+    </tabs.Tabs>
     <div class="row end">
       <button on.click={@is_typing = true}><Icon name={icons.type}/>"Type a word"</button>
       <button on.click={start_blank()}><Icon name={icons.grid_3x3}/>"Blank grid"</button>
@@ -23,5 +34,6 @@ pub view Masthead() {
 fn start_blank() {
   workbench.change_to(Design { panel: Panel(19, 11) })
   workbench.pick_up(:ink)
+  stage.open(:draw)
   toasts.show("Here's a blank grid. Undo brings back your last design.")
 }

@@ -5,6 +5,7 @@ import ../rules/alphabet { Letter }
 import ../rules/design { Design }
 import ../rules/lettering { Refusal }
 import ../rules/panel { Panel, max_side }
+import ../stage
 import ../workbench
 import ./picture { Picture }
 
@@ -29,6 +30,7 @@ pub view WordDialog(on.close) {
   fn start() {
     :set(panel) = @setting else return
     workbench.change_to(Design { panel })
+    stage.open(:draw)
     on.close()
   }
 

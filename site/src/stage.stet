@@ -1,0 +1,10 @@
+// Which of the page's tabs is open.
+
+pub table Stage | label: Str {
+  draw          | "Draw"
+  chart         | "Brick chart"
+}
+
+pub var current = Stage.draw
+
+pub fn open(chosen: Stage) { @current = chosen }
