@@ -175,6 +175,30 @@
 .proof { display: grid; place-items: center; height: 9rem; color: var(--muted-foreground) }
 .proof .picture { height: 9rem }
 
+/* The wall. */
+.wall { position: relative; height: 100% }
+.wall > svg { display: block; width: 100%; height: 100% }
+.mortar { fill: none; stroke: #0003; stroke-width: 0.08 }
+
+.wall-controls {
+  position: absolute;
+  inset: auto 1rem 1rem;
+  display: flex;
+  flex-wrap: wrap;
+  align-items: center;
+  justify-content: center;
+  gap: 0.5rem 1.25rem;
+  width: fit-content;
+  margin: auto;
+  padding: 0.75rem 1rem;
+  border-radius: calc(2 * var(--radius));
+  background: var(--background);
+  box-shadow: 0 0.25rem 1.5rem #0006;
+}
+
+.wall-controls > * { margin: 0 }
+.wall-controls [type="range"] { width: 7rem }
+
 /* The brick chart. */
 .chart { display: grid; grid-template-columns: minmax(0, 1fr); gap: 1rem; max-width: 56rem; margin: auto; padding: 1.5rem 1.25rem }
 .chart > *, .chart hgroup > * { margin: 0 }

@@ -8,6 +8,7 @@ import ./views/findings { Findings }
 import ./views/masthead { Masthead }
 import ./views/suggestions { Suggestions }
 import ./views/toolbar { Toolbar }
+import ./views/wall { Wall }
 
 view Page() {
   <div class="app">
@@ -16,6 +17,7 @@ view Page() {
       <tabs.Panel id="stages" class="stage">
         match stage.current {
           :draw => <Bench/>
+          :wall => <Wall/>
           :chart => <Chart/>
         }
       </tabs.Panel>

@@ -2,6 +2,7 @@
 
 pub table Stage | label: Str {
   draw          | "Draw"
+  wall          | "Wall"
   chart         | "Brick chart"
 }
 

@@ -89,7 +89,7 @@ pub view Board() {
         class="stretchy"
         d={shapes.cells_where(@panel, cell => cell.stroke?.may_stretch == true)}
       />
-      <path class="joints" d={shapes.joints(@panel)}/>
+      <path class="joints" d={shapes.grid(@panel.width, @panel.height)}/>
       <path
         class="protected"
         d={shapes.dots(@panel.spots().filter(spot => @panel.at(spot).is_protected))}

@@ -48,7 +48,7 @@ view Elevation(panel: Panel) {
     aria-label="The bricks, with numbered rows and columns"
   >
     <path class="lettering" d={shapes.cells(panel.ink())}/>
-    <path class="joints" d={shapes.joints(panel)}/>
+    <path class="joints" d={shapes.grid(panel.width, panel.height)}/>
     for number in 1..=panel.height {
       <text class="row-number" x="-0.7" y={F64(panel.height - number) + 0.7}>{number}</text>
     }

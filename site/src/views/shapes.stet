@@ -17,8 +17,8 @@ pub fn diamonds(blocks: [Spot], radius: F64) -> Text {
 }
 
 // The lines between the cells.
-pub fn joints(panel: Panel) -> Text {
-  across = List.filled_by(panel.height + 1, y => "M0 {y}h{panel.width}")
-  down = List.filled_by(panel.width + 1, x => "M{x} 0v{panel.height}")
+pub fn grid(width: Int, height: Int) -> Text {
+  across = List.filled_by(height + 1, y => "M0 {y}h{width}")
+  down = List.filled_by(width + 1, x => "M{x} 0v{height}")
   (across + down).join("")
 }
