@@ -99,6 +99,8 @@
 .notes h2 { margin: 0 0 0.5rem; font-size: 1.125rem }
 .notes details { margin: 0; padding: 0; border: 0 }
 
+.welcome { margin: 0; padding: 0.75rem; border-radius: var(--radius); background: var(--table); font-size: 0.875rem }
+
 .verdict { display: flex; align-items: center; gap: 0.5rem }
 .verdict.passes { color: light-dark(#0b7a5c, #57d6ad) }
 
@@ -161,6 +163,10 @@
 .key-fixed .swatch { background: var(--navy) }
 .key-protected .swatch { background: radial-gradient(var(--gold) 25%, var(--cobalt) 30%) }
 .key-suggested .swatch { background: color-mix(in srgb, var(--turquoise) 55%, var(--brick)) }
+
+.help { width: 38rem }
+.help h2 { outline: 0 }
+.help .shortcuts { display: block; columns: 14rem; column-gap: 2rem }
 
 .turning { width: 32rem }
 .turning .picture { height: min(24rem, 45dvh) }

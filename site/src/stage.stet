@@ -1,4 +1,5 @@
 // Which of the page's tabs is open.
+import ./workbench
 
 pub table Stage | label: Str {
   draw          | "Draw"
@@ -8,4 +9,7 @@ pub table Stage | label: Str {
 
 pub var current = Stage.draw
 
-pub fn open(chosen: Stage) { @current = chosen }
+pub fn open(chosen: Stage) {
+  workbench.let_go()
+  @current = chosen
+}

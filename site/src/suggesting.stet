@@ -19,6 +19,7 @@ pub live outcome = plans.accept(workbench.settled, @picked)
 pub live pockets_left = review.blocks(@outcome.panel, :pocket)
 
 pub fn choose(chosen: Style) {
+  workbench.let_go()
   @style = chosen
   @is_shown = true
 }
@@ -26,6 +27,7 @@ pub fn choose(chosen: Style) {
 pub fn show(is_wanted: Bool) { @is_shown = is_wanted }
 
 pub fn try_others() {
+  workbench.let_go()
   @round += 1
   @declined = []
   @is_shown = true

@@ -4,9 +4,15 @@ import extra/undo
 import ./rules/brush { Brush, Tool }
 import ./rules/design { Design }
 import ./rules/lettering
-import ./rules/panel { Spot }
+import ./rules/panel { Panel, Spot }
 import ./rules/review { Join, Review }
 import ./rules/strokes
+
+const first_design = Design { panel: samarkand() }
+
+fn samarkand() -> Panel {
+  lettering.set("سمرقند", has_dots: true) catch _ { panic("Samarkand can't be set") }
+}
 
 // A drag paints on a draft, so it can be dropped without a trace, or kept as one step of history.
 data Drag { brush: Brush, last: Spot, draft: Design }
@@ -20,22 +26,17 @@ pub var tool: Tool? = :ink
 // The cells of the finding or suggestion that the student is pointing at in a list.
 pub var spotlight: List<Spot> = []
 
-live store = storage.slot("design", first_design(), on.outside_change: forget_history())
+live store = storage.slot("design", first_design, on.outside_change: forget_history())
 
 // The design as it was when the last change was finished.
 pub live settled = @store.value
 
 pub live design = @drag?.draft else @settled
 pub live findings = Review.of(@design.panel)
+pub live is_first_design = @settled == first_design
 pub live is_dragging = @drag is not none
 pub live can_undo = @history.can_undo()
 pub live can_redo = @history.can_redo()
-
-fn first_design() -> Design {
-  Design {
-    panel: lettering.set("سمرقند", has_dots: true) catch _ { panic("Samarkand can't be set") },
-  }
-}
 
 // Makes this the design, as one step that can be undone.
 pub fn change_to(take next: Design) {
@@ -64,11 +65,13 @@ fn forget_history() {
   @history.clear()
 }
 
-// A drag or a spotlight would be out of date once the design changes under it.
-fn let_go() {
+// Gives up any drag and spotlight, which would be out of date once the design changed under them.
+pub fn let_go() {
   @drag = none
   @spotlight = []
 }
+
+pub fn rotate() { change_to(@settled.turned()) }
 
 pub fn shine_on(spots: [Spot]) { @spotlight = spots }
 
@@ -96,5 +99,3 @@ pub fn drag_to(spot: Spot) {
 }
 
 pub fn end_drag() { change_to(@drag?.draft else return) }
-
-pub fn cancel_drag() { @drag = none }

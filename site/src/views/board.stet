@@ -72,7 +72,7 @@ pub view Board() {
       on.pointerdown={press(event)}
       on.pointermove={move(event)}
       on.pointerup={if event.id == @pointer { workbench.end_drag() }}
-      on.pointercancel={if event.id == @pointer { workbench.cancel_drag() }}
+      on.pointercancel={if event.id == @pointer { workbench.let_go() }}
       on.dblclick={if workbench.tool is not none { event.stop_propagation() }}
       on.keydown={use_key(event)}
     >

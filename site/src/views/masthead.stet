@@ -1,6 +1,7 @@
 import icons { Icon }
 import widgets/tabs
 import widgets/toasts
+import ../commands
 import ../rules/design { Design }
 import ../rules/panel { Panel }
 import ../stage { Stage }
@@ -26,6 +27,14 @@ pub view Masthead() {
       <button on.click={@is_typing = true}><Icon name={icons.type}/>"Type a word"</button>
       <button on.click={start_blank()}><Icon name={icons.grid_3x3}/>"Blank grid"</button>
       <FileButtons/>
+      <button
+        class="ghost icon"
+        aria-label="Help"
+        data-tip="Help"
+        on.click={commands.show_help(true)}
+      >
+        <Icon name={icons.circle_question_mark}/>
+      </button>
     </div>
   </header>
   if @is_typing { <WordDialog on.close={@is_typing = false}/> }

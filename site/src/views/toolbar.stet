@@ -48,7 +48,7 @@ view Arranging() {
       class="ghost icon"
       aria-label="Rotate"
       data-tip="Rotate a quarter turn"
-      on.click={workbench.change_to(workbench.settled.turned())}
+      on.click={workbench.rotate()}
     >
       <Icon name={icons.rotate_cw}/>
     </button>

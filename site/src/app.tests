@@ -1,0 +1,51 @@
+import test_tabs { css, open_tab }
+import ./helpers { board, dab, point, samarkand }
+
+with test_tabs
+
+test "shortcuts accept, undo, redo and pick a tool" {
+  tab = open_tab("/")
+  expect tab.count(css(".welcome")) == 1
+  tab.press("a")
+  expect tab.is_visible("This design passes") and tab.count(css(".welcome")) == 0
+  tab.press("ctrl+z")
+  expect board(tab) == samarkand
+  tab.press("ctrl+shift+z")
+  expect tab.is_visible("This design passes")
+  tab.press("e")
+  expect tab.attribute("Erase", "aria-pressed") == "true"
+}
+
+test "a drag that's interrupted leaves no ink, and the next one works" {
+  tab = open_tab("/")
+  point(tab, 12, 0)
+  tab.pointer_down()
+  point(tab, 14, 0)
+  expect board(tab)[0] == "......X.X...xxx........"
+  tab.press(each("escape", "ctrl+z"))
+  point(tab, 16, 0)
+  tab.pointer_up()
+  expect board(tab) == samarkand
+  dab(tab, 12, 0)
+  expect board(tab)[0] == "......X.X...x.........."
+}
+
+test "printing from the grid prints the chart, and gives up a drag" {
+  tab = open_tab("/")
+  point(tab, 12, 0)
+  tab.pointer_down()
+  tab.press("ctrl+p")
+  tab.pointer_up()
+  expect tab.is_visible("Glazed bricks")
+  tab.click("Draw")
+  dab(tab, 14, 0)
+  expect board(tab)[0] == "......X.X.....x........"
+}
+
+test "help opens and closes, and keys in a dialog don't edit the design" {
+  tab = open_tab("/")
+  tab.click("Help")
+  tab.press("r")
+  tab.click("Close")
+  expect board(tab) == samarkand and tab.count(css("dialog")) == 0
+}

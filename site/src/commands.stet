@@ -1,0 +1,50 @@
+// The keyboard's shortcuts.
+import widgets/shortcuts { Command }
+import ./rules/brush { Tool }
+import ./stage
+import ./suggesting
+import ./workbench
+
+pub type Action = use_tool(Tool?) | undo | redo | rotate | accept | drop_drag | print | help
+
+pub const all: List<Command<Action>> = [
+  Command { id: :use_tool(:ink), label: "Ink", keys: "i" },
+  Command { id: :use_tool(:erase), label: "Erase", keys: "e" },
+  Command { id: :use_tool(:protect), label: "Protect", keys: "p" },
+  Command { id: :use_tool(:stretch), label: "Stretch", keys: "s" },
+  Command { id: :use_tool(none), label: "Move", keys: "m" },
+  Command { id: :rotate, label: "Rotate", keys: "r" },
+  Command { id: :accept, label: "Accept the suggestions", keys: "a" },
+  Command { id: :drop_drag, label: "Give up a drag", keys: "escape" },
+  Command { id: :undo, label: "Undo", keys: "mod+z" },
+  Command { id: :redo, label: "Redo", keys: "mod+shift+z" },
+  Command { id: :print, label: "Print the chart", keys: "mod+p" },
+  Command { id: :help, label: "Help", keys: "?" },
+]
+
+var listener = shortcuts.Listener()
+
+pub var is_help_open = false
+
+pub fn show_help(is_wanted: Bool) { @is_help_open = is_wanted }
+
+pub fn press(event: KeyEvent) {
+  match @listener.press(event, all) else return {
+    :use_tool(tool) => workbench.pick_up(tool)
+    :undo => workbench.undo()
+    :redo => workbench.redo()
+    :rotate => workbench.rotate()
+    :accept => suggesting.accept()
+    :drop_drag => workbench.let_go()
+    :print => print_chart()
+    :help => @is_help_open = true
+  }
+}
+
+action print_chart() {
+  skip if running
+
+  stage.open(:chart)
+  await next_draw()
+  Window.print()
+}
