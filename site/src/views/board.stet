@@ -10,6 +10,7 @@ import ./shapes
 import ./words
 
 pub view Board() {
+  // The pointer that began the latest drag, or none if the keys did.
   var pointer: Int? = none
   var aim = Spot { x: 0, y: 0 }
   live panel = workbench.design.panel
@@ -31,24 +32,32 @@ pub view Board() {
     workbench.drag_to(spot)
   }
 
-  // Space uses the tool, and Shift drags it along with the cursor.
+  // Space uses the tool, and the arrows drag it for as long as Shift is held.
   fn use_key(event: KeyEvent) {
-    if workbench.tool is none or workbench.is_dragging or event.ctrl or event.meta or event.alt {
-      return
-    }
-
-    from = copy @cursor
+    is_busy = workbench.is_dragging and @pointer is not none
+    if workbench.tool is none or is_busy or event.ctrl or event.meta or event.alt { return }
     if arrow(event.key) is some(direction) {
-      @aim = nearest_inside(@panel, from.step(direction))
-      if event.shift { use_tool(from, @cursor) }
+      if event.shift { press_by_key() } else { lift_by_key() }
+      @aim = nearest_inside(@panel, @cursor.step(direction))
+      workbench.drag_to(@cursor)
     } else if event.key == " " or event.key == "Enter" {
-      use_tool(from, from)
+      press_by_key()
+      lift_by_key()
     } else {
       return
     }
 
     event.prevent_default()
     event.stop_propagation()
+  }
+
+  fn press_by_key() {
+    @pointer = none
+    if not workbench.is_dragging { workbench.begin_drag(@cursor) }
+  }
+
+  fn lift_by_key() {
+    if @pointer is none { workbench.end_drag() }
   }
 
   <Zoomable
@@ -75,6 +84,8 @@ pub view Board() {
       on.pointercancel={if event.id == @pointer { workbench.let_go() }}
       on.dblclick={if workbench.tool is not none { event.stop_propagation() }}
       on.keydown={use_key(event)}
+      on.keyup={if event.key == "Shift" { lift_by_key() }}
+      on.blur={lift_by_key()}
     >
       <rect class="ground" width={@panel.width} height={@panel.height}/>
       <path class="nodes" d={shapes.dots(nodes(workbench.settled.panel))}/>
@@ -121,12 +132,6 @@ view Faults() {
       r="0.42"
     />
   }
-}
-
-fn use_tool(from: Spot, to: Spot) {
-  workbench.begin_drag(from)
-  workbench.drag_to(to)
-  workbench.end_drag()
 }
 
 // It may be beyond the edge, during a drag.

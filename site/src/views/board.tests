@@ -70,3 +70,15 @@ test "the keys move a cursor and paint" {
   for key in ["left", "space", "right", "right", "shift+down", "shift+down"] { tab.press(key) }
   expect board(tab)[..3].map(row => "{row[..4]}") == ["x.x.", "..x.", "..x."]
 }
+
+test "a drag by the keys lasts while Shift is held, so it protects every cell on its way" {
+  tab = open_tab("/")
+  tab.click("Protect")
+  tab.focus(css("#board"))
+  tab.key_down("shift")
+  for _ in 0..3 { tab.press("right") }
+  tab.key_up("shift")
+  expect board(tab)[0] == "oooo..X.X.............."
+  tab.click("Undo")
+  expect board(tab) == samarkand
+}
