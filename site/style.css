@@ -54,7 +54,8 @@
 .hint, .readout { margin: 0; color: var(--muted-foreground); font-size: 0.875rem }
 .hint { padding: 0.5rem 0 }
 
-.easel { flex: 1; min-height: 0; container-type: size }
+/* The zoom buttons sit in the padding, which overlaps the footer, so they never cover a cell. */
+.easel { flex: 1; min-height: 0; margin-bottom: -2.5rem; padding-bottom: 3rem; container-type: size }
 
 /* The pointer's place is scaled by the drawing's size, so the drawing has to fill its element. */
 .board {
@@ -154,7 +155,7 @@
 .lettering { fill: var(--cobalt) }
 .added { fill: var(--turquoise) }
 
-.desk-foot { display: flex; flex-wrap: wrap; justify-content: space-between; gap: 0.25rem 1rem; padding-top: 0.5rem }
+.desk-foot { display: flex; flex-wrap: wrap; justify-content: space-between; align-items: center; gap: 0.25rem 1rem; min-height: 2.5rem; padding-right: 8rem }
 
 .legend { display: flex; flex-wrap: wrap; gap: 0.25rem 1rem; margin: 0; padding: 0; font-size: 0.875rem }
 .legend li { display: flex; align-items: center; gap: 0.375rem; margin: 0 }
@@ -219,6 +220,24 @@
 .runs { display: flex; flex-wrap: wrap; gap: 2px; print-color-adjust: exact }
 .runs span { min-width: 1.4rem; background: var(--brick); color: #222; font-size: 0.8125rem; text-align: center }
 .runs .glazed { background: var(--cobalt); color: #fff; font-weight: 600 }
+
+/* On a narrow screen the notes go under the grid, and the whole page scrolls. */
+@media screen and (max-width: 56rem) {
+  .masthead { padding-inline: 0.75rem }
+  .bench { flex-direction: column; height: auto }
+  .desk { padding-inline: 0.5rem }
+  .easel { flex: none; height: min(100vw * var(--shape) + 6rem, 75dvh) }
+  .notes { flex: none; border-left: 0 }
+}
+
+@media screen and (max-width: 34rem) {
+  .masthead h1 { flex: 1; font-size: 1.05rem }
+  .masthead .row { --gap: 0.25rem; width: 100%; order: 1 }
+  .toolbar { gap: 0.5rem 0 }
+  .toolbar .segmented { width: 100% }
+  .toolbar .segmented button { flex: 1; flex-direction: column; gap: 0; height: auto; padding: 0.25rem }
+  .readout { display: none }
+}
 
 @media print {
   .masthead, .chart button { display: none }

@@ -49,3 +49,16 @@ test "help opens and closes, and keys in a dialog don't edit the design" {
   tab.click("Close")
   expect board(tab) == samarkand and tab.count(css("dialog")) == 0
 }
+
+test "every tab and dialog fits a phone" {
+  tab = open_tab("/")
+  tab.resize(360, 740)
+  for button in ["Turn four times", "Turn it", "Wall", "Brick chart", "Type a word", "Start"] {
+    tab.click(button)
+    expect ["html", ".stage", "dialog"].all(
+      part => tab.count(css(part)) == 0 or not tab.overflows_horizontally(css(part))
+    )
+  }
+
+  expect not tab.bounding_box(css("#board")).overlaps(tab.bounding_box("Zoom in"))
+}

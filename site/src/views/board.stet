@@ -65,6 +65,7 @@ pub view Board() {
     fills={true}
     most={6.0}
     class="easel"
+    style.--shape={F64(@panel.height) / F64(@panel.width)}
     key={(@panel.width, @panel.height)}
   >
     <svg
