@@ -1,6 +1,6 @@
 // A plan is a set of suggested extensions: the best of several tries, once `growth` has passed it.
 import ./design { Design }
-import ./growth
+import ./growth { Advance }
 import ./lattice { Lattice }
 import ./panel { Panel, Spot }
 import ./review
@@ -41,7 +41,8 @@ pub fn Plan.of(design: Design, style: Style, round: u32) -> Plan {
 
 fn try_once(design: Design, style: Style, nodes: Lattice?, seed: u64) -> Plan {
   found = search.attempt(design, style, nodes, seed)
-  extensions = found.extensions.filter(extension => fills_a_pocket(design.panel, extension))
+  pruned = found.extensions.map(extension => without_stubs(design.panel, extension))
+  extensions = pruned.filter(extension => not extension.advances.is_empty())
   filled = accept(design, extensions).panel
   Plan {
     style,
@@ -52,9 +53,21 @@ fn try_once(design: Design, style: Style, nodes: Lattice?, seed: u64) -> Plan {
   }
 }
 
-// An advance always has an empty block ahead of it, unless it has come to the edge.
-fn fills_a_pocket(panel: Panel, extension: Extension) -> Bool {
-  extension.advances.any(advance => panel.has(advance.to().step(advance.direction)))
+// An advance always fills a pocket, unless it comes to the edge. There it's kept only if it
+// finishes a line or more grows from it, since by itself it would look like one more tooth.
+fn without_stubs(panel: Panel, extension: Extension) -> Extension {
+  all = Set.of(extension.advances)
+  var kept = List<Advance>(), stems = Set<Spot>()
+  for _, advance in reverse extension.advances {
+    fills_pocket = panel.has(advance.to().step(advance.direction))
+    finishes_line = all.has(Advance { ..advance, from: advance.from.step(advance.direction, -1) })
+    if fills_pocket or finishes_line or stems.has(advance.to()) {
+      kept.push(advance)
+      stems.add(advance.from)
+    }
+  }
+
+  Extension { ..extension, advances: kept.reversed() }
 }
 
 // The extensions of a plan don't depend on one another, so any of them can be accepted alone.

@@ -78,3 +78,8 @@ test "the four copies of a cell have one extension between them" {
   roots = Plan.of(design, each(Style.all), 0).extensions.flat_map(it => design.copies(it.root))
   expect Set.of(roots).size == roots.size
 }
+
+test "no stub is put on the edge, where it would fill nothing" {
+  plan = Plan.of(Design { panel: drawn("....... .##+... .......") }, each(Style.all), 0)
+  expect plan.filled.ink().all(spot => spot.y == 1 or spot.x >= 5)
+}
