@@ -62,3 +62,22 @@ test "every tab and dialog fits a phone" {
 
   expect not tab.bounding_box(css("#board")).overlaps(tab.bounding_box("Zoom in"))
 }
+
+test "the largest panel can be painted and filled" {
+  set_time_limit(120s)
+  tab = open_tab("/")
+  tab.click("Type a word")
+  tab.type("Word in Arabic", "سمرقند سمرقند سر")
+  tab.click("Start")
+  tab.click("Turn four times")
+  tab.click("Turn it")
+  expect tab.is_visible("63 × 63")
+  point(tab, 30, 30)
+  tab.pointer_down()
+  for y in 20..30 { point(tab, 30, 49 - y) }
+  tab.pointer_up()
+  tab.click("Unlink the copies")
+  tab.click("Try others")
+  tab.click(css(".suggestions .primary"))
+  expect tab.is_visible("This design passes")
+}

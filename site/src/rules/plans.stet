@@ -15,7 +15,7 @@ pub data Plan {
 }
 
 // How many cells the tries for one plan may cover in all, so that a large panel stays quick.
-const effort = 4000
+const effort = 12_000
 
 // The same design, style and round always give the same plan.
 pub fn Plan.of(design: Design, style: Style, round: u32) -> Plan {
