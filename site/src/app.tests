@@ -81,3 +81,10 @@ test "the largest panel can be painted and filled" {
   tab.click(css(".suggestions .primary"))
   expect tab.is_visible("This design passes")
 }
+
+test "nothing that's clicked or typed at random makes the page panic" {
+  set_time_limit(120s)
+  tab = open_tab("/")
+  tab.run_random_steps(120)
+  expect tab.is_visible("Square Kufic Workbench")
+}

@@ -34,7 +34,7 @@ pub fn press(event: KeyEvent) {
     :undo => workbench.undo()
     :redo => workbench.redo()
     :rotate => workbench.rotate()
-    :accept => suggesting.accept()
+    :accept => if not event.repeat { suggesting.accept() }
     :drop_drag => workbench.let_go()
     :print => print_chart()
     :help => @is_help_open = true

@@ -17,7 +17,8 @@ pub view Board() {
   live cursor = nearest_inside(@panel, @aim)
 
   fn press(event: PointerEvent) {
-    if workbench.tool is none or event.button != 0 { return }
+    // On a Mac, Ctrl makes a right click, whose release the page never hears.
+    if workbench.tool is none or event.button != 0 or event.ctrl { return }
     event.stop_propagation()
     if workbench.is_dragging { return }
     @pointer = event.id

@@ -86,7 +86,7 @@ view JoinRow(join: Join) {
       <button
         class="small"
         aria-label="Keep the join at {@place}"
-        on.click={workbench.keep_join(join)}
+        on.click={if event.click_count <= 1 { workbench.keep_join(join) }}
       >
         "Keep"
       </button>

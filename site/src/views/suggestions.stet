@@ -75,7 +75,12 @@ view Picks() {
     }
   </p>
   <div class="row">
-    <button class="primary" disabled={@count == 0} on.click={suggesting.accept()}>
+    // The second half of a double click would accept the next plan, which nobody has seen.
+    <button
+      class="primary"
+      disabled={@count == 0}
+      on.click={if event.click_count <= 1 { suggesting.accept() }}
+    >
       "Accept {@count.with_noun("extension", "extensions")}"
     </button>
     <button on.click={suggesting.try_others()}><Icon name={icons.shuffle}/>"Try others"</button>

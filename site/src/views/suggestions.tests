@@ -80,3 +80,11 @@ test "only strokes that may stretch do so" {
   tab.click("Let every stroke stretch")
   expect suggested(tab).size == 64
 }
+
+test "a double click doesn't go on to accept what was unticked" {
+  tab = open_tab("/")
+  tab.click("Rotate")
+  tab.click(css(".extensions li:last-child input"))
+  tab.double_click(css(".suggestions .primary"))
+  expect tab.is_visible("1 empty pocket")
+}

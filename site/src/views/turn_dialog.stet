@@ -14,7 +14,7 @@ pub view TurnDialog(on.close) {
   var moved: Center? = none
   live word = workbench.settled.trimmed().panel
   live snug = turning.snug_center(@word)
-  live center = if @moved is some(chosen) { chosen } else { @snug }
+  live center = if turned_around(@word, @moved) is none { @snug } else { @moved }
   live whole = turned_around(@word, @center)
 
   <dialog.Dialog aria-label="Turn four times" class="turning" on.close={on.close()}>
