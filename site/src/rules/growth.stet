@@ -36,13 +36,13 @@ pub fn Advance.to(self) -> Spot { @from.step(@direction) }
 // Makes the advances in order. It's none if any of them isn't allowed.
 pub fn extended(panel: Panel, advances: [Advance]) -> Panel? {
   claim if result is some(grown) { is_fair(panel, grown) }
-  claim if result is some(grown) { stretches_by_leave(panel, grown) }
+  claim if result is some(grown) { grows_where_allowed(panel, grown) }
   claim if result is some(grown) { adds_no_fault(panel, grown) }
 
   var grown = copy panel
   for advance in advances {
     invariant is_fair(panel, grown)
-    invariant stretches_by_leave(panel, grown)
+    invariant grows_where_allowed(panel, grown)
     invariant adds_no_fault(panel, grown)
 
     if not can_advance(grown, advance.from, advance.direction) { return none }
@@ -50,14 +50,14 @@ pub fn extended(panel: Panel, advances: [Advance]) -> Panel? {
     grown.put(advance.to(), grown.at(advance.from))
     proof leaf_is_fair(before, grown, advance.from, advance.to())
     proof fair_twice(panel, before, grown)
-    proof leaf_has_leave(panel, before, grown, advance.from, advance.to())
+    proof leaf_is_allowed(panel, before, grown, advance.from, advance.to())
     proof leaf_adds_no_fault(panel, before, grown, advance.from, advance.to())
   }
 
   grown
 }
 
-spec fn is_fair(before: Panel, after: Panel) -> Bool {
+pub spec fn is_fair(before: Panel, after: Panel) -> Bool {
   only_fills_blanks(before, after)
     and joins_nothing(before, after)
     and closes_no_loop(before, after)
@@ -91,7 +91,7 @@ spec fn closes_no_loop(before: Panel, after: Panel) -> Bool {
 }
 
 // New ink lies only against its own stroke, where that may stretch and isn't protected.
-spec fn stretches_by_leave(before: Panel, after: Panel) -> Bool {
+pub spec fn grows_where_allowed(before: Panel, after: Panel) -> Bool {
   every added: Spot {
     every other: Spot {
       if after.is_ink(added)
@@ -105,7 +105,7 @@ spec fn stretches_by_leave(before: Panel, after: Panel) -> Bool {
   }
 }
 
-spec fn adds_no_fault(before: Panel, after: Panel) -> Bool {
+pub spec fn adds_no_fault(before: Panel, after: Panel) -> Bool {
   every block: Spot {
     if review.has_block(before, block) { is_no_worse(before, after, block) }
   }

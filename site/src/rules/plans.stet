@@ -72,6 +72,10 @@ fn without_stubs(panel: Panel, extension: Extension) -> Extension {
 
 // The extensions of a plan don't depend on one another, so any of them can be accepted alone.
 pub fn accept(design: Design, extensions: [Extension]) -> Design {
+  claim growth.is_fair(design.panel, result.panel)
+  claim growth.grows_where_allowed(design.panel, result.panel)
+  claim growth.adds_no_fault(design.panel, result.panel)
+
   advances = extensions.flat_map(extension => extension.advances)
   panel = growth.extended(design.panel, advances) else panic("an extension isn't allowed")
   Design { ..design, panel }

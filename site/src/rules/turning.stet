@@ -1,4 +1,4 @@
-// Turns lettering. Nothing here, or anywhere else, can mirror it.
+// Turns lettering by quarter turns, which never mirror it.
 import ./lattice { Lattice }
 import ./panel { Cell, Panel, Side, Spot, Stroke, max_side }
 

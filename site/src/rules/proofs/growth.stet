@@ -113,10 +113,10 @@ proof fn fair_twice(first: Panel, second: Panel, third: Panel) {
   claim is_fair(first, third)
 }
 
-proof fn leaf_has_leave(first: Panel, before: Panel, after: Panel, stem: Spot, leaf: Spot) {
-  require stretches_by_leave(first, before) and adds_leaf(before, after, stem, leaf)
+proof fn leaf_is_allowed(first: Panel, before: Panel, after: Panel, stem: Spot, leaf: Spot) {
+  require grows_where_allowed(first, before) and adds_leaf(before, after, stem, leaf)
   require can_sprout(before.at(stem)) and after.at(leaf) == before.at(stem)
-  claim stretches_by_leave(first, after)
+  claim grows_where_allowed(first, after)
 }
 
 proof fn leaf_adds_no_fault(first: Panel, before: Panel, after: Panel, stem: Spot, leaf: Spot) {
