@@ -55,7 +55,13 @@
 .hint { padding: 0.5rem 0 }
 
 /* The zoom buttons sit in the padding, which overlaps the footer, so they never cover a cell. */
-.easel { flex: 1; min-height: 0; margin-bottom: -2.5rem; padding-bottom: 3rem; container-type: size }
+.easel {
+  flex: 1;
+  min-height: 0;
+  margin-bottom: -2.5rem;
+  padding-bottom: 3rem;
+  container-type: size;
+}
 
 /* The pointer's place is scaled by the drawing's size, so the drawing has to fill its element. */
 .board {
@@ -100,7 +106,13 @@
 .notes h2 { margin: 0 0 0.5rem; font-size: 1.125rem }
 .notes details { margin: 0; padding: 0; border: 0 }
 
-.welcome { margin: 0; padding: 0.75rem; border-radius: var(--radius); background: var(--table); font-size: 0.875rem }
+.welcome {
+  margin: 0;
+  padding: 0.75rem;
+  border-radius: var(--radius);
+  background: var(--table);
+  font-size: 0.875rem;
+}
 
 .verdict { display: flex; align-items: center; gap: 0.5rem }
 .verdict.passes { color: light-dark(#0b7a5c, #57d6ad) }
@@ -155,9 +167,25 @@
 .lettering { fill: var(--cobalt) }
 .added { fill: var(--turquoise) }
 
-.desk-foot { display: flex; flex-wrap: wrap; justify-content: space-between; align-items: center; gap: 0.25rem 1rem; min-height: 2.5rem; padding-right: 8rem }
+.desk-foot {
+  display: flex;
+  flex-wrap: wrap;
+  justify-content: space-between;
+  align-items: center;
+  gap: 0.25rem 1rem;
+  min-height: 2.5rem;
+  padding-right: 8rem;
+}
 
-.legend { display: flex; flex-wrap: wrap; gap: 0.25rem 1rem; margin: 0; padding: 0; font-size: 0.875rem }
+.legend {
+  display: flex;
+  flex-wrap: wrap;
+  gap: 0.25rem 1rem;
+  margin: 0;
+  padding: 0;
+  font-size: 0.875rem;
+}
+
 .legend li { display: flex; align-items: center; gap: 0.375rem; margin: 0 }
 .legend .swatch { outline: 1px solid var(--border) }
 .key-stretchy .swatch { background: var(--cobalt) }
@@ -177,7 +205,13 @@
 .wording input[lang] { font-size: 1.5rem; height: auto }
 .samples { display: flex; flex-wrap: wrap; gap: 0.25rem }
 .samples [aria-pressed="true"] { background: var(--primary); color: var(--primary-foreground) }
-.letter-keys { display: grid; grid-template-columns: repeat(auto-fill, minmax(2.3rem, 1fr)); gap: 0.25rem }
+
+.letter-keys {
+  display: grid;
+  grid-template-columns: repeat(auto-fill, minmax(2.3rem, 1fr));
+  gap: 0.25rem;
+}
+
 .letter-keys button { min-width: 0; padding: 0; font-size: 1.125rem }
 .proof { display: grid; place-items: center; height: 9rem; color: var(--muted-foreground) }
 .proof .picture { height: 9rem }
@@ -207,18 +241,41 @@
 .wall-controls [type="range"] { width: 7rem }
 
 /* The brick chart. */
-.chart { display: grid; grid-template-columns: minmax(0, 1fr); gap: 1rem; max-width: 56rem; margin: auto; padding: 1.5rem 1.25rem }
+.chart {
+  display: grid;
+  grid-template-columns: minmax(0, 1fr);
+  gap: 1rem;
+  max-width: 56rem;
+  margin: auto;
+  padding: 1.5rem 1.25rem;
+}
+
 .chart > *, .chart hgroup > * { margin: 0 }
 .chart > header { display: flex; align-items: start; justify-content: space-between; gap: 1rem }
 .chart h2 { font-size: 1.5rem }
 .chart .verdict { font-size: 1rem }
 
-.elevation { width: 100%; max-height: 44rem; border-radius: var(--radius); background: #fff; break-inside: avoid }
+.elevation {
+  width: 100%;
+  max-height: 44rem;
+  border-radius: var(--radius);
+  background: #fff;
+  break-inside: avoid;
+}
+
 .elevation .joints { stroke: #9aa3b2 }
 .elevation text { fill: #333; font-size: 0.55px; text-anchor: middle }
 
 .runs { display: flex; flex-wrap: wrap; gap: 2px; print-color-adjust: exact }
-.runs span { min-width: 1.4rem; background: var(--brick); color: #222; font-size: 0.8125rem; text-align: center }
+
+.runs span {
+  min-width: 1.4rem;
+  background: var(--brick);
+  color: #222;
+  font-size: 0.8125rem;
+  text-align: center;
+}
+
 .runs .glazed { background: var(--cobalt); color: #fff; font-weight: 600 }
 
 /* On a narrow screen the notes go under the grid, and the whole page scrolls. */
@@ -235,7 +292,15 @@
   .masthead .row { --gap: 0.25rem; width: 100%; order: 1 }
   .toolbar { gap: 0.5rem 0 }
   .toolbar .segmented { width: 100% }
-  .toolbar .segmented button { flex: 1; flex-direction: column; gap: 0; height: auto; padding: 0.25rem }
+
+  .toolbar .segmented button {
+    flex: 1;
+    flex-direction: column;
+    gap: 0;
+    height: auto;
+    padding: 0.25rem;
+  }
+
   .readout { display: none }
 }
 

@@ -1,10 +1,8 @@
 // The grid that the student paints on, with a pointer or the keys.
 import extra/zoomable { Zoomable }
-import ../rules/lattice { Lattice }
 import ../rules/panel { Cell, Direction, Panel, Spot }
-import ../rules/plans
-import ../suggesting
 import ../workbench
+import ./layers { Layers }
 import ./legend { Legend }
 import ./shapes
 import ./words
@@ -89,26 +87,7 @@ pub view Board() {
       on.keyup={if event.key == "Shift" { lift_by_key() }}
       on.blur={lift_by_key()}
     >
-      <rect class="ground" width={@panel.width} height={@panel.height}/>
-      <path class="nodes" d={shapes.dots(nodes(workbench.settled.panel))}/>
-      if suggesting.is_shown {
-        <path class="suggested" d={shapes.cells(plans.cells(suggesting.picked))}/>
-      }
-      <path
-        class="fixed"
-        d={shapes.cells_where(@panel, cell => cell.stroke?.may_stretch == false)}
-      />
-      <path
-        class="stretchy"
-        d={shapes.cells_where(@panel, cell => cell.stroke?.may_stretch == true)}
-      />
-      <path class="joints" d={shapes.grid(@panel.width, @panel.height)}/>
-      <path
-        class="protected"
-        d={shapes.dots(@panel.spots().filter(spot => @panel.at(spot).is_protected))}
-      />
-      <Faults/>
-      <path class="spotlight" d={shapes.cells(workbench.spotlight)}/>
+      <Layers panel={@panel}/>
       <path class="cursor" d={shapes.cells(workbench.design.copies(@cursor))}/>
     </svg>
   </Zoomable>
@@ -118,22 +97,6 @@ pub view Board() {
     </p>
     <Legend/>
   </footer>
-}
-
-view Faults() {
-  <path class="pockets" d={shapes.diamonds(workbench.findings.pockets, 0.08)}/>
-  if suggesting.is_shown and not suggesting.picked.is_empty() {
-    <path class="unfilled" d={shapes.diamonds(suggesting.pockets_left, 0.22)}/>
-  }
-  <path class="thick" d={shapes.diamonds(workbench.findings.thick, 0.4)}/>
-  for i, join in workbench.findings.joins key i {
-    <circle
-      class="join"
-      cx={F64(join.from.x + join.to.x + 1) / 2.0}
-      cy={F64(join.from.y + join.to.y + 1) / 2.0}
-      r="0.42"
-    />
-  }
 }
 
 // It may be beyond the edge, during a drag.
@@ -146,11 +109,6 @@ fn spot_under(panel: Panel, event: PointerEvent) -> Spot {
 
 fn nearest_inside(panel: Panel, spot: Spot) -> Spot {
   Spot { x: spot.x.clamp(0, panel.width - 1), y: spot.y.clamp(0, panel.height - 1) }
-}
-
-fn nodes(panel: Panel) -> List<Spot> {
-  guide = Lattice.of(panel)
-  panel.spots().filter(spot => guide.has(spot))
 }
 
 table arrow(key: Str) -> Direction? {

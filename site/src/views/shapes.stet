@@ -1,11 +1,7 @@
 // SVG path data for things on the grid. A cell is one unit wide.
-import ../rules/panel { Cell, Panel, Spot }
+import ../rules/panel { Spot }
 
 pub fn cells(spots: [Spot]) -> Text { spots.map(spot => "M{spot.x} {spot.y}h1v1h-1z").join("") }
-
-pub fn cells_where(panel: Panel, is_wanted: fn(Cell) -> Bool) -> Text {
-  cells(panel.spots().filter(spot => is_wanted(panel.at(spot))))
-}
 
 // A point in the middle of each cell, which a line's cap turns into a dot.
 pub fn dots(spots: [Spot]) -> Text { spots.map(spot => "M{spot.x}.5 {spot.y}.5h0").join("") }

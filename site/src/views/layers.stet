@@ -1,0 +1,47 @@
+// What's drawn on the grid, from the bottom layer up.
+import ../rules/lattice { Lattice }
+import ../rules/panel { Panel, Spot }
+import ../rules/plans
+import ../suggesting
+import ../workbench
+import ./shapes
+
+pub view Layers(panel: Panel) {
+  live fixed = panel.spots().filter(spot => panel.at(spot).stroke?.may_stretch == false)
+  live stretchy = panel.spots().filter(spot => panel.at(spot).stroke?.may_stretch == true)
+  live protected = panel.spots().filter(spot => panel.at(spot).is_protected)
+
+  <rect class="ground" width={panel.width} height={panel.height}/>
+  <path class="nodes" d={shapes.dots(nodes(workbench.settled.panel))}/>
+  if suggesting.is_shown {
+    <path class="suggested" d={shapes.cells(plans.cells(suggesting.picked))}/>
+  }
+
+  <path class="fixed" d={shapes.cells(@fixed)}/>
+  <path class="stretchy" d={shapes.cells(@stretchy)}/>
+  <path class="joints" d={shapes.grid(panel.width, panel.height)}/>
+  <path class="protected" d={shapes.dots(@protected)}/>
+  <Faults/>
+  <path class="spotlight" d={shapes.cells(workbench.spotlight)}/>
+}
+
+view Faults() {
+  <path class="pockets" d={shapes.diamonds(workbench.findings.pockets, 0.08)}/>
+  if suggesting.is_shown and not suggesting.picked.is_empty() {
+    <path class="unfilled" d={shapes.diamonds(suggesting.pockets_left, 0.22)}/>
+  }
+  <path class="thick" d={shapes.diamonds(workbench.findings.thick, 0.4)}/>
+  for i, join in workbench.findings.joins key i {
+    <circle
+      class="join"
+      cx={F64(join.from.x + join.to.x + 1) / 2.0}
+      cy={F64(join.from.y + join.to.y + 1) / 2.0}
+      r="0.42"
+    />
+  }
+}
+
+fn nodes(panel: Panel) -> List<Spot> {
+  guide = Lattice.of(panel)
+  panel.spots().filter(spot => guide.has(spot))
+}
