@@ -75,8 +75,6 @@ pub fn Review.of(panel: Panel) -> Review {
   claim if is_even(panel) { result.thick.is_empty() and result.pockets.is_empty() }
 
   (thick, pockets) = (blocks(panel, :thick), blocks(panel, :pocket))
-  prove if thick.size > 0 { thick.has(thick[0]) }
-  prove if pockets.size > 0 { pockets.has(pockets[0]) }
   Review { thick, pockets, joins: side_joins(panel) + corner_joins(panel) }
 }
 

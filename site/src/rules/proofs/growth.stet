@@ -60,8 +60,6 @@ proof fn not_in_loop(before: Panel, after: Panel, stem: Spot, leaf: Spot, ring: 
   previous = ring[if i == 0 { ring.size - 1 } else { i - 1 }]
   next = ring[if i == ring.size - 1 { 0 } else { i + 1 }]
   prove previous != next and previous != ring[i] and next != ring[i]
-  prove touch(previous, ring[i], :side) and touch(next, ring[i], :side)
-  prove after.is_ink(previous) and after.is_ink(next)
 }
 
 proof fn link_is_old(
@@ -100,17 +98,6 @@ proof fn walk_around_leaf(
   detour = walk.map(spot => if spot == leaf { stem } else { spot })
   prove every i in 0..walk.size { before.is_ink(detour[i]) }
   prove every i in 1..walk.size { touch(detour[i - 1], detour[i], contact) }
-  walk_links(before, detour, walk[0], walk[walk.size - 1], contact)
-}
-
-proof fn walk_links(panel: Panel, walk: List<Spot>, a: Spot, b: Spot, contact: Contact) {
-  require leads(walk, a, b) and is_walk(panel, walk, contact)
-  claim are_linked(panel, a, b, contact)
-}
-
-proof fn fair_twice(first: Panel, second: Panel, third: Panel) {
-  require is_fair(first, second) and is_fair(second, third)
-  claim is_fair(first, third)
 }
 
 proof fn leaf_is_allowed(first: Panel, before: Panel, after: Panel, stem: Spot, leaf: Spot) {
