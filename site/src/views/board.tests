@@ -82,3 +82,11 @@ test "a drag by the keys lasts while Shift is held, so it protects every cell on
   tab.click("Undo")
   expect board(tab) == samarkand
 }
+
+test "a touch that's interrupted leaves no ink" {
+  tab = open_tab("/")
+  tab.finger_down(css("#board"), 12.5, 0.5)
+  tab.finger_move(css("#board"), 14.5, 0.5)
+  tab.cancel_touch()
+  expect board(tab) == samarkand and tab.is_disabled("Undo")
+}

@@ -36,6 +36,7 @@ test "the drawing is the right way around, with row 1 at the bottom" {
   }
 
   expect tab.attribute(css(".row-number", text: "1"), "y") == "8.7"
+  expect tab.attribute(css(".column-number", text: "23"), "x") == "22.5"
 }
 
 test "the tallest panel has all of its rows on paper, with no buttons" {

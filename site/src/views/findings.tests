@@ -50,3 +50,11 @@ test "a join at a corner can't be kept" {
   tab.click(css("summary.joins"))
   expect tab.texts(css(".found-joins li > *")) == ["At row 6, column 14", "corners touch"]
 }
+
+test "each empty block is marked on the grid, at the corner that its cells share" {
+  tab = open_tab("/")
+  marks = spots(tab, "#board .pockets")
+
+  // The four pockets have 11, 51, 9 and 9 blocks.
+  expect marks.size == 80 and marks.has((1, 1)) and marks.has((22, 8)) and not marks.has((4, 2))
+}

@@ -88,3 +88,10 @@ test "a double click doesn't go on to accept what was unticked" {
   tab.double_click(css(".suggestions .primary"))
   expect tab.is_visible("1 empty pocket")
 }
+
+test "each extension says how long it is, and lights up its own cells" {
+  tab = open_tab("/")
+  expect tab.texts(css(".extensions small")) == ["10 cells", "10 cells", "34 cells", "10 cells"]
+  tab.hover("From row 1, column 13")
+  expect spots(tab, ".spotlight") == List.filled_by(10, i => (13 + i, 8))
+}

@@ -24,6 +24,9 @@ test "edges move out and in, but never through the lettering" {
   }
 
   expect board(tab) == [".".repeat(24)] + samarkand.map(row => "{row}.")
+  tab.click("Left edge out")
+  tab.click("Bottom edge out")
+  expect board(tab)[1] == ".{samarkand[0]}." and board(tab)[10] == ".".repeat(25)
   tab.click("Trim to the lettering")
   expect board(tab) == samarkand
 }
