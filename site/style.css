@@ -305,6 +305,7 @@
 }
 
 @media print {
+  :root { color-scheme: light }
   .masthead, .chart button { display: none }
   .app, .stage { display: block; height: auto; overflow: visible }
   .chart { display: block; padding: 0 }
