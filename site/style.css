@@ -87,7 +87,7 @@
 .board :is(.pockets, .unfilled) { fill: var(--clay) }
 .board .thick { fill: var(--red); stroke: #fff; stroke-width: 0.07 }
 .board .join { fill: #fff6; stroke: var(--magenta); stroke-width: 0.16 }
-.spotlight { fill: #ffd84d99 }
+.spotlight { fill: #ffa51fd9 }
 
 .cursor { display: none; fill: #fff4; stroke: #000; stroke-width: 0.07 }
 .board:is(:hover, :focus-visible):not(.movable) .cursor { display: inline }

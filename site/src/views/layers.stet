@@ -21,8 +21,8 @@ pub view Layers(panel: Panel) {
   <path class="stretchy" d={shapes.cells(@stretchy)}/>
   <path class="joints" d={shapes.grid(panel.width, panel.height)}/>
   <path class="protected" d={shapes.dots(@protected)}/>
-  <Faults/>
   <path class="spotlight" d={shapes.cells(workbench.spotlight)}/>
+  <Faults/>
 }
 
 view Faults() {
