@@ -85,12 +85,15 @@ pub Design is StandIn {
     var panel = try sketch.read(saved.rows)
     ink = panel.ink()
     if ink.size != saved.stroke_ids.size { return none }
-    if saved.is_fourfold and not turning.is_fourfold(panel) { return none }
+    if saved.is_fourfold and not turning.looks_fourfold(panel) { return none }
     for i, spot in ink {
       panel.put(spot, panel.at(spot).numbered(saved.stroke_ids[i]))
     }
 
     strokes.renumber(edit panel)
-    Design { panel, is_fourfold: saved.is_fourfold }
+
+    // Copies that only look alike can't be edited together. Earlier versions of the page kept such
+    // designs, so they're unlinked and not refused.
+    Design { panel, is_fourfold: saved.is_fourfold and turning.is_fourfold(panel) }
   }
 }

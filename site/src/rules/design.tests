@@ -46,3 +46,24 @@ test "a saved design that doesn't add up is refused" {
   expect Design.from_stand_in(Saved { rows, stroke_ids: [] }) is none
   expect Design.from_stand_in(Saved { rows, stroke_ids: [0], is_fourfold: true }) is none
 }
+
+test "saved copies stay linked only if their strokes are alike" {
+  rows: List<Text> = ["xx..x", "....x", ".....", "x....", "x..xx"]
+  (stroke_ids, is_linked) = each(
+    ([0, 1, 2, 2, 3, 4, 4, 3], false),
+    ([0, 0, 1, 1, 2, 2, 3, 4], false),
+    ([0, 0, 1, 1, 2, 2, 3, 3], true),
+    ([0, 1, 2, 3, 4, 5, 6, 7], true),
+    ([0, 0, 0, 0, 0, 0, 1, 1], true),
+  )
+
+  saved = Saved { rows, stroke_ids, is_fourfold: true }
+  expect Design.from_stand_in(saved)?.is_fourfold == is_linked
+}
+
+test "a design that the first version saved is read, and written the same" {
+  text = `{"rows":["xX.o","#+..","...+"],"stroke_ids":[0,1,2,2,3],"is_fourfold":false}`
+  design = json.decode<Design>(text)
+  expect shown(design.panel) == "xX.o #+.. ...+" and strokes.all(design.panel).size == 4
+  expect json.encode(design) == text
+}

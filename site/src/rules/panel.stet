@@ -72,6 +72,10 @@ pub fn Panel.at(self, spot: Spot) -> Cell {
 
 pub fn Panel.is_ink(self, spot: Spot) -> Bool { @at(spot).is_ink() }
 
+pub spec fn Panel.is_one_stroke(self, a: Spot, b: Spot) -> Bool {
+  @is_ink(a) and @at(a).stroke?.id == @at(b).stroke?.id
+}
+
 pub fn Panel.put(edit self, spot: Spot, cell: Cell) {
   require @has(spot)
   claim @width == old @width and @height == old @height
@@ -94,4 +98,8 @@ pub fn Panel.spots(self) -> List<Spot> {
   spots
 }
 
-pub fn Panel.ink(self) -> List<Spot> { @spots().filter(spot => @is_ink(spot)) }
+pub fn Panel.ink(self) -> List<Spot> {
+  claim every spot: Spot { result.has(spot) == @is_ink(spot) }
+
+  @spots().filter(spot => @is_ink(spot))
+}

@@ -80,7 +80,7 @@ pub fn rosette(word: Panel, center: Center) -> Panel fails Refusal {
     }
   }
 
-  claim if succeeds { is_fourfold(result) }
+  claim if succeeds { looks_fourfold(result) }
 
   side = Side.of(2 * reach(word, center) + 1) else fail Refusal.too_large
   whole = Panel.filled_by(side, side, spot => top_layer(layers(word, center, spot)))
@@ -112,8 +112,11 @@ fn look_alike(a: Cell, b: Cell) -> Bool {
   a.is_protected == b.is_protected and a.stroke?.may_stretch == b.stroke?.may_stretch
 }
 
+// Whether a change to one copy of the word can be made to the other three in the same way.
+pub fn is_fourfold(panel: Panel) -> Bool { looks_fourfold(panel) and has_alike_strokes(panel) }
+
 // Whether the panel looks the same after a quarter turn.
-pub fn is_fourfold(panel: Panel) -> Bool {
+pub fn looks_fourfold(panel: Panel) -> Bool {
   claim result
     == (panel.width == panel.height and every spot: Spot {
       if panel.has(spot) {
@@ -123,6 +126,34 @@ pub fn is_fourfold(panel: Panel) -> Bool {
 
   panel.width == panel.height
     and panel.spots().all(spot => look_alike(panel.at(turned_spot(panel, spot)), panel.at(spot)))
+}
+
+// Whether a quarter turn takes all the cells of each stroke to one stroke.
+fn has_alike_strokes(panel: Panel) -> Bool {
+  claim result == every a: Spot {
+    every b: Spot {
+      if panel.is_one_stroke(a, b) {
+        panel.at(turned_spot(panel, a)).stroke == panel.at(turned_spot(panel, b)).stroke
+      }
+    }
+  }
+
+  ink = panel.ink()
+  var samples = Map<Int?, Spot>()
+  for done, spot in ink {
+    invariant every id, sample in samples {
+      panel.is_ink(sample) and panel.at(sample).stroke?.id == id
+    }
+
+    invariant every seen in ink[..done] { samples.has(panel.at(seen).stroke?.id) }
+
+    samples[panel.at(spot).stroke?.id] = spot
+  }
+
+  ink.all(spot => {
+    sample = samples[panel.at(spot).stroke?.id]
+    panel.at(turned_spot(panel, spot)).stroke == panel.at(turned_spot(panel, sample)).stroke
+  })
 }
 
 // The center of the smallest rosette whose copies don't touch. It's a gap between four nodes, so

@@ -56,3 +56,16 @@ test "work goes on when storage is full" {
   tab.click("Undo")
   expect board(tab) == samarkand
 }
+
+test "a file whose copies have unlike strokes opens unlinked, and lasts through an edit" {
+  tab = open_tab("/")
+  rows = `"rows":["xx..x","....x",".....","x....","x..xx"]`
+  file = "\{{rows},\"stroke_ids\":[0,1,2,2,3,4,4,3],\"is_fourfold\":true}"
+  tab.add_file("odd.json", "application/json", file.bytes)
+  tab.type(css("input[type=file]"), "odd.json")
+  tab.click("Stretch")
+  dab(tab, 0, 0)
+  tab.reload()
+  expect board(tab) == ["+x..x", "....x", ".....", "x....", "x..xx"]
+  expect not tab.is_visible("Unlink the copies")
+}
