@@ -1,7 +1,7 @@
 // A design is what the student works on. Once it has been turned four times, whatever is done to
 // one copy of the word is done to all four.
 import json { Json }
-import ./panel { Direction, Panel, Side, Spot, min_side }
+import ./panel { Direction, Panel, Side, Spot, max_side, min_side }
 import ./sketch
 import ./strokes
 import ./turning
@@ -20,56 +20,100 @@ pub fn Design.copies(self, spot: Spot) -> List<Spot> {
 
 pub fn Design.turned(self) -> Design { Design { ..self, panel: turning.turned(@panel) } }
 
+// How far an edge of the frame is moved, in cells.
+pub type Distance = Int where -max_side <= it <= max_side
+
 // Moves an edge outward, or inward if `cells` is negative. A fourfold design moves all four.
-pub fn Design.with_edge_moved(self, edge: Direction, cells: Int) -> Design? {
+pub fn Design.with_edge_moved(self, edge: Direction, cells: Distance) -> Design? {
+  spec x = if @is_fourfold or edge == :left { -cells } else { 0 }
+  spec y = if @is_fourfold or edge == :up { -cells } else { 0 }
+  spec wide = @panel.width - x + if @is_fourfold or edge == :right { cells } else { 0 }
+  spec high = @panel.height - y + if @is_fourfold or edge == :down { cells } else { 0 }
+  claim if result is some(moved) {
+    is_shifted(@panel, moved.panel, x, y)
+      and moved.panel.width == wide
+      and moved.panel.height == high
+      and moved.is_fourfold == @is_fourfold
+  }
+
+  claim (result is not none)
+    == (3 <= wide <= 63 and 3 <= high <= 63 and holds_lettering(@panel, x, y, wide, high))
+
   (left, right) = (@shift(:left, edge, cells), @shift(:right, edge, cells))
   (top, bottom) = (@shift(:up, edge, cells), @shift(:down, edge, cells))
   width = try Side.of(@panel.width + left + right)
   height = try Side.of(@panel.height + top + bottom)
-  Design { ..self, panel: try reframed(@panel, Spot { x: -left, y: -top }, width, height) }
+  Design { ..self, panel: try reframed(@panel, -left, -top, width, height) }
 }
 
-fn Design.shift(self, edge: Direction, moved: Direction, cells: Int) -> Int {
+fn Design.shift(self, edge: Direction, moved: Direction, cells: Distance) -> Distance {
   if @is_fourfold or edge == moved { cells } else { 0 }
 }
 
 // Drops the blank rows and columns around the lettering, as far as the smallest panel allows.
 pub fn Design.trimmed(self) -> Design {
+  claim any left: Distance {
+    any top: Distance { is_shifted(@panel, result.panel, left, top) }
+  }
+
+  claim result.is_fourfold == @is_fourfold
+  claim never panics
+
+  // A fourfold design has to lose as much on one side as on the other, so an even side stays even.
+  shortest = if @is_fourfold and @panel.width % 2 == 0 { min_side + 1 } else { min_side }
   marked = @panel.spots().filter(spot => not @panel.at(spot).is_blank())
-  (left, width) = extent(marked.map(spot => spot.x)) else return self
-  (top, height) = extent(marked.map(spot => spot.y)) else return self
-  panel = reframed(@panel, Spot { x: left, y: top }, width, height) else panic("a trim cut a mark")
+  prove is_shifted(@panel, @panel, 0, 0)
+  (left, width) = extent(marked.map(spot => spot.x), shortest) else return self
+  (top, height) = extent(marked.map(spot => spot.y), shortest) else return self
+  panel = reframed(@panel, left, top, width, height) else panic("a trim cut a mark")
   Design { ..self, panel }
 }
 
 // Where the shortest side that covers these places starts, and how long it is.
-fn extent(places: [Int]) -> (Int, Side)? {
+fn extent(places: [Int], shortest: Side) -> (Int, Side)? {
   (low, high) = (try places.min(), try places.max())
-  length = max(high - low + 1, min_side)
+  length = max(high - low + 1, shortest)
   (low - (length - (high - low + 1)) / 2, try Side.of(length))
 }
 
-// The same lettering in a new frame, whose top left is at `corner`. It's none if that would cut off
-// any ink or protected gap.
-fn reframed(panel: Panel, corner: Spot, width: Side, height: Side) -> Panel? {
-  require -100 <= corner.x <= 100 and -100 <= corner.y <= 100
+// The same lettering in a new frame, which begins at `left` and `top`. It's none if that would cut
+// off any ink or protected gap.
+fn reframed(panel: Panel, left: Distance, top: Distance, width: Side, height: Side) -> Panel? {
+  claim (result is not none) == holds_lettering(panel, left, top, width, height)
   claim if result is some(framed) {
-    every spot: Spot {
-      if not panel.at(spot).is_blank() {
-        framed.at(Spot { x: spot.x - corner.x, y: spot.y - corner.y }) == panel.at(spot)
-      }
-    }
+    is_shifted(panel, framed, left, top) and framed.width == width and framed.height == height
   }
 
   for spot in panel.spots() {
-    is_inside = 0 <= spot.x - corner.x < width and 0 <= spot.y - corner.y < height
+    is_inside = 0 <= spot.x - left < width and 0 <= spot.y - top < height
     if not is_inside and not panel.at(spot).is_blank() { return none }
   }
 
-  Panel.filled_by(width, height, spot => panel.at(Spot {
-    x: spot.x + corner.x,
-    y: spot.y + corner.y,
-  }))
+  Panel.filled_by(width, height, spot => panel.at(Spot { x: spot.x + left, y: spot.y + top }))
+}
+
+// The two panels agree in every cell, when `after` is laid with its corner at `left` and `top`.
+// Whatever is in only one of them is blank, so nothing is cut off and nothing is added.
+spec fn is_shifted(before: Panel, after: Panel, left: Distance, top: Distance) -> Bool {
+  (every spot: Spot {
+    if before.has(spot) {
+      before.at(spot) == after.at(Spot { x: spot.x - left, y: spot.y - top })
+    }
+  })
+    and every spot: Spot {
+      if after.has(spot) {
+        after.at(spot) == before.at(Spot { x: spot.x + left, y: spot.y + top })
+      }
+    }
+}
+
+// All the ink and protected gaps are inside this frame.
+spec fn holds_lettering(panel: Panel, left: Int, top: Int, width: Int, height: Int) -> Bool {
+  every spot: Spot {
+    if panel.is_ink(spot) or panel.at(spot).is_protected {
+      left <= spot.x < left + width and top <= spot.y < top + height
+    }
+  }
 }
 
 // A design is saved as a sketch, with the number of the stroke that each cell of ink belongs to.

@@ -29,6 +29,20 @@ test "trimming keeps the marks, and at least three cells each way" {
   expect Design { panel: Panel(5, 7) }.trimmed().panel == Panel(5, 7)
 }
 
+test "a fourfold design is trimmed evenly, even if its center is between cells" {
+  design = Design { panel: drawn("...... ...... ..xx.. ..xx.. ...... ......"), is_fourfold: true }
+  expect shown(design.trimmed().panel) == ".... .xx. .xx. ...."
+}
+
+test "trimming leaves no blank edge on a side that could be shorter" (doodle: Doodle) {
+  if doodle.marks.is_empty() { return }
+  panel = Design { panel: doodle.panel() }.trimmed().panel
+  marked = panel.spots().filter(spot => not panel.at(spot).is_blank())
+  (xs, ys) = (marked.map(spot => spot.x), marked.map(spot => spot.y))
+  expect panel.width == 3 or (xs.has(0) and xs.has(panel.width - 1))
+  expect panel.height == 3 or (ys.has(0) and ys.has(panel.height - 1))
+}
+
 test "trimming twice changes nothing more" (doodle: Doodle) {
   once = Design { panel: doodle.panel() }.trimmed()
   expect once.trimmed() == once
