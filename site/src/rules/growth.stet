@@ -35,24 +35,61 @@ pub fn Advance.to(self) -> Spot { @from.step(@direction) }
 
 // Makes the advances in order. It's none if any of them isn't allowed.
 pub fn extended(panel: Panel, advances: [Advance]) -> Panel? {
+  claim if result is some(grown) { inks_just(panel, grown, advances) }
+  claim if result is some(grown) { adds_no_stray_ink(panel, grown) }
   claim if result is some(grown) { is_fair(panel, grown) }
   claim if result is some(grown) { grows_where_allowed(panel, grown) }
   claim if result is some(grown) { adds_no_fault(panel, grown) }
 
   var grown = copy panel
-  for advance in advances {
+  for done, advance in advances {
     // Each advance adds a leaf, and the lemmas show that one more leaf breaks no promise.
     invariant is_fair(panel, grown)
+    invariant inks_just(panel, grown, advances[..done])
+    invariant adds_no_stray_ink(panel, grown)
 
     if not can_advance(grown, advance.from, advance.direction) { return none }
     spec before = grown
     grown.put(advance.to(), grown.at(advance.from))
     proof leaf_is_fair(before, grown, advance.from, advance.to())
     proof leaf_is_allowed(panel, before, grown, advance.from, advance.to())
+    proof leaf_is_rooted(panel, before, grown, advance.from, advance.to())
     proof leaf_adds_no_fault(panel, before, grown, advance.from, advance.to())
   }
 
   grown
+}
+
+// The cells that the advances lead to go from blank to ink, and no other cell changes at all.
+spec fn inks_just(before: Panel, after: Panel, advances: [Advance]) -> Bool {
+  every spot: Spot {
+    if any advance in advances { leads_to(advance, spot) } {
+      before.at(spot) == Cell {} and after.is_ink(spot)
+    } else {
+      after.at(spot) == before.at(spot)
+    }
+  }
+}
+
+pub spec fn leads_to(advance: Advance, spot: Spot) -> Bool {
+  spot.x == advance.from.x + advance.direction.dx
+    and spot.y == advance.from.y + advance.direction.dy
+}
+
+// A stray dot would make another letter, so each new cell hangs from ink that was there.
+pub spec fn adds_no_stray_ink(before: Panel, after: Panel) -> Bool {
+  every added: Spot {
+    if after.is_ink(added) and not before.is_ink(added) { is_rooted(before, after, added) }
+  }
+}
+
+// One can walk to `added` from an old cell of its own stroke, which may stretch and isn't
+// protected.
+spec fn is_rooted(before: Panel, after: Panel, added: Spot) -> Bool {
+  cell = after.at(added)
+  not cell.is_protected and cell.stroke?.may_stretch == true and any root: Spot {
+    before.at(root) == cell and are_linked(after, root, added, :side)
+  }
 }
 
 pub spec fn is_fair(before: Panel, after: Panel) -> Bool {
@@ -132,8 +169,13 @@ spec fn leads(walk: [Spot], from: Spot, to: Spot) -> Bool {
   walk.size > 0 and walk[0] == from and walk[walk.size - 1] == to
 }
 
+// A list in code has a limit on its size, but a walk can always take one more step.
+spec data Walk { spots: [Spot] }
+
 spec fn are_linked(panel: Panel, a: Spot, b: Spot, contact: Contact) -> Bool {
-  any walk: List<Spot> { leads(walk, a, b) and is_walk(panel, walk, contact) }
+  any walk: Walk {
+    leads(walk.spots, a, b) and is_walk(panel, walk.spots, contact)
+  }
 }
 
 // A loop is a walk that ends beside its start, and visits no cell twice. A thick spot is the

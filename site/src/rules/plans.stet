@@ -2,7 +2,7 @@
 import ./design { Design }
 import ./growth { Advance }
 import ./lattice { Lattice }
-import ./panel { Panel, Spot }
+import ./panel { Cell, Panel, Spot }
 import ./review
 import ./search { Extension, Style }
 
@@ -72,6 +72,17 @@ fn without_stubs(panel: Panel, extension: Extension) -> Extension {
 
 // The extensions of a plan don't depend on one another, so any of them can be accepted alone.
 pub fn accept(design: Design, extensions: [Extension]) -> Design {
+  // The cells that were offered are inked, and nothing else changes.
+  claim every spot: Spot {
+    if is_offered(extensions, spot) {
+      design.panel.at(spot) == Cell {} and result.panel.is_ink(spot)
+    } else {
+      result.panel.at(spot) == design.panel.at(spot)
+    }
+  }
+
+  claim result.is_fourfold == design.is_fourfold
+  claim growth.adds_no_stray_ink(design.panel, result.panel)
   claim growth.is_fair(design.panel, result.panel)
   claim growth.grows_where_allowed(design.panel, result.panel)
   claim growth.adds_no_fault(design.panel, result.panel)
@@ -81,6 +92,15 @@ pub fn accept(design: Design, extensions: [Extension]) -> Design {
   Design { ..design, panel }
 }
 
+// The cells that the page draws as the offer.
 pub fn cells(extensions: [Extension]) -> List<Spot> {
+  claim every spot: Spot { result.has(spot) == is_offered(extensions, spot) }
+
   extensions.flat_map(extension => extension.advances.map(advance => advance.to()))
+}
+
+spec fn is_offered(extensions: [Extension], spot: Spot) -> Bool {
+  any extension in extensions {
+    any advance in extension.advances { growth.leads_to(advance, spot) }
+  }
 }

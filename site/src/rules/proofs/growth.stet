@@ -75,10 +75,12 @@ proof fn link_is_old(
   require before.is_ink(a) and before.is_ink(b) and are_linked(after, a, b, contact)
   claim are_linked(before, a, b, contact)
 
-  prove every walk: List<Spot> {
-    if leads(walk, a, b) and is_walk(after, walk, contact) { are_linked(before, a, b, contact) }
+  prove every walk: Walk {
+    if leads(walk.spots, a, b) and is_walk(after, walk.spots, contact) {
+      are_linked(before, a, b, contact)
+    }
   } by {
-    walk_around_leaf(before, after, stem, leaf, walk, contact)
+    walk_around_leaf(before, after, stem, leaf, walk.spots, contact)
   }
 }
 
@@ -88,7 +90,7 @@ proof fn walk_around_leaf(
   after: Panel,
   stem: Spot,
   leaf: Spot,
-  walk: List<Spot>,
+  walk: [Spot],
   contact: Contact,
 ) {
   require adds_leaf(before, after, stem, leaf) and is_walk(after, walk, contact)
@@ -98,12 +100,56 @@ proof fn walk_around_leaf(
   detour = walk.map(spot => if spot == leaf { stem } else { spot })
   prove every i in 0..walk.size { before.is_ink(detour[i]) }
   prove every i in 1..walk.size { touch(detour[i - 1], detour[i], contact) }
+  walk_links(before, Walk { spots: detour }, contact)
 }
 
 proof fn leaf_is_allowed(first: Panel, before: Panel, after: Panel, stem: Spot, leaf: Spot) {
   require grows_where_allowed(first, before) and adds_leaf(before, after, stem, leaf)
   require can_sprout(before.at(stem)) and after.at(leaf) == before.at(stem)
   claim grows_where_allowed(first, after)
+}
+
+proof fn leaf_is_rooted(first: Panel, before: Panel, after: Panel, stem: Spot, leaf: Spot) {
+  require adds_no_stray_ink(first, before) and only_fills_blanks(first, before)
+  require adds_leaf(before, after, stem, leaf)
+  require can_sprout(before.at(stem)) and after.at(leaf) == before.at(stem)
+  claim adds_no_stray_ink(first, after)
+
+  prove every root: Spot {
+    every end: Spot {
+      if are_linked(before, root, end, :side) {
+        are_linked(after, root, end, :side)
+          and (end != stem or are_linked(after, root, leaf, :side))
+      }
+    }
+  } by {
+    link_lasts(before, after, stem, leaf, root, end)
+  }
+
+  walk_links(after, Walk { spots: [stem, leaf] }, :side)
+}
+
+proof fn link_lasts(before: Panel, after: Panel, stem: Spot, leaf: Spot, root: Spot, end: Spot) {
+  require adds_leaf(before, after, stem, leaf) and after.is_ink(leaf)
+  require are_linked(before, root, end, :side)
+  claim are_linked(after, root, end, :side)
+  claim if end == stem { are_linked(after, root, leaf, :side) }
+
+  prove every walk: Walk {
+    if leads(walk.spots, root, end) and is_walk(before, walk.spots, :side) {
+      are_linked(after, root, end, :side) and (end != stem or are_linked(after, root, leaf, :side))
+    }
+  } by {
+    walk_links(after, walk, :side)
+    if end == stem {
+      walk_links(after, Walk { spots: walk.spots + [leaf] }, :side)
+    }
+  }
+}
+
+proof fn walk_links(panel: Panel, walk: Walk, contact: Contact) {
+  require walk.spots.size > 0 and is_walk(panel, walk.spots, contact)
+  claim are_linked(panel, walk.spots[0], walk.spots[walk.spots.size - 1], contact)
 }
 
 proof fn leaf_adds_no_fault(first: Panel, before: Panel, after: Panel, stem: Spot, leaf: Spot) {
