@@ -23,6 +23,10 @@ pub fn Spot.step(self, direction: Direction, distance: Int = 1) -> Spot {
   Spot { x: @x + direction.dx * distance, y: @y + direction.dy * distance }
 }
 
+pub spec fn Spot.is_beside(self, other: Spot) -> Bool {
+  (@x - other.x).abs() + (@y - other.y).abs() == 1
+}
+
 // The four spots that share a side with this one.
 pub fn Spot.neighbors(self) -> List<Spot> { Direction.all.map(direction => @step(direction)) }
 

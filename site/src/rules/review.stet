@@ -2,6 +2,8 @@
 import ./panel { Direction, Panel, Spot }
 import ./strokes
 
+part proofs/review
+
 // A block is a square of four cells, and is known by its top left cell.
 pub fn block_cells(block: Spot) -> [Spot; 4] {
   [block, block.step(:right), block.step(:down), block.step(:right).step(:down)]
@@ -44,16 +46,40 @@ pub fn Join.is_at_corner(self) -> Bool { @from.x != @to.x and @from.y != @to.y }
 
 // Ink that meets only at a corner is always a slip, even within one stroke.
 fn corner_joins(panel: Panel) -> List<Join> {
-  blocks(panel, :checkered).map(block => {
+  claim every join in result { meet_at_corner(panel, join.from, join.to) }
+  claim lists_corner_joins(panel, result)
+
+  checkered = blocks(panel, :checkered)
+  joins = checkered.map(block => {
     [a, b, c, d] = block_cells(block)
     if panel.is_ink(a) { Join { from: a, to: d } } else { Join { from: b, to: c } }
   })
+
+  prove every from: Spot {
+    every to: Spot {
+      if meet_at_corner(panel, from, to) and from.y < to.y { joins.has(Join { from, to }) }
+    }
+  } by {
+    block = Spot { x: min(from.x, to.x), y: from.y }
+    prove has_block(panel, block) and pattern_at(panel, block) == :checkered
+    prove checkered.has(block)
+    if checkered.find(block) is some(i) { prove joins[i] == Join { from, to } }
+  }
+
+  joins
 }
 
 // Two strokes may lie side by side for many cells, which is reported as one join.
 fn side_joins(panel: Panel) -> List<Join> {
+  claim every join in result { meet_at_side(panel, join.from, join.to) }
+  claim lists_side_joins(panel, result)
+
   var joins = Map<(Int, Int), Join>()
-  for from in panel.spots() {
+  spots = panel.spots()
+  for done, from in spots {
+    invariant are_filed(panel, joins)
+    invariant every seen in spots[..done] { is_looked_at(panel, joins, seen) }
+
     one = panel.at(from).stroke else continue
     for to in [from.step(:right), from.step(:down)] {
       other = panel.at(to).stroke else continue
@@ -74,6 +100,25 @@ pub fn Review.of(panel: Panel) -> Review {
   // An even design fails only for a join.
   claim if is_even(panel) { result.thick.is_empty() and result.pockets.is_empty() }
 
+  claim result.passes() == (is_even(panel) and has_no_join(panel))
+
+  // The blocks that are listed are just those that are all ink, and all gap.
+  claim every corner: Spot { result.thick.has(corner) == is_block_with(panel, corner, 4) }
+  claim every corner: Spot {
+    result.pockets.has(corner) == is_block_with(panel, corner, 0)
+  }
+
+  // Each join that's listed is real, and none is missed.
+  claim every join in result.joins {
+    if join.is_at_corner() {
+      meet_at_corner(panel, join.from, join.to)
+    } else {
+      meet_at_side(panel, join.from, join.to)
+    }
+  }
+
+  claim lists_corner_joins(panel, result.joins) and lists_side_joins(panel, result.joins)
+
   (thick, pockets) = (blocks(panel, :thick), blocks(panel, :pocket))
   Review { thick, pockets, joins: side_joins(panel) + corner_joins(panel) }
 }
@@ -91,11 +136,66 @@ spec fn is_even(panel: Panel) -> Bool {
   }
 }
 
+spec fn is_block_with(panel: Panel, corner: Spot, ink: Int) -> Bool {
+  0 <= corner.x < panel.width - 1
+    and 0 <= corner.y < panel.height - 1
+    and ink_in_pair(panel, corner) + ink_in_pair(panel, Spot { ..corner, y: corner.y + 1 }) == ink
+}
+
 spec fn ink_in_pair(panel: Panel, left: Spot) -> Int {
   require panel.has(left)
 
   right = Spot { ..left, x: left.x + 1 }
   (if panel.is_ink(left) { 1 } else { 0 }) + (if panel.is_ink(right) { 1 } else { 0 })
+}
+
+// The cells share a side, and are ink of different strokes.
+spec fn meet_at_side(panel: Panel, a: Spot, b: Spot) -> Bool {
+  panel.is_ink(a) and panel.is_ink(b) and a.is_beside(b) and not panel.is_one_stroke(a, b)
+}
+
+// The cells are ink and share a corner, and the other two cells at that corner are gaps.
+spec fn meet_at_corner(panel: Panel, a: Spot, b: Spot) -> Bool {
+  panel.is_ink(a)
+    and panel.is_ink(b)
+    and (a.x - b.x).abs() == 1
+    and (a.y - b.y).abs() == 1
+    and not panel.is_ink(Spot { x: a.x, y: b.y })
+    and not panel.is_ink(Spot { x: b.x, y: a.y })
+}
+
+spec fn has_no_join(panel: Panel) -> Bool {
+  every a: Spot {
+    every b: Spot {
+      not meet_at_side(panel, a, b) and not meet_at_corner(panel, a, b)
+    }
+  }
+}
+
+// Each is listed from its upper cell.
+spec fn lists_corner_joins(panel: Panel, joins: [Join]) -> Bool {
+  every from: Spot {
+    every to: Spot {
+      if meet_at_corner(panel, from, to) and from.y < to.y { joins.has(Join { from, to }) }
+    }
+  }
+}
+
+// Wherever two strokes meet, a join of those two is listed.
+spec fn lists_side_joins(panel: Panel, joins: [Join]) -> Bool {
+  every a: Spot {
+    every b: Spot {
+      if meet_at_side(panel, a, b) {
+        any join in joins {
+          is_between(panel, join, a, b) or is_between(panel, join, b, a)
+        }
+      }
+    }
+  }
+}
+
+spec fn is_between(panel: Panel, join: Join, a: Spot, b: Spot) -> Bool {
+  panel.is_one_stroke(join.from, a) and panel.is_one_stroke(join.to, b)
 }
 
 // People see blocks that overlap by half as one thick spot or one pocket.
