@@ -1,6 +1,6 @@
 // The one way in which a suggestion can change a panel: by growing strokes a cell at a time.
 // Whatever picks the cells, the claims of `extended` are proved to hold.
-import ./panel { Cell, Direction, Panel, Spot }
+import ./panel { Cell, Direction, Panel, Spot, Walk, leads }
 import ./review
 
 part proofs/growth
@@ -164,13 +164,6 @@ spec fn is_walk(panel: Panel, walk: [Spot], contact: Contact) -> Bool {
   (every i in 0..walk.size { panel.is_ink(walk[i]) })
     and every i in 1..walk.size { touch(walk[i - 1], walk[i], contact) }
 }
-
-spec fn leads(walk: [Spot], from: Spot, to: Spot) -> Bool {
-  walk.size > 0 and walk[0] == from and walk[walk.size - 1] == to
-}
-
-// A list in code has a limit on its size, but a walk can always take one more step.
-spec data Walk { spots: [Spot] }
 
 spec fn are_linked(panel: Panel, a: Spot, b: Spot, contact: Contact) -> Bool {
   any walk: Walk {

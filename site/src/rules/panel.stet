@@ -28,7 +28,18 @@ pub spec fn Spot.is_beside(self, other: Spot) -> Bool {
 }
 
 // The four spots that share a side with this one.
-pub fn Spot.neighbors(self) -> List<Spot> { Direction.all.map(direction => @step(direction)) }
+pub fn Spot.neighbors(self) -> List<Spot> {
+  claim every other: Spot { result.has(other) == @is_beside(other) }
+
+  [@step(:up), @step(:right), @step(:down), @step(:left)]
+}
+
+// A list in code has a limit on its size, but a walk can always take one more step.
+pub spec data Walk { spots: [Spot] }
+
+pub spec fn leads(walk: [Spot], from: Spot, to: Spot) -> Bool {
+  walk.size > 0 and walk[0] == from and walk[walk.size - 1] == to
+}
 
 // Each cell of ink knows which stroke it was painted as. That's how an accidental join can be told
 // from one that was meant.
@@ -40,6 +51,11 @@ pub data Cell { stroke: Stroke? = none, is_protected: Bool = false }
 pub fn Cell.is_ink(self) -> Bool { @stroke is not none }
 
 pub fn Cell.is_blank(self) -> Bool { @stroke is none and not @is_protected }
+
+// Whether the cells are the same, but for the numbers of their strokes.
+pub fn Cell.looks_like(self, other: Cell) -> Bool {
+  @is_protected == other.is_protected and @stroke?.may_stretch == other.stroke?.may_stretch
+}
 
 // The same cell, as part of the stroke that has this number.
 pub fn Cell.numbered(self, id: Int) -> Cell {
@@ -75,6 +91,12 @@ pub fn Panel.at(self, spot: Spot) -> Cell {
 }
 
 pub fn Panel.is_ink(self, spot: Spot) -> Bool { @at(spot).is_ink() }
+
+pub spec fn Panel.looks_like(self, other: Panel) -> Bool {
+  @width == other.width
+    and @height == other.height
+    and every spot: Spot { @at(spot).looks_like(other.at(spot)) }
+}
 
 pub spec fn Panel.is_one_stroke(self, a: Spot, b: Spot) -> Bool {
   @is_ink(a) and @at(a).stroke?.id == @at(b).stroke?.id

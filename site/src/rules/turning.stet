@@ -72,10 +72,8 @@ pub fn rosette(word: Panel, center: Center) -> Panel fails Refusal {
     every spot: Spot {
       if not word.at(spot).is_blank() {
         middle = result.width / 2
-        look_alike(
-          result.at(Spot { x: middle + spot.x - center.x, y: middle + spot.y - center.y }),
-          word.at(spot),
-        )
+        result.at(Spot { x: middle + spot.x - center.x, y: middle + spot.y - center.y })
+          .looks_like(word.at(spot))
       }
     }
   }
@@ -87,7 +85,7 @@ pub fn rosette(word: Panel, center: Center) -> Panel fails Refusal {
   if whole.spots().any(spot => overlap(layers(word, center, spot))) { fail Refusal.overlapping }
   prove every spot: Spot {
     if whole.has(spot) {
-      look_alike(whole.at(turned_spot(whole, spot)), whole.at(spot))
+      whole.at(turned_spot(whole, spot)).looks_like(whole.at(spot))
     }
   } by {
     prove whole.spots().has(spot)
@@ -102,14 +100,10 @@ proof fn layers_go_round(word: Panel, center: Center, spot: Spot, next: Spot) {
   require 0 <= spot.x < max_side and 0 <= spot.y < max_side
   require next.x == 2 * reach(word, center) - spot.y and next.y == spot.x
   require not overlap(layers(word, center, spot))
-  claim look_alike(top_layer(layers(word, center, next)), top_layer(layers(word, center, spot)))
+  claim top_layer(layers(word, center, next)).looks_like(top_layer(layers(word, center, spot)))
 
   [a, b, c, d] = layers(word, center, spot)
   prove layers(word, center, next) == [d, a, b, c]
-}
-
-fn look_alike(a: Cell, b: Cell) -> Bool {
-  a.is_protected == b.is_protected and a.stroke?.may_stretch == b.stroke?.may_stretch
 }
 
 // Whether a change to one copy of the word can be made to the other three in the same way.
@@ -120,12 +114,12 @@ pub fn looks_fourfold(panel: Panel) -> Bool {
   claim result
     == (panel.width == panel.height and every spot: Spot {
       if panel.has(spot) {
-        look_alike(panel.at(turned_spot(panel, spot)), panel.at(spot))
+        panel.at(turned_spot(panel, spot)).looks_like(panel.at(spot))
       }
     })
 
   panel.width == panel.height
-    and panel.spots().all(spot => look_alike(panel.at(turned_spot(panel, spot)), panel.at(spot)))
+    and panel.spots().all(spot => panel.at(turned_spot(panel, spot)).looks_like(panel.at(spot)))
 }
 
 // Whether a quarter turn takes all the cells of each stroke to one stroke.
