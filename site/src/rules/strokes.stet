@@ -87,11 +87,14 @@ fn take_patch(
       }
     }
 
+    decreases unvisited.size + patch.size - next
+
     spot = patch[next]
     neighbors = spot.neighbors()
     spec earlier = patch
     spec left = unvisited
     for tried, neighbor in neighbors {
+      invariant unvisited.size + patch.size == left.size + earlier.size
       invariant earlier.is_prefix_of(patch) and is_taken_from(old unvisited, unvisited, patch)
       invariant every b: Spot {
         if unvisited.has(b) { left.has(b) }
@@ -144,6 +147,9 @@ pub fn all(panel: Panel) -> List<List<Spot>> {
 pub fn renumber(edit panel: Panel) {
   claim is_same_lettering(old panel, panel)
   claim are_whole(panel)
+  claim every spot: Spot {
+    if panel.at(spot).stroke is some(stroke) { 0 <= stroke.id < Size.max_items() }
+  }
 
   found = all(panel)
   for id, spots in found {

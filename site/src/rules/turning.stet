@@ -1,6 +1,9 @@
 // Turns lettering by quarter turns, which never mirror it.
 import ./lattice { Lattice }
 import ./panel { Cell, Panel, Side, Spot, Stroke, max_side }
+import ./strokes
+
+part proofs/turning
 
 // Where a spot goes when its panel is turned a quarter clockwise.
 pub fn turned_spot(panel: Panel, spot: Spot) -> Spot {
@@ -67,70 +70,161 @@ pub type Refusal = too_large | overlapping
 
 // Four copies of a word around a center, each a quarter turn on from the last.
 pub fn rosette(word: Panel, center: Center) -> Panel fails Refusal {
-  // The word is in the rosette, whole and the right way around.
-  claim if succeeds {
-    every spot: Spot {
-      if not word.at(spot).is_blank() {
-        middle = result.width / 2
-        result.at(Spot { x: middle + spot.x - center.x, y: middle + spot.y - center.y })
-          .looks_like(word.at(spot))
-      }
-    }
-  }
-
-  claim if succeeds { looks_fourfold(result) }
+  // The word is in the rosette four times, whole and the right way around.
+  claim if succeeds { has_four_copies(word, center, result) }
+  claim if succeeds { has_only_copies(word, center, result) }
+  claim if succeeds { keeps_copies_apart(word, center, result) }
+  claim if succeeds { has_alike_copies(result) }
+  claim succeeds == (is_in_reach(word, center) and not copies_collide(word, center))
+  claim never panics
+  claim terminates
 
   side = Side.of(2 * reach(word, center) + 1) else fail Refusal.too_large
-  whole = Panel.filled_by(side, side, spot => top_layer(layers(word, center, spot)))
-  if whole.spots().any(spot => overlap(layers(word, center, spot))) { fail Refusal.overlapping }
-  prove every spot: Spot {
-    if whole.has(spot) {
-      whole.at(turned_spot(whole, spot)).looks_like(whole.at(spot))
+
+  // Small numbers leave room for those of the copies.
+  var numbered = copy word
+  strokes.renumber(edit numbered)
+  var whole = Panel(side, side)
+  spots = whole.spots()
+  for done, spot in spots {
+    invariant whole.width == side and whole.height == side
+    invariant every laid in spots[..done] { is_laid(numbered, center, whole, laid) }
+
+    cells = layers(numbered, center, spot)
+    if overlap(cells) {
+      proof overlap_is_collision(word, numbered, center, spot)
+      fail Refusal.overlapping
     }
-  } by {
-    prove whole.spots().has(spot)
-    layers_go_round(word, center, spot, turned_spot(whole, spot))
+
+    whole.put(spot, top_layer(cells))
   }
 
+  proof copies_are_whole(word, numbered, center, whole)
+  proof copies_are_all(word, numbered, center, whole)
+  proof copies_are_alike(numbered, center, whole)
   whole
 }
 
-// A quarter turn on, the same layers lie in another order, and at most one of them isn't blank.
-proof fn layers_go_round(word: Panel, center: Center, spot: Spot, next: Spot) {
-  require 0 <= spot.x < max_side and 0 <= spot.y < max_side
-  require next.x == 2 * reach(word, center) - spot.y and next.y == spot.x
-  require not overlap(layers(word, center, spot))
-  claim top_layer(layers(word, center, next)).looks_like(top_layer(layers(word, center, spot)))
+type Quarters = Int where 0 <= it < 4
 
-  [a, b, c, d] = layers(word, center, spot)
-  prove layers(word, center, next) == [d, a, b, c]
+// Where a spot of the word lands after some quarter turns clockwise, if the center is put `middle`
+// cells from the top and from the left.
+spec fn landing(center: Center, middle: Int, spot: Spot, turns: Quarters) -> Spot {
+  require 0 <= spot.x < max_side and 0 <= spot.y < max_side and 0 <= middle < max_side
+
+  (right, down) = (spot.x - center.x, spot.y - center.y)
+  match turns {
+    0 => Spot { x: middle + right, y: middle + down }
+    1 => Spot { x: middle - down, y: middle + right }
+    2 => Spot { x: middle - right, y: middle - down }
+    else => Spot { x: middle + down, y: middle - right }
+  }
+}
+
+spec fn has_four_copies(word: Panel, center: Center, whole: Panel) -> Bool {
+  every spot: Spot {
+    every turns: Quarters {
+      if not word.at(spot).is_blank() {
+        whole.at(landing(center, whole.width / 2, spot, turns)).looks_like(word.at(spot))
+      }
+    }
+  }
+}
+
+// There's no other ink or protected gap, so there's no mirrored copy either.
+spec fn has_only_copies(word: Panel, center: Center, whole: Panel) -> Bool {
+  every spot: Spot {
+    if not whole.at(spot).is_blank() { is_in_a_copy(word, center, whole.width / 2, spot) }
+  }
+}
+
+spec fn is_in_a_copy(word: Panel, center: Center, middle: Int, spot: Spot) -> Bool {
+  require 0 <= middle < max_side
+
+  any source: Spot {
+    any turns: Quarters {
+      not word.at(source).is_blank() and landing(center, middle, source, turns) == spot
+    }
+  }
+}
+
+// No stroke is in two copies, and within a copy, strokes meet just where they do in the word.
+spec fn keeps_copies_apart(word: Panel, center: Center, whole: Panel) -> Bool {
+  every a: Spot {
+    every b: Spot {
+      every turns: Quarters {
+        every others: Quarters {
+          if word.is_ink(a) and word.is_ink(b) and (turns != others or a.is_beside(b)) {
+            middle = whole.width / 2
+            whole.is_one_stroke(
+              landing(center, middle, a, turns),
+              landing(center, middle, b, others),
+            ) == (turns == others and strokes.run_on(word, a, b))
+          }
+        }
+      }
+    }
+  }
+}
+
+// The largest panel has 31 cells on each side of its middle.
+spec fn is_in_reach(word: Panel, center: Center) -> Bool {
+  word.width - 32 <= center.x <= 31 and word.height - 32 <= center.y <= 31
+}
+
+spec fn copies_collide(word: Panel, center: Center) -> Bool {
+  any a: Spot {
+    any b: Spot {
+      any turns: Quarters {
+        not word.at(a).is_blank()
+          and not word.at(b).is_blank()
+          and turns > 0
+          and landing(center, 0, a, 0) == landing(center, 0, b, turns)
+      }
+    }
+  }
 }
 
 // Whether a change to one copy of the word can be made to the other three in the same way.
-pub fn is_fourfold(panel: Panel) -> Bool { looks_fourfold(panel) and has_alike_strokes(panel) }
+pub fn is_fourfold(panel: Panel) -> Bool {
+  claim result == has_alike_copies(panel)
 
-// Whether the panel looks the same after a quarter turn.
-pub fn looks_fourfold(panel: Panel) -> Bool {
-  claim result
-    == (panel.width == panel.height and every spot: Spot {
-      if panel.has(spot) {
-        panel.at(turned_spot(panel, spot)).looks_like(panel.at(spot))
-      }
-    })
-
-  panel.width == panel.height
-    and panel.spots().all(spot => panel.at(turned_spot(panel, spot)).looks_like(panel.at(spot)))
+  looks_fourfold(panel) and has_alike_strokes(panel)
 }
 
-// Whether a quarter turn takes all the cells of each stroke to one stroke.
-fn has_alike_strokes(panel: Panel) -> Bool {
-  claim result == every a: Spot {
+pub spec fn has_alike_copies(panel: Panel) -> Bool {
+  cells_go_round(panel) and strokes_go_round(panel)
+}
+
+// A quarter turn takes each cell to one that looks like it.
+pub spec fn cells_go_round(panel: Panel) -> Bool {
+  panel.width == panel.height and every spot: Spot {
+    if panel.has(spot) {
+      panel.at(turned_spot(panel, spot)).looks_like(panel.at(spot))
+    }
+  }
+}
+
+// A quarter turn takes all the cells of each stroke to one stroke.
+pub spec fn strokes_go_round(panel: Panel) -> Bool {
+  every a: Spot {
     every b: Spot {
       if panel.is_one_stroke(a, b) {
         panel.at(turned_spot(panel, a)).stroke == panel.at(turned_spot(panel, b)).stroke
       }
     }
   }
+}
+
+pub fn looks_fourfold(panel: Panel) -> Bool {
+  claim result == cells_go_round(panel)
+
+  panel.width == panel.height
+    and panel.spots().all(spot => panel.at(turned_spot(panel, spot)).looks_like(panel.at(spot)))
+}
+
+fn has_alike_strokes(panel: Panel) -> Bool {
+  claim result == strokes_go_round(panel)
 
   ink = panel.ink()
   var samples = Map<Int?, Spot>()
