@@ -1,10 +1,12 @@
 // A design is what the student works on. Once it has been turned four times, whatever is done to
 // one copy of the word is done to all four.
 import json { Json }
-import ./panel { Direction, Panel, Side, Spot, max_side, min_side }
+import ./panel { Direction, Panel, Side, Spot, Walk, ink_is_in_order, max_side, min_side }
 import ./sketch
 import ./strokes
 import ./turning
+
+part proofs/design
 
 pub data Design { panel: Panel, is_fourfold: Bool = false }
 
@@ -121,23 +123,82 @@ pub data Saved is Json { rows: List<Text>, stroke_ids: List<Int>, is_fourfold: B
 
 pub Design is StandIn {
   fn stand_in(self) -> Saved {
-    stroke_ids = @panel.spots().filter_map(spot => @panel.at(spot).stroke?.id)
+    claim records(result, @panel) and result.is_fourfold == @is_fourfold
+
+    stroke_ids = @panel.ink().map(spot => @panel.at(spot).stroke?.id else panic("ink has a stroke"))
     Saved { rows: sketch.write(@panel), stroke_ids, is_fourfold: @is_fourfold }
   }
 
   fn from_stand_in(take saved: Saved) -> Design? {
-    var panel = try sketch.read(saved.rows)
-    ink = panel.ink()
-    if ink.size != saved.stroke_ids.size { return none }
-    if saved.is_fourfold and not turning.looks_fourfold(panel) { return none }
-    for i, spot in ink {
-      panel.put(spot, panel.at(spot).numbered(saved.stroke_ids[i]))
+    claim if result is some(opened) { strokes.are_whole(opened.panel) }
+    claim every kept: Panel {
+      if records(old saved, kept)
+          and (not (old saved).is_fourfold or turning.has_alike_copies(kept)) {
+        result is some(opened)
+          and strokes.is_same_lettering(kept, opened.panel)
+          and opened.is_fourfold == (old saved).is_fourfold
+      }
     }
 
+    var panel = try saved.panel()
     strokes.renumber(edit panel)
+    prove every kept: Panel {
+      if records(saved, kept) and turning.has_alike_copies(kept) { turning.has_alike_copies(panel) }
+    } by {
+      copies_outlast_renumbering(kept, panel)
+    }
+
+    if saved.is_fourfold and not turning.looks_fourfold(panel) { return none }
 
     // Copies that only look alike can't be edited together. Earlier versions of the page kept such
     // designs, so they're unlinked and not refused.
     Design { panel, is_fourfold: saved.is_fourfold and turning.is_fourfold(panel) }
   }
+}
+
+fn Saved.panel(self) -> Panel? {
+  claim every kept: Panel {
+    if records(self, kept) {
+      result is some(panel)
+        and panel.looks_like(kept)
+        and every spot: Spot { panel.at(spot) == kept.at(spot) }
+    }
+  }
+
+  var panel = try sketch.read(@rows)
+  spec sketched = panel
+  ink = panel.ink()
+  prove every kept: Panel {
+    if records(self, kept) { kept.ink() == ink }
+  } by {
+    ink_is_in_order(kept, sketched)
+  }
+
+  if ink.size != @stroke_ids.size { return none }
+  for i, spot in ink {
+    invariant panel.looks_like(sketched)
+    invariant every kept: Panel {
+      if records(self, kept) {
+        every j in 0..i { panel.at(ink[j]) == kept.at(ink[j]) }
+      }
+    }
+
+    panel.put(spot, panel.at(spot).numbered(@stroke_ids[i]))
+  }
+
+  panel
+}
+
+spec fn records(saved: Saved, panel: Panel) -> Bool {
+  sketch.depicts(saved.rows, panel)
+    and saved.stroke_ids.size == panel.ink().size
+    and every i, spot in panel.ink() { panel.at(spot).stroke?.id == saved.stroke_ids[i] }
+}
+
+// Whatever is saved reads back, and at most the numbers of its strokes have changed.
+pub proof fn saved_designs_read_back(design: Design) {
+  require not design.is_fourfold or turning.has_alike_copies(design.panel)
+  claim Design.from_stand_in(design.stand_in()) is some(opened)
+    and strokes.is_same_lettering(design.panel, opened.panel)
+    and opened.is_fourfold == design.is_fourfold
 }

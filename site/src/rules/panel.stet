@@ -116,9 +116,26 @@ pub fn Panel.put(edit self, spot: Spot, cell: Cell) {
 pub fn Panel.spots(self) -> List<Spot> {
   claim every spot: Spot { result.has(spot) == @has(spot) }
 
+  // A saved design relies on the order being the same for all panels of one size.
+  claim result == spots_within(@width, @height)
+
+  spots_within(@width, @height)
+}
+
+fn spots_within(width: Side, height: Side) -> List<Spot> {
+  claim every spot: Spot {
+    result.has(spot) == (0 <= spot.x < width and 0 <= spot.y < height)
+  }
+
   var spots = List<Spot>()
-  for y in 0..@height {
-    for x in 0..@width { spots.push(Spot { x, y }) }
+  for y in 0..height {
+    invariant spots.size <= y * max_side
+
+    for x in 0..width {
+      invariant spots.size <= y * max_side + x
+
+      spots.push(Spot { x, y })
+    }
   }
 
   spots
@@ -128,4 +145,11 @@ pub fn Panel.ink(self) -> List<Spot> {
   claim every spot: Spot { result.has(spot) == @is_ink(spot) }
 
   @spots().filter(spot => @is_ink(spot))
+}
+
+pub proof fn ink_is_in_order(one: Panel, other: Panel) {
+  require other.looks_like(one)
+  claim one.ink() == other.ink()
+
+  filter_same(one.spots(), spot => one.is_ink(spot), spot => other.is_ink(spot))
 }
