@@ -3,6 +3,9 @@ import ./design { Design }
 import ./panel { Cell, Panel, Spot, Stroke }
 import ./review { Join }
 import ./strokes
+import ./turning
+
+part proofs/joining
 
 pub type Tool = ink | erase | protect | stretch
 
@@ -44,8 +47,9 @@ pub fn Brush.paint(self, edit design: Design, spot: Spot) {
       }
       :erase => if cell.is_ink() { design.panel.put(target, Cell {}) }
       :protect(is_protected) => design.panel.put(target, Cell { ..cell, is_protected })
-      :stretch(may_stretch) => if cell.stroke is some(stroke) {
-        replace_stroke(edit design.panel, stroke, Stroke { ..stroke, may_stretch })
+      :stretch(may_stretch) => if cell.stroke is some(stroke)
+          and stroke.may_stretch != may_stretch {
+        replace_stroke(edit design.panel, stroke.id, Stroke { ..stroke, may_stretch })
       }
     }
   }
@@ -74,23 +78,61 @@ pub fn Brush.drag(self, edit design: Design, from: Spot, to: Spot) {
   }
 }
 
-fn replace_stroke(edit panel: Panel, before: Stroke, after: Stroke) {
-  if before == after { return }
-  for spot in panel.spots() {
+fn replace_stroke(edit panel: Panel, id: Int, stroke: Stroke) {
+  claim is_replaced(old panel, panel, id, stroke)
+
+  spots = panel.spots()
+  for done, spot in spots {
+    invariant panel.width == old panel.width and panel.height == old panel.height
+    invariant every other: Spot {
+      was = (old panel).at(other)
+      panel.at(other)
+        == if spots[..done].has(other) and was.stroke?.id == id {
+          Cell { ..was, stroke }
+        } else {
+          was
+        }
+    }
+
     cell = panel.at(spot)
-    if cell.stroke == before { panel.put(spot, Cell { ..cell, stroke: after }) }
+    if cell.stroke?.id == id { panel.put(spot, Cell { ..cell, stroke }) }
   }
 }
 
 // Makes one stroke of two that were meant to meet. It may stretch only if both could.
 pub fn keep_join(edit design: Design, join: Join) {
-  ends = design.copies(join.to)
-  for i, start in design.copies(join.from) {
-    one = design.panel.at(start).stroke else continue
-    other = design.panel.at(ends[i]).stroke else continue
-    merged = Stroke { id: one.id, may_stretch: one.may_stretch and other.may_stretch }
-    replace_stroke(edit design.panel, one, merged)
-    replace_stroke(edit design.panel, other, merged)
+  claim if design.is_fourfold and turning.has_alike_copies(old design.panel) {
+    turning.has_alike_copies(design.panel)
+  }
+
+  if not design.panel.has(join.from) or not design.panel.has(join.to) { return }
+  (starts, ends) = (design.copies(join.from), design.copies(join.to))
+  merge_strokes(edit design.panel, starts, ends)
+  proof merges_go_round(old design.panel, design.panel, starts, ends)
+}
+
+// Merges the stroke at each start with the one at its end.
+fn merge_strokes(edit panel: Panel, starts: [Spot], ends: [Spot]) {
+  require starts.size == ends.size
+  claim if absorbs(old panel, old panel) { is_least_merge(old panel, panel, starts, ends) }
+
+  for i, start in starts {
+    invariant if absorbs(old panel, old panel) {
+      is_least_merge(old panel, panel, starts[..i], ends)
+    }
+
+    one = panel.at(start).stroke else continue
+    other = panel.at(ends[i]).stroke else continue
+    spec before = panel
+    if one.may_stretch {
+      replace_stroke(edit panel, one.id, other)
+      proof merge_is_least(before, panel, start, ends[i])
+    } else {
+      replace_stroke(edit panel, other.id, one)
+      proof merge_is_least(before, panel, ends[i], start)
+    }
+
+    proof merges_add_up(old panel, before, panel, starts, ends, i)
   }
 }
 

@@ -12,12 +12,15 @@ pub data Design { panel: Panel, is_fourfold: Bool = false }
 
 // The spot, and then where it is in each of the other copies, going clockwise.
 pub fn Design.copies(self, spot: Spot) -> List<Spot> {
-  var spots: List<Spot> = [spot]
-  if @is_fourfold {
-    for i in 0..3 { spots.push(turning.turned_spot(@panel, spots[i])) }
+  claim result.size == (if @is_fourfold { 4 } else { 1 }) and result[0] == spot
+  claim if @is_fourfold and @panel.width == @panel.height and @panel.has(spot) {
+    turning.are_copies(@panel, result)
   }
 
-  spots
+  if not @is_fourfold { return [spot] }
+  next = turning.turned_spot(@panel, spot)
+  opposite = turning.turned_spot(@panel, next)
+  [spot, next, opposite, turning.turned_spot(@panel, opposite)]
 }
 
 pub fn Design.turned(self) -> Design { Design { ..self, panel: turning.turned(@panel) } }

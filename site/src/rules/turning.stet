@@ -216,6 +216,28 @@ pub spec fn strokes_go_round(panel: Panel) -> Bool {
   }
 }
 
+// Two cells are one stroke just when their next copies are.
+pub proof fn strokes_turn_together(panel: Panel, a: Spot, b: Spot) {
+  require has_alike_copies(panel) and panel.has(a) and panel.has(b)
+  claim panel.is_one_stroke(a, b)
+    == panel.is_one_stroke(turned_spot(panel, a), turned_spot(panel, b))
+  claim if panel.is_one_stroke(a, b) { panel.at(a).stroke == panel.at(b).stroke }
+
+  (a1, b1) = (turned_spot(panel, a), turned_spot(panel, b))
+  (a2, b2) = (turned_spot(panel, a1), turned_spot(panel, b1))
+  stroke_turns(panel, a, b)
+  stroke_turns(panel, a1, b1)
+  stroke_turns(panel, a2, b2)
+  stroke_turns(panel, turned_spot(panel, a2), turned_spot(panel, b2))
+}
+
+// The spots are one cell in each of the four copies, going clockwise.
+pub spec fn are_copies(panel: Panel, spots: [Spot]) -> Bool {
+  spots.size == 4 and every i in 0..4 {
+    panel.has(spots[i]) and turned_spot(panel, spots[i]) == spots[(i + 1) % 4]
+  }
+}
+
 pub fn looks_fourfold(panel: Panel) -> Bool {
   claim result == cells_go_round(panel)
 

@@ -184,3 +184,11 @@ proof fn layers_go_round(word: Panel, center: Center, whole: Panel, spot: Spot) 
   prove layers(word, center, onward) == [d, a, b, c]
   prove is_laid(word, center, whole, spot) and is_laid(word, center, whole, onward)
 }
+
+proof fn stroke_turns(panel: Panel, a: Spot, b: Spot) {
+  require has_alike_copies(panel) and panel.has(a) and panel.has(b)
+  claim if panel.is_one_stroke(a, b) {
+    panel.is_one_stroke(turned_spot(panel, a), turned_spot(panel, b))
+      and panel.at(a).stroke == panel.at(b).stroke
+  }
+}
