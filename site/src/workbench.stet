@@ -1,21 +1,18 @@
 // The design that's open, its history, and the drag that's under way.
 import storage
 import extra/undo
-import ./rules/brush { Brush, Tool }
+import ./rules/brush { Drag, Tool }
 import ./rules/design { Design }
 import ./rules/lettering
 import ./rules/panel { Panel, Spot }
 import ./rules/review { Join, Review }
 import ./rules/strokes
 
-const first_design = Design { panel: samarkand() }
+const first_design = Design(samarkand())
 
 fn samarkand() -> Panel {
   lettering.set("سمرقند", has_dots: true) catch _ { panic("Samarkand can't be set") }
 }
-
-// A drag paints on a draft, so it can be dropped without a trace, or kept as one step of history.
-data Drag { brush: Brush, last: Spot, draft: Design }
 
 var drag: Drag? = none
 var history = undo.History<Design>.new(max_steps: 100)
@@ -39,9 +36,9 @@ pub live can_undo = @history.can_undo()
 pub live can_redo = @history.can_redo()
 
 // Makes this the design, as one step that can be undone.
-pub fn change_to(take next: Design) {
+pub fn change_to(changed: Design) {
   let_go()
-  strokes.renumber(edit next.panel)
+  next = changed.renumbered()
   if next == @settled { return }
   @history.record(@settled)
   @store.set(next)
@@ -83,19 +80,11 @@ pub fn keep_join(join: Join) {
 
 pub fn pick_up(chosen: Tool?) { @tool = chosen }
 
-pub fn begin_drag(spot: Spot) {
-  held = Brush.at(@settled, @tool else return, spot)
-  var draft = copy @settled
-  held.paint(edit draft, spot)
-  @drag = Drag { brush: held, last: spot, draft }
-}
+pub fn begin_drag(spot: Spot) { @drag = Drag(@settled, @tool else return, spot) }
 
 pub fn drag_to(spot: Spot) {
   if @drag?.last == spot { return }
-  if edit @drag is some(drag) {
-    drag.brush.drag(edit drag.draft, drag.last, spot)
-    drag.last = spot
-  }
+  if edit @drag is some(drag) { drag.move_to(spot) }
 }
 
 pub fn end_drag() { change_to(@drag?.draft else return) }

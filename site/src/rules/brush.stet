@@ -2,70 +2,43 @@
 import ./design { Design }
 import ./panel { Cell, Panel, Spot, Stroke }
 import ./review { Join }
-import ./strokes
 import ./turning
 
 part proofs/joining
+part proofs/painting
 
 pub type Tool = ink | erase | protect | stretch
 
 // A brush is a tool that has been put down. The first cell decides what the whole drag does: which
 // stroke it paints in each copy of the word, or whether it sets a mark or clears it.
-pub type Brush = ink(List<Stroke>) | erase | protect(Bool) | stretch(Bool)
+type Brush = ink(Inks) | erase | protect(Bool) | stretch(Bool)
 
-pub fn Brush.at(design: Design, tool: Tool, spot: Spot) -> Brush {
-  cell = design.panel.at(spot)
-  match tool {
-    :ink => :ink(strokes_to_paint(design, spot))
-    :erase => :erase
-    :protect => :protect(not cell.is_protected)
-    :stretch => :stretch(cell.stroke?.may_stretch != true)
-  }
+// The middle cell is in all four copies. If their strokes differ, it's a stroke by itself, with the
+// spare number, since giving it to one of them would make that copy unlike the others.
+data Inks { strokes: List<Stroke>, spare_id: Int }
+
+// A drag paints on a draft, so it can be dropped without a trace, or kept as one step of history.
+pub type Drag { brush: Brush, pub readonly last: Spot, pub readonly draft: Design }
+  claim @brush.suits(@draft)
+
+pub fn Drag.new(design: Design, tool: Tool, spot: Spot) -> Drag {
+  claim result.draft.is_fourfold == design.is_fourfold
+
+  brush = Brush.at(design, tool, spot)
+  Drag { brush, last: spot, draft: brush.painted(design, [spot]) }
 }
 
-// A drag that begins on or beside a stroke continues it, and any other begins a new one.
-fn strokes_to_paint(design: Design, spot: Spot) -> List<Stroke> {
-  panel = design.panel
-  if ([spot] + spot.neighbors()).first_where(it => panel.is_ink(it)) is some(start) {
-    return design.copies(start).filter_map(it => panel.at(it).stroke)
-  }
+pub fn Drag.move_to(edit self, spot: Spot) {
+  claim @draft.is_fourfold == old @draft.is_fourfold
 
-  unused = (panel.spots().filter_map(it => panel.at(it).stroke?.id).max() else 0) + 1
-  List.filled_by(design.copies(spot).size, i => Stroke { id: unused + i })
+  @draft = @brush.painted(@draft, path(@last, spot))
+  @last = spot
 }
 
-// Protection is from suggestions. The student may still paint or erase a protected cell, which then
-// loses its mark.
-pub fn Brush.paint(self, edit design: Design, spot: Spot) {
-  if not design.panel.has(spot) { return }
-  targets = design.copies(spot)
-  for i, target in targets {
-    cell = design.panel.at(target)
-    match self {
-      :ink(inks) => if not cell.is_ink() {
-        design.panel.put(target, Cell { stroke: ink_for(inks, targets, i) })
-      }
-      :erase => if cell.is_ink() { design.panel.put(target, Cell {}) }
-      :protect(is_protected) => design.panel.put(target, Cell { ..cell, is_protected })
-      :stretch(may_stretch) => if cell.stroke is some(stroke)
-          and stroke.may_stretch != may_stretch {
-        replace_stroke(edit design.panel, stroke.id, Stroke { ..stroke, may_stretch })
-      }
-    }
-  }
-}
-
-// The middle cell is in all four copies. If their strokes differ, it's a stroke by itself, since
-// giving it to one of them would make that copy unlike the others.
-fn ink_for(inks: [Stroke], targets: [Spot], i: Int) -> Stroke {
-  is_shared = targets.size > 1 and targets[0] == targets[1] and inks[0] != inks[1]
-  if is_shared { Stroke { ..inks[i], id: -1 } } else { inks[i] }
-}
-
-// Paints the cells after `from`, as far as `to`. They go side by side, however fast the pointer
-// moved, so a drag is always one stroke.
-pub fn Brush.drag(self, edit design: Design, from: Spot, to: Spot) {
-  var spot = from
+// The cells after `from`, as far as `to`. They go side by side, however fast the pointer moved, so
+// a drag is always one stroke.
+fn path(from: Spot, to: Spot) -> List<Spot> {
+  var spot = from, spots = List<Spot>()
   while spot != to {
     (across, down) = (to.x - spot.x, to.y - spot.y)
     spot = if across.abs() >= down.abs() {
@@ -74,8 +47,150 @@ pub fn Brush.drag(self, edit design: Design, from: Spot, to: Spot) {
       spot.step(if down > 0 { :down } else { :up })
     }
 
-    @paint(edit design, spot)
+    spots.push(spot)
   }
+
+  spots
+}
+
+fn Brush.at(design: Design, tool: Tool, spot: Spot) -> Brush {
+  claim result.suits(design)
+
+  cell = design.panel.at(spot)
+  match tool {
+    :ink => :ink(Inks.at(design, spot))
+    :erase => :erase
+    :protect => :protect(not cell.is_protected)
+    :stretch => :stretch(cell.stroke?.may_stretch != true)
+  }
+}
+
+// A drag that begins on or beside a stroke continues it, and any other begins a new one.
+fn Inks.at(design: Design, spot: Spot) -> Inks {
+  claim if design.is_fourfold { result.go_round(design.panel) }
+
+  panel = design.panel
+  spare_id = unused_id(panel)
+  if ([spot] + spot.neighbors()).first_where(it => panel.is_ink(it)) is some(start) {
+    starts = design.copies(start)
+    inks = Inks {
+      strokes: starts.map(it => panel.at(it).stroke else panic("the copies differ")),
+      spare_id,
+    }
+
+    proof continued_inks_go_round(panel, starts, inks)
+    return inks
+  }
+
+  Inks {
+    strokes: List.filled_by(design.copies(spot).size, i => Stroke { id: spare_id + 1 + i }),
+    spare_id,
+  }
+}
+
+fn unused_id(panel: Panel) -> Int {
+  claim is_above_all(panel, result)
+
+  var unused = 0
+  for spot in panel.spots() {
+    if panel.at(spot).stroke is some(stroke) { unused = max(unused, stroke.id + 1) }
+  }
+
+  unused
+}
+
+// Protection is from suggestions. The student may still paint or erase a protected cell, which then
+// loses its mark.
+fn Brush.painted(self, design: Design, spots: [Spot]) -> Design {
+  proved require @suits(design)
+  claim @suits(result) and result.is_fourfold == design.is_fourfold
+
+  var panel = copy design.panel
+  for spot in spots {
+    invariant have_one_size(design.panel, panel)
+    invariant if design.is_fourfold { turning.has_alike_copies(panel) }
+    invariant if design.is_fourfold and self is :ink(inks) { inks.go_round(panel) }
+
+    if not panel.has(spot) { continue }
+    targets = design.copies(spot)
+    prove if design.is_fourfold { turning.are_copies(panel, targets) }
+    match self {
+      :ink(inks) => lay_ink(edit panel, targets, inks)
+      :erase => erase(edit panel, targets)
+      :protect(is_protected) => protect(edit panel, targets, is_protected)
+      :stretch(may_stretch) => stretch(edit panel, targets, may_stretch)
+    }
+  }
+
+  Design(panel, is_fourfold: design.is_fourfold)
+}
+
+fn lay_ink(edit panel: Panel, targets: [Spot], inks: Inks) {
+  claim if is_fourfold_edit(old panel, targets) and inks.go_round(old panel) {
+    turning.has_alike_copies(panel) and inks.go_round(panel)
+  }
+
+  is_shared = targets.size > 1 and targets[0] == targets[1] and inks.strokes[0] != inks.strokes[1]
+  for i, target in targets {
+    invariant if inks.strokes.size == 4 and targets.size == 4 {
+      is_inked(old panel, panel, targets, i, inks)
+    }
+
+    if panel.is_ink(target) { continue }
+    stroke = if is_shared {
+      Stroke { ..inks.strokes[0], id: inks.spare_id }
+    } else {
+      inks.strokes[i]
+    }
+
+    panel.put(target, Cell { stroke })
+  }
+
+  prove if is_fourfold_edit(old panel, targets) and inks.go_round(old panel) {
+    turning.has_alike_copies(panel) and inks.go_round(panel)
+  } by {
+    ink_goes_round(old panel, panel, targets, inks)
+  }
+}
+
+fn erase(edit panel: Panel, targets: [Spot]) {
+  claim if is_fourfold_edit(old panel, targets) { turning.has_alike_copies(panel) }
+
+  for i, target in targets {
+    invariant is_erased(old panel, panel, targets[..i])
+
+    if panel.is_ink(target) { panel.put(target, Cell {}) }
+  }
+
+  proof erasing_goes_round(old panel, panel, targets)
+}
+
+fn protect(edit panel: Panel, targets: [Spot], is_protected: Bool) {
+  claim if is_fourfold_edit(old panel, targets) { turning.has_alike_copies(panel) }
+
+  for i, target in targets {
+    invariant is_marked(old panel, panel, targets[..i], is_protected)
+
+    panel.put(target, Cell { ..panel.at(target), is_protected })
+  }
+
+  proof marking_goes_round(old panel, panel, targets, is_protected)
+}
+
+fn stretch(edit panel: Panel, targets: [Spot], may_stretch: Bool) {
+  claim if is_fourfold_edit(old panel, targets) { turning.has_alike_copies(panel) }
+
+  for i, target in targets {
+    invariant if absorbs(old panel, old panel) {
+      is_stretched(old panel, panel, targets[..i], may_stretch)
+    }
+
+    if panel.at(target).stroke is some(stroke) and stroke.may_stretch != may_stretch {
+      replace_stroke(edit panel, stroke.id, Stroke { ..stroke, may_stretch })
+    }
+  }
+
+  proof stretching_goes_round(old panel, panel, targets, may_stretch)
 }
 
 fn replace_stroke(edit panel: Panel, id: Int, stroke: Stroke) {
@@ -101,14 +216,14 @@ fn replace_stroke(edit panel: Panel, id: Int, stroke: Stroke) {
 
 // Makes one stroke of two that were meant to meet. It may stretch only if both could.
 pub fn keep_join(edit design: Design, join: Join) {
-  claim if design.is_fourfold and turning.has_alike_copies(old design.panel) {
-    turning.has_alike_copies(design.panel)
-  }
+  claim design.is_fourfold == old design.is_fourfold
 
   if not design.panel.has(join.from) or not design.panel.has(join.to) { return }
   (starts, ends) = (design.copies(join.from), design.copies(join.to))
-  merge_strokes(edit design.panel, starts, ends)
-  proof merges_go_round(old design.panel, design.panel, starts, ends)
+  var panel = copy design.panel
+  merge_strokes(edit panel, starts, ends)
+  proof merges_go_round(design.panel, panel, starts, ends)
+  design = Design(panel, is_fourfold: design.is_fourfold)
 }
 
 // Merges the stroke at each start with the one at its end.
@@ -137,5 +252,5 @@ fn merge_strokes(edit panel: Panel, starts: [Spot], ends: [Spot]) {
 }
 
 pub fn let_all_stretch(edit design: Design) {
-  for spots in strokes.all(design.panel) { Brush.stretch(true).paint(edit design, spots[0]) }
+  design = Brush.stretch(true).painted(design, design.panel.ink())
 }

@@ -1,16 +1,16 @@
 import ./helpers { Coordinate, at, drawn, shown }
 import ./review { Review }
+import ./strokes
 import ./turning
 
 fn stroke(edit design: Design, tool: Tool, from: Spot, to: Spot) {
-  brush = Brush.at(design, tool, from)
-  brush.paint(edit design, from)
-  brush.drag(edit design, from, to)
-  strokes.renumber(edit design.panel)
+  var drag = Drag(design, tool, from)
+  drag.move_to(to)
+  design = drag.draft.renumbered()
 }
 
 fn after(rows: Str, tool: Tool, from: Spot, to: Spot) -> Design {
-  var design = Design { panel: drawn(rows) }
+  var design = Design(drawn(rows))
   stroke(edit design, tool, from, to)
   design
 }
@@ -55,14 +55,14 @@ test "a cell that's changed by hand loses its protection, and others keep theirs
 }
 
 test "a fourfold design is painted in all four copies, turned and not mirrored" {
-  var design = Design { panel: Panel(5, 5), is_fourfold: true }
+  var design = Design(Panel(5, 5), is_fourfold: true)
   stroke(edit design, :ink, at(0, 0), at(2, 0))
   expect shown(design.panel) == "xxx.x ....x x...x x.... x.xxx"
   expect strokes.all(design.panel).size == 4
 }
 
 test "the middle cell of a fourfold design belongs to no one copy" {
-  var design = Design { panel: Panel(5, 5), is_fourfold: true }
+  var design = Design(Panel(5, 5), is_fourfold: true)
   stroke(edit design, :ink, at(2, 0), at(2, 2))
   stroke(edit design, :stretch, at(2, 2), at(2, 2))
   expect shown(design.panel) == "..x.. ..x.. xx+xx ..x.. ..x.."
@@ -73,7 +73,7 @@ test "the middle cell of a fourfold design belongs to no one copy" {
 type Edit = drag(Tool, Coordinate, Coordinate, Coordinate, Coordinate) | keep_first_join | free_all
 
 test "no edit makes the four copies differ" (edits: List<Edit>) {
-  var design = Design { panel: Panel(7, 7), is_fourfold: true }
+  var design = Design(Panel(7, 7), is_fourfold: true)
   for change in edits {
     match change {
       :drag(tool, x, y, to_x, to_y) => stroke(edit design, tool, at(x % 7, y % 7), at(to_x, to_y))

@@ -1,14 +1,22 @@
 // A design is what the student works on. Once it has been turned four times, whatever is done to
 // one copy of the word is done to all four.
 import json { Json }
-import ./panel { Direction, Panel, Side, Spot, Walk, ink_is_in_order, max_side, min_side }
+import ./panel { Cell, Direction, Panel, Side, Spot, Walk, ink_is_in_order, max_side, min_side }
 import ./sketch
 import ./strokes
-import ./turning
+import ./turning { Center }
 
 part proofs/design
 
-pub data Design { panel: Panel, is_fourfold: Bool = false }
+pub type Design { pub readonly panel: Panel, pub readonly is_fourfold: Bool = false }
+  claim if @is_fourfold { turning.has_alike_copies(@panel) }
+
+pub fn Design.new(take panel: Panel, is_fourfold: Bool = false) -> Design {
+  proved require if is_fourfold { turning.has_alike_copies(panel) }
+  claim identical(result.panel, old panel) and result.is_fourfold == is_fourfold
+
+  Design { panel, is_fourfold }
+}
 
 // The spot, and then where it is in each of the other copies, going clockwise.
 pub fn Design.copies(self, spot: Spot) -> List<Spot> {
@@ -23,7 +31,38 @@ pub fn Design.copies(self, spot: Spot) -> List<Spot> {
   [spot, next, opposite, turning.turned_spot(@panel, opposite)]
 }
 
-pub fn Design.turned(self) -> Design { Design { ..self, panel: turning.turned(@panel) } }
+// The design as it's kept after each change.
+pub fn Design.renumbered(self) -> Design {
+  claim strokes.is_same_lettering(@panel, result.panel) and result.is_fourfold == @is_fourfold
+  claim strokes.are_whole(result.panel)
+
+  var panel = copy @panel
+  strokes.renumber(edit panel)
+  prove if @is_fourfold { turning.has_alike_copies(panel) } by {
+    copies_outlast_renumbering(@panel, panel)
+  }
+
+  Design { ..self, panel }
+}
+
+pub fn Design.turned(self) -> Design {
+  claim result.is_fourfold == @is_fourfold and turning.is_turned(@panel, result.panel)
+
+  panel = turning.turned(@panel)
+  proof copies_outlast_turning(@panel, panel)
+  Design { ..self, panel }
+}
+
+// The word turned four times, with its copies linked.
+pub fn Design.around(word: Panel, center: Center) -> Design? {
+  claim (result is not none) == turning.can_turn_around(word, center)
+  claim if result is some(design) {
+    design.is_fourfold and turning.is_rosette(word, center, design.panel)
+  }
+
+  panel = turning.rosette(word, center) catch _ { return none }
+  Design { panel, is_fourfold: true }
+}
 
 // How far an edge of the frame is moved, in cells.
 pub type Distance = Int where -max_side <= it <= max_side
@@ -48,7 +87,12 @@ pub fn Design.with_edge_moved(self, edge: Direction, cells: Distance) -> Design?
   (top, bottom) = (@shift(:up, edge, cells), @shift(:down, edge, cells))
   width = try Side.of(@panel.width + left + right)
   height = try Side.of(@panel.height + top + bottom)
-  Design { ..self, panel: try reframed(@panel, -left, -top, width, height) }
+  panel = try reframed(@panel, -left, -top, width, height)
+  prove if @is_fourfold { turning.has_alike_copies(panel) } by {
+    copies_outlast_framing(@panel, panel, -left)
+  }
+
+  Design { ..self, panel }
 }
 
 fn Design.shift(self, edge: Direction, moved: Direction, cells: Distance) -> Distance {
@@ -71,6 +115,12 @@ pub fn Design.trimmed(self) -> Design {
   (left, width) = extent(marked.map(spot => spot.x), shortest) else return self
   (top, height) = extent(marked.map(spot => spot.y), shortest) else return self
   panel = reframed(@panel, left, top, width, height) else panic("a trim cut a mark")
+  prove if @is_fourfold { turning.has_alike_copies(panel) } by {
+    marks_go_round(@panel, marked)
+    prove left == top and width == height and width == @panel.width - 2 * left
+    copies_outlast_framing(@panel, panel, left)
+  }
+
   Design { ..self, panel }
 }
 
@@ -200,7 +250,6 @@ spec fn records(saved: Saved, panel: Panel) -> Bool {
 
 // Whatever is saved reads back, and at most the numbers of its strokes have changed.
 pub proof fn saved_designs_read_back(design: Design) {
-  require not design.is_fourfold or turning.has_alike_copies(design.panel)
   claim Design.from_stand_in(design.stand_in()) is some(opened)
     and strokes.is_same_lettering(design.panel, opened.panel)
     and opened.is_fourfold == design.is_fourfold

@@ -1,7 +1,7 @@
 import ./helpers { Doodle, drawn, shown }
 
 fn moved(rows: Str, edge: Direction, cells: Int) -> Text? {
-  Design { panel: drawn(rows) }.with_edge_moved(edge, cells).map(it => shown(it.panel))
+  Design(drawn(rows)).with_edge_moved(edge, cells).map(it => shown(it.panel))
 }
 
 test "each edge moves by itself" {
@@ -15,28 +15,27 @@ test "an edge doesn't cut ink or a protected gap, or pass the limits on size" {
   expect moved("x... .... ....", :left, -1) is none
   expect moved("...o .... ....", :right, -1) is none
   expect moved("... ... ...", :up, -1) is none
-  expect Design { panel: Panel(63, 3) }.with_edge_moved(:left, 1) is none
+  expect Design(Panel(63, 3)).with_edge_moved(:left, 1) is none
 }
 
 test "a fourfold design grows on every side" {
-  design = Design { panel: drawn("... .x. ..."), is_fourfold: true }
+  design = Design(drawn("... .x. ..."), is_fourfold: true)
   expect design.with_edge_moved(:up, 1)?.panel == drawn("..... ..... ..x.. ..... .....")
 }
 
 test "trimming keeps the marks, and at least three cells each way" {
-  expect shown(Design { panel: drawn("...... .x..o. ...... ......") }.trimmed().panel)
-    == ".... x..o ...."
-  expect Design { panel: Panel(5, 7) }.trimmed().panel == Panel(5, 7)
+  expect shown(Design(drawn("...... .x..o. ...... ......")).trimmed().panel) == ".... x..o ...."
+  expect Design(Panel(5, 7)).trimmed().panel == Panel(5, 7)
 }
 
 test "a fourfold design is trimmed evenly, even if its center is between cells" {
-  design = Design { panel: drawn("...... ...... ..xx.. ..xx.. ...... ......"), is_fourfold: true }
+  design = Design(drawn("...... ...... ..xx.. ..xx.. ...... ......"), is_fourfold: true)
   expect shown(design.trimmed().panel) == ".... .xx. .xx. ...."
 }
 
 test "trimming leaves no blank edge on a side that could be shorter" (doodle: Doodle) {
   if doodle.marks.is_empty() { return }
-  panel = Design { panel: doodle.panel() }.trimmed().panel
+  panel = Design(doodle.panel()).trimmed().panel
   marked = panel.spots().filter(spot => not panel.at(spot).is_blank())
   (xs, ys) = (marked.map(spot => spot.x), marked.map(spot => spot.y))
   expect panel.width == 3 or (xs.has(0) and xs.has(panel.width - 1))
@@ -44,12 +43,12 @@ test "trimming leaves no blank edge on a side that could be shorter" (doodle: Do
 }
 
 test "trimming twice changes nothing more" (doodle: Doodle) {
-  once = Design { panel: doodle.panel() }.trimmed()
+  once = Design(doodle.panel()).trimmed()
   expect once.trimmed() == once
 }
 
 test "a saved design reads back" (doodle: Doodle) {
-  design = Design { panel: doodle.panel() }
+  design = Design(doodle.panel())
   expect json.try_decode<Design>(json.encode(design)) == design
 }
 

@@ -5,6 +5,7 @@ import ./lattice { Lattice }
 import ./panel { Cell, Panel, Spot }
 import ./review
 import ./search { Extension, Style }
+import ./turning
 
 pub data Plan {
   style: Style,
@@ -89,7 +90,10 @@ pub fn accept(design: Design, extensions: [Extension]) -> Design {
 
   advances = extensions.flat_map(extension => extension.advances)
   panel = growth.extended(design.panel, advances) else panic("an extension isn't allowed")
-  Design { ..design, panel }
+
+  // The search isn't proved to grow all four copies, so that's checked here.
+  if design.is_fourfold and not turning.is_fourfold(panel) { panic("the copies have grown apart") }
+  Design(panel, is_fourfold: design.is_fourfold)
 }
 
 // The cells that the page draws as the offer.

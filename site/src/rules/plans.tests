@@ -6,33 +6,33 @@ import ./turning { Center }
 
 fn rosette_of(word: Panel) -> Design {
   center = turning.snug_center(word) else panic("no center")
-  Design { panel: turning.rosette(word, center), is_fourfold: true }
+  Design(turning.rosette(word, center), is_fourfold: true)
 }
 
 test "a stroke is stretched from its end, into the only place that it can go" {
-  plan = Plan.of(Design { panel: drawn("+.... #.... #####") }, each(Style.all), 0)
+  plan = Plan.of(Design(drawn("+.... #.... #####")), each(Style.all), 0)
   expect shown(plan.filled) == "+++++ #.... #####"
   expect plan.extensions.map(it => it.root) == [at(0, 0)] and plan.pockets_left == 0
 }
 
 test "an end is preferred to a branch" {
-  plan = Plan.of(Design { panel: drawn("+.... #.... ##+#+") }, :long_lines, 0)
+  plan = Plan.of(Design(drawn("+.... #.... ##+#+")), :long_lines, 0)
   expect plan.clutter == 0 and plan.pockets_left == 0
 }
 
 test "nothing is suggested for fixed strokes, or for a design with no pockets" {
-  expect Plan.of(Design { panel: drawn("x.... x.... xxxxx") }, :shared, 0).extensions.is_empty()
-  expect Plan.of(Design { panel: drawn("... +++ ...") }, :shared, 0).extensions.is_empty()
+  expect Plan.of(Design(drawn("x.... x.... xxxxx")), :shared, 0).extensions.is_empty()
+  expect Plan.of(Design(drawn("... +++ ...")), :shared, 0).extensions.is_empty()
 }
 
 test "a pocket behind protected gaps is left, and counted" {
-  plan = Plan.of(Design { panel: drawn("+..o. #..o. #####") }, :shared, 0)
+  plan = Plan.of(Design(drawn("+..o. #..o. #####")), :shared, 0)
   expect shown(plan.filled) == "+++o. #..o. #####" and plan.pockets_left == 1
 }
 
 test "words are filled until they pass, alone and turned" {
   word = lettering.set(each("سلام", "علم", "نور", "بركة", "حكمة", "سمرقند"), has_dots: false)
-  design = each(Design { panel: word }, rosette_of(word))
+  design = each(Design(word), rosette_of(word))
   expect Review.of(Plan.of(design, each(Style.all), 0).filled).passes()
 }
 
@@ -53,7 +53,7 @@ fn expect_fair(before: Panel, after: Panel) {
 }
 
 test "each extension helps by itself, and so does the whole plan" (doodle: Doodle, style: Style) {
-  design = Design { panel: doodle.panel() }
+  design = Design(doodle.panel())
   plan = Plan.of(design, style, 0)
   for extension in plan.extensions { expect_fair(design.panel, accept(design, [extension]).panel) }
   if plan.extensions.size > 0 { expect_fair(design.panel, plan.filled) }
@@ -61,7 +61,7 @@ test "each extension helps by itself, and so does the whole plan" (doodle: Doodl
 
 test "a fourfold design stays fourfold" (doodle: Doodle, style: Style, x: i8, y: i8) {
   panel = turning.rosette(doodle.panel(), Center { x: x % 6, y: y % 6 }) catch _ { return }
-  design = Design { panel, is_fourfold: true }
+  design = Design(panel, is_fourfold: true)
   for extension in Plan.of(design, style, 0).extensions {
     expect turning.is_fourfold(accept(design, [extension]).panel)
   }
@@ -70,7 +70,7 @@ test "a fourfold design stays fourfold" (doodle: Doodle, style: Style, x: i8, y:
 test "a stroke on the lattice fills any open panel" (x: u8, y: u8, style: Style) {
   var panel = Panel(9, 7)
   panel.put(at(x % 5 * 2, y % 4 * 2), drawn("+.. ... ...").at(at(0, 0)))
-  expect Review.of(Plan.of(Design { panel }, style, 0).filled).passes()
+  expect Review.of(Plan.of(Design(panel), style, 0).filled).passes()
 }
 
 test "the four copies of a cell have one extension between them" {
@@ -80,6 +80,6 @@ test "the four copies of a cell have one extension between them" {
 }
 
 test "no stub is put on the edge, where it would fill nothing" {
-  plan = Plan.of(Design { panel: drawn("....... .##+... .......") }, each(Style.all), 0)
+  plan = Plan.of(Design(drawn("....... .##+... .......")), each(Style.all), 0)
   expect plan.filled.ink().all(spot => spot.y == 1 or spot.x >= 5)
 }

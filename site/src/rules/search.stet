@@ -5,7 +5,7 @@ import random
 import ./design { Design }
 import ./growth { Advance }
 import ./lattice { Lattice }
-import ./panel { Cell, Direction, Spot }
+import ./panel { Cell, Direction, Panel, Spot }
 
 // `straightness` is how much a stroke likes to keep going, and `snugness` how much it likes to keep
 // close to other ink. `stride` is how many moves it makes before the next stroke has a turn.
@@ -24,8 +24,10 @@ pub data Attempt { extensions: List<Extension>, clutter: Int }
 // A growing end, and the position of the extension that it adds to.
 data Head { spot: Spot, facing: Direction?, extension: Int }
 
+// `panel` is the design's, as far as it has grown.
 type Search {
   design: Design,
+  panel: Panel,
   style: Style,
   nodes: Lattice?,
   rng: random.Rng,
@@ -39,7 +41,7 @@ const clutter_on_letter = 3
 
 // With a lattice, strokes first go from node to node, and leave it only for what that can't fill.
 pub fn attempt(design: Design, style: Style, nodes: Lattice?, seed: u64) -> Attempt {
-  var search = Search { design, style, nodes, rng: random.new(seed) }
+  var search = Search { design, panel: design.panel, style, nodes, rng: random.new(seed) }
   roots = search.roots()
   search.fill(roots)
   if nodes is not none {
@@ -53,12 +55,12 @@ pub fn attempt(design: Design, style: Style, nodes: Lattice?, seed: u64) -> Atte
 // A head for each cell that may sprout, in a random order. Only the end of a stroke faces anywhere.
 fn Search.roots(edit self) -> List<Head> {
   var roots = List<Head>()
-  for spot in @design.panel.spots() {
-    if not growth.can_sprout(@design.panel.at(spot)) { continue }
+  for spot in @panel.spots() {
+    if not growth.can_sprout(@panel.at(spot)) { continue }
 
     // The copies of a cell grow together, so only the first of them gets a head.
     if @design.copies(spot).any(other => (other.y, other.x) < (spot.y, spot.x)) { continue }
-    behind = Direction.all.filter(direction => @design.panel.is_ink(spot.step(direction)))
+    behind = Direction.all.filter(direction => @panel.is_ink(spot.step(direction)))
     facing: Direction? = if behind is [only] { only.turned(2) } else { none }
     roots.push(Head { spot, facing, extension: @extensions.size })
     @extensions.push(Extension { root: spot })
@@ -104,7 +106,7 @@ fn Search.walk(edit self, heads: [Head]) -> Bool {
 fn Search.move(edit self, head: Head) -> Head? {
   var choices = List<(F64, Direction, Int)>()
   for direction in Direction.all {
-    if not growth.can_advance(@design.panel, head.spot, direction) { continue }
+    if not growth.can_advance(@panel, head.spot, direction) { continue }
     for length in [1, 2] {
       end = head.spot.step(direction, length)
       if @nodes?.has(end) == false { continue }
@@ -129,7 +131,7 @@ fn Search.move(edit self, head: Head) -> Head? {
 fn Search.exits(self, spot: Spot) -> Int {
   Direction.all.count(direction => {
     next = spot.step(direction, 2)
-    @design.panel.has(next) and @design.panel.at(next).is_blank()
+    @panel.has(next) and @panel.at(next).is_blank()
   })
 }
 
@@ -139,12 +141,12 @@ fn Search.run(edit self, start: Spot, direction: Direction, length: Int) -> List
   for distance in 0..length {
     for quarters, from in @design.copies(start.step(direction, distance)) {
       advance = Advance { from, direction: direction.turned(quarters) }
-      if not growth.can_advance(@design.panel, from, advance.direction) {
-        for undone in made { @design.panel.put(undone.to(), Cell {}) }
+      if not growth.can_advance(@panel, from, advance.direction) {
+        for undone in made { @panel.put(undone.to(), Cell {}) }
         return none
       }
 
-      @design.panel.put(advance.to(), @design.panel.at(from))
+      @panel.put(advance.to(), @panel.at(from))
       made.push(advance)
     }
   }

@@ -11,15 +11,18 @@ pub fn turned_spot(panel: Panel, spot: Spot) -> Spot {
 }
 
 pub fn turned(panel: Panel) -> Panel {
-  claim result.width == panel.height and result.height == panel.width
-  claim every spot: Spot {
-    if panel.has(spot) { result.at(turned_spot(panel, spot)) == panel.at(spot) }
-  }
+  claim is_turned(panel, result)
 
   Panel.filled_by(panel.height, panel.width, spot => panel.at(Spot {
     x: spot.y,
     y: panel.height - 1 - spot.x,
   }))
+}
+
+pub spec fn is_turned(before: Panel, after: Panel) -> Bool {
+  after.width == before.height and after.height == before.width and every spot: Spot {
+    if before.has(spot) { after.at(turned_spot(before, spot)) == before.at(spot) }
+  }
 }
 
 // A pen that bends to the right at b, on its way from a to c, still does so after a turn. In a
@@ -70,12 +73,11 @@ pub type Refusal = too_large | overlapping
 
 // Four copies of a word around a center, each a quarter turn on from the last.
 pub fn rosette(word: Panel, center: Center) -> Panel fails Refusal {
-  // The word is in the rosette four times, whole and the right way around.
-  claim if succeeds { has_four_copies(word, center, result) }
-  claim if succeeds { has_only_copies(word, center, result) }
-  claim if succeeds { keeps_copies_apart(word, center, result) }
-  claim if succeeds { has_alike_copies(result) }
-  claim succeeds == (is_in_reach(word, center) and not copies_collide(word, center))
+  claim if succeeds {
+    is_rosette(word, center, result) and has_alike_copies(result)
+  }
+
+  claim succeeds == can_turn_around(word, center)
   claim never panics
   claim terminates
 
@@ -105,6 +107,16 @@ pub fn rosette(word: Panel, center: Center) -> Panel fails Refusal {
   whole
 }
 
+pub spec fn is_rosette(word: Panel, center: Center, whole: Panel) -> Bool {
+  has_four_copies(word, center, whole)
+    and has_only_copies(word, center, whole)
+    and keeps_copies_apart(word, center, whole)
+}
+
+pub spec fn can_turn_around(word: Panel, center: Center) -> Bool {
+  is_in_reach(word, center) and not copies_collide(word, center)
+}
+
 type Quarters = Int where 0 <= it < 4
 
 // Where a spot of the word lands after some quarter turns clockwise, if the center is put `middle`
@@ -121,6 +133,7 @@ spec fn landing(center: Center, middle: Int, spot: Spot, turns: Quarters) -> Spo
   }
 }
 
+// The word is in the rosette four times, whole and the right way around.
 spec fn has_four_copies(word: Panel, center: Center, whole: Panel) -> Bool {
   every spot: Spot {
     every turns: Quarters {
@@ -199,21 +212,27 @@ pub spec fn has_alike_copies(panel: Panel) -> Bool {
 // A quarter turn takes each cell to one that looks like it.
 pub spec fn cells_go_round(panel: Panel) -> Bool {
   panel.width == panel.height and every spot: Spot {
-    if panel.has(spot) {
-      panel.at(turned_spot(panel, spot)).looks_like(panel.at(spot))
-    }
+    if panel.has(spot) { cell_goes_round(panel, spot) }
   }
+}
+
+pub spec fn cell_goes_round(panel: Panel, spot: Spot) -> Bool {
+  panel.has(spot) and panel.at(turned_spot(panel, spot)).looks_like(panel.at(spot))
 }
 
 // A quarter turn takes all the cells of each stroke to one stroke.
 pub spec fn strokes_go_round(panel: Panel) -> Bool {
   every a: Spot {
     every b: Spot {
-      if panel.is_one_stroke(a, b) {
-        panel.at(turned_spot(panel, a)).stroke == panel.at(turned_spot(panel, b)).stroke
-      }
+      if panel.is_one_stroke(a, b) { turn_to_one_stroke(panel, a, b) }
     }
   }
+}
+
+pub spec fn turn_to_one_stroke(panel: Panel, a: Spot, b: Spot) -> Bool {
+  panel.has(a)
+    and panel.has(b)
+    and panel.at(turned_spot(panel, a)).stroke == panel.at(turned_spot(panel, b)).stroke
 }
 
 // Two cells are one stroke just when their next copies are.

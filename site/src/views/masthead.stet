@@ -41,7 +41,7 @@ pub view Masthead() {
 }
 
 fn start_blank() {
-  workbench.change_to(Design { panel: Panel(19, 11) })
+  workbench.change_to(Design(Panel(19, 11)))
   workbench.pick_up(:ink)
   stage.open(:draw)
   toasts.show("Here's a blank grid. Undo brings back your last design.")

@@ -55,7 +55,7 @@ view Arranging() {
     if workbench.settled.is_fourfold {
       <button
         data-tip="For now, each change is made to all four"
-        on.click={workbench.change_to(Design { panel: workbench.settled.panel })}
+        on.click={workbench.change_to(Design(workbench.settled.panel))}
       >
         <Icon name={icons.unlink}/>"Unlink the copies"
       </button>

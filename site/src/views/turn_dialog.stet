@@ -87,10 +87,7 @@ view Preview(design: Design) {
   </p>
 }
 
-fn turned_around(word: Panel, center: Center?) -> Design? {
-  panel = turning.rosette(word, try center) catch _ { return none }
-  Design { panel, is_fourfold: true }
-}
+fn turned_around(word: Panel, center: Center?) -> Design? { Design.around(word, try center) }
 
 // A move of two cells keeps all four copies on one lattice.
 fn nudged(center: Center, direction: Direction) -> Center {

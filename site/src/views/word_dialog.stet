@@ -29,7 +29,7 @@ pub view WordDialog(on.close) {
 
   fn start() {
     :set(panel) = @setting else return
-    workbench.change_to(Design { panel })
+    workbench.change_to(Design(panel))
     stage.open(:draw)
     on.close()
   }

@@ -46,7 +46,7 @@ test "what can't be set is explained, and can't be started" {
 test "every sample can be filled until it passes, alone and turned" {
   word = lettering.set(each(Sample.all).word, has_dots: true)
   whole = turning.rosette(word, turning.snug_center(word) else panic("no center"))
-  start = each(Design { panel: word }, Design { panel: whole, is_fourfold: true })
+  start = each(Design(word), Design(whole, is_fourfold: true))
   expect Review.of(Plan.of(start, :long_lines, 0).filled).passes()
 }
 

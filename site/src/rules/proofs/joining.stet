@@ -91,17 +91,23 @@ proof fn merges_go_round(before: Panel, after: Panel, starts: [Spot], ends: [Spo
   claim if applies { turning.has_alike_copies(after) }
 
   if applies {
-    prove every a: Spot {
-      every b: Spot {
-        if before.is_one_stroke(a, b) { before.at(a).stroke == before.at(b).stroke }
-      }
-    } by {
-      turning.strokes_turn_together(before, a, b)
-    }
-
+    copies_absorb_themselves(before)
     back = turned_back(after)
     turned_merge_is_merge(before, after, back, starts, ends)
     absorbed_copies_are_alike(after, back)
+  }
+}
+
+proof fn copies_absorb_themselves(panel: Panel) {
+  require turning.has_alike_copies(panel)
+  claim absorbs(panel, panel)
+
+  prove every a: Spot {
+    every b: Spot {
+      if panel.is_one_stroke(a, b) { panel.at(a).stroke == panel.at(b).stroke }
+    }
+  } by {
+    turning.strokes_turn_together(panel, a, b)
   }
 }
 
