@@ -83,7 +83,9 @@ fn Inks.at(design: Design, spot: Spot) -> Inks {
   }
 
   Inks {
-    strokes: List.filled_by(design.copies(spot).size, i => Stroke { id: spare_id + 1 + i }),
+    strokes: List.filled_by(if design.is_fourfold { 4 } else { 1 }, i => Stroke {
+      id: spare_id + 1 + i,
+    }),
     spare_id,
   }
 }

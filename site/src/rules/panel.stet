@@ -50,10 +50,16 @@ pub data Cell { stroke: Stroke? = none, is_protected: Bool = false }
 
 pub fn Cell.is_ink(self) -> Bool { @stroke is not none }
 
-pub fn Cell.is_blank(self) -> Bool { @stroke is none and not @is_protected }
+pub fn Cell.is_blank(self) -> Bool {
+  claim result == (self == Cell {})
+
+  @stroke is none and not @is_protected
+}
 
 // Whether the cells are the same, but for the numbers of their strokes.
 pub fn Cell.looks_like(self, other: Cell) -> Bool {
+  claim result == (@numbered(0) == other.numbered(0))
+
   @is_protected == other.is_protected and @stroke?.may_stretch == other.stroke?.may_stretch
 }
 

@@ -7,6 +7,9 @@ part proofs/turning
 
 // Where a spot goes when its panel is turned a quarter clockwise.
 pub fn turned_spot(panel: Panel, spot: Spot) -> Spot {
+  require panel.has(spot)
+  claim never panics
+
   Spot { x: panel.height - 1 - spot.y, y: spot.x }
 }
 

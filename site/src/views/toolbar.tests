@@ -1,5 +1,5 @@
 import test_tabs { css, open_tab }
-import ../helpers { board, dab, samarkand, size, spots }
+import ../helpers { board, dab, point, samarkand, size, spots }
 
 with test_tabs
 
@@ -69,4 +69,13 @@ test "the copies are painted together until they're unlinked" {
   tab.click("Erase")
   dab(tab, 0, 0)
   expect corners.count(corner => spots(tab, "#board .fixed").has(corner)) == 3
+}
+
+test "a linked design can shrink from under the cursor" {
+  tab = open_tab("/")
+  for button in ["Turn four times", "Turn it", "31 × 31", "Every edge out"] { tab.click(button) }
+  tab.press("escape")
+  point(tab, 32, 32)
+  tab.press("ctrl+z")
+  expect spots(tab, "#board .cursor") == [(30, 30), (0, 30), (0, 0), (30, 0)]
 }
