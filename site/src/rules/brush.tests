@@ -37,6 +37,26 @@ test "running into another stroke is a join until it's kept" {
   expect shown(design.panel) == ".x. .x. xxx"
 }
 
+test "a kept join may stretch only if both strokes could" {
+  (rows, painted) = each(
+    ("+.+ ... ...", "+++ ... ..."),
+    ("+.x ... ...", "++x ... ..."),
+    ("x.+ ... ...", "xx+ ... ..."),
+  )
+
+  var design = after(rows, :ink, at(0, 0), at(1, 0))
+  expect shown(design.panel) == painted and Review.of(design.panel).joins.size == 1
+  keep_join(edit design, Review.of(design.panel).joins[0])
+  expect shown(design.panel) == if rows.contains("x") { "xxx ... ..." } else { painted }
+}
+
+test "keeping one join leaves the others" {
+  var three = Design(drawn("x#x ... ..+"))
+  keep_join(edit three, Join { from: at(0, 0), to: at(1, 0) })
+  expect shown(three.panel) == "xXx ... ..+"
+  expect Review.of(three.panel).joins == [Join { from: at(1, 0), to: at(2, 0) }]
+}
+
 test "a stroke that's cut in two can be allowed to stretch by halves" {
   var design = after("xxx ... ...", :erase, at(1, 0), at(1, 0))
   stroke(edit design, :stretch, at(2, 0), at(2, 0))

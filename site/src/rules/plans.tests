@@ -56,6 +56,9 @@ test "each extension helps by itself, and so does the whole plan" (doodle: Doodl
   design = Design(doodle.panel())
   plan = Plan.of(design, style, 0)
   for extension in plan.extensions { expect_fair(design.panel, accept(design, [extension]).panel) }
+
+  // The page gives this number as the cells that a plan adds.
+  expect cells(plan.extensions).size == plan.filled.ink().size - design.panel.ink().size
   if plan.extensions.size > 0 { expect_fair(design.panel, plan.filled) }
 }
 
