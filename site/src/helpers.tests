@@ -1,5 +1,15 @@
 // Steps and readings that the page tests share.
+import json
 import test_tabs { BrowserTab, css }
+import ./rules/design { Design }
+import ./rules/sketch
+
+// Opens a sketch as a file. Its rows are set apart by spaces.
+pub fn open_sketch(tab: BrowserTab, rows: Str) {
+  panel = sketch.read(rows.split(' ').list().map(row => "{row}")) else panic("not a sketch")
+  tab.add_file("sketch.json", "application/json", json.encode(Design(panel)).bytes)
+  tab.type(css("input[type=file]"), "sketch.json")
+}
 
 pub fn point(tab: BrowserTab, x: Int, y: Int) {
   tab.point_at(css("#board"), F64(x) + 0.5, F64(y) + 0.5)

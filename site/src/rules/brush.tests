@@ -19,6 +19,12 @@ test "a slanting drag paints cells that share sides" {
   expect shown(after("... ... ...", :ink, at(0, 0), at(2, 2)).panel) == "xx. .xx ..x"
 }
 
+test "a drag goes on from where it last was" {
+  var drag = Drag(Design(Panel(3, 3)), :ink, at(0, 0))
+  for spot in [at(2, 0), at(2, 2), at(0, 2)] { drag.move_to(spot) }
+  expect shown(drag.draft.panel) == "xxx ..x xxx"
+}
+
 test "a drag that leaves the panel paints only what's inside it" {
   expect shown(after("... ... ...", :ink, at(1, 1), at(6, 1)).panel) == "... .xx ..."
 }
@@ -26,6 +32,10 @@ test "a drag that leaves the panel paints only what's inside it" {
 test "ink that begins beside a stroke continues it" {
   design = after("+.. ... ...", :ink, at(1, 0), at(2, 0))
   expect shown(design.panel) == "+++ ... ..." and strokes.all(design.panel).size == 1
+}
+
+test "ink that begins on a stroke continues that one, and not one beside it" {
+  expect shown(after("x.. +.. ...", :ink, at(0, 1), at(2, 1)).panel) == "x.. +++ ..."
 }
 
 test "running into another stroke is a join until it's kept" {
@@ -61,6 +71,12 @@ test "a stroke that's cut in two can be allowed to stretch by halves" {
   var design = after("xxx ... ...", :erase, at(1, 0), at(1, 0))
   stroke(edit design, :stretch, at(2, 0), at(2, 0))
   expect shown(design.panel) == "x.+ ... ..."
+}
+
+test "letting every stroke stretch leaves the protection as it was" {
+  var design = Design(drawn("xX.X .... +.ox"))
+  let_all_stretch(edit design)
+  expect shown(design.panel) == "+#.# .... +.o+"
 }
 
 test "the first cell decides whether a drag sets marks or clears them" {

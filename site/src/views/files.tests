@@ -1,5 +1,5 @@
 import test_tabs { css, open_tab }
-import ../helpers { board, dab, drag, point, samarkand }
+import ../helpers { board, dab, drag, open_sketch, point, samarkand }
 
 with test_tabs
 
@@ -68,4 +68,10 @@ test "a file whose copies have unlike strokes opens unlinked, and lasts through 
   tab.reload()
   expect board(tab) == ["+x..x", "....x", ".....", "x....", "x..xx"]
   expect not tab.is_visible("Unlink the copies")
+}
+
+test "a file opens with its margins and every kind of cell" {
+  tab = open_tab("/")
+  open_sketch(tab, "...... .xX.o. .+#... ......")
+  expect board(tab) == ["......", ".xX.o.", ".+#...", "......"]
 }

@@ -1,5 +1,5 @@
 import test_tabs { css, open_tab }
-import ../helpers { board, dab, drag, spots }
+import ../helpers { board, dab, drag, open_sketch, spots }
 
 with test_tabs
 
@@ -57,4 +57,19 @@ test "each empty block is marked on the grid, at the corner that its cells share
 
   // The four pockets have 11, 51, 9 and 9 blocks.
   expect marks.size == 80 and marks.has((1, 1)) and marks.has((22, 8)) and not marks.has((4, 2))
+}
+
+test "any one fault keeps a design from passing, on the grid and on the chart" {
+  (rows, verdict) = each(
+    ("xxx x.. xxx", "This design passes"),
+    ("xxx xx. x.. xxx", "This design doesn't pass yet"),
+    ("xxx x.. x.. xxx", "This design doesn't pass yet"),
+    (".xx x.. xxx", "This design doesn't pass yet"),
+  )
+
+  tab = open_tab("/")
+  open_sketch(tab, rows)
+  expect board(tab).join(" ") == rows and tab.texts(css(".verdict")) == [verdict]
+  tab.click("Brick chart")
+  expect tab.texts(css(".verdict")) == [verdict]
 }

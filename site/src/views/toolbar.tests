@@ -1,5 +1,5 @@
 import test_tabs { css, open_tab }
-import ../helpers { board, dab, point, samarkand, size, spots }
+import ../helpers { board, dab, open_sketch, point, samarkand, size, spots }
 
 with test_tabs
 
@@ -78,4 +78,19 @@ test "a linked design can shrink from under the cursor" {
   point(tab, 32, 32)
   tab.press("ctrl+z")
   expect spots(tab, "#board .cursor") == [(30, 30), (0, 30), (0, 0), (30, 0)]
+}
+
+test "a word's blank margins aren't turned with it" {
+  tab = open_tab("/")
+  open_sketch(tab, "........... ..x........ ..x........ ..xxx...... ...........")
+  tab.click("Turn four times")
+  tab.click("Turn it")
+  expect tab.is_visible("7 × 7")
+}
+
+test "the preview warns of accidental joins" {
+  tab = open_tab("/")
+  open_sketch(tab, "x.. .x. ...")
+  tab.click("Turn four times")
+  expect tab.texts(css("dialog [role=status]"))[0].ends_with("It has accidental joins.")
 }
