@@ -72,22 +72,12 @@ fn Inks.at(design: Design, spot: Spot) -> Inks {
   panel = design.panel
   spare_id = unused_id(panel)
   if ([spot] + spot.neighbors()).first_where(it => panel.is_ink(it)) is some(start) {
-    starts = design.copies(start)
-    inks = Inks {
-      strokes: starts.map(it => panel.at(it).stroke else panic("the copies differ")),
-      spare_id,
-    }
-
-    proof continued_inks_go_round(panel, starts, inks)
-    return inks
+    cells = design.copies(start).map(it => panel.at(it))
+    return Inks { strokes: cells.map(it => it.stroke else panic("the copies differ")), spare_id }
   }
 
-  Inks {
-    strokes: List.filled_by(if design.is_fourfold { 4 } else { 1 }, i => Stroke {
-      id: spare_id + 1 + i,
-    }),
-    spare_id,
-  }
+  count = if design.is_fourfold { 4 } else { 1 }
+  Inks { strokes: List.filled_by(count, i => Stroke { id: spare_id + 1 + i }), spare_id }
 }
 
 fn unused_id(panel: Panel) -> Int {
@@ -109,13 +99,11 @@ fn Brush.painted(self, design: Design, spots: [Spot]) -> Design {
 
   var panel = copy design.panel
   for spot in spots {
-    invariant have_one_size(design.panel, panel)
     invariant if design.is_fourfold { turning.has_alike_copies(panel) }
     invariant if design.is_fourfold and self is :ink(inks) { inks.go_round(panel) }
 
     if not panel.has(spot) { continue }
     targets = design.copies(spot)
-    prove if design.is_fourfold { turning.are_copies(panel, targets) }
     match self {
       :ink(inks) => lay_ink(edit panel, targets, inks)
       :erase => erase(edit panel, targets)
@@ -158,9 +146,7 @@ fn lay_ink(edit panel: Panel, targets: [Spot], inks: Inks) {
 fn erase(edit panel: Panel, targets: [Spot]) {
   claim if is_fourfold_edit(old panel, targets) { turning.has_alike_copies(panel) }
 
-  for i, target in targets {
-    invariant is_erased(old panel, panel, targets[..i])
-
+  for target in targets {
     if panel.is_ink(target) { panel.put(target, Cell {}) }
   }
 
@@ -170,11 +156,7 @@ fn erase(edit panel: Panel, targets: [Spot]) {
 fn protect(edit panel: Panel, targets: [Spot], is_protected: Bool) {
   claim if is_fourfold_edit(old panel, targets) { turning.has_alike_copies(panel) }
 
-  for i, target in targets {
-    invariant is_marked(old panel, panel, targets[..i], is_protected)
-
-    panel.put(target, Cell { ..panel.at(target), is_protected })
-  }
+  for target in targets { panel.put(target, Cell { ..panel.at(target), is_protected }) }
 
   proof marking_goes_round(old panel, panel, targets, is_protected)
 }
@@ -182,11 +164,7 @@ fn protect(edit panel: Panel, targets: [Spot], is_protected: Bool) {
 fn stretch(edit panel: Panel, targets: [Spot], may_stretch: Bool) {
   claim if is_fourfold_edit(old panel, targets) { turning.has_alike_copies(panel) }
 
-  for i, target in targets {
-    invariant if absorbs(old panel, old panel) {
-      is_stretched(old panel, panel, targets[..i], may_stretch)
-    }
-
+  for target in targets {
     if panel.at(target).stroke is some(stroke) and stroke.may_stretch != may_stretch {
       replace_stroke(edit panel, stroke.id, Stroke { ..stroke, may_stretch })
     }
@@ -200,7 +178,6 @@ fn replace_stroke(edit panel: Panel, id: Int, stroke: Stroke) {
 
   spots = panel.spots()
   for done, spot in spots {
-    invariant panel.width == old panel.width and panel.height == old panel.height
     invariant every other: Spot {
       was = (old panel).at(other)
       panel.at(other)
@@ -234,6 +211,7 @@ fn merge_strokes(edit panel: Panel, starts: [Spot], ends: [Spot]) {
   claim if absorbs(old panel, old panel) { is_least_merge(old panel, panel, starts, ends) }
 
   for i, start in starts {
+    // The pairs so far are merged, and nothing else is.
     invariant if absorbs(old panel, old panel) {
       is_least_merge(old panel, panel, starts[..i], ends)
     }

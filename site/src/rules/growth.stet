@@ -42,11 +42,9 @@ pub fn extended(panel: Panel, advances: [Advance]) -> Panel? {
   claim if result is some(grown) { adds_no_fault(panel, grown) }
 
   var grown = copy panel
-  for done, advance in advances {
+  for advance in advances {
     // Each advance adds a leaf, and the lemmas show that one more leaf breaks no promise.
     invariant is_fair(panel, grown)
-    invariant inks_just(panel, grown, advances[..done])
-    invariant adds_no_stray_ink(panel, grown)
 
     if not can_advance(grown, advance.from, advance.direction) { return none }
     spec before = grown

@@ -135,13 +135,7 @@ fn spots_within(width: Side, height: Side) -> List<Spot> {
 
   var spots = List<Spot>()
   for y in 0..height {
-    invariant spots.size <= y * max_side
-
-    for x in 0..width {
-      invariant spots.size <= y * max_side + x
-
-      spots.push(Spot { x, y })
-    }
+    for x in 0..width { spots.push(Spot { x, y }) }
   }
 
   spots

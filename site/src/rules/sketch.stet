@@ -43,16 +43,11 @@ pub fn read(lines: [Text]) -> Panel? {
   width = try Side.of((try lines.first()).size)
   var panel = Panel(width, try Side.of(lines.size))
   for y, line in lines {
-    invariant panel.width == width and is_read_up_to(lines, panel, 0, y)
     invariant every row in 0..y { lines[row].size == width }
 
     if line.size != width { return none }
     for x, mark in line.bytes {
       invariant panel.width == width and is_read_up_to(lines, panel, x, y)
-
-      prove every drawn: Panel {
-        if depicts(lines, drawn) { stands_for(mark, drawn.at(Spot { x, y })) }
-      }
 
       panel.put(Spot { x, y }, try cell_for(mark))
     }
@@ -66,11 +61,7 @@ pub fn write(panel: Panel) -> List<Text> {
   claim depicts(result, panel)
 
   var lines = List<Text>()
-  for y in 0..panel.height {
-    invariant lines.size == y and every row in 0..y { depicts_row(lines[row], panel, row) }
-
-    lines.push(write_row(panel, y))
-  }
+  for y in 0..panel.height { lines.push(write_row(panel, y)) }
 
   lines
 }

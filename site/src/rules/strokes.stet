@@ -153,9 +153,6 @@ pub fn renumber(edit panel: Panel) {
 
   found = all(panel)
   for id, spots in found {
-    invariant (old panel).looks_like(panel)
-    invariant every i in 0..id { has_number(panel, found[i], i) }
-
     for done, spot in spots {
       invariant (old panel).looks_like(panel)
       invariant every i in 0..id { has_number(panel, found[i], i) }

@@ -92,7 +92,6 @@ pub fn rosette(word: Panel, center: Center) -> Panel fails Refusal {
   var whole = Panel(side, side)
   spots = whole.spots()
   for done, spot in spots {
-    invariant whole.width == side and whole.height == side
     invariant every laid in spots[..done] { is_laid(numbered, center, whole, laid) }
 
     cells = layers(numbered, center, spot)

@@ -86,11 +86,6 @@ proof fn copies_outlast_framing(before: Panel, after: Panel, margin: Distance) {
     old_b = Spot { x: b.x + margin, y: b.y + margin }
     framed_cell_turns(before, after, margin, a, old_a)
     framed_cell_turns(before, after, margin, b, old_b)
-    prove if before.has(old_a) { go_round(before, old_a, old_b) }
-  }
-
-  prove every spot: Spot {
-    if after.has(spot) { go_round(after, spot, spot) }
   }
 }
 

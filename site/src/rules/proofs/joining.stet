@@ -74,12 +74,6 @@ proof fn merges_add_up(
       and is_least_step(before, after, starts[i], ends[i]) {
     is_least_merge(first, after, starts[..i + 1], ends)
   }
-
-  prove every other: Panel {
-    if is_merge(first, other, starts[..i + 1], ends) {
-      is_merge(first, other, starts[..i], ends) and unites(other, starts[i], ends[i])
-    }
-  }
 }
 
 proof fn merges_go_round(before: Panel, after: Panel, starts: [Spot], ends: [Spot]) {
@@ -101,14 +95,6 @@ proof fn merges_go_round(before: Panel, after: Panel, starts: [Spot], ends: [Spo
 proof fn copies_absorb_themselves(panel: Panel) {
   require turning.has_alike_copies(panel)
   claim absorbs(panel, panel)
-
-  prove every a: Spot {
-    every b: Spot {
-      if panel.is_one_stroke(a, b) { panel.at(a).stroke == panel.at(b).stroke }
-    }
-  } by {
-    turning.strokes_turn_together(panel, a, b)
-  }
 }
 
 spec fn is_turned_back(panel: Panel, back: Panel) -> Bool {

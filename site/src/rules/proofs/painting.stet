@@ -14,8 +14,6 @@ proof fn targets_go_round(panel: Panel, targets: [Spot], spot: Spot) {
 
   spec next = turning.turned_spot(panel, spot)
   claim targets.has(next) == targets.has(spot) and panel.at(next).looks_like(panel.at(spot))
-
-  prove targets == [targets[0], targets[1], targets[2], targets[3]]
 }
 
 spec fn is_erased(before: Panel, after: Panel, targets: [Spot]) -> Bool {
@@ -35,8 +33,6 @@ proof fn erasing_goes_round(before: Panel, after: Panel, targets: [Spot]) {
     } by {
       targets_go_round(before, targets, spot)
     }
-
-    same_strokes_go_round(before, after)
   }
 }
 
@@ -57,8 +53,6 @@ proof fn marking_goes_round(before: Panel, after: Panel, targets: [Spot], is_pro
     } by {
       targets_go_round(before, targets, spot)
     }
-
-    same_strokes_go_round(before, after)
   }
 }
 
@@ -123,9 +117,7 @@ proof fn same_strokes_go_round(before: Panel, after: Panel) {
       if after.is_one_stroke(a, b) { turning.turn_to_one_stroke(after, a, b) }
     }
   } by {
-    prove before.is_one_stroke(a, b)
     turning.strokes_turn_together(before, a, b)
-    prove turning.cell_goes_round(after, a) and turning.cell_goes_round(after, b)
   }
 }
 
@@ -174,30 +166,6 @@ spec fn is_above_all(panel: Panel, id: Int) -> Bool {
   }
 }
 
-proof fn continued_inks_go_round(panel: Panel, starts: [Spot], inks: Inks) {
-  require is_above_all(panel, inks.spare_id) and inks.strokes.size == starts.size
-  require every i, start in starts { panel.at(start).stroke == inks.strokes[i] }
-  claim if is_fourfold_edit(panel, starts) { inks.go_round(panel) }
-
-  if is_fourfold_edit(panel, starts) {
-    (a, b, c, d) = (starts[0], starts[1], starts[2], starts[3])
-    prove inks.are_alike() by {
-      turning.strokes_turn_together(panel, a, b)
-      turning.strokes_turn_together(panel, b, c)
-      turning.strokes_turn_together(panel, c, d)
-      turning.strokes_turn_together(panel, a, c)
-    }
-
-    prove every spot: Spot {
-      if panel.has(spot) { inks.go_round_at(panel, spot) }
-    } by {
-      prove every start in [a, b, c, d] {
-        if panel.is_one_stroke(spot, start) { turning.turn_to_one_stroke(panel, spot, start) }
-      }
-    }
-  }
-}
-
 spec fn Inks.cell_for(self, targets: [Spot], spot: Spot) -> Cell {
   require @strokes.size == 4 and targets.size == 4
 
@@ -236,10 +204,6 @@ proof fn ink_goes_round(before: Panel, after: Panel, targets: [Spot], inks: Inks
     every b: Spot {
       if after.is_one_stroke(a, b) { turning.turn_to_one_stroke(after, a, b) }
     }
-  } by {
-    inked_cell_goes_round(before, after, targets, inks, a)
-    inked_cell_goes_round(before, after, targets, inks, b)
-    prove if before.is_one_stroke(a, b) { turning.turn_to_one_stroke(before, a, b) }
   }
 }
 
@@ -259,6 +223,5 @@ proof fn inked_cell_goes_round(
     or (after.at(spot) == before.at(spot) and after.at(next) == before.at(next))
 
   targets_go_round(before, targets, spot)
-  prove targets[..4] == [targets[0], targets[1], targets[2], targets[3]]
   prove inks.go_round_at(before, spot)
 }

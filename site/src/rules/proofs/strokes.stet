@@ -43,21 +43,12 @@ proof fn numbers_are_right(before: Panel, after: Panel, found: [List<Spot>]) {
 
   prove every a: Spot {
     every b: Spot {
-      if run_on(before, a, b) { run_on(after, a, b) }
-    }
-  } by {
-    prove run_on(before, b, a)
-  }
-
-  prove every a: Spot {
-    every b: Spot {
       if after.is_one_stroke(a, b) {
         before.at(a).stroke == before.at(b).stroke and runs_to(after, a, b)
       }
     }
   } by {
     patch = found[after.at(a).stroke?.id else 0]
-    prove patch.has(a) and patch.has(b)
     tree_is_whole(before, after, patch, patch.find(a) else 0, patch.find(b) else 0)
   }
 }

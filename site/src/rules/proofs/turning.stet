@@ -59,11 +59,6 @@ proof fn layers_collide(word: Panel, center: Center, spot: Spot, lower: Quarters
   claim word.at(source_of(word, center, spot, lower)).is_blank()
     or word.at(source_of(word, center, spot, upper)).is_blank()
     or copies_collide(word, center)
-
-  (a, b) = (source_of(word, center, spot, lower), source_of(word, center, spot, upper))
-  prove if word.has(a) and word.has(b) {
-    landing(center, 0, a, 0) == landing(center, 0, b, upper - lower)
-  }
 }
 
 proof fn copies_are_whole(word: Panel, numbered: Panel, center: Center, whole: Panel) {
@@ -99,8 +94,6 @@ proof fn copies_are_whole(word: Panel, numbered: Panel, center: Center, whole: P
 proof fn cell_lands(word: Panel, center: Center, whole: Panel, spot: Spot, turns: Quarters) {
   require is_laid_out(word, center, whole) and word.has(spot)
   claim shows(whole.at(landing(center, whole.width / 2, spot, turns)), word.at(spot), turns)
-
-  prove is_laid(word, center, whole, landing(center, whole.width / 2, spot, turns))
 }
 
 proof fn cells_miss(word: Panel, center: Center, whole: Panel, a: Spot, b: Spot, turns: Quarters) {
@@ -119,7 +112,6 @@ proof fn copies_are_all(word: Panel, numbered: Panel, center: Center, whole: Pan
   prove every spot: Spot {
     if not whole.at(spot).is_blank() { is_in_a_copy(word, center, middle, spot) }
   } by {
-    prove is_laid(numbered, center, whole, spot)
     layer_is_copy(word, center, spot, 0)
     layer_is_copy(word, center, spot, 1)
     layer_is_copy(word, center, spot, 2)
@@ -131,9 +123,6 @@ proof fn layer_is_copy(word: Panel, center: Center, spot: Spot, turns: Quarters)
   require 0 <= spot.x < max_side and 0 <= spot.y < max_side and reach(word, center) < max_side
   claim word.at(source_of(word, center, spot, turns)).is_blank()
     or is_in_a_copy(word, center, reach(word, center), spot)
-
-  source = source_of(word, center, spot, turns)
-  prove if word.has(source) { landing(center, reach(word, center), source, turns) == spot }
 }
 
 proof fn copies_are_alike(word: Panel, center: Center, whole: Panel) {
@@ -156,8 +145,6 @@ proof fn copies_are_alike(word: Panel, center: Center, whole: Panel) {
     }
   } by {
     stroke_is_even(word, center, whole, a, b)
-    layers_go_round(word, center, whole, a)
-    layers_go_round(word, center, whole, b)
   }
 }
 
@@ -179,10 +166,9 @@ proof fn layers_go_round(word: Panel, center: Center, whole: Panel, spot: Spot) 
       and next.id == stroke.id + if stroke.id.floor_mod(4) == 3 { -3 } else { 1 }
   }
 
-  onward = turned_spot(whole, spot)
+  // Each layer moves up by one, and the last becomes the first.
   [a, b, c, d] = layers(word, center, spot)
-  prove layers(word, center, onward) == [d, a, b, c]
-  prove is_laid(word, center, whole, spot) and is_laid(word, center, whole, onward)
+  prove layers(word, center, turned_spot(whole, spot)) == [d, a, b, c]
 }
 
 proof fn stroke_turns(panel: Panel, a: Spot, b: Spot) {
