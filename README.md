@@ -25,34 +25,51 @@ The design is kept in the browser, and can be saved as a file. Press `?` for the
 
 ## The rules, and what's proved
 
-These are proved for every panel. The claims are in site/src/rules.
+These are proved for every design. The claims are in site/src/rules.
 
 | Rule | Where |
 |-|-|
-| Suggestions never alter a protected cell, or any ink that's there. | `plans.accept`, `growth.extended` |
-| They never join separate strokes, by a side or by a corner. | the same |
+| Accepting suggestions inks just the cells that were offered, which were blank. No other cell changes, so no protected cell does. | `plans.accept`, `plans.cells` |
+| Suggestions never join separate strokes, by a side or by a corner. | `plans.accept` |
 | They never close a new loop, or make a new thick spot, empty block or touch of corners. | the same |
-| Their ink lies only against its own stroke, where that may stretch and isn't protected. | the same |
-| A design passes only when no two-by-two block is all ink or all gap. A design with no such block gets no thick spot or pocket reported. | `Review.of` |
-| Rotate moves every cell by a quarter turn, and a quarter turn never mirrors. | `turning.turned`, `turns_never_mirror` |
-| A word that's turned four times is in the result whole and the right way around, and the result looks the same after a quarter turn. | `turning.rosette` |
-| A change of frame only shifts the lettering, and cuts off no ink or protected gap. | `design.reframed` |
+| They leave no stray dot. New ink is connected to old ink of its own stroke, and lies only against that stroke, where it may stretch and isn't protected. | the same |
+| A design passes just when no two-by-two block is all ink or all gap, and it has no accidental join. The blocks that are found are just those. | `Review.of` |
+| Every accidental join is found: each touch of corners, and a place for each pair of strokes that touch. Nothing else is called a join. | the same |
+| Rotate moves every cell by a quarter turn, and a quarter turn never mirrors. | `Design.turned`, `turns_never_mirror` |
+| Turning a word four times gives its four turned copies and nothing else, so nothing mirrored. No stroke is in two copies. It's refused just when it would be too large, or the copies would overlap. | `Design.around`, `turning.rosette` |
+| The four copies of a linked design always have the same ink, marks and strokes. | the type `Design` |
+| Moving an edge or trimming only shifts the lettering. Nothing is cut off or added. An edge refuses to move just when it would cut something off, or pass the limits on size. | `Design.with_edge_moved`, `Design.trimmed` |
+| Numbering the strokes after a change alters no ink or mark, and makes or hides no join. Each stroke is then in one piece. | `Design.renumbered` |
+| The record that's saved for a design reads back with the same ink, marks and joins, and is linked just if the design was. | `saved_designs_read_back` |
 | Laying a chart row's runs gives that row of the design, and uses just the bricks counted for it. | `bricks.rows` |
 
-The search for suggestions isn't proved. It only proposes cells, and each is checked as it's added.
-The proof is that this check is enough to keep the first four rules. `rosette` and `reframed` may
-refuse, and their claims cover the times that they don't.
+### Where the proofs stop
 
-These are only tested:
+- **The search for suggestions isn't proved, and is checked on every call.** `accept` checks each
+  cell as it's added, and the proof is that this check is enough to keep the first four rules. In a
+  linked design it also checks that the copies are still alike. If either check fails, it panics and
+  nothing is accepted.
+- **A file or stored design is checked as it's read,** to see whether its copies are alike. The
+  brushes, Keep, Rotate, the frame, numbering and turning a word are proved to need no such check.
+- **A claim is about the calls that return.** `rosette` is also proved to end without a panic, and
+  `trimmed` never to panic.
+- **The claims take the panel's own readings on trust:** `Panel.at`, `has` and `is_ink`.
+- **`stet prove` lists one assumption,** that vars, live values and views behave as Stet's
+  experimental model of a page says.
 
-- That the search finds anything, and how well it fills. It isn't exhaustive. It may leave a pocket
-  that a person could fill, mostly where strokes stray from the grid's faint dots or letters shut a
-  space in. The page says how many pockets a suggestion leaves.
-- Finding accidental joins, and gathering blocks into the thick spots and pockets that are listed.
-- The brushes, the numbering of strokes after each change, Undo and saving.
-- That the four copies stay alike as they're edited, and that the first center offered keeps them apart.
+### Only tested
+
+- That the search finds anything, that what it offers passes those checks, and how well it fills. It
+  isn't exhaustive. It may leave a pocket that a person could fill, mostly where strokes stray from
+  the grid's faint dots or letters shut a space in. The page says how many pockets a suggestion leaves.
+- Gathering blocks into the thick spots and pockets that are listed, and listing a join only once.
+- Which cells and strokes a brush or Keep changes, that a trim is tight, and Undo.
+- Writing the saved record as JSON, keeping it in the browser or a file, and that its strokes come
+  back with the very same numbers.
+- That the first center offered keeps the copies apart.
 - The alphabet. Tests check its joins and widths, but no calligrapher has checked its shapes.
-- All that the page draws, including the chart's totals, and that the grid, chart and wall aren't mirrored.
+- That each control calls the right rule, and all that the page draws. That includes the verdict,
+  the chart's totals, and that the grid, chart and wall aren't mirrored.
 
 ## What was decided where the brief is silent
 
@@ -65,6 +82,10 @@ These are only tested:
 - **Protection is from suggestions.** You can paint or erase a protected cell, which unprotects it.
 - **A painted stroke is fixed** until you let it stretch.
 - **A panel** is 3 to 63 cells each way, and only blocks that are wholly inside it are judged.
+- **A file that says its copies are linked** is refused if they look different. If they look alike
+  but are divided into strokes differently, it opens unlinked.
+- **A linked design is trimmed evenly.** One with an even side, which only a file can have, stays at
+  least 4 cells each way.
 - **A cell is one square brick.** Rows are numbered from the bottom, and columns from the left.
 - **Typed words** have no vowel signs or small hamzas, no ligature for lam and alif, and no dots
   under a final yeh. Words are set one cell apart, as letters are.
@@ -75,7 +96,7 @@ These are only tested:
 
 site/src/rules has the rules, with no page in them. workbench.stet, suggesting.stet, stage.stet and
 commands.stet hold the state, and site/src/views draws it. The letters are drawn in
-site/src/rules/alphabet.txt.
+site/src/rules/alphabet.txt, and the lemmas are in site/src/rules/proofs.
 
 The page uses Stet's look, icons, dialogs, tabs, popover, toasts, tooltips, shortcuts and file
 button, with extra/undo, extra/zoomable and extra/data_table. It leaves extra/panes, since the notes
