@@ -54,6 +54,9 @@ These are proved for every design. The claims are in site/src/rules.
 - **A claim is about the calls that return.** `rosette` is also proved to end without a panic, and
   `trimmed` never to panic.
 - **The claims take the panel's own readings on trust:** `Panel.at`, `has` and `is_ink`.
+- **Joins are found by the strokes' numbers.** So numbering and saving keep them as they were if each
+  stroke may stretch all over or not at all. That's proved of a linked design, and of any that has
+  just been numbered or read. That a brush keeps it so in an unlinked design is only tested.
 - **`stet prove` lists one assumption,** that vars, live values and views behave as Stet's
   experimental model of a page says.
 
