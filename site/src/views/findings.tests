@@ -73,3 +73,16 @@ test "any one fault keeps a design from passing, on the grid and on the chart" {
   tab.click("Brick chart")
   expect tab.texts(css(".verdict")) == [verdict]
 }
+
+test "two strokes that touch twice are marked in both places, and Keep says that it keeps both" {
+  tab = open_tab("/")
+  open_sketch(tab, "+++++ +...+ x...x xxxxx")
+  expect tab.count(css("#board .join")) == 2
+  tab.click(css("summary.joins"))
+  expect tab.texts(css(".found-joins li > *"))
+    == ["At row 3, column 1, and 1 more place", "Keep all"]
+  tab.hover(css(".found-joins li"))
+  expect spots(tab, ".spotlight") == [(0, 1), (0, 2), (4, 1), (4, 2)]
+  tab.click(css(".found-joins button"))
+  expect tab.is_visible("No accidental joins")
+}
