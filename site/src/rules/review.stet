@@ -181,21 +181,15 @@ spec fn lists_corner_joins(panel: Panel, joins: [Join]) -> Bool {
   }
 }
 
-// Wherever two strokes meet, a join of those two is listed.
+// Every place where two strokes meet is listed, from its upper or left cell.
 spec fn lists_side_joins(panel: Panel, joins: [Join]) -> Bool {
-  every a: Spot {
-    every b: Spot {
-      if meet_at_side(panel, a, b) {
-        any join in joins {
-          is_between(panel, join, a, b) or is_between(panel, join, b, a)
-        }
+  every from: Spot {
+    every to: Spot {
+      if meet_at_side(panel, from, to) and from.x <= to.x and from.y <= to.y {
+        joins.has(Join { from, to })
       }
     }
   }
-}
-
-spec fn is_between(panel: Panel, join: Join, a: Spot, b: Spot) -> Bool {
-  panel.is_one_stroke(join.from, a) and panel.is_one_stroke(join.to, b)
 }
 
 // People see blocks that overlap by half as one thick spot or one pocket.
