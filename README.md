@@ -34,7 +34,7 @@ These are proved for every design. The claims are in site/src/rules.
 | They never close a new loop, or make a new thick spot, empty block or touch of corners. | the same |
 | They leave no stray dot. New ink is connected to old ink of its own stroke, and lies only against that stroke, where it may stretch and isn't protected. | the same |
 | A design passes just when no two-by-two block is all ink or all gap, and it has no accidental join. The blocks that are found are just those. | `Review.of` |
-| Every accidental join is found: each touch of corners, and a place for each pair of strokes that touch. Nothing else is called a join. | the same |
+| Every accidental join is found: each touch of corners, and each place where two strokes touch. Nothing else is called a join. | the same |
 | Rotate moves every cell by a quarter turn, and a quarter turn never mirrors. | `Design.turned`, `turns_never_mirror` |
 | Turning a word four times gives its four turned copies and nothing else, so nothing mirrored. No stroke is in two copies. It's refused just when it would be too large, or the copies would overlap. | `Design.around`, `turning.rosette` |
 | The four copies of a linked design always have the same ink, marks and strokes. | the type `Design` |
@@ -65,7 +65,7 @@ These are proved for every design. The claims are in site/src/rules.
 - That the search finds anything, that what it offers passes those checks, and how well it fills. It
   isn't exhaustive. It may leave a pocket that a person could fill, mostly where strokes stray from
   the grid's faint dots or letters shut a space in. The page says how many pockets a suggestion leaves.
-- Gathering blocks into the thick spots and pockets that are listed, and listing a join only once.
+- Gathering blocks into the thick spots and pockets that are listed, and places into joins.
 - Which cells and strokes a brush or Keep changes, that a trim is tight, and Undo.
 - Writing the saved record as JSON, keeping it in the browser or a file, and that its strokes come
   back with the very same numbers.
@@ -78,7 +78,8 @@ These are proved for every design. The claims are in site/src/rules.
 
 - **An accidental join** is ink that meets only at a corner, or two strokes that touch. A drag that
   begins on or beside a stroke continues it, and any other drag is a new stroke. Keep makes one
-  stroke of two that were meant to meet, and that may stretch only if both could.
+  stroke of two that were meant to meet, and that may stretch only if both could. So all the places
+  where those two touch are listed as one join, and kept together.
 - **A design with an accidental join doesn't pass,** which is stricter than the brief asks.
 - **Suggestions only add ink,** and nothing grows from a protected cell. They prefer to lengthen the
   ends of strokes, since a branch can be misread as a tooth.

@@ -1,4 +1,4 @@
-import ./helpers { Coordinate, at, drawn, shown }
+import ./helpers { Coordinate, Doodle, at, drawn, shown }
 import ./review { Review }
 import ./strokes
 import ./turning
@@ -65,6 +65,17 @@ test "keeping one join leaves the others" {
   keep_join(edit three, Join { from: at(0, 0), to: at(1, 0) })
   expect shown(three.panel) == "xXx ... ..+"
   expect Review.of(three.panel).joins == [Join { from: at(1, 0), to: at(2, 0) }]
+}
+
+test "keeping a join approves just the places that were shown with it" (doodle: Doodle) {
+  panel = doodle.panel()
+  joins = Review.of(panel).joins
+  for places in review.gathered_joins(panel, joins) {
+    if places[0].is_at_corner() { continue }
+    var design = Design(panel)
+    keep_join(edit design, places[0])
+    expect Review.of(design.panel).joins == joins.filter(join => not places.has(join))
+  }
 }
 
 test "a stroke that's cut in two can be allowed to stretch by halves" {

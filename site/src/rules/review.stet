@@ -2,8 +2,6 @@
 import ./panel { Direction, Panel, Spot }
 import ./strokes
 
-part proofs/review
-
 // A block is a square of four cells, and is known by its top left cell.
 pub fn block_cells(block: Spot) -> [Spot; 4] {
   [block, block.step(:right), block.step(:down), block.step(:right).step(:down)]
@@ -69,26 +67,23 @@ fn corner_joins(panel: Panel) -> List<Join> {
   joins
 }
 
-// Two strokes may lie side by side for many cells, which is reported as one join.
 fn side_joins(panel: Panel) -> List<Join> {
   claim every join in result { meet_at_side(panel, join.from, join.to) }
   claim lists_side_joins(panel, result)
 
-  var joins = Map<(Int, Int), Join>()
+  var joins = List<Join>()
   spots = panel.spots()
   for done, from in spots {
-    invariant are_filed(panel, joins)
-    invariant every seen in spots[..done] { is_looked_at(panel, joins, seen) }
+    invariant every seen in spots[..done] { lists_side_joins_from(panel, joins, seen) }
 
     one = panel.at(from).stroke else continue
     for to in [from.step(:right), from.step(:down)] {
       other = panel.at(to).stroke else continue
-      pair = (min(one.id, other.id), max(one.id, other.id))
-      if one.id != other.id and not joins.has(pair) { joins[pair] = Join { from, to } }
+      if one.id != other.id { joins.push(Join { from, to }) }
     }
   }
 
-  joins.values()
+  joins
 }
 
 pub data Review { thick: List<Spot>, pockets: List<Spot>, joins: List<Join> }
@@ -183,14 +178,34 @@ spec fn lists_corner_joins(panel: Panel, joins: [Join]) -> Bool {
 
 // Every place where two strokes meet is listed, from its upper or left cell.
 spec fn lists_side_joins(panel: Panel, joins: [Join]) -> Bool {
-  every from: Spot {
-    every to: Spot {
-      if meet_at_side(panel, from, to) and from.x <= to.x and from.y <= to.y {
-        joins.has(Join { from, to })
-      }
+  every from: Spot { lists_side_joins_from(panel, joins, from) }
+}
+
+spec fn lists_side_joins_from(panel: Panel, joins: [Join], from: Spot) -> Bool {
+  every to: Spot {
+    if meet_at_side(panel, from, to) and from.x <= to.x and from.y <= to.y {
+      joins.has(Join { from, to })
     }
   }
 }
 
 // People see blocks that overlap by half as one thick spot or one pocket.
 pub fn gathered(blocks: [Spot]) -> List<List<Spot>> { strokes.patches(blocks, (_, _) => true) }
+
+// Keep makes one stroke of two, so all the places where those two touch stand or fall together.
+// Each touch of corners is by itself.
+pub fn gathered_joins(panel: Panel, joins: [Join]) -> List<List<Join>> {
+  var by_strokes = Map<(Int, Int), List<Join>>(), corners = List<List<Join>>()
+  for join in joins {
+    if join.is_at_corner() {
+      corners.push([join])
+      continue
+    }
+
+    one = panel.at(join.from).stroke?.id else panic("a join is of ink")
+    other = panel.at(join.to).stroke?.id else panic("a join is of ink")
+    by_strokes.get_or_insert((min(one, other), max(one, other)), []).push(join)
+  }
+
+  by_strokes.values() + corners
+}

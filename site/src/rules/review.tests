@@ -26,10 +26,11 @@ test "ink that meets at a corner is a join, whichever way it leans" {
   expect review.thick.is_empty() and review.pockets.is_empty() and not review.passes()
 }
 
-test "two strokes that lie side by side are one join" {
+test "two strokes that lie side by side are one join, with each of its places" {
   var panel = drawn("x.. x.. x..")
   for y in 0..3 { panel.put(at(1, y), Cell { stroke: Stroke { id: 7 } }) }
-  expect Review.of(panel).joins == [Join { from: at(0, 0), to: at(1, 0) }]
+  expect gathered_joins(panel, Review.of(panel).joins)
+    == [List.filled_by(3, y => Join { from: at(0, y), to: at(1, y) })]
 }
 
 test "overlapping blocks are gathered, and those across a stroke aren't" {

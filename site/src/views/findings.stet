@@ -9,7 +9,7 @@ import ./words
 pub view Findings() {
   live thick = review.gathered(workbench.findings.thick)
   live pockets = review.gathered(workbench.findings.pockets)
-  live joins = workbench.findings.joins
+  live joins = review.gathered_joins(workbench.design.panel, workbench.findings.joins)
 
   <section aria-label="Findings">
     <Verdict/>
@@ -38,7 +38,7 @@ pub view Findings() {
       many="accidental joins"
       advice="Erase a cell to part the ink. If two strokes were meant to meet, keep the join."
     >
-      for i, join in @joins key i { <JoinRow join={join}/> }
+      for i, places in @joins key i { <JoinRow places={places}/> }
     </Group>
   </section>
 }
@@ -75,20 +75,31 @@ view Patch(blocks: [Spot]) {
   </PointingRow>
 }
 
-view JoinRow(join: Join) {
-  live place = words.place(workbench.design.panel, join.from)
+view JoinRow(places: [Join]) {
+  live join = places[0]
+  live place = words.place(workbench.design.panel, @join.from)
+  live others = places.size - 1
 
-  <PointingRow cells={[join.from, join.to]}>
-    <span tabindex="0">"At {@place}"</span>
-    if join.is_at_corner() {
+  <PointingRow cells={places.flat_map(it => [it.from, it.to])}>
+    <span tabindex="0">
+      "At {@place}"
+      if @others > 0 { ", and {@others.with_noun("more place", "more places")}" }
+    </span>
+    if @join.is_at_corner() {
       <small>"corners touch"</small>
     } else {
       <button
         class="small"
-        aria-label="Keep the join at {@place}"
-        on.click={if event.click_count <= 1 { workbench.keep_join(join) }}
+        aria-label={
+          if @others > 0 {
+            "Keep all {places.size} places of the join at {@place}"
+          } else {
+            "Keep the join at {@place}"
+          }
+        }
+        on.click={if event.click_count <= 1 { workbench.keep_join(@join) }}
       >
-        "Keep"
+        if @others > 0 { "Keep all" } else { "Keep" }
       </button>
     }
   </PointingRow>
