@@ -1,4 +1,4 @@
-import test_tabs { css, open_tab }
+import test_tabs { css, open_blank_tab, open_tab }
 import ../helpers { board, dab, drag, open_sketch, point, samarkand }
 
 with test_tabs
@@ -74,4 +74,22 @@ test "a file opens with its margins and every kind of cell" {
   tab = open_tab("/")
   open_sketch(tab, "...... .xX.o. .+#... ......")
   expect board(tab) == ["......", ".xX.o.", ".+#...", "......"]
+}
+
+// An earlier version of the page could leave the copies like this, and then save them.
+test "a linked design whose copies have come to look different opens unlinked" {
+  rows = `"rows":["+x..x","....x",".....","x....","x..xx"]`
+  saved = "\{{rows},\"stroke_ids\":[0,1,2,2,3,4,4,3],\"is_fourfold\":true}"
+  tab = open_blank_tab()
+  if each(true, false) {
+    tab.store(:local, "design", saved)
+    tab.visit("/")
+  } else {
+    tab.visit("/")
+    tab.add_file("mine.json", "application/json", saved.bytes)
+    tab.type(css("input[type=file]"), "mine.json")
+  }
+
+  expect board(tab) == ["+x..x", "....x", ".....", "x....", "x..xx"]
+  expect tab.is_visible("Turn four times")
 }
