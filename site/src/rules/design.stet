@@ -184,6 +184,14 @@ pub Design is StandIn {
 
   fn from_stand_in(take saved: Saved) -> Design? {
     claim if result is some(opened) { strokes.are_whole(opened.panel) }
+
+    // Whatever it says of its copies, the record of any lettering opens as that lettering.
+    claim every kept: Panel {
+      if records(old saved, kept) {
+        result is some(opened) and strokes.is_same_lettering(kept, opened.panel)
+      }
+    }
+
     claim every kept: Panel {
       if records(old saved, kept)
           and (not (old saved).is_fourfold or turning.has_alike_copies(kept)) {
