@@ -86,8 +86,8 @@ These are proved for every design. The claims are in site/src/rules.
 - **Protection is from suggestions.** You can paint or erase a protected cell, which unprotects it.
 - **A painted stroke is fixed** until you let it stretch.
 - **A panel** is 3 to 63 cells each way, and only blocks that are wholly inside it are judged.
-- **A file that says its copies are linked** is refused if they look different. If they look alike
-  but are divided into strokes differently, it opens unlinked.
+- **A file or stored design that says its copies are linked** opens unlinked if they differ in their
+  ink, marks or strokes.
 - **A linked design is trimmed evenly.** One with an even side, which only a file can have, stays at
   least 4 cells each way.
 - **A cell is one square brick.** Rows are numbered from the bottom, and columns from the left.

@@ -188,16 +188,11 @@ pub Design is StandIn {
     // Whatever it says of its copies, the record of any lettering opens as that lettering.
     claim every kept: Panel {
       if records(old saved, kept) {
-        result is some(opened) and strokes.is_same_lettering(kept, opened.panel)
-      }
-    }
-
-    claim every kept: Panel {
-      if records(old saved, kept)
-          and (not (old saved).is_fourfold or turning.has_alike_copies(kept)) {
         result is some(opened)
           and strokes.is_same_lettering(kept, opened.panel)
-          and opened.is_fourfold == (old saved).is_fourfold
+          and if not (old saved).is_fourfold or turning.has_alike_copies(kept) {
+            opened.is_fourfold == (old saved).is_fourfold
+          }
       }
     }
 
@@ -209,10 +204,7 @@ pub Design is StandIn {
       copies_outlast_renumbering(kept, panel)
     }
 
-    if saved.is_fourfold and not turning.looks_fourfold(panel) { return none }
-
-    // Copies that only look alike can't be edited together. Earlier versions of the page kept such
-    // designs, so they're unlinked and not refused.
+    // Copies that differ can't be edited together, so they're unlinked.
     Design { panel, is_fourfold: saved.is_fourfold and turning.is_fourfold(panel) }
   }
 }

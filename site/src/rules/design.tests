@@ -61,7 +61,12 @@ test "a saved design that doesn't add up is refused" {
   expect Design.from_stand_in(Saved { rows, stroke_ids: [Int.max_value()] })?.panel
     == drawn("x.. ... ...")
   expect Design.from_stand_in(Saved { rows, stroke_ids: [] }) is none
-  expect Design.from_stand_in(Saved { rows, stroke_ids: [0], is_fourfold: true }) is none
+}
+
+test "saved copies that look different are unlinked, even on a panel that isn't square" {
+  panel = drawn(each("x.. ... ...", "x... .... ...."))
+  saved = Saved { rows: sketch.write(panel), stroke_ids: [0], is_fourfold: true }
+  expect Design.from_stand_in(saved) == Design(panel)
 }
 
 test "saved copies stay linked only if their strokes are alike" {

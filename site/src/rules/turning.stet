@@ -259,7 +259,7 @@ pub spec fn are_copies(panel: Panel, spots: [Spot]) -> Bool {
   }
 }
 
-pub fn looks_fourfold(panel: Panel) -> Bool {
+fn looks_fourfold(panel: Panel) -> Bool {
   claim result == cells_go_round(panel)
 
   panel.width == panel.height
