@@ -93,3 +93,11 @@ test "a linked design whose copies have come to look different opens unlinked" {
   expect board(tab) == ["+x..x", "....x", ".....", "x....", "x..xx"]
   expect tab.is_visible("Turn four times")
 }
+
+// A test can't kill its browser. Of a page's storage areas, only this one outlasts that.
+test "the design is kept where a crash of the browser can't take it" {
+  tab = open_tab("/")
+  open_sketch(tab, "x.. ... ...")
+  expect tab.stored(:unsent, "design")
+    == `{"rows":["x..","...","..."],"stroke_ids":[0],"is_fourfold":false}`
+}
