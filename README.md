@@ -21,7 +21,8 @@ It's written in Stet, whose pages are experimental, and it has been tried only i
    copies, until you unlink them.
 5. See it on the **wall**, and print the **brick chart**.
 
-The design is kept in the browser, and can be saved as a file. Press `?` for the keys.
+The design is kept in the browser, even through a crash, and can be saved as a file. Press `?` for
+the keys.
 
 ## The rules, and what's proved
 

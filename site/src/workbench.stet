@@ -23,10 +23,15 @@ pub var tool: Tool? = :ink
 // The cells of the finding or suggestion that the student is pointing at in a list.
 pub var spotlight: List<Spot> = []
 
-live store = storage.slot("design", first_design, on.outside_change: forget_history())
+// This area is the one that outlasts a crash of the browser.
+live store =
+  storage.slot("design", first_design, area: :unsent, on.outside_change: forget_history())
+
+// Earlier versions of the page kept the design here. It's never written now.
+live old_store = storage.slot("design", first_design, on.outside_change: forget_history())
 
 // The design as it was when the last change was finished.
-pub live settled = @store.value
+pub live settled = @store.found else @old_store.value
 
 pub live design = @drag?.draft else @settled
 pub live findings = Review.of(@design.panel)

@@ -43,7 +43,7 @@ test "another tab's work isn't lost to this tab's Undo or its unfinished drag" {
 
 test "damaged storage gives the first design" {
   tab = open_tab("/")
-  tab.store(:local, "design", "nonsense")
+  tab.store(each(:unsent, :local), "design", "nonsense")
   tab.reload()
   expect board(tab) == samarkand
 }
@@ -100,4 +100,14 @@ test "the design is kept where a crash of the browser can't take it" {
   open_sketch(tab, "x.. ... ...")
   expect tab.stored(:unsent, "design")
     == `{"rows":["x..","...","..."],"stroke_ids":[0],"is_fourfold":false}`
+}
+
+test "a design that an earlier version kept is still there, until it's changed" {
+  tab = open_blank_tab()
+  tab.store(:local, "design", `{"rows":["x..","...","..."],"stroke_ids":[0]}`)
+  tab.visit("/")
+  expect board(tab) == ["x..", "...", "..."]
+  for button in ["Type a word", "Samarkand", "Start"] { tab.click(button) }
+  tab.reload()
+  expect board(tab) == samarkand
 }
