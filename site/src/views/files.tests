@@ -41,11 +41,17 @@ test "another tab's work isn't lost to this tab's Undo or its unfinished drag" {
   expect board(tab) == board(other) and tab.is_visible("9 × 23") and tab.is_disabled("Undo")
 }
 
-test "damaged storage gives the first design" {
+const unreadable =
+  "The design that was kept in this browser couldn't be read. If you saved it as a file, open that."
+
+test "damaged storage gives the first design, and says so until it's changed" {
   tab = open_tab("/")
+  expect not tab.is_visible(unreadable)
   tab.store(each(:unsent, :local), "design", "nonsense")
   tab.reload()
-  expect board(tab) == samarkand
+  expect board(tab) == samarkand and tab.is_visible(unreadable)
+  tab.click("Rotate")
+  expect not tab.is_visible(unreadable)
 }
 
 test "work goes on when storage is full" {
