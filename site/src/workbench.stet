@@ -36,6 +36,7 @@ pub live settled = @store.found else @old_store.value
 pub live design = @drag?.draft else @settled
 pub live findings = Review.of(@design.panel)
 pub live is_first_design = @settled == first_design
+pub live is_unreadable = @store.found is none and (@store.is_unreadable or @old_store.is_unreadable)
 pub live is_dragging = @drag is not none
 pub live can_undo = @history.can_undo()
 pub live can_redo = @history.can_redo()

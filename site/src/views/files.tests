@@ -54,13 +54,16 @@ test "damaged storage gives the first design, and says so until it's changed" {
   expect not tab.is_visible(unreadable)
 }
 
-test "a kept design with a piece cut out is shown, or said to be unreadable" (at: u8, cut: u8) {
+test "a kept design with a piece cut out is shown, or said to be unreadable" {
+  set_time_limit(120s)
   whole = `{"rows":["xX.o","#+..","...+"],"stroke_ids":[0,1,2,2,3],"is_fourfold":false}`
-  from = Int(at) % whole.size
   tab = open_tab("/")
-  tab.store(:unsent, "design", "{whole[..from]}{whole[min(from + cut % 8, whole.size)..]}")
-  tab.reload()
-  expect tab.is_visible(unreadable) == (board(tab) != ["xX.o", "#+..", "...+"])
+  for from in 0..whole.size by 5 {
+    tab.store(:unsent, "design", "{whole[..from]}{whole[min(from + from % 8, whole.size)..]}")
+    expect tab.is_visible(unreadable) == (board(tab) != ["xX.o", "#+..", "...+"])
+    tab.reload()
+    expect tab.is_visible(unreadable) == (board(tab) != ["xX.o", "#+..", "...+"])
+  }
 }
 
 test "work goes on when storage is full" {

@@ -3,9 +3,13 @@ import widgets/shortcuts
 import ../commands
 import ../workbench
 
-// Says what the first design is, for as long as it's untouched.
+// Says what the first design is, or why it's there, for as long as it's untouched.
 pub view Welcome() {
-  if workbench.is_first_design {
+  if workbench.is_unreadable {
+    <p class="welcome" role="alert">
+      "The design that was kept in this browser couldn't be read. If you saved it as a file, open that."
+    </p>
+  } else if workbench.is_first_design {
     <p class="welcome">
       "This is "
       <b lang="ar">"سمرقند"</b>
