@@ -88,3 +88,13 @@ test "nothing that's clicked or typed at random makes the page panic" {
   tab.run_random_steps(120)
   expect tab.is_visible("Square Kufic Workbench")
 }
+
+test "holding R doesn't push the earlier design out of Undo's reach" {
+  tab = open_tab("/")
+  tab.click("Blank grid")
+  tab.key_down("r")
+  for _ in 0..100 { tab.key_repeat("r") }
+  tab.key_up("r")
+  for _ in 0..2 { tab.click("Undo") }
+  expect board(tab) == samarkand
+}
