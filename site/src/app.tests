@@ -98,3 +98,25 @@ test "holding R doesn't push the earlier design out of Undo's reach" {
   for _ in 0..2 { tab.click("Undo") }
   expect board(tab) == samarkand
 }
+
+// The keys that need no Ctrl, whether they're shortcuts or the grid's own.
+fn plain_keys() -> List<Text> {
+  shortcuts = commands.all.map(it => "{it.keys}").filter(keys => not keys.contains("+"))
+  shortcuts.filter(keys => keys != "?") + ["space", "enter"]
+}
+
+test "a key that's held changes the design at most once" {
+  set_time_limit(120s)
+  key = each(plain_keys())
+  tab = open_tab("/")
+  tab.click(each("Protect", "Stretch"))
+
+  // Something is then left to accept, and the cursor is on ink.
+  tab.click("From row 1, column 13")
+  for _ in 0..4 { tab.press_in(css("#board"), "down") }
+  tab.key_down(key)
+  once = board(tab)
+  tab.key_repeat(key)
+  tab.key_up(key)
+  expect board(tab) == once
+}
