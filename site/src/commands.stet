@@ -29,12 +29,16 @@ pub var is_help_open = false
 pub fn show_help(is_wanted: Bool) { @is_help_open = is_wanted }
 
 pub fn press(event: KeyEvent) {
-  match @listener.press(event, all) else return {
+  command = @listener.press(event, all) else return
+
+  // A held key would make steps that nobody meant, and push older ones out of the history.
+  if event.repeat and command != :undo and command != :redo { return }
+  match command {
     :use_tool(tool) => workbench.pick_up(tool)
     :undo => workbench.undo()
     :redo => workbench.redo()
     :rotate => workbench.rotate()
-    :accept => if not event.repeat { suggesting.accept() }
+    :accept => suggesting.accept()
     :drop_drag => workbench.let_go()
     :print => print_chart()
     :help => @is_help_open = true

@@ -40,8 +40,10 @@ pub view Board() {
       @aim = nearest_inside(@panel, @cursor.step(direction))
       workbench.drag_to(@cursor)
     } else if event.key == " " or event.key == "Enter" {
-      press_by_key()
-      lift_by_key()
+      if not event.repeat {
+        press_by_key()
+        lift_by_key()
+      }
     } else {
       return
     }
