@@ -53,3 +53,10 @@ test "the tallest panel has all of its rows on paper, with no buttons" {
     and not tab.is_visible("Blank grid")
   expect tab.bounding_box(css(".stage")).height >= tab.bounding_box(css(".chart")).height
 }
+
+test "a stray A on the chart doesn't accept suggestions, which aren't shown there" {
+  tab = open_tab("/")
+  tab.click("Brick chart")
+  tab.press("a")
+  expect tab.texts(css(".stats dd")) == ["53", "154", "207"]
+}
