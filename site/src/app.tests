@@ -120,3 +120,12 @@ test "a key that's held changes the design at most once" {
   tab.key_up(key)
   expect board(tab) == once
 }
+
+test "no plain key changes the design or the tool while the grid is out of sight" {
+  tab = open_tab("/")
+  tab.click(each("Wall", "Brick chart"))
+  for key in plain_keys() { tab.press(key) }
+  tab.click("Draw")
+  expect board(tab) == samarkand and tab.is_disabled("Undo")
+  expect tab.attribute("Ink", "aria-pressed") == "true"
+}
