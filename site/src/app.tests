@@ -129,3 +129,13 @@ test "no plain key changes the design or the tool while the grid is out of sight
   expect board(tab) == samarkand and tab.is_disabled("Undo")
   expect tab.attribute("Ink", "aria-pressed") == "true"
 }
+
+test "Undo and Redo work from the chart" {
+  tab = open_tab("/")
+  tab.press("a")
+  tab.click("Brick chart")
+  tab.press("ctrl+z")
+  expect tab.is_visible("This design doesn't pass yet")
+  tab.press("ctrl+shift+z")
+  expect tab.is_visible("This design passes")
+}

@@ -33,6 +33,9 @@ pub fn press(event: KeyEvent) {
 
   // A held key would make steps that nobody meant, and push older ones out of the history.
   if event.repeat and command != :undo and command != :redo { return }
+
+  // These work on the grid and its suggestions, which the other tabs don't show.
+  if stage.current != :draw and command is :use_tool(_) | :rotate | :accept { return }
   match command {
     :use_tool(tool) => workbench.pick_up(tool)
     :undo => workbench.undo()
