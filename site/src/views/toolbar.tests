@@ -94,3 +94,13 @@ test "the preview warns of accidental joins" {
   tab.click("Turn four times")
   expect tab.texts(css("dialog [role=status]"))[0].ends_with("It has accidental joins.")
 }
+
+test "when the preview says that suggestions can fill it all, those that are offered do" {
+  tab = open_tab("/")
+  tab.click("Try others")
+  open_sketch(tab, "...+ +..+ ...+")
+  tab.click("Turn four times")
+  is_promised = tab.has_text(css("dialog"), "can fill all of it")
+  tab.click("Turn it")
+  expect tab.has_text(css(".outcome"), "fills every pocket") == is_promised
+}
