@@ -104,3 +104,13 @@ test "when the preview says that suggestions can fill it all, those that are off
   tab.click("Turn it")
   expect tab.has_text(css(".outcome"), "fills every pocket") == is_promised
 }
+
+test "the suggestions in the preview are those that are offered after turning" {
+  tab = open_tab("/")
+  tab.click(each("Long lines", "Shared out", "Meanders"))
+  for _ in 0..each(0, 2) { tab.click("Try others") }
+  tab.click("Turn four times")
+  previewed = spots(tab, "dialog .added")
+  tab.click("Turn it")
+  expect previewed.size > 0 and spots(tab, "#board .suggested") == previewed
+}
