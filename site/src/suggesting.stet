@@ -5,9 +5,9 @@ import ./rules/review
 import ./rules/search { Extension, Style }
 import ./workbench
 
-var round: u32 = 0
 var declined: List<Extension> = []
 
+pub var round: u32 = 0
 pub var style = Style.long_lines
 pub var is_shown = true
 

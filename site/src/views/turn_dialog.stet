@@ -64,7 +64,7 @@ pub view TurnDialog(on.close) {
 
 view Preview(design: Design) {
   live side = design.panel.width
-  live plan = Plan.of(design, suggesting.style, 0)
+  live plan = Plan.of(design, suggesting.style, suggesting.round)
   live has_joins = not Review.of(design.panel).joins.is_empty()
 
   <Picture
