@@ -90,3 +90,10 @@ test "a touch that's interrupted leaves no ink" {
   tab.cancel_touch()
   expect board(tab) == samarkand and tab.is_disabled("Undo")
 }
+
+test "the keys go on painting after a rotation" {
+  tab = open_tab("/")
+  tab.focus(css("#board"))
+  for key in ["r", "space"] { tab.press(key) }
+  expect board(tab)[0] == "x.+.+...."
+}
