@@ -139,3 +139,13 @@ test "Undo and Redo work from the chart" {
   tab.press("ctrl+shift+z")
   expect tab.is_visible("This design passes")
 }
+
+test "no shortcut takes the focus off the grid" {
+  tab = open_tab("/")
+  tab.click("Blank grid")
+  tab.focus(css("#board"))
+  for key in ["ctrl+z", "ctrl+shift+z", "ctrl+z"] + plain_keys() {
+    tab.press(key)
+    expect tab.is_focused(css("#board"))
+  }
+}
