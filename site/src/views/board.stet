@@ -1,5 +1,5 @@
 // The grid that the student paints on, with a pointer or the keys.
-import extra/zoomable { Zoomable }
+import extra/zoomable { Zoom, Zoomable }
 import ../rules/panel { Cell, Direction, Panel, Spot }
 import ../workbench
 import ./layers { Layers }
@@ -11,8 +11,17 @@ pub view Board() {
   // The pointer that began the latest drag, or none if the keys did.
   var pointer: Int? = none
   var aim = Spot { x: 0, y: 0 }
+  var zoom = Zoom()
   live panel = workbench.design.panel
+  live size = (@panel.width, @panel.height)
   live cursor = nearest_inside(@panel, @aim)
+
+  // A `key` would do this too, but would take the focus off the grid.
+  task show_all {
+    restart on @size
+
+    @zoom = Zoom()
+  }
 
   fn press(event: PointerEvent) {
     // On a Mac, Ctrl makes a right click, whose release the page never hears.
@@ -67,7 +76,7 @@ pub view Board() {
     most={6.0}
     class="easel"
     style.--shape={F64(@panel.height) / F64(@panel.width)}
-    key={(@panel.width, @panel.height)}
+    zoom={edit @zoom}
   >
     <svg
       id="board"

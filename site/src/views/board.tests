@@ -97,3 +97,16 @@ test "the keys go on painting after a rotation" {
   for key in ["r", "space"] { tab.press(key) }
   expect board(tab)[0] == "x.+.+...."
 }
+
+test "the view stays zoomed in while painting, and shows all of a panel that changes size" {
+  tab = open_tab("/")
+  tab.click("Zoom in")
+  test_tabs.wait(1s)
+  dab(tab, 11, 3)
+  expect tab.is_enabled("Zoom out")
+  tab.press("r")
+  test_tabs.wait(1s)
+  expect tab.is_disabled("Zoom out")
+  dab(tab, 8, 22)
+  expect board(tab)[22] == "..###...x"
+}
