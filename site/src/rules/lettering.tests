@@ -33,6 +33,18 @@ test "a space keeps letters from joining, and vowel signs are skipped" {
   expect set("عِلْم", has_dots: true) == set("علم", has_dots: true)
 }
 
+test "a pasted word is set as it looks, however it's encoded" {
+  (pasted, typed) = each(
+    ("قا\u{64a}\u{654}د", "قائد"),
+    ("\u{627}\u{653}ب", "آب"),
+    ("\u{202b}سلام\u{202c}", "سلام"),
+    ("\u{61c}س\u{200d}لام\u{feff}", "سلام"),
+    ("س\u{200c}ل", "س ل"),
+  )
+
+  expect set(pasted, has_dots: true) == set(typed, has_dots: true)
+}
+
 test "what can't be set is refused with the reason" {
   expect set("  ", has_dots: true) fails :no_letters
   expect set("سx", has_dots: true) fails :unknown('x')
