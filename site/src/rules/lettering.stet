@@ -1,4 +1,5 @@
 // Sets typed words in square Kufic, with the parts that make each letter recognizable protected.
+import unicode
 import ./alphabet { Letter }
 import ./panel { Panel, max_side, min_side }
 import ./sketch
@@ -33,12 +34,13 @@ fn has_marks(row: Text) -> Bool { row.bytes.any(mark => mark != '.') }
 // The letters of each word.
 fn spell(text: Str) -> List<List<Letter>> fails Refusal {
   var words: List<List<Letter>> = [[]]
-  for char in text.chars {
+  for char in unicode.nfc(text).chars {
     match char {
       // These are a space, a no-break space and the mark that keeps two letters from joining.
       ' ' | '\u{a0}' | '\u{200c}' => words.push([])
-      // Vowel signs, the stretching dash and marks of direction aren't drawn.
-      '\u{64b}'..='\u{655}' | '\u{670}' | '\u{640}' | '\u{200e}' | '\u{200f}' => {}
+      // Vowel signs, the stretching dash and invisible marks aren't drawn.
+      '\u{64b}'..='\u{655}' | '\u{670}' | '\u{640}' => {}
+      _ if unicode.is_default_ignorable(char) => {}
       else => words[words.size - 1].push(Letter.spelled(char) else fail Refusal.unknown(char))
     }
   }
