@@ -55,3 +55,16 @@ test "copies around the snug center never touch" (doodle: Doodle) {
 test "a word that's too long for a rosette has no snug center" {
   expect snug_center(lettering.set("ا".repeat(32), has_dots: true)) is none
 }
+
+// The dots put the lattice on odd rows and columns, and the only centers that fit are off it.
+test "a word that just fits has a snug center, even off its lattice" {
+  ink = drawn("x.. ... ...").at(Spot { x: 0, y: 0 })
+  word = Panel.filled_by(31, 31, spot => {
+    is_frame = spot.x % 30 == 0 or spot.y % 30 == 0
+    is_dot = spot.x % 2 == 1 and spot.y % 2 == 1 and 2 < spot.x < 28 and 2 < spot.y < 28
+    if is_frame or is_dot { ink } else { Cell {} }
+  })
+
+  expect Review.of(rosette(word, Center { x: 31, y: 31 })).joins.is_empty()
+  expect snug_center(word) is some(center) and Review.of(rosette(word, center)).joins.is_empty()
+}
