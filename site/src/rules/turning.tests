@@ -56,15 +56,25 @@ test "a word that's too long for a rosette has no snug center" {
   expect snug_center(lettering.set("ا".repeat(32), has_dots: true)) is none
 }
 
-// The dots put the lattice on odd rows and columns, and the only centers that fit are off it.
-test "a word that just fits has a snug center, even off its lattice" {
+// A frame full of dots, which put the lattice where they are.
+fn dotted_frame(width: Side, height: Side, dots: Lattice) -> Panel {
   ink = drawn("x.. ... ...").at(Spot { x: 0, y: 0 })
-  word = Panel.filled_by(31, 31, spot => {
-    is_frame = spot.x % 30 == 0 or spot.y % 30 == 0
-    is_dot = spot.x % 2 == 1 and spot.y % 2 == 1 and 2 < spot.x < 28 and 2 < spot.y < 28
-    if is_frame or is_dot { ink } else { Cell {} }
+  Panel.filled_by(width, height, spot => {
+    depth = min(min(spot.x, width - 1 - spot.x), min(spot.y, height - 1 - spot.y))
+    if depth == 0 or (depth > 1 and dots.has(spot)) { ink } else { Cell {} }
   })
+}
 
+test "a word that just fits has a snug center, even off its lattice" {
+  word = dotted_frame(31, 31, Lattice { x: 1, y: 1 })
   expect Review.of(rosette(word, Center { x: 31, y: 31 })).joins.is_empty()
   expect snug_center(word) is some(center) and Review.of(rosette(word, center)).joins.is_empty()
+}
+
+// Each side of a pinwheel is a copy's width, a gap and the next copy's height.
+test "a center is found just when four copies fit" {
+  set_time_limit(120s)
+  (width, side) = (each(30, 31, 44, 45), each(62, 63, 64))
+  word = dotted_frame(width, side - 1 - width, each(lattice.all))
+  expect (snug_center(word) is not none) == (side <= 63)
 }
