@@ -287,22 +287,24 @@ fn has_alike_strokes(panel: Panel) -> Bool {
   })
 }
 
-// The center of the smallest rosette whose copies don't touch. It's a gap between four nodes, so
-// the copies share one lattice, and the middle can be filled. Of two that are as small, it's the
-// higher one, which the tall letters point toward.
+// The center of the smallest rosette whose copies don't touch. If it can be, it's a gap between
+// four nodes, so that the copies share one lattice, and the middle can be filled. Of two that are
+// as small, it's the higher one, which the tall letters point toward.
 pub fn snug_center(word: Panel) -> Center? {
   nodes = Lattice.of(word)
   var centers = List<Center>()
   for y in -max_side / 2..=max_side {
     for x in -max_side / 2..=max_side {
       center = Center { x, y }
-      if nodes.has(Spot { x: x + 1, y: y + 1 }) and reach(word, center) <= max_side / 2 {
-        centers.push(center)
-      }
+      if reach(word, center) <= max_side / 2 { centers.push(center) }
     }
   }
 
-  centers.sort_by(center => reach(word, center))
+  centers.sort_by(center => {
+    is_off_lattice = not nodes.has(Spot { x: center.x + 1, y: center.y + 1 })
+    (is_off_lattice, reach(word, center))
+  })
+
   ink = word.ink()
   centers.first_where(center => keeps_clear(word, ink, center) and fits(word, center))
 }
