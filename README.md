@@ -36,6 +36,7 @@ These are proved for every design. The claims are in site/src/rules.
 | They leave no stray dot. New ink is connected to old ink of its own stroke, and lies only against that stroke, where it may stretch and isn't protected. | the same |
 | A design passes just when no two-by-two block is all ink or all gap, and it has no accidental join. The blocks that are found are just those. | `Review.of` |
 | Every accidental join is found: each touch of corners, and each place where two strokes touch. Nothing else is called a join. | the same |
+| Keep makes one stroke of the two. It changes no ink or protection, and never lets a fixed stroke stretch. | `brush.keep_join` |
 | Rotate moves every cell by a quarter turn, and a quarter turn never mirrors. | `Design.turned`, `turns_never_mirror` |
 | Turning a word four times gives its four turned copies and nothing else, so nothing mirrored. No stroke is in two copies. It's refused just when it would be too large, or the copies would overlap. | `Design.around`, `turning.rosette` |
 | The four copies of a linked design always have the same ink, marks and strokes. | the type `Design` |
@@ -57,7 +58,8 @@ These are proved for every design. The claims are in site/src/rules.
 - **The claims take the panel's own readings on trust:** `Panel.at`, `has` and `is_ink`.
 - **Joins are found by the strokes' numbers.** So numbering and saving keep them as they were if each
   stroke may stretch all over or not at all. That's proved of a linked design, and of any that has
-  just been numbered or read. That a brush keeps it so in an unlinked design is only tested.
+  just been numbered or read. That a brush keeps it so in an unlinked design is only tested. Keep's
+  rule is for a design that has just been numbered or read, as the page's always has.
 - **`stet prove` lists one assumption,** that vars, live values and views behave as Stet's
   experimental model of a page says.
 
@@ -67,7 +69,8 @@ These are proved for every design. The claims are in site/src/rules.
   isn't exhaustive. It may leave a pocket that a person could fill, mostly where strokes stray from
   the grid's faint dots or letters shut a space in. The page says how many pockets a suggestion leaves.
 - Gathering blocks into the thick spots and pockets that are listed, and places into joins.
-- Which cells and strokes a brush or Keep changes, that a trim is tight, and Undo.
+- Which cells a brush changes, that Keep hides no other join, that a trim is tight, and Undo. In a
+  linked design, Keep may also merge copies that touch elsewhere.
 - Writing the saved record as JSON, keeping it in the browser or a file, and that its strokes come
   back with the very same numbers.
 - That the first center offered keeps the copies apart.

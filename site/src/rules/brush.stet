@@ -2,6 +2,7 @@
 import ./design { Design }
 import ./panel { Cell, Panel, Spot, Stroke }
 import ./review { Join }
+import ./strokes
 import ./turning
 
 part proofs/joining
@@ -196,6 +197,15 @@ fn replace_stroke(edit panel: Panel, id: Int, stroke: Stroke) {
 // Makes one stroke of two that were meant to meet. It may stretch only if both could.
 pub fn keep_join(edit design: Design, join: Join) {
   claim design.is_fourfold == old design.is_fourfold
+
+  // No ink or protection changes, and nothing that was fixed is set free.
+  claim if strokes.are_whole(old design.panel) {
+    every spot: Spot {
+      is_no_freer(design.panel.at(spot), (old design.panel).at(spot))
+    }
+  }
+
+  claim if strokes.are_whole(old design.panel) { unites(design.panel, join.from, join.to) }
 
   if not design.panel.has(join.from) or not design.panel.has(join.to) { return }
   (starts, ends) = (design.copies(join.from), design.copies(join.to))

@@ -101,6 +101,35 @@ test "a cell that's changed by hand loses its protection, and others keep theirs
   expect shown(after("Xo. ... ...", :erase, at(0, 0), at(1, 0)).panel) == ".o. ... ..."
 }
 
+test "a drag along a row does its tool's work there, and changes nothing else" (
+  doodle: Doodle,
+  tool: Tool,
+  start: (Coordinate, Coordinate),
+  end: Coordinate,
+) {
+  before = doodle.panel()
+  from = at(start.0 % before.width, start.1 % before.height)
+  var drag = Drag(Design(before), tool, from)
+  drag.move_to(at(end, from.y))
+  swept =
+    before.spots().filter(it => it.y == from.y and min(from.x, end) <= it.x <= max(from.x, end))
+  for spot in before.spots() {
+    (was, now) = (before.at(spot), drag.draft.panel.at(spot))
+    is_stroke_swept = was.is_ink() and swept.any(it => before.at(it).stroke == was.stroke)
+    match tool {
+      :ink if swept.has(spot) and not was.is_ink() => expect now.is_ink() and not now.is_protected
+      :erase if swept.has(spot) and was.is_ink() => expect now == Cell {}
+      :protect if swept.has(spot) => expect now
+        == Cell { ..was, is_protected: not before.at(from).is_protected }
+      :stretch if is_stroke_swept => {
+        may_stretch = before.at(from).stroke?.may_stretch != true
+        expect now == Cell { ..was, stroke: was.stroke.map(it => Stroke { ..it, may_stretch }) }
+      }
+      else => expect now == was
+    }
+  }
+}
+
 test "a fourfold design is painted in all four copies, turned and not mirrored" {
   var design = Design(Panel(5, 5), is_fourfold: true)
   stroke(edit design, :ink, at(0, 0), at(2, 0))
