@@ -11,6 +11,19 @@ It's written in Stet, whose pages are experimental, and it has been tried only i
     stet test --thorough --scripts    # runs the tests, some of them in Chromium
     stet release                      # writes the site to site/dist
 
+## Questions for the owner
+
+1. **Should a stroke that touches itself be an accidental join?** Joined letters are one stroke. So
+   if you type سلام and paint the cell between the tops of lam and alif, no join is found, and the
+   design can pass. In a linked design, Keep may likewise hide other joins among the strokes that it
+   merges. The page could flag each loop that has no protected gap inside it, but the eye of every
+   painted letter would then have to be protected before it passed.
+2. **Should the page keep more than one design?** Blank grid, Type a word and Open a file replace
+   the design without asking. Only Undo brings it back, so it's gone after a reload, a hundred more
+   steps or a change in another tab. The page could ask first, or keep a shelf of earlier designs.
+3. **Should a final yeh have its dots?** Without them, علي and على are drawn alike. A calligrapher
+   should settle that, and look over the whole alphabet.
+
 ## Using it
 
 1. **Paint a word** on a blank grid, or **type one** in Arabic and go on from the page's alphabet.
@@ -35,14 +48,14 @@ These are proved for every design. The claims are in site/src/rules.
 | They never close a new loop, or make a new thick spot, empty block or touch of corners. | the same |
 | They leave no stray dot. New ink is connected to old ink of its own stroke, and lies only against that stroke, where it may stretch and isn't protected. | the same |
 | A design passes just when no two-by-two block is all ink or all gap, and it has no accidental join. The blocks that are found are just those. | `Review.of` |
-| Every accidental join is found: each touch of corners, and each place where two strokes touch. Nothing else is called a join. | the same |
+| Each touch of corners is found, and each place where two strokes touch. Nothing else is called an accidental join. | the same |
 | Keep makes one stroke of the two. It changes no ink or protection, and never lets a fixed stroke stretch. | `brush.keep_join` |
 | Rotate moves every cell by a quarter turn, and a quarter turn never mirrors. | `Design.turned`, `turns_never_mirror` |
-| Turning a word four times gives its four turned copies and nothing else, so nothing mirrored. No stroke is in two copies. It's refused just when it would be too large, or the copies would overlap. | `Design.around`, `turning.rosette` |
+| Turning a word four times gives its four turned copies and nothing else, so nothing mirrored. No stroke is in two copies. A center is refused just when it would be too large, or the copies would overlap. | `Design.around`, `turning.rosette` |
 | The four copies of a linked design always have the same ink, marks and strokes. | the type `Design` |
 | Moving an edge or trimming only shifts the lettering. Nothing is cut off or added. An edge refuses to move just when it would cut something off, or pass the limits on size. | `Design.with_edge_moved`, `Design.trimmed` |
 | Numbering the strokes after a change alters no ink or mark, and makes or hides no join. Each stroke is then in one piece. | `Design.renumbered` |
-| The record that's saved for a design reads back with the same ink, marks and joins, and is linked just if the design was. | `saved_designs_read_back` |
+| The record that's saved for a design reads back with the same ink, marks and joins, and is linked just if the design was. A record whose copies differ still opens. | `saved_designs_read_back`, `Design.from_stand_in` |
 | Laying a chart row's runs gives that row of the design, and uses just the bricks counted for it. | `bricks.rows` |
 
 ### Where the proofs stop
@@ -67,13 +80,14 @@ These are proved for every design. The claims are in site/src/rules.
 
 - That the search finds anything, that what it offers passes those checks, and how well it fills. It
   isn't exhaustive. It may leave a pocket that a person could fill, mostly where strokes stray from
-  the grid's faint dots or letters shut a space in. The page says how many pockets a suggestion leaves.
+  the grid's faint dots or letters shut a space in. Of 400 words of random letters, it left a pocket
+  in 143. The page says how many pockets a suggestion leaves.
 - Gathering blocks into the thick spots and pockets that are listed, and places into joins.
-- Which cells a brush changes, that Keep hides no other join, that a trim is tight, and Undo. In a
-  linked design, Keep may also merge copies that touch elsewhere.
+- Which cells a brush changes, that Keep hides no other join in an unlinked design, that a trim is
+  tight, and Undo.
 - Writing the saved record as JSON, keeping it in the browser or a file, and that its strokes come
-  back with the very same numbers.
-- That the first center offered keeps the copies apart.
+  back with the very same numbers. That it outlasts a crash was tried by hand, by killing Chromium.
+- That a center is offered whenever four copies fit without touching, and that it keeps them apart.
 - The alphabet. Tests check its joins and widths, but no calligrapher has checked its shapes.
 - That each control calls the right rule, and all that the page draws. That includes the verdict,
   the chart's totals, and that the grid, chart and wall aren't mirrored.
@@ -87,7 +101,8 @@ These are proved for every design. The claims are in site/src/rules.
 - **A design with an accidental join doesn't pass,** which is stricter than the brief asks.
 - **Suggestions only add ink,** and nothing grows from a protected cell. They prefer to lengthen the
   ends of strokes, since a branch can be misread as a tooth.
-- **Protection is from suggestions.** You can paint or erase a protected cell, which unprotects it.
+- **Protection is from suggestions.** You can paint over a protected gap or erase protected ink,
+  which unprotects it.
 - **A painted stroke is fixed** until you let it stretch.
 - **A panel** is 3 to 63 cells each way, and only blocks that are wholly inside it are judged.
 - **A file or stored design that says its copies are linked** opens unlinked if they differ in their
@@ -98,7 +113,8 @@ These are proved for every design. The claims are in site/src/rules.
 - **Typed words** have no vowel signs or small hamzas, no ligature for lam and alif, and no dots
   under a final yeh. Words are set one cell apart, as letters are.
 - **One design is kept at a time.** Undo goes back 100 steps, even past a new design, but not past a
-  reload or a change in another tab.
+  reload or a change in another tab. If the kept design can't be read, the page says so.
+- **The shortcuts for tools, Rotate and Accept** work only on the Draw tab, and once for each press.
 
 ## The code
 
