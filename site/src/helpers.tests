@@ -11,6 +11,12 @@ pub fn open_sketch(tab: BrowserTab, rows: Str) {
   tab.type(css("input[type=file]"), "sketch.json")
 }
 
+pub fn type_word(tab: BrowserTab, word: Str) {
+  tab.click("Type a word")
+  tab.type("Word in Arabic", word)
+  tab.click("Start")
+}
+
 pub fn point(tab: BrowserTab, x: Int, y: Int) {
   tab.point_at(css("#board"), F64(x) + 0.5, F64(y) + 0.5)
 }

@@ -1,5 +1,5 @@
 import test_tabs { css, open_tab }
-import ../helpers { board, dab, drag, open_sketch, spots }
+import ../helpers { board, dab, drag, open_sketch, spots, type_word }
 
 with test_tabs
 
@@ -85,4 +85,30 @@ test "two strokes that touch twice are marked in both places, and Keep says that
   expect spots(tab, ".spotlight") == [(0, 1), (0, 2), (4, 1), (4, 2)]
   tab.click(css(".found-joins button"))
   expect tab.is_visible("No accidental joins")
+}
+
+test "a stroke that closes on itself is a join until its gap is kept" {
+  tab = open_tab("/")
+  type_word(tab, "سلام")
+  expect tab.is_visible("13 × 9") and tab.is_visible("No accidental joins")
+  dab(tab, 5, 0)
+  expect tab.texts(css(".finding.joins")) == ["1 accidental join"]
+  expect (tab.attribute(css(".join"), "cx"), tab.attribute(css(".join"), "cy"))
+    == (some("5.5"), some("1.5"))
+
+  tab.click(css(".suggestions .primary"))
+  expect tab.is_visible("No empty pockets") and tab.is_visible("This design doesn't pass yet")
+  tab.click("Brick chart")
+  expect tab.is_visible("This design doesn't pass yet")
+  tab.click("Draw")
+  tab.click(css("summary.joins"))
+  expect tab.texts(css(".found-joins li > *")) == ["At row 8, column 6", "closed loop", "Keep"]
+
+  before = board(tab)
+  tab.click("Keep the loop at row 8, column 6")
+  expect board(tab) == before[..1] + ["{before[1][..5]}o{before[1][6..]}"] + before[2..]
+  expect tab.is_visible("This design passes")
+  tab.click("Undo")
+  tab.click(css("summary.joins"))
+  expect board(tab) == before and tab.is_visible("At row 8, column 6")
 }
