@@ -1,4 +1,5 @@
 // Finds what keeps a design from passing: thick spots, empty pockets and accidental joins.
+import ./loops
 import ./panel { Direction, Panel, Spot }
 import ./strokes
 
@@ -91,6 +92,11 @@ pub data Review { thick: List<Spot>, pockets: List<Spot>, joins: List<Join> }
 pub fn Review.of(panel: Panel) -> Review {
   // A design passes only when it has no two-by-two block of all ink or all gap.
   claim if result.passes() { is_even(panel) }
+
+  // Nor does it pass while it has a loop with no protected gap.
+  claim if result.passes() {
+    every spot: Spot { not loops.is_shut_in(panel, spot) }
+  }
 
   // An even design fails only for a join.
   claim if is_even(panel) { result.thick.is_empty() and result.pockets.is_empty() }
