@@ -72,7 +72,7 @@ fn Inks.at(design: Design, spot: Spot) -> Inks {
 
   panel = design.panel
   spare_id = unused_id(panel)
-  if ([spot] + spot.neighbors()).first_where(it => panel.is_ink(it)) is some(start) {
+  if ([spot] + spot.neighbors(:side)).first_where(it => panel.is_ink(it)) is some(start) {
     cells = design.copies(start).map(it => panel.at(it))
     return Inks { strokes: cells.map(it => it.stroke else panic("the copies differ")), spare_id }
   }

@@ -1,6 +1,6 @@
 // The one way in which a suggestion can change a panel: by growing strokes a cell at a time.
 // Whatever picks the cells, the claims of `extended` are proved to hold.
-import ./panel { Cell, Direction, Panel, Spot, Walk, leads }
+import ./panel { Cell, Contact, Direction, Panel, Spot, Walk, leads }
 import ./review
 
 part proofs/growth
@@ -149,8 +149,6 @@ spec fn is_no_worse(before: Panel, after: Panel, block: Spot) -> Bool {
   now = review.pattern_at(after, block)
   now == :sound or now == review.pattern_at(before, block)
 }
-
-type Contact = side | side_or_corner
 
 spec fn touch(a: Spot, b: Spot, contact: Contact) -> Bool {
   -1 <= a.x - b.x <= 1

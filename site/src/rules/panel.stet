@@ -27,11 +27,19 @@ pub spec fn Spot.is_beside(self, other: Spot) -> Bool {
   (@x - other.x).abs() + (@y - other.y).abs() == 1
 }
 
-// The four spots that share a side with this one.
-pub fn Spot.neighbors(self) -> List<Spot> {
-  claim every other: Spot { result.has(other) == @is_beside(other) }
+pub type Contact = side | side_or_corner
 
-  [@step(:up), @step(:right), @step(:down), @step(:left)]
+pub spec fn Spot.meets(self, other: Spot, contact: Contact) -> Bool {
+  @is_beside(other)
+    or (contact == :side_or_corner and (@x - other.x).abs() == 1 and (@y - other.y).abs() == 1)
+}
+
+pub fn Spot.neighbors(self, contact: Contact) -> List<Spot> {
+  claim every other: Spot { result.has(other) == @meets(other, contact) }
+
+  (up, right, down, left) = (@step(:up), @step(:right), @step(:down), @step(:left))
+  if contact == :side { return [up, right, down, left] }
+  [up, right, down, left, up.step(:right), right.step(:down), down.step(:left), left.step(:up)]
 }
 
 // A list in code has a limit on its size, but a walk can always take one more step.

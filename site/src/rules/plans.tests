@@ -43,7 +43,7 @@ fn count_loops(panel: Panel) -> Int {
   links - ink.size + count_pieces(panel)
 }
 
-fn count_pieces(panel: Panel) -> Int { strokes.patches(panel.ink(), (_, _) => true).size }
+fn count_pieces(panel: Panel) -> Int { strokes.patches(panel.ink(), :side, (_, _) => true).size }
 
 fn expect_fair(before: Panel, after: Panel) {
   expect count_pieces(after) == count_pieces(before) and count_loops(after) == count_loops(before)

@@ -196,7 +196,9 @@ spec fn lists_side_joins_from(panel: Panel, joins: [Join], from: Spot) -> Bool {
 }
 
 // People see blocks that overlap by half as one thick spot or one pocket.
-pub fn gathered(blocks: [Spot]) -> List<List<Spot>> { strokes.patches(blocks, (_, _) => true) }
+pub fn gathered(blocks: [Spot]) -> List<List<Spot>> {
+  strokes.patches(blocks, :side, (_, _) => true)
+}
 
 // Keep makes one stroke of two, so all the places where those two touch stand or fall together.
 // Each touch of corners is by itself.

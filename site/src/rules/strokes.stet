@@ -1,10 +1,14 @@
 // Finds which cells belong together.
-import ./panel { Panel, Spot, Walk, leads }
+import ./panel { Contact, Panel, Spot, Walk, leads }
 
 part proofs/strokes
 
 // Sorts spots into patches. Two neighbors are in the same patch if `belong_together` says so.
-pub fn patches(spots: [Spot], belong_together: pure fn(Spot, Spot) -> Bool) -> List<List<Spot>> {
+pub fn patches(
+  spots: [Spot],
+  contact: Contact,
+  belong_together: pure fn(Spot, Spot) -> Bool,
+) -> List<List<Spot>> {
   claim is_shared_out(spots, result)
 
   // No patch stops short of a neighbor that belongs with it.
@@ -12,7 +16,7 @@ pub fn patches(spots: [Spot], belong_together: pure fn(Spot, Spot) -> Bool) -> L
     every j, other in result {
       every a in patch {
         every b in other {
-          if a.is_beside(b) and belong_together(a, b) { j <= i }
+          if a.meets(b, contact) and belong_together(a, b) { j <= i }
         }
       }
     }
@@ -22,7 +26,7 @@ pub fn patches(spots: [Spot], belong_together: pure fn(Spot, Spot) -> Bool) -> L
   claim every patch in result {
     patch.size > 0 and every i in 1..patch.size {
       any j in 0..i {
-        patch[j].is_beside(patch[i]) and belong_together(patch[j], patch[i])
+        patch[j].meets(patch[i], contact) and belong_together(patch[j], patch[i])
       }
     }
   }
@@ -38,13 +42,13 @@ pub fn patches(spots: [Spot], belong_together: pure fn(Spot, Spot) -> Bool) -> L
     invariant every patch in found {
       every a in patch {
         not unvisited.has(a) and every b: Spot {
-          if a.is_beside(b) and belong_together(a, b) { not unvisited.has(b) }
+          if a.meets(b, contact) and belong_together(a, b) { not unvisited.has(b) }
         }
       }
     }
 
     if unvisited.has(start) {
-      found.push(take_patch(edit unvisited, start, belong_together))
+      found.push(take_patch(edit unvisited, start, contact, belong_together))
     }
   }
 
@@ -55,19 +59,20 @@ pub fn patches(spots: [Spot], belong_together: pure fn(Spot, Spot) -> Bool) -> L
 fn take_patch(
   edit unvisited: Set<Spot>,
   start: Spot,
+  contact: Contact,
   belong_together: pure fn(Spot, Spot) -> Bool,
 ) -> List<Spot> {
   proved require unvisited.has(start)
   claim is_taken_from(old unvisited, unvisited, result)
   claim every a in result {
     every b: Spot {
-      if a.is_beside(b) and belong_together(a, b) { not unvisited.has(b) }
+      if a.meets(b, contact) and belong_together(a, b) { not unvisited.has(b) }
     }
   }
 
   claim result.size > 0 and every i in 1..result.size {
     any j in 0..i {
-      result[j].is_beside(result[i]) and belong_together(result[j], result[i])
+      result[j].meets(result[i], contact) and belong_together(result[j], result[i])
     }
   }
 
@@ -77,20 +82,20 @@ fn take_patch(
     invariant 0 <= next <= patch.size and is_taken_from(old unvisited, unvisited, patch)
     invariant every i in 0..next {
       every b: Spot {
-        if patch[i].is_beside(b) and belong_together(patch[i], b) { not unvisited.has(b) }
+        if patch[i].meets(b, contact) and belong_together(patch[i], b) { not unvisited.has(b) }
       }
     }
 
     invariant patch.size > 0 and every i in 1..patch.size {
       any j in 0..i {
-        patch[j].is_beside(patch[i]) and belong_together(patch[j], patch[i])
+        patch[j].meets(patch[i], contact) and belong_together(patch[j], patch[i])
       }
     }
 
     decreases unvisited.size + patch.size - next
 
     spot = patch[next]
-    neighbors = spot.neighbors()
+    neighbors = spot.neighbors(contact)
     spec earlier = patch
     spec left = unvisited
     for tried, neighbor in neighbors {
@@ -105,7 +110,7 @@ fn take_patch(
       }
 
       invariant every i in earlier.size..patch.size {
-        spot.is_beside(patch[i]) and belong_together(spot, patch[i])
+        spot.meets(patch[i], contact) and belong_together(spot, patch[i])
       }
 
       if unvisited.has(neighbor) and belong_together(spot, neighbor) {
@@ -140,7 +145,7 @@ spec fn are_apart(found: [List<Spot>]) -> Bool {
 pub fn all(panel: Panel) -> List<List<Spot>> {
   claim are_strokes(panel, result)
 
-  patches(panel.ink(), (a, b) => panel.at(a).stroke == panel.at(b).stroke)
+  patches(panel.ink(), :side, (a, b) => panel.at(a).stroke == panel.at(b).stroke)
 }
 
 // Numbers the strokes from 0, so that one that the eraser has cut in two becomes two strokes.
