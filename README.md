@@ -13,15 +13,10 @@ It's written in Stet, whose pages are experimental, and it has been tried only i
 
 ## Questions for the owner
 
-1. **Should a stroke that touches itself be an accidental join?** Joined letters are one stroke. So
-   if you type سلام and paint the cell between the tops of lam and alif, no join is found, and the
-   design can pass. In a linked design, Keep may likewise hide other joins among the strokes that it
-   merges. The page could flag each loop that has no protected gap inside it, but the eye of every
-   painted letter would then have to be protected before it passed.
-2. **Should the page keep more than one design?** Blank grid, Type a word and Open a file replace
+1. **Should the page keep more than one design?** Blank grid, Type a word and Open a file replace
    the design without asking. Only Undo brings it back, so it's gone after a reload, a hundred more
    steps or a change in another tab. The page could ask first, or keep a shelf of earlier designs.
-3. **Should a final yeh have its dots?** Without them, علي and على are drawn alike. A calligrapher
+2. **Should a final yeh have its dots?** Without them, علي and على are drawn alike. A calligrapher
    should settle that, and look over the whole alphabet.
 
 ## Using it
@@ -48,8 +43,9 @@ These are proved for every design. The claims are in site/src/rules.
 | They never close a new loop, or make a new thick spot, empty block or touch of corners. | the same |
 | They leave no stray dot. New ink is connected to old ink of its own stroke, and lies only against that stroke, where it may stretch and isn't protected. | the same |
 | A design passes just when no two-by-two block is all ink or all gap, and it has no accidental join. The blocks that are found are just those. | `Review.of` |
-| Each touch of corners is found, and each place where two strokes touch. Nothing else is called an accidental join. | the same |
-| Keep makes one stroke of the two. It changes no ink or protection, and never lets a fixed stroke stretch. | `brush.keep_join` |
+| Each touch of corners is found, and each place where two strokes touch. So is each loop that has no protected gap, once, at the leftmost gap of its top row. Nothing else is called an accidental join. | the same, and `loops.bare` |
+| Keep makes one stroke of two that touch. It changes no ink or protection, and never lets a fixed stroke stretch. | `brush.keep_join` |
+| Keep on a loop protects that gap and its copies, and changes nothing else. | `brush.keep_loop` |
 | Rotate moves every cell by a quarter turn, and a quarter turn never mirrors. | `Design.turned`, `turns_never_mirror` |
 | Turning a word four times gives its four turned copies and nothing else, so nothing mirrored. No stroke is in two copies. A center is refused just when it would be too large, or the copies would overlap. | `Design.around`, `turning.rosette` |
 | The four copies of a linked design always have the same ink, marks and strokes. | the type `Design` |
@@ -94,10 +90,16 @@ These are proved for every design. The claims are in site/src/rules.
 
 ## What was decided where the brief is silent
 
-- **An accidental join** is ink that meets only at a corner, or two strokes that touch. A drag that
-  begins on or beside a stroke continues it, and any other drag is a new stroke. Keep makes one
-  stroke of two that were meant to meet, and that may stretch only if both could. So all the places
-  where those two touch are listed as one join, and kept together.
+- **An accidental join** is ink that meets only at a corner, two strokes that touch, or a loop with
+  no protected gap. A drag that begins on or beside a stroke continues it, and any other drag is a
+  new stroke. Keep makes one stroke of two that were meant to meet, and that may stretch only if
+  both could. So all the places where those two touch are listed as one join, and kept together. In
+  a linked design, that may hide other joins among the strokes that it merges.
+- **A loop** is a patch of gaps, connected by sides or corners, with no cell in the panel's outermost
+  rows or columns, whichever strokes shut it in. So the eye of a painted letter needs protecting
+  before a design passes, even one that was saved earlier. A loop's Keep protects the gap where it's
+  listed.
+- **A slip that shuts in a protected gap isn't found,** since it can't be told from an eye.
 - **A design with an accidental join doesn't pass,** which is stricter than the brief asks.
 - **Suggestions only add ink,** and nothing grows from a protected cell. They prefer to lengthen the
   ends of strokes, since a branch can be misread as a tooth.

@@ -84,6 +84,12 @@ pub fn keep_join(join: Join) {
   change_to(next)
 }
 
+pub fn keep_loop(gap: Spot) {
+  var next = copy @settled
+  brush.keep_loop(edit next, gap)
+  change_to(next)
+}
+
 pub fn pick_up(chosen: Tool?) { @tool = chosen }
 
 pub fn begin_drag(spot: Spot) { @drag = Drag(@settled, @tool else return, spot) }

@@ -241,6 +241,30 @@ fn merge_strokes(edit panel: Panel, starts: [Spot], ends: [Spot]) {
   }
 }
 
+// Protects a gap of a loop that was meant, such as the eye of a letter.
+pub fn keep_loop(edit design: Design, gap: Spot) {
+  claim design.is_fourfold == old design.is_fourfold
+  claim have_one_size(old design.panel, design.panel)
+  claim if (old design).panel.has(gap) {
+    every spot: Spot {
+      was = (old design).panel.at(spot)
+      design.panel.at(spot)
+        == if is_copy(old design, gap, spot) { Cell { ..was, is_protected: true } } else { was }
+    }
+  }
+
+  design = Brush.protect(true).painted(design, [gap])
+}
+
+// The two are one spot, or the design is linked and some quarter turns take one to the other.
+spec fn is_copy(design: Design, a: Spot, b: Spot) -> Bool {
+  last = design.panel.width - 1
+  is_turned = (b.x == last - a.y and b.y == a.x)
+    or (b.x == last - a.x and b.y == last - a.y)
+    or (b.x == a.y and b.y == last - a.x)
+  a == b or (design.is_fourfold and is_turned)
+}
+
 pub fn let_all_stretch(edit design: Design) {
   design = Brush.stretch(true).painted(design, design.panel.ink())
 }

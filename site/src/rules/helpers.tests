@@ -1,4 +1,4 @@
-import ./panel { Cell, Panel, Spot }
+import ./panel { Cell, Panel, Spot, Stroke }
 import ./sketch
 import ./strokes
 
@@ -28,4 +28,19 @@ pub fn Doodle.panel(self) -> Panel {
 
   strokes.renumber(edit panel)
   panel
+}
+
+// A panel of ink with gaps where the marks are, which seldom lacks a loop.
+pub fn Doodle.carved(self) -> Panel {
+  marked = @panel()
+  Panel.filled_by(@width, @height, spot => {
+    cell = marked.at(spot)
+    if cell.is_ink() {
+      Cell {}
+    } else if cell.is_protected {
+      cell
+    } else {
+      Cell { stroke: Stroke { id: 0, may_stretch: true } }
+    }
+  })
 }

@@ -1,5 +1,5 @@
 // Finds what keeps a design from passing: thick spots, empty pockets and accidental joins.
-import ./loops
+import ./loops { Loop }
 import ./panel { Direction, Panel, Spot }
 import ./strokes
 
@@ -87,21 +87,20 @@ fn side_joins(panel: Panel) -> List<Join> {
   joins
 }
 
-pub data Review { thick: List<Spot>, pockets: List<Spot>, joins: List<Join> }
+// Each of the `loops` is an accidental join too.
+pub data Review { thick: List<Spot>, pockets: List<Spot>, joins: List<Join>, loops: List<Loop> }
 
 pub fn Review.of(panel: Panel) -> Review {
   // A design passes only when it has no two-by-two block of all ink or all gap.
   claim if result.passes() { is_even(panel) }
 
   // Nor does it pass while it has a loop with no protected gap.
-  claim if result.passes() {
-    every spot: Spot { not loops.is_shut_in(panel, spot) }
-  }
+  claim if result.passes() { loops.has_no_bare_loop(panel) }
 
   // An even design fails only for a join.
   claim if is_even(panel) { result.thick.is_empty() and result.pockets.is_empty() }
 
-  claim result.passes() == (is_even(panel) and has_no_join(panel))
+  claim result.passes() == (is_even(panel) and has_no_join(panel) and loops.has_no_bare_loop(panel))
 
   // The blocks that are listed are just those that are all ink, and all gap.
   claim every corner: Spot { result.thick.has(corner) == is_block_with(panel, corner, 4) }
@@ -119,14 +118,22 @@ pub fn Review.of(panel: Panel) -> Review {
   }
 
   claim lists_corner_joins(panel, result.joins) and lists_side_joins(panel, result.joins)
+  claim loops.are_listed(panel, result.loops)
 
   (thick, pockets) = (blocks(panel, :thick), blocks(panel, :pocket))
-  Review { thick, pockets, joins: side_joins(panel) + corner_joins(panel) }
+  Review {
+    thick,
+    pockets,
+    joins: side_joins(panel) + corner_joins(panel),
+    loops: loops.bare(panel),
+  }
 }
 
 pub fn Review.passes(self) -> Bool {
-  @thick.is_empty() and @pockets.is_empty() and @joins.is_empty()
+  @thick.is_empty() and @pockets.is_empty() and not @has_joins()
 }
+
+pub fn Review.has_joins(self) -> Bool { not @joins.is_empty() or not @loops.is_empty() }
 
 // Every square of four cells has both ink and gap in it.
 spec fn is_even(panel: Panel) -> Bool {

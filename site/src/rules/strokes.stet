@@ -133,7 +133,7 @@ spec fn is_shared_out(spots: [Spot], found: [List<Spot>]) -> Bool {
   }
 }
 
-spec fn are_apart(found: [List<Spot>]) -> Bool {
+pub spec fn are_apart(found: [List<Spot>]) -> Bool {
   every i, patch in found {
     every j, other in found {
       every spot in patch { i == j or not other.has(spot) }

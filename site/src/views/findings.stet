@@ -1,5 +1,6 @@
 // Says whether the design passes, and lists what keeps it from passing.
 import icons { Icon }
+import ../rules/loops { Loop }
 import ../rules/panel { Spot }
 import ../rules/review { Join }
 import ../workbench
@@ -33,12 +34,13 @@ pub view Findings() {
     </Group>
     <Group
       kind="joins"
-      count={@joins.size}
+      count={@joins.size + workbench.findings.loops.size}
       one="accidental join"
       many="accidental joins"
-      advice="Erase a cell to part the ink. If two strokes were meant to meet, keep the join."
+      advice="Erase a cell to part the ink. If two strokes were meant to meet, keep the join. The eye of a painted letter is a closed loop, and needs protecting before the design passes: keep it, or protect a gap in it."
     >
       for i, places in @joins key i { <JoinRow places={places}/> }
+      for i, closed in workbench.findings.loops key i { <LoopRow closed={closed}/> }
     </Group>
   </section>
 }
@@ -102,5 +104,21 @@ view JoinRow(places: [Join]) {
         if @others > 0 { "Keep all" } else { "Keep" }
       </button>
     }
+  </PointingRow>
+}
+
+view LoopRow(closed: Loop) {
+  live place = words.place(workbench.design.panel, closed.place)
+
+  <PointingRow cells={closed.gaps}>
+    <span tabindex="0">"At {@place}"</span>
+    <small>"closed loop"</small>
+    <button
+      class="small"
+      aria-label="Keep the loop at {@place}"
+      on.click={if event.click_count <= 1 { workbench.keep_loop(closed.place) }}
+    >
+      "Keep"
+    </button>
   </PointingRow>
 }

@@ -1,5 +1,5 @@
 import test_tabs { css, open_tab }
-import ../helpers { board, dab, drag, open_sketch, spots, type_word }
+import ../helpers { board, dab, drag, open_sketch, point, spots, type_word }
 
 with test_tabs
 
@@ -76,7 +76,7 @@ test "any one fault keeps a design from passing, on the grid and on the chart" {
 
 test "two strokes that touch twice are marked in both places, and Keep says that it keeps both" {
   tab = open_tab("/")
-  open_sketch(tab, "+++++ +...+ x...x xxxxx")
+  open_sketch(tab, "+++++ +.o.+ x...x xxxxx")
   expect tab.count(css("#board .join")) == 2
   tab.click(css("summary.joins"))
   expect tab.texts(css(".found-joins li > *"))
@@ -111,4 +111,63 @@ test "a stroke that closes on itself is a join until its gap is kept" {
   tab.click("Undo")
   tab.click(css("summary.joins"))
   expect board(tab) == before and tab.is_visible("At row 8, column 6")
+}
+
+test "a painted eye is a loop until it's protected, and isn't one if a corner is open" {
+  tab = open_tab("/")
+  tab.click("Blank grid")
+  point(tab, 2, 2)
+  tab.pointer_down()
+  for (x, y) in [(4, 2), (4, 4), (2, 4), (2, 3)] { point(tab, x, y) }
+  tab.pointer_up()
+  tab.click(css("summary.joins"))
+  expect tab.is_visible("1 accidental join")
+  expect tab.texts(css(".found-joins li > *")) == ["At row 8, column 4", "closed loop", "Keep"]
+  expect tab.has_text(css(".found-joins .advice"), "needs protecting before the design passes")
+  tab.click("Protect")
+  dab(tab, 3, 3)
+  expect tab.is_visible("No accidental joins")
+  tab.click("Undo")
+  tab.click("Erase")
+  dab(tab, 2, 2)
+  tab.click(css("summary.joins"))
+  expect tab.is_visible("1 accidental join")
+  expect tab.texts(css(".found-joins small")) == ["corners touch"]
+}
+
+test "gaps that reach the edge aren't a loop" {
+  tab = open_tab("/")
+  tab.click("Blank grid")
+  point(tab, 2, 10)
+  tab.pointer_down()
+  for (x, y) in [(2, 8), (4, 8), (4, 10)] { point(tab, x, y) }
+  tab.pointer_up()
+  expect board(tab)[8..].map(row => "{row[..6]}") == ["..xxx.", "..x.x.", "..x.x."]
+  expect tab.is_visible("No accidental joins")
+}
+
+test "keeping a loop in a linked design keeps its copies" {
+  tab = open_tab("/")
+  type_word(tab, "سلام")
+  for button in ["Turn four times", "Turn it"] { tab.click(button) }
+  expect tab.is_visible("19 × 19")
+  dab(tab, 11, 10)
+  tab.click(css("summary.joins"))
+  expect tab.is_visible("4 accidental joins")
+  expect tab.texts(css(".found-joins small")) == List.filled(4, "closed loop")
+  protected = spots(tab, "#board .protected")
+  tab.click(css(".found-joins li:nth-child({each(1..=4)}) button"))
+  expect spots(tab, "#board .protected").size == protected.size + 4
+  expect tab.is_visible("No accidental joins") and tab.is_visible("Unlink the copies")
+}
+
+test "a loop is counted beside the joins that shut it in, and a double click keeps just one" {
+  tab = open_tab("/")
+  open_sketch(tab, "+++++ +.+.+ x.+.x xxxxx")
+  tab.click(css("summary.joins"))
+  expect tab.is_visible("3 accidental joins") and tab.count(css("#board .join")) == 5
+  tab.hover("Keep the loop at row 3, column 2")
+  expect spots(tab, ".spotlight") == [(1, 1), (1, 2)]
+  tab.double_click("Keep the loop at row 3, column 2")
+  expect board(tab).join(" ") == "+++++ +o+.+ x.+.x xxxxx"
 }

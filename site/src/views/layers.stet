@@ -39,6 +39,10 @@ view Faults() {
       r="0.42"
     />
   }
+
+  for i, closed in workbench.findings.loops key i {
+    <circle class="join" cx={F64(closed.place.x) + 0.5} cy={F64(closed.place.y) + 0.5} r="0.42"/>
+  }
 }
 
 fn nodes(panel: Panel) -> List<Spot> {

@@ -90,7 +90,7 @@ test "a word's blank margins aren't turned with it" {
 
 test "the preview warns of accidental joins" {
   tab = open_tab("/")
-  open_sketch(tab, "x.. .x. ...")
+  open_sketch(tab, each("x.. .x. ...", "xxx x.x xxx"))
   tab.click("Turn four times")
   expect tab.texts(css("dialog [role=status]"))[0].ends_with("It has accidental joins.")
 }

@@ -65,7 +65,7 @@ pub view TurnDialog(on.close) {
 view Preview(design: Design) {
   live side = design.panel.width
   live plan = Plan.of(design, suggesting.style, suggesting.round)
-  live has_joins = not Review.of(design.panel).joins.is_empty()
+  live has_joins = Review.of(design.panel).has_joins()
 
   <Picture
     panel={design.panel}
