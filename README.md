@@ -40,7 +40,7 @@ These are proved for every design. The claims are in site/src/rules.
 |-|-|
 | Accepting suggestions inks just the cells that were offered, which were blank. No other cell changes, so no protected cell does. | `plans.accept`, `plans.cells` |
 | Suggestions never join separate strokes, by a side or by a corner. | `plans.accept` |
-| They never close a new loop, or make a new thick spot, empty block or touch of corners. | the same |
+| They never close a new loop, or make a new thick spot, empty block or touch of corners. No gap comes to be in a loop with no protected gap, unless it was in one already. | the same |
 | They leave no stray dot. New ink is connected to old ink of its own stroke, and lies only against that stroke, where it may stretch and isn't protected. | the same |
 | A design passes just when no two-by-two block is all ink or all gap, and it has no accidental join. The blocks that are found are just those. | `Review.of` |
 | Each touch of corners is found, and each place where two strokes touch. So is each loop that has no protected gap, once, at the leftmost gap of its top row. Nothing else is called an accidental join. | the same, and `loops.bare` |
@@ -84,7 +84,8 @@ These are proved for every design. The claims are in site/src/rules.
 - Writing the saved record as JSON, keeping it in the browser or a file, and that its strokes come
   back with the very same numbers. That it outlasts a crash was tried by hand, by killing Chromium.
 - That a center is offered whenever four copies fit without touching, and that it keeps them apart.
-- The alphabet. Tests check its joins and widths, but no calligrapher has checked its shapes.
+- The alphabet. Tests check its joins and widths, and that no letter or pair of letters makes a loop
+  with no protected gap. No calligrapher has checked its shapes.
 - That each control calls the right rule, and all that the page draws. That includes the verdict,
   the chart's totals, and that the grid, chart and wall aren't mirrored.
 

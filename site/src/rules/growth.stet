@@ -1,5 +1,6 @@
 // The one way in which a suggestion can change a panel: by growing strokes a cell at a time.
 // Whatever picks the cells, the claims of `extended` are proved to hold.
+import ./loops { Gaps }
 import ./panel { Cell, Contact, Direction, Panel, Spot, Walk, leads }
 import ./review
 
@@ -40,11 +41,13 @@ pub fn extended(panel: Panel, advances: [Advance]) -> Panel? {
   claim if result is some(grown) { is_fair(panel, grown) }
   claim if result is some(grown) { grows_where_allowed(panel, grown) }
   claim if result is some(grown) { adds_no_fault(panel, grown) }
+  claim if result is some(grown) { loops.shuts_nothing_in(panel, grown) }
 
   var grown = copy panel
   for advance in advances {
     // Each advance adds a leaf, and the lemmas show that one more leaf breaks no promise.
     invariant is_fair(panel, grown)
+    invariant loops.shuts_nothing_in(panel, grown)
 
     if not can_advance(grown, advance.from, advance.direction) { return none }
     spec before = grown
@@ -53,6 +56,7 @@ pub fn extended(panel: Panel, advances: [Advance]) -> Panel? {
     proof leaf_is_allowed(panel, before, grown, advance.from, advance.to())
     proof leaf_is_rooted(panel, before, grown, advance.from, advance.to())
     proof leaf_adds_no_fault(panel, before, grown, advance.from, advance.to())
+    proof leaf_shuts_nothing_in(before, grown, advance.from, advance.to())
   }
 
   grown

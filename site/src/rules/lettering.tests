@@ -53,14 +53,26 @@ test "what can't be set is refused with the reason" {
 }
 
 test "every letter can be set alone" {
-  expect Review.of(set(each(Letter.all).written(), has_dots: true)).thick.is_empty()
+  review = Review.of(set(each(Letter.all).written(), has_dots: true))
+  expect review.thick.is_empty() and not review.has_joins()
 }
 
 test "any two letters are one stroke just when they join, and never thick or touching" {
   (first, second) = (each(Letter.all), each(Letter.all))
   word = "{first.written()}{second.written()}"
   review = Review.of(set(word, has_dots: true))
-  expect review.thick.is_empty() and review.joins.is_empty()
+  expect review.thick.is_empty() and not review.has_joins()
   stands_apart = "اأدذرزژوةء".contains(word.first_bytes(2)) or word.ends_with("ء")
   expect strokes.all(set(word, has_dots: false)).size == if stands_apart { 2 } else { 1 }
+}
+
+// Letters meet only on the baseline, so a loop would be within one shape. This tries them all.
+test "no letter has an unprotected eye, wherever it is in a word" {
+  word = "{each("ا", "ل")}{each(Letter.all).written()}{each("ء", "ل")}"
+  expect Review.of(set(word, has_dots: each(true, false))).loops.is_empty()
+}
+
+test "no typed word has an accidental join" (letters: List<Letter?>, has_dots: Bool) {
+  text = letters.map(letter => "{letter?.written() else " "}").join("")
+  expect not Review.of(set(text, has_dots) catch _ { return }).has_joins()
 }

@@ -101,15 +101,22 @@ pub spec fn has_no_bare_loop(panel: Panel) -> Bool {
   every spot: Spot { not is_shut_in(panel, spot) }
 }
 
+// Each gap that's in a bare loop afterward was in one before.
+pub spec fn shuts_nothing_in(before: Panel, after: Panel) -> Bool {
+  every spot: Spot {
+    if is_shut_in(after, spot) { is_shut_in(before, spot) }
+  }
+}
+
 // The spot is in a bare loop.
 pub spec fn is_shut_in(panel: Panel, spot: Spot) -> Bool {
   any gaps: Gaps { gaps.spots.has(spot) and are_shut_in(panel, gaps.spots) }
 }
 
-spec data Gaps { spots: [Spot] }
+pub spec data Gaps { spots: [Spot] }
 
 // These gaps are unprotected and clear of the edge, and all else that touches them is ink.
-spec fn are_shut_in(panel: Panel, gaps: [Spot]) -> Bool {
+pub spec fn are_shut_in(panel: Panel, gaps: [Spot]) -> Bool {
   every gap in gaps {
     1 <= gap.x <= panel.width - 2
       and 1 <= gap.y <= panel.height - 2

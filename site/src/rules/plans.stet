@@ -2,6 +2,7 @@
 import ./design { Design }
 import ./growth { Advance }
 import ./lattice { Lattice }
+import ./loops
 import ./panel { Cell, Panel, Spot }
 import ./review
 import ./search { Extension, Style }
@@ -87,6 +88,7 @@ pub fn accept(design: Design, extensions: [Extension]) -> Design {
   claim growth.is_fair(design.panel, result.panel)
   claim growth.grows_where_allowed(design.panel, result.panel)
   claim growth.adds_no_fault(design.panel, result.panel)
+  claim loops.shuts_nothing_in(design.panel, result.panel)
 
   advances = extensions.flat_map(extension => extension.advances)
   panel = growth.extended(design.panel, advances) else panic("an extension isn't allowed")

@@ -49,6 +49,7 @@ fn expect_fair(before: Panel, after: Panel) {
   expect count_pieces(after) == count_pieces(before) and count_loops(after) == count_loops(before)
   expect before.spots().all(spot => before.at(spot).is_blank() or after.at(spot) == before.at(spot))
   expect Review.of(after).joins == Review.of(before).joins
+  expect Review.of(after).loops.size == Review.of(before).loops.size
   expect Review.of(after).pockets.size < Review.of(before).pockets.size
 }
 

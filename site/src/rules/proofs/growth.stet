@@ -178,3 +178,47 @@ proof fn block_is_no_worse(before: Panel, after: Panel, stem: Spot, leaf: Spot, 
   prove if leaf == c and before.is_ink(b) { stem == a or stem == d }
   prove if leaf == d and before.is_ink(a) { stem == b or stem == c }
 }
+
+proof fn leaf_shuts_nothing_in(before: Panel, after: Panel, stem: Spot, leaf: Spot) {
+  require adds_leaf(before, after, stem, leaf)
+  claim loops.shuts_nothing_in(before, after)
+
+  prove every gaps: Gaps {
+    if loops.are_shut_in(after, gaps.spots) {
+      every spot in gaps.spots { loops.is_shut_in(before, spot) }
+    }
+  } by {
+    if any gap in gaps.spots { touch(gap, leaf, :side_or_corner) } {
+      leaf_was_shut_in(before, after, stem, leaf, gaps.spots)
+      are_in_loops(before, Gaps { spots: gaps.spots + [leaf] })
+    } else {
+      are_in_loops(before, gaps)
+    }
+  }
+}
+
+// The gaps around a leaf are connected, by way of the cell ahead of it. So if one of them is shut
+// in, they all are.
+proof fn leaf_was_shut_in(before: Panel, after: Panel, stem: Spot, leaf: Spot, gaps: [Spot]) {
+  require adds_leaf(before, after, stem, leaf) and loops.are_shut_in(after, gaps)
+  require any gap in gaps { touch(gap, leaf, :side_or_corner) }
+  claim loops.are_shut_in(before, gaps + [leaf])
+
+  (dx, dy) = (leaf.x - stem.x, leaf.y - stem.y)
+  ahead = Spot { x: leaf.x + dx, y: leaf.y + dy }
+  (left, right) = (Spot { x: leaf.x + dy, y: leaf.y - dx }, Spot { x: leaf.x - dy, y: leaf.y + dx })
+  prove not after.is_ink(ahead) and not after.is_ink(left) and not after.is_ink(right)
+  prove gaps.has(left) or gaps.has(right)
+  prove gaps.has(ahead)
+  prove gaps.has(left) and gaps.has(right)
+  prove every other: Spot {
+    if touch(other, leaf, :side_or_corner) {
+      other == leaf or before.is_ink(other) or gaps.has(other)
+    }
+  }
+}
+
+proof fn are_in_loops(panel: Panel, gaps: Gaps) {
+  require loops.are_shut_in(panel, gaps.spots)
+  claim every spot in gaps.spots { loops.is_shut_in(panel, spot) }
+}
