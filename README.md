@@ -16,8 +16,6 @@ It's written in Stet, whose pages are experimental, and it has been tried only i
 1. **Should the page keep more than one design?** Blank grid, Type a word and Open a file replace
    the design without asking. Only Undo brings it back, so it's gone after a reload, a hundred more
    steps or a change in another tab. The page could ask first, or keep a shelf of earlier designs.
-2. **Should a final yeh have its dots?** Without them, علي and على are drawn alike. A calligrapher
-   should settle that, and look over the whole alphabet.
 
 ## Using it
 
@@ -114,7 +112,7 @@ These are proved for every design. The claims are in site/src/rules.
   least 4 cells each way.
 - **A cell is one square brick.** Rows are numbered from the bottom, and columns from the left.
 - **Typed words** have no vowel signs or small hamzas, no ligature for lam and alif, and no dots
-  under a final yeh. Words are set one cell apart, as letters are.
+  under a final yeh, so علي and على are drawn alike. Words are set one cell apart, as letters are.
 - **One design is kept at a time.** Undo goes back 100 steps, even past a new design, but not past a
   reload or a change in another tab. If the kept design can't be read, the page says so.
 - **The shortcuts for tools, Rotate and Accept** work only on the Draw tab, and once for each press.
