@@ -1,5 +1,5 @@
 import test_tabs { BrowserTab, css, open_tab }
-import ../helpers { board, type_word }
+import ../helpers { board, open_sketch, samarkand, type_word }
 
 with test_tabs
 
@@ -38,4 +38,91 @@ test "Blank grid asks before it replaces work, and can save it first" {
   tab.reload()
   tab.click("Blank grid")
   expect is_asking(tab)
+}
+
+type Way = blank_grid | word | file | file_without_ink
+type Reply = save | replace | cancel | escape
+type Step = start(Way, Reply) | rotate | accept | undo | save | reload | rotate_in_other_tab
+
+// Gives the design that would replace the open one.
+fn start(tab: BrowserTab, way: Way) -> List<Text> {
+  match way {
+    :blank_grid => {
+      tab.click("Blank grid")
+      blank
+    }
+    :word => {
+      type_word(tab, "ت")
+      ["X.X.#", "....#", "+#+##"]
+    }
+    :file => {
+      open_sketch(tab, "+.. ... ...")
+      ["+..", "...", "..."]
+    }
+    :file_without_ink => {
+      open_sketch(tab, "o.. ... ...")
+      ["o..", "...", "..."]
+    }
+  }
+}
+
+test "a new design asks just when work would be lost, and does as it's told" (steps: [Step; 6]) {
+  set_time_limit(120s)
+  tab = open_tab("/")
+  var safe = samarkand
+  for step in steps {
+    before = board(tab)
+    match step {
+      :rotate => tab.click("Rotate")
+      :accept => tab.press("a")
+      :undo => tab.press("ctrl+z")
+      :save => {
+        tab.click("Save as a file")
+        safe = before
+      }
+      :reload => {
+        tab.reload()
+        safe = samarkand
+      }
+      :rotate_in_other_tab => {
+        other = open_tab("/")
+        other.click("Rotate")
+        other.close()
+      }
+      :start(way, reply) => {
+        has_ink = before.join("").bytes.any(mark => mark != '.' and mark != 'o')
+        would_lose = has_ink and before != samarkand and before != safe
+        files = tab.downloads().size
+        next = start(tab, way)
+        expect is_asking(tab) == would_lose
+        if would_lose {
+          expect board(tab) == before
+          match reply {
+            :save => answer(tab, "Save and replace")
+            :replace => answer(tab, "Replace")
+            :cancel => answer(tab, "Cancel")
+            :escape => tab.press("escape")
+          }
+        }
+
+        is_saved = would_lose and reply == :save
+        expect not is_asking(tab) and tab.downloads().size == files + if is_saved { 1 } else { 0 }
+        if is_saved {
+          expect tab.downloads()[files].text().contains(before.join(`","`))
+          safe = before
+        }
+
+        if would_lose and reply is :cancel | :escape {
+          expect board(tab) == before
+          if way == :word {
+            expect tab.value("Word in Arabic") == "ت"
+            tab.click("Cancel")
+          }
+        } else {
+          expect board(tab) == next and tab.count(css("dialog")) == 0
+          if way != :blank_grid { safe = next }
+        }
+      }
+    }
+  }
 }
