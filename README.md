@@ -11,12 +11,6 @@ It's written in Stet, whose pages are experimental, and it has been tried only i
     stet test --thorough --scripts    # runs the tests, some of them in Chromium
     stet release                      # writes the site to site/dist
 
-## Questions for the owner
-
-1. **Should the page keep more than one design?** Blank grid, Type a word and Open a file replace
-   the design without asking. Only Undo brings it back, so it's gone after a reload, a hundred more
-   steps or a change in another tab. The page could ask first, or keep a shelf of earlier designs.
-
 ## Using it
 
 1. **Paint a word** on a blank grid, or **type one** in Arabic and go on from the page's alphabet.
@@ -81,6 +75,8 @@ These are proved for every design. The claims are in site/src/rules.
   tight, and Undo.
 - Writing the saved record as JSON, keeping it in the browser or a file, and that its strokes come
   back with the very same numbers. That it outlasts a crash was tried by hand, by killing Chromium.
+- That the page asks before it replaces unsaved work. It can't tell whether the browser then kept the
+  file that it was given to save.
 - That a center is offered whenever four copies fit without touching, and that it keeps them apart.
 - The alphabet. Tests check its joins and widths, and that no letter or pair of letters makes a loop
   with no protected gap. No calligrapher has checked its shapes.
@@ -115,12 +111,16 @@ These are proved for every design. The claims are in site/src/rules.
   under a final yeh, so علي and على are drawn alike. Words are set one cell apart, as letters are.
 - **One design is kept at a time.** Undo goes back 100 steps, even past a new design, but not past a
   reload or a change in another tab. If the kept design can't be read, the page says so.
+- **Blank grid, Type a word and Open a file ask before they replace unsaved work,** and offer to save
+  it as a file first. They don't ask if the design has no ink, is the opening example, or is just as
+  it was when last typed, opened or saved as a file since the page loaded. Only the latest of those
+  counts, so they do ask about an earlier design that Undo has brought back.
 - **The shortcuts for tools, Rotate and Accept** work only on the Draw tab, and once for each press.
 
 ## The code
 
-site/src/rules has the rules, with no page in them. workbench.stet, suggesting.stet, stage.stet and
-commands.stet hold the state, and site/src/views draws it. The letters are drawn in
+site/src/rules has the rules, with no page in them. workbench.stet, suggesting.stet, replacing.stet,
+stage.stet and commands.stet hold the state, and site/src/views draws it. The letters are drawn in
 site/src/rules/alphabet.txt, and the lemmas are in site/src/rules/proofs.
 
 The page uses Stet's look, icons, dialogs, tabs, popover, toasts, tooltips, shortcuts and file

@@ -1,11 +1,10 @@
 // Keeps a design in a file, so that it can be handed in or opened on another machine.
-import browser
 import icons { Icon }
 import json
 import uploads
 import widgets/toasts
+import ../replacing
 import ../rules/design { Design }
-import ../workbench
 
 pub view FileButtons() {
   <uploads.FileButton
@@ -22,14 +21,10 @@ pub view FileButtons() {
     class="ghost icon"
     aria-label="Save as a file"
     data-tip="Save as a file"
-    on.click={save()}
+    on.click={replacing.save()}
   >
     <Icon name={icons.save}/>
   </button>
-}
-
-fn save() {
-  Files.download(File([json.encode(workbench.settled)], "square-kufic.json"))
 }
 
 action open(file: File) {
@@ -37,7 +32,7 @@ action open(file: File) {
 
   text = await Files.read_text(file) else ""
   if json.try_decode<Design>(text) is some(opened) {
-    workbench.change_to(opened)
+    _ = await replacing.replace_with(opened, :file)
   } else {
     toasts.show("That file isn't a design from this workbench.", kind: :error)
   }

@@ -125,7 +125,7 @@ test "a design that an earlier version kept is still there, until it's changed" 
   tab.store(:local, "design", `{"rows":["x..","...","..."],"stroke_ids":[0]}`)
   tab.visit("/")
   expect board(tab) == ["x..", "...", "..."]
-  for button in ["Type a word", "Samarkand", "Start"] { tab.click(button) }
+  for button in ["Type a word", "Samarkand", "Start", "Replace"] { tab.click(button) }
   tab.reload()
   expect board(tab) == samarkand
 }

@@ -2,11 +2,13 @@ import icons { Icon }
 import widgets/tabs
 import widgets/toasts
 import ../commands
+import ../replacing
 import ../rules/design { Design }
 import ../rules/panel { Panel }
 import ../stage { Stage }
 import ../workbench
 import ./files { FileButtons }
+import ./replace_dialog { ReplaceDialog }
 import ./word_dialog { WordDialog }
 
 pub view Masthead() {
@@ -38,10 +40,13 @@ pub view Masthead() {
     </div>
   </header>
   if @is_typing { <WordDialog on.close={@is_typing = false}/> }
+  if replacing.question is some(source) { <ReplaceDialog source={source}/> }
 }
 
-fn start_blank() {
-  workbench.change_to(Design(Panel(19, 11)))
+action start_blank() {
+  skip if running
+
+  if not await replacing.replace_with(Design(Panel(19, 11)), :blank) { return }
   workbench.pick_up(:ink)
   stage.open(:draw)
   toasts.show("Here's a blank grid. Undo brings back your last design.")

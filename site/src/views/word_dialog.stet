@@ -1,12 +1,12 @@
 // Starts a design from a typed word, for the student to go on with by hand.
 import icons { Icon }
 import widgets/dialog
+import ../replacing
 import ../rules/alphabet { Letter }
 import ../rules/design { Design }
 import ../rules/lettering { Refusal }
 import ../rules/panel { Panel, max_side }
 import ../stage
-import ../workbench
 import ./picture { Picture }
 
 table Sample | word: Str | meaning: Str {
@@ -27,11 +27,13 @@ pub view WordDialog(on.close) {
   var has_dots = true
   live setting = try_setting(@text, @has_dots)
 
-  fn start() {
+  action start() {
+    skip if running
+
     :set(panel) = @setting else return
-    workbench.change_to(Design(panel))
+    if not await replacing.replace_with(Design(panel), :word) { return }
     stage.open(:draw)
-    on.close()
+    await on.close()
   }
 
   <dialog.Dialog aria-label="Start from a word" class="wording" on.close={on.close()}>
