@@ -1,5 +1,5 @@
 import test_tabs { css, open_tab }
-import ../helpers { board, dab, open_sketch, point, samarkand, size, spots }
+import ../helpers { board, dab, open_sketch, point, samarkand, size, spots, type_word }
 
 with test_tabs
 
@@ -113,4 +113,16 @@ test "the suggestions in the preview are those that are offered after turning" {
   previewed = spots(tab, "dialog .added")
   tab.click("Turn it")
   expect previewed.size > 0 and spots(tab, "#board .suggested") == previewed
+}
+
+test "a click that puts Panel size away doesn't paint, and the next one does" {
+  tab = open_tab("/")
+  type_word(tab, "سلام")
+  before = board(tab)
+  tab.click("13 × 9")
+  expect tab.is_visible("Top edge out")
+  dab(tab, 8, 8)
+  expect not tab.is_visible("Top edge out") and board(tab) == before
+  dab(tab, 8, 8)
+  expect board(tab)[8] == "+.......x...."
 }
