@@ -1,5 +1,5 @@
-import test_tabs { css, open_tab }
-import ../helpers { board, dab, open_sketch, point, samarkand, size, spots, type_word }
+import test_tabs { css, open_tab, wait }
+import ../helpers { board, dab, drag, open_sketch, point, samarkand, size, spots, type_word }
 
 with test_tabs
 
@@ -125,4 +125,35 @@ test "a click that puts Panel size away doesn't paint, and the next one does" {
   expect not tab.is_visible("Top edge out") and board(tab) == before
   dab(tab, 8, 8)
   expect board(tab)[8] == "+.......x...."
+}
+
+type Gesture = click | drag | tap
+
+test "a press on the grid only closes Panel size, with any tool and any pointer" {
+  set_time_limit(120s)
+  tab = open_tab("/")
+  open_sketch(tab, "......... ......... ...x..... ......... .........")
+  tab.click(each("Ink", "Erase", "Protect", "Stretch", "Move"))
+  tab.click("Zoom in")
+  wait(1s)
+  (before, view) = (board(tab), tab.bounding_box(css("#board")))
+
+  // Ink would change the gap, and the other brushes would change the dot.
+  gesture = each(Gesture.all)
+  for x in [3, 4] {
+    tab.click("9 × 5")
+    expect tab.is_visible("Top edge out")
+    match gesture {
+      :click => dab(tab, x, 2)
+      :drag => drag(tab, (x, 2), (5, 3))
+      :tap => {
+        tab.finger_down(css("#board"), F64(x) + 0.5, 2.5)
+        tab.finger_up()
+      }
+    }
+
+    wait(1s)
+    expect not tab.is_visible("Top edge out")
+    expect board(tab) == before and tab.bounding_box(css("#board")) == view
+  }
 }
