@@ -116,6 +116,7 @@ These are proved for every design. The claims are in site/src/rules.
   it was when last typed, opened or saved as a file since the page loaded. Only the latest of those
   counts, so they do ask about an earlier design that Undo has brought back.
 - **The shortcuts for tools, Rotate and Accept** work only on the Draw tab, and once for each press.
+- **A press on the grid while Panel size is open** only closes it, whichever tool is in hand.
 
 ## The code
 

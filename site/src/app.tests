@@ -53,7 +53,9 @@ test "help opens and closes, and keys in a dialog don't edit the design" {
 test "every tab and dialog fits a phone" {
   tab = open_tab("/")
   tab.resize(360, 740)
-  for button in ["Turn four times", "Turn it", "Wall", "Brick chart", "Type a word", "Start", "Replace"] {
+  for button in [
+    "Turn four times", "Turn it", "Wall", "Brick chart", "Type a word", "Start", "Replace",
+  ] {
     tab.click(button)
     expect ["html", ".stage", "dialog"].all(
       part => tab.count(css(part)) == 0 or not tab.overflows_horizontally(css(part))

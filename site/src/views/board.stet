@@ -1,7 +1,9 @@
 // The grid that the student paints on, with a pointer or the keys.
+import browser
 import extra/zoomable { Zoom, Zoomable }
 import ../rules/panel { Cell, Direction, Panel, Spot }
 import ../workbench
+import ./frame
 import ./layers { Layers }
 import ./legend { Legend }
 import ./shapes
@@ -12,6 +14,7 @@ pub view Board() {
   var pointer: Int? = none
   var aim = Spot { x: 0, y: 0 }
   var zoom = Zoom()
+  var is_closing_popover = false
   live panel = workbench.design.panel
   live size = (@panel.width, @panel.height)
   live cursor = nearest_inside(@panel, @aim)
@@ -23,7 +26,17 @@ pub view Board() {
     @zoom = Zoom()
   }
 
+  // A press closes the popover before it reaches the grid, so this has to look earlier still.
+  fn watch_presses() {
+    window.on_pointerdown(_ => @is_closing_popover = frame.is_open(), capture: true)
+  }
+
   fn press(event: PointerEvent) {
+    if @is_closing_popover {
+      event.stop_propagation()
+      return
+    }
+
     // On a Mac, Ctrl makes a right click, whose release the page never hears.
     if workbench.tool is none or event.button != 0 or event.ctrl { return }
     event.stop_propagation()
@@ -89,6 +102,7 @@ pub view Board() {
       tabindex="0"
       aria-label="Grid"
       aria-describedby="tool-hint"
+      on.mount={watch_presses()}
       on.pointerdown={press(event)}
       on.pointermove={move(event)}
       on.pointerup={if event.id == @pointer { workbench.end_drag() }}

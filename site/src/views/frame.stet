@@ -1,8 +1,11 @@
 // Moves the edges of the panel.
 import icons { Icon }
+import page
 import widgets/menus
 import ../rules/panel { Direction }
 import ../workbench
+
+pub fn is_open() -> Bool { page.exists("#frame[aria-expanded=true]") }
 
 pub view FrameMenu() {
   live design = workbench.settled
