@@ -1,5 +1,5 @@
-import test_tabs { css, open_tab }
-import ../helpers { board, dab, drag, point, samarkand }
+import test_tabs { BoundingBox, BrowserTab, css, open_tab }
+import ../helpers { board, dab, drag, point, samarkand, size, spots, type_word }
 
 with test_tabs
 
@@ -109,4 +109,42 @@ test "the view stays zoomed in while painting, and shows all of a panel that cha
   expect tab.is_disabled("Zoom out")
   dab(tab, 8, 22)
   expect board(tab)[22] == "..###...x"
+}
+
+fn zoom_all_the_way(tab: BrowserTab) {
+  while tab.is_enabled("Zoom in") {
+    tab.click("Zoom in")
+    test_tabs.wait(1s)
+  }
+}
+
+// Where the cursor's cell is on the screen.
+fn cursor_box(tab: BrowserTab) -> BoundingBox {
+  (grid, (x, y)) = (tab.bounding_box(css("#board")), spots(tab, "#board .cursor")[0])
+  side = grid.width / F64(size(tab, "#board").0)
+  BoundingBox { x: grid.x + F64(x) * side, y: grid.y + F64(y) * side, width: side, height: side }
+}
+
+// The browser rounds its layout to a fraction of a pixel.
+const slack = 0.5
+
+fn is_within(inner: BoundingBox, outer: BoundingBox) -> Bool {
+  inner.x >= outer.x - slack
+    and inner.y >= outer.y - slack
+    and inner.x + inner.width <= outer.x + outer.width + slack
+    and inner.y + inner.height <= outer.y + outer.height + slack
+}
+
+test "the view follows the arrows, at the same zoom" {
+  tab = open_tab("/")
+  type_word(tab, "سلام")
+  zoom_all_the_way(tab)
+  (frame, side) = (tab.bounding_box("The panel"), cursor_box(tab).width)
+  tab.focus(css("#board"))
+  for key in List.filled(12, "right") + List.filled(8, "down") {
+    tab.press(key)
+    expect is_within(cursor_box(tab), frame) and (cursor_box(tab).width - side).abs() < 0.01
+  }
+
+  expect tab.is_visible("At row 1, column 13: gap")
 }
