@@ -148,3 +148,54 @@ test "the view follows the arrows, at the same zoom" {
 
   expect tab.is_visible("At row 1, column 13: gap")
 }
+
+// How far something has to move to be inside a frame, along one axis.
+fn overhang(start: F64, length: F64, frame_start: F64, frame_length: F64) -> F64 {
+  max(frame_start - start, 0.0) - max(start + length - frame_start - frame_length, 0.0)
+}
+
+test "each key that moves or uses the cursor pans just enough, and the pointer never does" {
+  set_time_limit(120s)
+  tab = open_tab("/")
+  if each(false, true) { tab.click("Rotate") }
+  for _ in 0..each(0, 1, 2) { tab.click("Zoom in") }
+  tab.focus(css("#board"))
+  test_tabs.wait(1s)
+  frame = tab.bounding_box("The panel")
+  keys = [each("space", "enter")]
+    + ["right", "shift+down", "left", "shift+up"].flat_map(key => List.filled(9, "{key}"))
+
+  for key in keys {
+    before = tab.bounding_box(css("#board"))
+    tab.press(key)
+    (after, cell) = (tab.bounding_box(css("#board")), cursor_box(tab))
+    (dx, dy) = (after.x - before.x, after.y - before.y)
+    expect is_within(cell, frame) and (after.width - before.width).abs() < 0.01
+    expect (dx - overhang(cell.x - dx, cell.width, frame.x, frame.width)).abs() < slack
+    expect (dy - overhang(cell.y - dy, cell.height, frame.y, frame.height)).abs() < slack
+  }
+
+  view = tab.bounding_box(css("#board"))
+  tab.point_at("The panel", frame.width - 2.0, frame.height / 2.0)
+  tab.point_at("The panel", frame.width / 2.0, frame.height - 2.0)
+  expect tab.bounding_box(css("#board")) == view
+}
+
+test "the cursor is shown in a window that has to scroll, with the pointer resting on the grid" {
+  tab = open_tab("/")
+  tab.resize(700, 480)
+  tab.click("Rotate")
+  zoom_all_the_way(tab)
+  tab.hover("The panel")
+  tab.focus(css("#board"))
+  for (key, dy) in [("down", 1), ("up", -1)] {
+    for _ in 0..23 {
+      (x, y) = spots(tab, "#board .cursor")[0]
+      tab.press(key)
+      expect spots(tab, "#board .cursor") == [(x, (y + dy).clamp(0, 22))]
+      expect ["The panel", css(".stage")].all(
+        it => is_within(cursor_box(tab), tab.bounding_box(it))
+      )
+    }
+  }
+}
