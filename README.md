@@ -117,6 +117,8 @@ These are proved for every design. The claims are in site/src/rules.
   counts, so they do ask about an earlier design that Undo has brought back.
 - **The shortcuts for tools, Rotate and Accept** work only on the Draw tab, and once for each press.
 - **A press on the grid while Panel size is open** only closes it, whichever tool is in hand.
+- **When a key moves or uses the cursor,** the view pans just enough to show its whole cell, at the
+  same zoom, and a small window scrolls to it. Moving the pointer doesn't pan.
 
 ## The code
 

@@ -63,6 +63,9 @@
   container-type: size;
 }
 
+/* A view that glided after the cursor would fall cells behind a key that's held. */
+.easel.following .zoomable-picture { transition: none }
+
 /* The pointer's place is scaled by the drawing's size, so the drawing has to fill its element. */
 .board {
   --cell: min((100cqw - 1rem) / var(--columns), (100cqh - 1rem) / var(--rows), 3.5rem);

@@ -6,6 +6,7 @@ import ../workbench
 import ./frame
 import ./layers { Layers }
 import ./legend { Legend }
+import ./panning
 import ./shapes
 import ./words
 
@@ -14,6 +15,9 @@ pub view Board() {
   var pointer: Int? = none
   var aim = Spot { x: 0, y: 0 }
   var zoom = Zoom()
+
+  // The view that the keys last panned to.
+  var followed: Zoom? = none
   var is_closing_popover = false
   live panel = workbench.design.panel
   live size = (@panel.width, @panel.height)
@@ -70,6 +74,11 @@ pub view Board() {
       return
     }
 
+    @zoom = panning.showing(@zoom, @panel, @cursor)
+    @followed = @zoom
+
+    // In a small window, part of the frame may itself be scrolled out of sight.
+    Window.scroll_into_view("cursor-cell")
     event.prevent_default()
     event.stop_propagation()
   }
@@ -88,6 +97,7 @@ pub view Board() {
     fills={true}
     most={6.0}
     class="easel"
+    class.following={@zoom == @followed}
     style.--shape={F64(@panel.height) / F64(@panel.width)}
     zoom={edit @zoom}
   >
@@ -113,6 +123,7 @@ pub view Board() {
       on.blur={lift_by_key()}
     >
       <Layers panel={@panel}/>
+      <rect id="cursor-cell" x={@cursor.x} y={@cursor.y} width="1" height="1" fill="none"/>
       <path class="cursor" d={shapes.cells(workbench.design.copies(@cursor))}/>
     </svg>
   </Zoomable>

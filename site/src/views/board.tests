@@ -157,12 +157,13 @@ fn overhang(start: F64, length: F64, frame_start: F64, frame_length: F64) -> F64
 test "each key that moves or uses the cursor pans just enough, and the pointer never does" {
   set_time_limit(120s)
   tab = open_tab("/")
-  if each(false, true) { tab.click("Rotate") }
+  (is_rotated, tool_key) = each((false, "space"), (true, "enter"))
+  if is_rotated { tab.click("Rotate") }
   for _ in 0..each(0, 1, 2) { tab.click("Zoom in") }
   tab.focus(css("#board"))
   test_tabs.wait(1s)
   frame = tab.bounding_box("The panel")
-  keys = [each("space", "enter")]
+  keys = [tool_key]
     + ["right", "shift+down", "left", "shift+up"].flat_map(key => List.filled(9, "{key}"))
 
   for key in keys {

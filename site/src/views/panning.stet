@@ -1,0 +1,32 @@
+// Keeps a cell of the grid in view while it's zoomed in.
+import page
+import extra/gestures { Motion }
+import extra/zoomable/zoom { Extent, Zoom, drawn_at }
+import ../rules/panel { Panel, Spot }
+
+// The view that's panned just enough to show the whole cell.
+pub fn showing(current: Zoom, panel: Panel, spot: Spot) -> Zoom {
+  (frame, fit) = (box(".easel .zoomable-frame"), box(".easel .zoomable-fit"))
+  (across, down) = (Extent(frame.width, fit.width), Extent(frame.height, fit.height))
+
+  // These two may still be gliding, but the cell's share of the picture stays the same.
+  (picture, grid) = (box(".easel .zoomable-picture"), box("#board"))
+  side = grid.width / F64(panel.width)
+  (left, top) = (grid.x - picture.x + F64(spot.x) * side, grid.y - picture.y + F64(spot.y) * side)
+  dx = pan(left / picture.width, (left + side) / picture.width, current.x, current.scale, across)
+  dy = pan(top / picture.height, (top + side) / picture.height, current.y, current.scale, down)
+
+  var panned = copy current
+  panned.follow(Motion { x: 0.0, y: 0.0, dx, dy }, across, down, current.scale)
+  panned
+}
+
+fn box(selector: Str) -> page.Rect { page.rect(selector) else panic("the grid isn't drawn") }
+
+// The fewest pixels to move the picture, so that this part of it is in the frame. A part that's
+// too large for that fills the frame.
+fn pan(start: F64, end: F64, middle: F64, scale: F64, extent: Extent) -> F64 {
+  to_start = -drawn_at(start, middle, scale, extent)
+  to_end = extent.frame - drawn_at(end, middle, scale, extent)
+  0.0.clamp(min(to_start, to_end), max(to_start, to_end))
+}
