@@ -1,5 +1,5 @@
 import test_tabs { css, open_tab }
-import ../helpers { samarkand, spots }
+import ../helpers { samarkand, spots, type_word }
 
 with test_tabs
 
@@ -59,4 +59,14 @@ test "a stray A on the chart doesn't accept suggestions, which aren't shown ther
   tab.click("Brick chart")
   tab.press("a")
   expect tab.texts(css(".stats dd")) == ["53", "154", "207"]
+}
+
+test "the browser's own Print gives the chart from the Draw tab" {
+  tab = open_tab("/")
+  type_word(tab, "سلام")
+  shown = ["Ink", "Suggestions", "Zoom in"]
+  expect shown.all(part => tab.is_visible(part))
+  tab.set_printing(true)
+  expect tab.texts(css(".stats dd")) == ["37", "80", "117"]
+  expect not shown.any(part => tab.is_visible(part))
 }
