@@ -1,5 +1,5 @@
 import test_tabs { css, open_tab }
-import ../helpers { samarkand, spots, type_word }
+import ../helpers { board, point, samarkand, spots, type_word }
 
 with test_tabs
 
@@ -69,4 +69,50 @@ test "the browser's own Print gives the chart from the Draw tab" {
   tab.set_printing(true)
   expect tab.texts(css(".stats dd")) == ["37", "80", "117"]
   expect not shown.any(part => tab.is_visible(part))
+}
+
+type Doing = nothing | dragging | zooming | sizing | starting_blank
+
+test "whatever is under way on the Draw tab, the browser prints the sheet that Ctrl+P does" {
+  set_time_limit(120s)
+  doing = each(Doing.all)
+  sheets = [false, true].map(is_by_keys => {
+    tab = open_tab("/", browser: "{is_by_keys}")
+    match doing {
+      :nothing => {}
+      :dragging => {
+        point(tab, 12, 0)
+        tab.pointer_down()
+      }
+      :zooming => tab.click("Zoom in")
+      :sizing => tab.click("23 × 9")
+      :starting_blank => tab.click("Blank grid")
+    }
+
+    if is_by_keys { tab.press("ctrl+p") }
+    tab.set_printing(true)
+    (tab.screen(), tab.bounding_box(css(".chart")), spots(tab, ".elevation .lettering"))
+  })
+
+  expect sheets[0] == sheets[1]
+}
+
+test "after printing, the Draw tab is as it was, and the next sheet is up to date" {
+  tab = open_tab("/")
+  tab.click("Zoom in")
+  for printing in [true, false] { tab.set_printing(printing) }
+  expect board(tab) == samarkand and tab.is_visible("Ink") and tab.is_enabled("Zoom out")
+  expect tab.count(css(".chart")) == 0
+  tab.press("a")
+  tab.set_printing(true)
+  expect tab.texts(css(".stats dd")) == ["117", "90", "207"]
+}
+
+test "the wall prints as itself, and so does an open dialog" {
+  (button, printed) =
+    each(("Wall", ".wall > svg"), ("Turn four times", "dialog"), ("Help", "dialog"))
+  tab = open_tab("/")
+  tab.click(button)
+  tab.set_printing(true)
+  expect tab.is_visible(css(printed)) and not tab.is_visible(css(".chart"))
 }
