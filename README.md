@@ -119,6 +119,8 @@ These are proved for every design. The claims are in site/src/rules.
 - **A press on the grid while Panel size is open** only closes it, whichever tool is in hand.
 - **When a key moves or uses the cursor,** the view pans just enough to show its whole cell, at the
   same zoom, and a small window scrolls to it. Moving the pointer doesn't pan.
+- **Print in the browser's menu** gives the brick chart from the Draw tab, as Ctrl+P does, and leaves
+  that tab open. While a dialog is open, either one prints the dialog.
 
 ## The code
 

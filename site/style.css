@@ -307,9 +307,13 @@
   .readout { display: none }
 }
 
+@media screen {
+  .bench + .chart { display: none }
+}
+
 @media print {
   :root { color-scheme: light }
-  .masthead, .chart button { display: none }
+  .masthead, .bench:has(+ .chart), .chart button { display: none }
   .app, .stage { display: block; height: auto; overflow: visible }
   .chart { display: block; padding: 0 }
   .chart > * { margin-bottom: 0.75rem }

@@ -1,3 +1,5 @@
+import browser
+import page
 import widgets/tabs
 import widgets/toasts
 import widgets/tooltips
@@ -11,6 +13,7 @@ import ./views/masthead { Masthead }
 import ./views/suggestions { Suggestions }
 import ./views/toolbar { Toolbar }
 import ./views/wall { Wall }
+import ./workbench
 
 view Page() {
   <div class="app" on.keydown={commands.press(event)}>
@@ -31,7 +34,20 @@ view Page() {
 }
 
 view Bench() {
-  <div class="bench">
+  // On paper, the chart takes the bench's place. It's drawn only then, so that painting stays quick.
+  var is_printing = false
+
+  fn watch_printing() {
+    window.on_beforeprint(_ => {
+      workbench.let_go()
+
+      // An open dialog is printed over the page, and a chart behind it would add blank sheets.
+      @is_printing = not page.exists(":modal")
+    })
+    window.on_afterprint(_ => @is_printing = false)
+  }
+
+  <div class="bench" on.mount={watch_printing()}>
     <section class="desk" aria-label="Drawing">
       <Toolbar/>
       <Board/>
@@ -42,4 +58,5 @@ view Bench() {
       <Suggestions/>
     </aside>
   </div>
+  if @is_printing { <Chart/> }
 }

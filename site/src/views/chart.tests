@@ -64,7 +64,7 @@ test "a stray A on the chart doesn't accept suggestions, which aren't shown ther
 test "the browser's own Print gives the chart from the Draw tab" {
   tab = open_tab("/")
   type_word(tab, "سلام")
-  shown = ["Ink", "Suggestions", "Zoom in"]
+  shown = [css(".toolbar"), css(".suggestions"), css("#board")]
   expect shown.all(part => tab.is_visible(part))
   tab.set_printing(true)
   expect tab.texts(css(".stats dd")) == ["37", "80", "117"]
