@@ -1,6 +1,6 @@
 // Asks what to do with work that a new design would replace.
 import widgets/dialog
-import ../replacing { Answer, Source }
+import ../replacing { Source }
 
 pub view ReplaceDialog(source: Source) {
   <dialog.AlertDialog
@@ -11,16 +11,9 @@ pub view ReplaceDialog(source: Source) {
     <h2>"Replace this design with {source.label}?"</h2>
     <p>"The page keeps one design, and this one has work that isn't saved as a file."</p>
     <footer>
-      <Choice answer={:cancel} autofocus>"Cancel"</Choice>
-      <Choice answer={:replace}>"Replace"</Choice>
-      <Choice answer={:save_and_replace} class="primary">"Save and replace"</Choice>
+      <button autofocus on.click={replacing.reply(:cancel)}>"Cancel"</button>
+      <button on.click={replacing.reply(:replace)}>"Replace"</button>
+      <button class="primary" on.click={replacing.reply(:save_and_replace)}>"Save and replace"</button>
     </footer>
   </dialog.AlertDialog>
-}
-
-// The second half of a double click would answer a question that nobody has read.
-view Choice(answer: Answer, children: view(), ...button) {
-  <button on.click={if event.click_count <= 1 { replacing.reply(answer) }} ...>
-    children()
-  </button>
 }
