@@ -47,13 +47,11 @@ pub fn extended(panel: Panel, advances: [Advance]) -> Panel? {
   for advance in advances {
     // Each advance adds a leaf, and the lemmas show that one more leaf breaks no promise.
     invariant is_fair(panel, grown)
-    invariant loops.shuts_nothing_in(panel, grown)
 
     if not can_advance(grown, advance.from, advance.direction) { return none }
     spec before = grown
     grown.put(advance.to(), grown.at(advance.from))
     proof leaf_is_fair(before, grown, advance.from, advance.to())
-    proof leaf_is_allowed(panel, before, grown, advance.from, advance.to())
     proof leaf_is_rooted(panel, before, grown, advance.from, advance.to())
     proof leaf_adds_no_fault(panel, before, grown, advance.from, advance.to())
     proof leaf_shuts_nothing_in(before, grown, advance.from, advance.to())

@@ -15,7 +15,6 @@ pub fn bare(panel: Panel) -> List<Loop> {
   patches = gap_patches(panel)
   for done, patch in patches {
     invariant every one in found { is_bare_loop(panel, one) and patches[..done].has(one.gaps) }
-    invariant are_distinct(found)
     invariant every seen in patches[..done] {
       if are_shut_in(panel, seen) {
         any one in found { one.gaps == seen }

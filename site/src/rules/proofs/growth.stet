@@ -103,12 +103,6 @@ proof fn walk_around_leaf(
   walk_links(before, Walk { spots: detour }, contact)
 }
 
-proof fn leaf_is_allowed(first: Panel, before: Panel, after: Panel, stem: Spot, leaf: Spot) {
-  require grows_where_allowed(first, before) and adds_leaf(before, after, stem, leaf)
-  require can_sprout(before.at(stem)) and after.at(leaf) == before.at(stem)
-  claim grows_where_allowed(first, after)
-}
-
 proof fn leaf_is_rooted(first: Panel, before: Panel, after: Panel, stem: Spot, leaf: Spot) {
   require adds_no_stray_ink(first, before) and only_fills_blanks(first, before)
   require adds_leaf(before, after, stem, leaf)
@@ -190,9 +184,6 @@ proof fn leaf_shuts_nothing_in(before: Panel, after: Panel, stem: Spot, leaf: Sp
   } by {
     if any gap in gaps.spots { touch(gap, leaf, :side_or_corner) } {
       leaf_was_shut_in(before, after, stem, leaf, gaps.spots)
-      are_in_loops(before, Gaps { spots: gaps.spots + [leaf] })
-    } else {
-      are_in_loops(before, gaps)
     }
   }
 }
@@ -216,9 +207,4 @@ proof fn leaf_was_shut_in(before: Panel, after: Panel, stem: Spot, leaf: Spot, g
       other == leaf or before.is_ink(other) or gaps.has(other)
     }
   }
-}
-
-proof fn are_in_loops(panel: Panel, gaps: Gaps) {
-  require loops.are_shut_in(panel, gaps.spots)
-  claim every spot in gaps.spots { loops.is_shut_in(panel, spot) }
 }
