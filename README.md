@@ -80,8 +80,9 @@ These are proved for every design. The claims are in site/src/rules.
 - That a center is offered whenever four copies fit without touching, and that it keeps them apart.
 - The alphabet. Tests check its joins and widths, and that no letter or pair of letters makes a loop
   with no protected gap. No calligrapher has checked its shapes.
+- Panning to the cursor, which measures extra/zoomable's boxes by their class names.
 - That each control calls the right rule, and all that the page draws. That includes the verdict,
-  the chart's totals, and that the grid, chart and wall aren't mirrored.
+  the chart's totals, what's printed, and that the grid, chart and wall aren't mirrored.
 
 ## What was decided where the brief is silent
 

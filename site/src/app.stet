@@ -34,7 +34,8 @@ view Page() {
 }
 
 view Bench() {
-  // On paper, the chart takes the bench's place. It's drawn only then, so that painting stays quick.
+  // On paper, the chart takes the bench's place. It's drawn only then, so that painting stays
+  // quick.
   var is_printing = false
 
   fn watch_printing() {
@@ -44,6 +45,7 @@ view Bench() {
       // An open dialog is printed over the page, and a chart behind it would add blank sheets.
       @is_printing = not page.exists(":modal")
     })
+
     window.on_afterprint(_ => @is_printing = false)
   }
 
