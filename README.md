@@ -17,12 +17,38 @@ It's written in Stet, whose pages are experimental, and it has been tried only i
 2. **Protect** the ink and gaps that make each letter recognizable.
 3. Click the strokes that may **stretch**. The page offers three ways to fill the space, and you
    accept the extensions that you like. A typed word comes already marked.
-4. **Turn it four times** around a center, which you can move. Each change is then made to all four
+4. **Arrange** a phrase: pick strokes, move or turn them, and put them down. Type a word can add
+   another word to the design, and can set a phrase in several lines.
+5. **Turn it four times** around a center, which you can move. Each change is then made to all four
    copies, until you unlink them.
-5. See it on the **wall**, and print the **brick chart**.
+6. See it on the **wall**, and print the **brick chart**.
 
 The design is kept in the browser, even through a crash, and can be saved as a file. Press `?` for
 the keys.
+
+## Arranging
+
+- **Picking.** A click picks a whole stroke, or unpicks it. A drag that doesn't begin on picked ink
+  draws a box, and adds every stroke wholly inside it. The piece is the picked strokes, with each
+  protected gap that touches their ink, by side or corner, and touches no other ink. So a protected
+  gap that's shared with a stroke that stays, stays too.
+- **Moving.** A drag or an arrow moves the piece. Rotate turns it a quarter clockwise, and keeps the
+  top left corner of the smallest box around it. It then floats, even if it's moved back: nothing
+  more can be picked or unpicked, and suggestions are hidden and can't be accepted.
+- **Put down,** or Enter, is one step of Undo. The cells that the piece left become plain gaps, and
+  the panel grows just enough and never shrinks. Strokes that it touches stay separate. It's refused
+  if a cell of the piece would land on other ink or another protected gap, or a side would pass 63.
+- **Delete** removes the piece, as one step of Undo.
+- **Letting go.** Cancel, Escape and Undo let go of the piece and do nothing else. A change of tool,
+  tab or design lets go of it first. Saving, printing and reloading use the design as it was before
+  picking.
+- **In a linked design** the piece's three copies move or vanish with it, and the panel grows evenly.
+  Put down is also refused if the copies would overlap, or if both a cell and its copy were picked.
+- **Add to design** asks nothing. The word floats flush with the panel's right edge, with one blank
+  row under the lowest ink or protected gap, or at the top if there's none.
+- **Lines** are at most as wide as Widest line, which is 3 to 63 cells. Each takes as many words as
+  fit, breaking only at ordinary spaces, and is flush right, as high as its own lettering, and one
+  blank row under the last. A word that's too wide, or a whole that's higher than 63, is refused.
 
 ## The rules, and what's proved
 
