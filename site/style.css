@@ -10,7 +10,7 @@
   --cobalt: #1b5aa6;
   --turquoise: #2fb5b4;
   --gold: #f2b632;
-  --clay: #c2622d;
+  --clay: #b04a12;
   --red: #e5382f;
   --magenta: #e637c1;
   --table: light-dark(#f6f0e4, #16151a);
@@ -87,7 +87,10 @@
 .nodes { stroke: var(--joint); stroke-width: 0.16; stroke-linecap: round }
 .protected { stroke: var(--gold); stroke-width: 0.22; stroke-linecap: round }
 
-.board :is(.pockets, .unfilled) { fill: var(--clay) }
+/* A pocket is tinted as well as marked, so that it shows even where the cells are tiny. */
+.wash { fill: color-mix(in srgb, var(--clay) 24%, var(--brick)) }
+.board .pockets { fill: var(--clay) }
+.board .unfilled { fill: var(--clay); stroke: var(--navy); stroke-width: 0.07 }
 .board .thick { fill: var(--red); stroke: #fff; stroke-width: 0.07 }
 .board .join { fill: #fff6; stroke: var(--magenta); stroke-width: 0.16 }
 .spotlight { fill: #ffa51fd9 }
@@ -126,7 +129,7 @@
 
 .swatch { flex: none; width: 1rem; height: 1rem }
 .thick > .swatch { background: var(--red); rotate: 45deg; scale: 0.8 }
-.pockets > .swatch { background: var(--clay); rotate: 45deg; scale: 0.5 }
+.pockets > .swatch { background: var(--clay); rotate: 45deg; scale: 0.65 }
 .joins > .swatch { border: 3px solid var(--magenta); border-radius: 50% }
 
 .advice { margin: 0 0 0.5rem; color: var(--muted-foreground); font-size: 0.875rem }

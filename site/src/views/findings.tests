@@ -59,6 +59,14 @@ test "each empty block is marked on the grid, at the corner that its cells share
   expect marks.size == 80 and marks.has((1, 1)) and marks.has((22, 8)) and not marks.has((4, 2))
 }
 
+test "a pocket is tinted all over, and its marks are nearly half a cell wide" {
+  tab = open_tab("/")
+  open_sketch(tab, "xxx x.. x.. xxx")
+  expect tab.attribute(css("#board .wash"), "d") == "M1 1h2v2h-2z"
+  cell = tab.bounding_box(css("#board")).width / 3.0
+  expect tab.bounding_box(css("#board .pockets")).width >= 0.4 * cell
+}
+
 test "any one fault keeps a design from passing, on the grid and on the chart" {
   (rows, verdict) = each(
     ("xxx x.. xxx", "This design passes"),

@@ -12,6 +12,7 @@ pub view Layers(panel: Panel) {
   live protected = panel.spots().filter(spot => panel.at(spot).is_protected)
 
   <rect class="ground" width={panel.width} height={panel.height}/>
+  <path class="wash" d={shapes.blocks(workbench.findings.pockets)}/>
   <path class="nodes" d={shapes.dots(nodes(workbench.settled.panel))}/>
   if suggesting.is_shown {
     <path class="suggested" d={shapes.cells(plans.cells(suggesting.picked))}/>
@@ -26,9 +27,9 @@ pub view Layers(panel: Panel) {
 }
 
 view Faults() {
-  <path class="pockets" d={shapes.diamonds(workbench.findings.pockets, 0.08)}/>
+  <path class="pockets" d={shapes.diamonds(workbench.findings.pockets, 0.22)}/>
   if suggesting.is_shown and not suggesting.picked.is_empty() {
-    <path class="unfilled" d={shapes.diamonds(suggesting.pockets_left, 0.22)}/>
+    <path class="unfilled" d={shapes.diamonds(suggesting.pockets_left, 0.34)}/>
   }
   <path class="thick" d={shapes.diamonds(workbench.findings.thick, 0.4)}/>
   for i, join in workbench.findings.joins key i {

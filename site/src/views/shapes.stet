@@ -3,13 +3,18 @@ import ../rules/panel { Spot }
 
 pub fn cells(spots: [Spot]) -> Text { spots.map(spot => "M{spot.x} {spot.y}h1v1h-1z").join("") }
 
+// The four cells of each block.
+pub fn blocks(corners: [Spot]) -> Text {
+  corners.map(corner => "M{corner.x} {corner.y}h2v2h-2z").join("")
+}
+
 // A point in the middle of each cell, which a line's cap turns into a dot.
 pub fn dots(spots: [Spot]) -> Text { spots.map(spot => "M{spot.x}.5 {spot.y}.5h0").join("") }
 
 // A diamond on the corner that each block's four cells share.
-pub fn diamonds(blocks: [Spot], radius: F64) -> Text {
+pub fn diamonds(corners: [Spot], radius: F64) -> Text {
   outline = "m0 {-radius}l{radius} {radius} {-radius} {radius} {-radius} {-radius}z"
-  blocks.map(block => "M{block.x + 1} {block.y + 1}{outline}").join("")
+  corners.map(corner => "M{corner.x + 1} {corner.y + 1}{outline}").join("")
 }
 
 // The lines between the cells.
