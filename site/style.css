@@ -221,6 +221,11 @@
 .letter-keys button { min-width: 0; padding: 0; font-size: 1.125rem }
 .proof { display: grid; place-items: center; height: 9rem; color: var(--muted-foreground) }
 .proof .picture { height: 9rem }
+.proof p { max-height: 9rem; margin: 0; overflow-y: auto; overflow-wrap: anywhere }
+.options { justify-content: space-between }
+.options label { margin: 0 }
+.widest { display: flex; align-items: center; gap: 0.5rem }
+.widest input { width: 5rem }
 
 /* The wall. */
 .wall { position: relative; height: 100% }

@@ -49,7 +49,7 @@ test "what can't be set is refused with the reason" {
   expect set("  ", has_dots: true) fails :no_letters
   expect set("سx", has_dots: true) fails :unknown('x')
   expect set("ا".repeat(32), has_dots: true).width == 63
-  expect set("ا".repeat(33), has_dots: true) fails :too_long
+  expect set("ا".repeat(33), has_dots: true) fails :too_wide(_, 65)
 }
 
 test "every letter can be set alone" {
@@ -75,4 +75,72 @@ test "no letter has an unprotected eye, wherever it is in a word" {
 test "no typed word has an accidental join" (letters: List<Letter?>, has_dots: Bool) {
   text = letters.map(letter => "{letter?.written() else " "}").join("")
   expect not Review.of(set(text, has_dots) catch _ { return }).has_joins()
+}
+
+const basmala = "بسم الله الرحمن الرحيم"
+
+fn size_of(panel: Panel) -> (Int, Int) { (panel.width, panel.height) }
+
+// Each line is set by itself, and they're put one under another.
+fn by_lines(lines: [Text], has_dots: Bool = true) -> List<Text> {
+  var rows = List<Text>()
+  for line in lines { rows += [""] + sketch.write(set(line, has_dots)) }
+
+  width = rows.map(row => row.size).max() else 0
+  rows[1..].map(row => row.pad_start(width, '.'))
+}
+
+test "a phrase is broken into lines, which are flush right and one row apart" {
+  wide = set(basmala, has_dots: true)
+  expect size_of(wide) == (43, 19) and sketch.write(wide) == by_lines(["بسم الله الرحمن", "الرحيم"])
+  narrow = set(basmala, has_dots: true, widest: 21)
+  expect size_of(narrow) == (21, 29) and narrow.ink().size == 161
+  expect sketch.write(narrow) == by_lines(["بسم الله", "الرحمن", "الرحيم"])
+  expect set(basmala, has_dots: true, widest: 20) fails :too_wide("الرحمن", 21)
+  expect size_of(set("محمد رسول الله", has_dots: true)) == (45, 9)
+  expect size_of(set("محمد رسول الله", has_dots: true, widest: 17)) == (17, 21)
+}
+
+test "a line breaks only at an ordinary space" {
+  expect size_of(set("  د   \u{64e} د ", has_dots: true, widest: 6)) == (3, 7)
+  expect size_of(set("  د   \u{64e} د ", has_dots: true, widest: 7)) == (7, 3)
+  expect set("د{each("\u{a0}", "\u{200c}")}د", has_dots: true, widest: 6) fails :too_wide(_, 7)
+}
+
+test "lines may be 63 cells high in all, and no higher" {
+  expect size_of(set("د ".repeat(16), has_dots: true, widest: 3)) == (3, 63)
+  expect set("ذ " + "د ".repeat(15), has_dots: true, widest: 3) fails :too_high(65)
+}
+
+// Unlike a lone alif, a word of two letters is never padded, so its panel gives its width.
+test "each line takes as many of the next words as fit" (
+  pairs: List<(Letter, Letter)>,
+  widest: Side,
+  has_dots: Bool,
+) {
+  words = pairs.map(((first, second)) => "{first.written()}{second.written()}")
+  var lines = List<Text>(), room = 0
+  for word in words {
+    width = set(word, has_dots).width
+    if width > widest {
+      expect set(words.join(" "), has_dots, widest) fails :too_wide(_, _)
+      return
+    }
+
+    if width > room {
+      lines.push("")
+      room = widest
+    }
+
+    lines[lines.size - 1].add(" {word}")
+    room -= width + 1
+  }
+
+  if lines.is_empty() { return }
+  expected = by_lines(lines, has_dots)
+  if expected.size > 63 {
+    expect set(words.join(" "), has_dots, widest) fails :too_high(_)
+  } else {
+    expect sketch.write(set(words.join(" "), has_dots, widest)) == expected
+  }
 }

@@ -5,7 +5,7 @@ import ../replacing
 import ../rules/alphabet { Letter }
 import ../rules/design { Design }
 import ../rules/lettering { Refusal }
-import ../rules/panel { Panel, max_side }
+import ../rules/panel { Panel, Side, max_side, min_side }
 import ../stage
 import ./picture { Picture }
 
@@ -20,12 +20,13 @@ table Sample | word: Str | meaning: Str {
   samarkand  | "سمرقند"  | "Samarkand"
 }
 
-type Setting = set(Panel) | refused(Refusal)
+type Setting = set(Panel) | refused(why: Text)
 
 pub view WordDialog(on.close) {
   var text: Text = Sample.peace.word
   var has_dots = true
-  live setting = try_setting(@text, @has_dots)
+  var widest: Side? = max_side
+  live setting = try_setting(@text, @has_dots, @widest)
 
   action start() {
     skip if running
@@ -59,10 +60,16 @@ pub view WordDialog(on.close) {
       <div class="proof" role="status">
         match @setting {
           :set(panel) => <Picture panel={panel} role="img" aria-label="The word in square Kufic"/>
-          :refused(why) => <p>{explain(why)}</p>
+          :refused(why) => <p>{why}</p>
         }
       </div>
-      <label><input type="checkbox" checked={edit @has_dots}/>"Draw the dots"</label>
+      <div class="row options">
+        <label><input type="checkbox" checked={edit @has_dots}/>"Draw the dots"</label>
+        <label class="widest">
+          "Widest line"
+          <input type="number" min={min_side} max={max_side} value={edit @widest}/>
+        </label>
+      </div>
       <footer>
         <button type="button" on.click={on.close()}>"Cancel"</button>
         <button class="primary" disabled={@setting is not :set(_)}>"Start"</button>
@@ -91,14 +98,17 @@ view Keys(edit text: Text) {
   </div>
 }
 
-fn try_setting(text: Str, has_dots: Bool) -> Setting {
-  :set(lettering.set(text, has_dots) catch why { return :refused(why) })
+fn try_setting(text: Str, has_dots: Bool, widest: Side?) -> Setting {
+  width = widest else return :refused("The widest line can be {min_side} to {max_side} cells.")
+  :set(lettering.set(text, has_dots, width) catch why { return :refused(explain(why, width)) })
 }
 
-fn explain(why: Refusal) -> Text {
+fn explain(why: Refusal, widest: Side) -> Text {
   match why {
     :no_letters => "Type a word, or pick its letters above."
-    :too_long => "That needs more than the widest panel, which is {max_side} cells."
+    :too_wide(word, width) =>
+      "The word “{word}” is {width} cells wide, and the widest line is {widest}."
+    :too_high(height) => "These lines are {height} cells high, and the highest panel is {max_side}."
     :unknown(char) => "There's no shape for “{char}”. Use the letters above."
   }
 }

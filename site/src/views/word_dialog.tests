@@ -1,5 +1,5 @@
 import test_tabs { css, open_tab }
-import ../helpers { board, drag, samarkand, spots }
+import ../helpers { board, drag, samarkand, size, spots }
 import ../rules/plans { Plan }
 import ../rules/review { Review }
 import ../rules/turning
@@ -31,7 +31,7 @@ test "what can't be set is explained, and can't be started" {
   (text, reason) = each(
     ("", "Type a word, or pick its letters above."),
     ("salam", "There's no shape for “s”. Use the letters above."),
-    ("سسسسسسسسسسس", "That needs more than the widest panel, which is 63 cells."),
+    ("سسسسسسسسسسس", "The word “سسسسسسسسسسس” is 67 cells wide, and the widest line is 63."),
   )
 
   tab = open_tab("/")
@@ -68,4 +68,34 @@ test "a stroke that's painted on a blank grid fills it, once it may stretch" {
   tab.click("Let every stroke stretch")
   tab.click(css(".suggestions .primary"))
   expect tab.is_visible("This design passes")
+}
+
+const basmala = "بسم الله الرحمن الرحيم"
+
+test "the preview and Start both keep to the widest line" {
+  tab = open_tab("/")
+  tab.click("Type a word")
+  tab.type("Word in Arabic", basmala)
+  expect tab.value("Widest line") == "63" and size(tab, ".proof .picture") == (43 + 2, 19 + 2)
+  tab.type("Widest line", "21")
+  previewed = spots(tab, ".proof .lettering")
+  tab.click("Start")
+  expect size(tab, "#board") == (21, 29) and previewed.size == 161
+  expect Set.of(previewed) == Set.of(spots(tab, "#board .fixed") + spots(tab, "#board .stretchy"))
+  tab.click(css(".suggestions .primary"))
+  expect tab.is_visible("This design passes")
+}
+
+test "lines that don't fit are explained, and so is a width that can't be" {
+  (text, widest, reason) = each(
+    (basmala, "20", "The word “الرحمن” is 21 cells wide, and the widest line is 20."),
+    ("د ".repeat(17), "3", "These lines are 67 cells high, and the highest panel is 63."),
+    ("د", each("2", "64", "", "4.5"), "The widest line can be 3 to 63 cells."),
+  )
+
+  tab = open_tab("/")
+  tab.click("Type a word")
+  tab.type("Word in Arabic", text)
+  tab.type("Widest line", widest)
+  expect tab.is_visible(reason) and tab.is_disabled("Start")
 }
