@@ -1,18 +1,17 @@
 // The keyboard's shortcuts.
 import widgets/shortcuts { Command }
-import ./rules/brush { Tool }
 import ./stage
 import ./suggesting
-import ./workbench
+import ./workbench { Hand }
 
-pub type Action = use_tool(Tool?) | undo | redo | rotate | accept | drop_drag | print | help
+pub type Action = use_tool(Hand) | undo | redo | rotate | accept | drop_drag | print | help
 
 pub const all: List<Command<Action>> = [
-  Command { id: :use_tool(:ink), label: "Ink", keys: "i" },
-  Command { id: :use_tool(:erase), label: "Erase", keys: "e" },
-  Command { id: :use_tool(:protect), label: "Protect", keys: "p" },
-  Command { id: :use_tool(:stretch), label: "Stretch", keys: "s" },
-  Command { id: :use_tool(none), label: "Move", keys: "m" },
+  Command { id: :use_tool(:brush(:ink)), label: "Ink", keys: "i" },
+  Command { id: :use_tool(:brush(:erase)), label: "Erase", keys: "e" },
+  Command { id: :use_tool(:brush(:protect)), label: "Protect", keys: "p" },
+  Command { id: :use_tool(:brush(:stretch)), label: "Stretch", keys: "s" },
+  Command { id: :use_tool(:pan), label: "Pan", keys: "m" },
   Command { id: :rotate, label: "Rotate", keys: "r" },
   Command { id: :accept, label: "Accept the suggestions", keys: "a" },
   Command { id: :drop_drag, label: "Give up a drag", keys: "escape" },
@@ -37,7 +36,7 @@ pub fn press(event: KeyEvent) {
   // These work on the grid and its suggestions, which the other tabs don't show.
   if stage.current != :draw and command is :use_tool(_) | :rotate | :accept { return }
   match command {
-    :use_tool(tool) => workbench.pick_up(tool)
+    :use_tool(hand) => workbench.pick_up(hand)
     :undo => workbench.undo()
     :redo => workbench.redo()
     :rotate => workbench.rotate()

@@ -8,6 +8,9 @@ import ./rules/panel { Panel, Spot }
 import ./rules/review { Join, Review }
 import ./rules/strokes
 
+// The tool that the student is holding.
+pub type Hand = brush(Tool) | pan
+
 const first_design = Design(samarkand())
 
 fn samarkand() -> Panel {
@@ -17,8 +20,7 @@ fn samarkand() -> Panel {
 var drag: Drag? = none
 var history = undo.History<Design>.new(max_steps: 100)
 
-// With no tool in hand, a drag moves the view.
-pub var tool: Tool? = :ink
+pub var hand: Hand = :brush(:ink)
 
 // The cells of the finding or suggestion that the student is pointing at in a list.
 pub var spotlight: List<Spot> = []
@@ -90,9 +92,11 @@ pub fn keep_loop(gap: Spot) {
   change_to(next)
 }
 
-pub fn pick_up(chosen: Tool?) { @tool = chosen }
+pub fn pick_up(chosen: Hand) { @hand = chosen }
 
-pub fn begin_drag(spot: Spot) { @drag = Drag(@settled, @tool else return, spot) }
+pub fn begin_drag(spot: Spot) {
+  if @hand is :brush(tool) { @drag = Drag(@settled, tool, spot) }
+}
 
 pub fn drag_to(spot: Spot) {
   if @drag?.last == spot { return }

@@ -42,7 +42,7 @@ pub view Board() {
     }
 
     // On a Mac, Ctrl makes a right click, whose release the page never hears.
-    if workbench.tool is none or event.button != 0 or event.ctrl { return }
+    if workbench.hand == :pan or event.button != 0 or event.ctrl { return }
     event.stop_propagation()
     if workbench.is_dragging { return }
     @pointer = event.id
@@ -60,7 +60,7 @@ pub view Board() {
   // Space uses the tool, and the arrows drag it for as long as Shift is held.
   fn use_key(event: KeyEvent) {
     is_busy = workbench.is_dragging and @pointer is not none
-    if workbench.tool is none or is_busy or event.ctrl or event.meta or event.alt { return }
+    if workbench.hand == :pan or is_busy or event.ctrl or event.meta or event.alt { return }
     if arrow(event.key) is some(direction) {
       if event.shift { press_by_key() } else { lift_by_key() }
       @aim = nearest_inside(@panel, @cursor.step(direction))
@@ -104,7 +104,7 @@ pub view Board() {
     <svg
       id="board"
       class="board"
-      class.movable={workbench.tool is none}
+      class.movable={workbench.hand == :pan}
       viewBox="0 0 {@panel.width} {@panel.height}"
       style.--columns={@panel.width}
       style.--rows={@panel.height}
@@ -117,7 +117,7 @@ pub view Board() {
       on.pointermove={move(event)}
       on.pointerup={if event.id == @pointer { workbench.end_drag() }}
       on.pointercancel={if event.id == @pointer { workbench.let_go() }}
-      on.dblclick={if workbench.tool is not none { event.stop_propagation() }}
+      on.dblclick={if workbench.hand != :pan { event.stop_propagation() }}
       on.keydown={use_key(event)}
       on.keyup={if event.key == "Shift" { lift_by_key() }}
       on.blur={lift_by_key()}

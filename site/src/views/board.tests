@@ -28,12 +28,12 @@ test "each tool does what it says, and a drag is one step to undo" {
   expect board(tab)[0] == "......X.X...xxxxx......"
 }
 
-test "a click that changes nothing, a right click and the Move tool leave no step" {
+test "a click that changes nothing, a right click and the Pan tool leave no step" {
   tab = open_tab("/")
   dab(tab, 6, 0)
   point(tab, 12, 0)
   tab.right_click(css("#board"))
-  tab.click("Move")
+  tab.click("Pan")
   drag(tab, (12, 0), (16, 0))
   expect board(tab) == samarkand and tab.is_disabled("Undo")
 }

@@ -1,18 +1,19 @@
 import icons { Icon }
-import ../rules/brush { Tool }
 import ../rules/design { Design }
-import ../workbench
+import ../workbench { Hand }
 import ./frame { FrameMenu }
 import ./turn_dialog { TurnDialog }
 
 pub view Toolbar() {
   <div class="toolbar">
     <div class="segmented" role="group" aria-label="Tool">
-      <ToolButton tool={:ink} label="Ink"><Icon name={icons.paintbrush}/></ToolButton>
-      <ToolButton tool={:erase} label="Erase"><Icon name={icons.eraser}/></ToolButton>
-      <ToolButton tool={:protect} label="Protect"><Icon name={icons.shield}/></ToolButton>
-      <ToolButton tool={:stretch} label="Stretch"><Icon name={icons.move_horizontal}/></ToolButton>
-      <ToolButton tool={none} label="Move"><Icon name={icons.hand}/></ToolButton>
+      <ToolButton hand={:brush(:ink)} label="Ink"><Icon name={icons.paintbrush}/></ToolButton>
+      <ToolButton hand={:brush(:erase)} label="Erase"><Icon name={icons.eraser}/></ToolButton>
+      <ToolButton hand={:brush(:protect)} label="Protect"><Icon name={icons.shield}/></ToolButton>
+      <ToolButton hand={:brush(:stretch)} label="Stretch">
+        <Icon name={icons.move_horizontal}/>
+      </ToolButton>
+      <ToolButton hand={:pan} label="Pan"><Icon name={icons.hand}/></ToolButton>
     </div>
     <div class="row">
       <button
@@ -36,7 +37,7 @@ pub view Toolbar() {
     </div>
     <Arranging/>
   </div>
-  <p id="tool-hint" class="hint">{hint(workbench.tool)}</p>
+  <p id="tool-hint" class="hint">{hint(workbench.hand)}</p>
 }
 
 view Arranging() {
@@ -68,16 +69,16 @@ view Arranging() {
   if @is_turning { <TurnDialog on.close={@is_turning = false}/> }
 }
 
-view ToolButton(tool: Tool?, label: Str, children: view()) {
-  <button aria-pressed={workbench.tool == tool} on.click={workbench.pick_up(tool)}>
+view ToolButton(hand: Hand, label: Str, children: view()) {
+  <button aria-pressed={workbench.hand == hand} on.click={workbench.pick_up(hand)}>
     children() {label}
   </button>
 }
 
-table hint(tool: Tool?) -> Str {
-  some(:ink)     => "Drag to paint. Begin on or beside a stroke to continue it. Strokes that follow the faint dots fill best."
-  some(:erase)   => "Drag over ink to take it away."
-  some(:protect) => "Mark the ink and gaps that make a letter recognizable. No suggestion changes them or grows from them."
-  some(:stretch) => "Click a stroke to let it stretch, and again to fix it."
-  none           => "Zoom in with the buttons or a pinch, and drag to move around."
+table hint(hand: Hand) -> Str {
+  :brush(:ink)     => "Drag to paint. Begin on or beside a stroke to continue it. Strokes that follow the faint dots fill best."
+  :brush(:erase)   => "Drag over ink to take it away."
+  :brush(:protect) => "Mark the ink and gaps that make a letter recognizable. No suggestion changes them or grows from them."
+  :brush(:stretch) => "Click a stroke to let it stretch, and again to fix it."
+  :pan             => "Zoom in with the buttons or a pinch, and drag to move around."
 }

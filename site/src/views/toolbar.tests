@@ -133,7 +133,7 @@ test "a press on the grid only closes Panel size, with any tool and any pointer"
   set_time_limit(120s)
   tab = open_tab("/")
   open_sketch(tab, "......... ......... ...x..... ......... .........")
-  tab.click(each("Ink", "Erase", "Protect", "Stretch", "Move"))
+  tab.click(each("Ink", "Erase", "Protect", "Stretch", "Pan"))
   tab.click("Zoom in")
   wait(1s)
   (before, view) = (board(tab), tab.bounding_box(css("#board")))
