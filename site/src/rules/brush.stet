@@ -249,20 +249,11 @@ pub fn keep_loop(edit design: Design, gap: Spot) {
     every spot: Spot {
       was = (old design).panel.at(spot)
       design.panel.at(spot)
-        == if is_copy(old design, gap, spot) { Cell { ..was, is_protected: true } } else { was }
+        == if (old design).is_copy(gap, spot) { Cell { ..was, is_protected: true } } else { was }
     }
   }
 
   design = Brush.protect(true).painted(design, [gap])
-}
-
-// The two are one spot, or the design is linked and some quarter turns take one to the other.
-spec fn is_copy(design: Design, a: Spot, b: Spot) -> Bool {
-  last = design.panel.width - 1
-  is_turned = (b.x == last - a.y and b.y == a.x)
-    or (b.x == last - a.x and b.y == last - a.y)
-    or (b.x == a.y and b.y == last - a.x)
-  a == b or (design.is_fourfold and is_turned)
 }
 
 pub fn let_all_stretch(edit design: Design) {

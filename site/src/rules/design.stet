@@ -31,6 +31,15 @@ pub fn Design.copies(self, spot: Spot) -> List<Spot> {
   [spot, next, opposite, turning.turned_spot(@panel, opposite)]
 }
 
+// The two are one spot, or the design is linked and some quarter turns take one to the other.
+pub spec fn Design.is_copy(self, a: Spot, b: Spot) -> Bool {
+  last = @panel.width - 1
+  is_turned = (b.x == last - a.y and b.y == a.x)
+    or (b.x == last - a.x and b.y == last - a.y)
+    or (b.x == a.y and b.y == last - a.x)
+  a == b or (@is_fourfold and is_turned)
+}
+
 // The design as it's kept after each change.
 pub fn Design.renumbered(self) -> Design {
   claim strokes.is_same_lettering(@panel, result.panel) and result.is_fourfold == @is_fourfold
@@ -110,7 +119,7 @@ pub fn Design.trimmed(self) -> Design {
 
   // A fourfold design has to lose as much on one side as on the other, so an even side stays even.
   shortest = if @is_fourfold and @panel.width % 2 == 0 { min_side + 1 } else { min_side }
-  marked = @panel.spots().filter(spot => not @panel.at(spot).is_blank())
+  marked = @panel.lettering()
   prove is_shifted(@panel, @panel, 0, 0)
   (left, width) = extent(marked.map(spot => spot.x), shortest) else return self
   (top, height) = extent(marked.map(spot => spot.y), shortest) else return self

@@ -155,6 +155,15 @@ pub fn Panel.ink(self) -> List<Spot> {
   @spots().filter(spot => @is_ink(spot))
 }
 
+// The ink and the protected gaps.
+pub fn Panel.lettering(self) -> List<Spot> {
+  claim every spot: Spot {
+    result.has(spot) == (@is_ink(spot) or @at(spot).is_protected)
+  }
+
+  @spots().filter(spot => not @at(spot).is_blank())
+}
+
 pub proof fn ink_is_in_order(one: Panel, other: Panel) {
   require other.looks_like(one)
   claim one.ink() == other.ink()

@@ -1,0 +1,127 @@
+// A piece is lettering that has been picked up, to be moved and turned before it's put down.
+import ./design { Design }
+import ./panel { Cell, Panel, Spot }
+import ./picking
+import ./turning
+
+part proofs/piece
+
+// Its spots are counted as the design's are, and may be beyond any edge.
+pub type Piece {
+  // The design without the piece and its copies.
+  pub readonly rest: Design,
+
+  // The piece's cells, on a sheet that has its top left corner at `left` and `top`.
+  sheet: Panel,
+  left: i32 = 0,
+  top: i32 = 0,
+
+  // A cell and its copy were both picked, so they'd have to move two ways at once.
+  pub readonly has_own_copy: Bool = false,
+  pub readonly is_floating: Bool = false,
+}
+
+pub fn Piece.picked(design: Design, strokes: Set<Int>) -> Piece {
+  claim every spot: Spot {
+    result.at(spot)
+      == if picking.goes_with(design.panel, strokes, spot) {
+        design.panel.at(spot)
+      } else {
+        Cell {}
+      }
+  }
+
+  // The cells that it leaves become plain gaps, in every copy, and no other cell changes.
+  claim is_left_by(design, result.sheet, result.rest.panel)
+  claim result.rest.is_fourfold == design.is_fourfold
+  claim result.has_own_copy == (design.is_fourfold and has_cell_and_copy(design, result))
+
+  // No stroke is split, even in the other copies.
+  claim every a: Spot {
+    every b: Spot {
+      if design.panel.is_one_stroke(a, b) {
+        result.rest.panel.is_ink(a) == result.rest.panel.is_ink(b)
+      }
+    }
+  }
+
+  sheet = picking.cells(design.panel, strokes)
+  has_own_copy = sheet.lettering().any(spot => {
+    design.copies(spot)[1..].any(other => not sheet.at(other).is_blank())
+  })
+
+  rest = without(design, sheet)
+  prove every a: Spot {
+    every b: Spot {
+      if design.panel.is_one_stroke(a, b) { rest.panel.is_ink(a) == rest.panel.is_ink(b) }
+    }
+  } by {
+    stroke_leaves_whole(design, strokes, sheet, rest.panel, a, b)
+  }
+
+  Piece { rest, sheet, has_own_copy }
+}
+
+fn without(design: Design, sheet: Panel) -> Design {
+  claim is_left_by(design, sheet, result.panel) and result.is_fourfold == design.is_fourfold
+
+  panel = Panel.filled_by(design.panel.width, design.panel.height, spot => {
+    is_left = design.copies(spot).any(it => not sheet.at(it).is_blank())
+    if is_left { Cell {} } else { design.panel.at(spot) }
+  })
+
+  prove is_left_by(design, sheet, panel)
+  prove if design.is_fourfold { turning.has_alike_copies(panel) } by {
+    copies_outlast_lifting(design, sheet, panel)
+  }
+
+  Design(panel, is_fourfold: design.is_fourfold)
+}
+
+spec fn is_left_by(design: Design, sheet: Panel, rest: Panel) -> Bool {
+  rest.width == design.panel.width and rest.height == design.panel.height and every spot: Spot {
+    if rest.has(spot) {
+      is_left = any other: Spot {
+        design.is_copy(spot, other) and not sheet.at(other).is_blank()
+      }
+
+      rest.at(spot) == if is_left { Cell {} } else { design.panel.at(spot) }
+    }
+  }
+}
+
+// The middle cell is its own copy.
+spec fn has_cell_and_copy(design: Design, piece: Piece) -> Bool {
+  last = design.panel.width - 1
+  any a: Spot {
+    any b: Spot {
+      is_middle = 2 * a.x == last and 2 * a.y == last
+      piece.has(a) and piece.has(b) and design.is_copy(a, b) and (a != b or is_middle)
+    }
+  }
+}
+
+pub fn Piece.at(self, spot: Spot) -> Cell {
+  (left, top) = (Int(@left), Int(@top))
+  is_on_sheet = left <= spot.x < left + @sheet.width and top <= spot.y < top + @sheet.height
+  if is_on_sheet { @sheet.at(Spot { x: spot.x - left, y: spot.y - top }) } else { Cell {} }
+}
+
+pub fn Piece.has(self, spot: Spot) -> Bool { not @at(spot).is_blank() }
+
+// Its ink and its protected gaps.
+pub fn Piece.spots(self) -> List<Spot> {
+  claim every spot: Spot { result.has(spot) == @has(spot) }
+
+  marked = @sheet.lettering()
+  spots = marked.map(spot => Spot { x: spot.x + @left, y: spot.y + @top })
+  prove every spot: Spot {
+    if @has(spot) { spots.has(spot) }
+  } by {
+    source = Spot { x: spot.x - @left, y: spot.y - @top }
+    prove marked.has(source)
+    if marked.find(source) is some(i) { prove spots[i] == spot }
+  }
+
+  spots
+}

@@ -1,0 +1,30 @@
+import ./bounds { Bounds }
+import ./helpers { at, drawn, shown }
+
+fn picked_at(design: Design, spots: [Spot]) -> Piece {
+  Piece.picked(design, Set.of(spots.filter_map(spot => design.panel.at(spot).stroke?.id)))
+}
+
+test "a piece takes the protected gaps that touch its ink and no other" {
+  design = Design(drawn("o..... .Xo#.. .x...o o....."))
+  one = picked_at(design, [at(1, 1)])
+  expect shown(one.sheet) == "o..... .X.... .x.... o....."
+  expect shown(one.rest.panel) == "...... ..o#.. .....o ......"
+  both = picked_at(design, [at(1, 1), at(3, 1)])
+  expect shown(both.rest.panel) == "...... ...... .....o ......"
+}
+
+test "a box picks the strokes that are wholly inside it, whichever way it's drawn" {
+  panel = drawn("xx.+ ...+ x..+")
+  (from, to) = each((at(-1, -1), at(3, 1)), (at(3, 0), at(0, 1)))
+  picked = picking.strokes_within(panel, Bounds.between(from, to))
+  expect shown(picking.cells(panel, picked)) == "xx.. .... ...."
+}
+
+test "in a linked design a piece leaves all four copies" {
+  design = Design(drawn("xx..x ....x ..+.. x.... x..xx"), is_fourfold: true)
+  piece = picked_at(design, [at(0, 0)])
+  expect piece.spots() == [at(0, 0), at(1, 0)] and not piece.has_own_copy
+  expect shown(piece.rest.panel) == "..... ..... ..+.. ..... ....." and piece.rest.is_fourfold
+  expect picked_at(design, [at(0, 0), each(at(4, 0), at(4, 4), at(0, 4), at(2, 2))]).has_own_copy
+}
