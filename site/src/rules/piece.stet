@@ -1,4 +1,5 @@
 // A piece is lettering that has been picked up, to be moved and turned before it's put down.
+import ./bounds { Bounds }
 import ./design { Design }
 import ./panel { Cell, Panel, Spot }
 import ./picking
@@ -124,4 +125,66 @@ pub fn Piece.spots(self) -> List<Spot> {
   }
 
   spots
+}
+
+// The smallest box around it.
+pub fn Piece.bounds(self) -> Bounds {
+  claim is_box_around(self, result)
+
+  Bounds.around(@spots()) else panic("a piece has no cells")
+}
+
+pub spec fn is_box_around(piece: Piece, box: Bounds) -> Bool {
+  (every spot: Spot {
+    if piece.has(spot) { box.has(spot) }
+  })
+    and (any spot: Spot { piece.has(spot) and spot.x == box.left })
+    and (any spot: Spot { piece.has(spot) and spot.y == box.top })
+    and (any spot: Spot { piece.has(spot) and spot.x == box.right })
+    and (any spot: Spot { piece.has(spot) and spot.y == box.bottom })
+}
+
+pub fn Piece.moved(self, right: Int, down: Int) -> Piece {
+  claim floats_on_from(self, result)
+  claim every from: Spot {
+    every to: Spot {
+      if to.x == from.x + right and to.y == from.y + down { result.at(to) == @at(from) }
+    }
+  }
+
+  Piece { ..self, left: i32(@left + right), top: i32(@top + down), is_floating: true }
+}
+
+// A quarter turn clockwise, which keeps the top left corner of its box.
+pub fn Piece.turned(self) -> Piece {
+  claim floats_on_from(self, result)
+  claim every box: Bounds {
+    if is_box_around(self, box) { is_turned_in(box, self, result) }
+  }
+
+  Bounds { left, top, bottom, .. } = @bounds()
+  Piece {
+    ..self,
+    sheet: turning.turned(@sheet),
+    left: i32(left + bottom - (@top + @sheet.height - 1)),
+    top: i32(top + @left - left),
+    is_floating: true,
+  }
+}
+
+// The bottom row of the box becomes its left column, and its left column becomes its top row.
+spec fn is_turned_in(box: Bounds, before: Piece, after: Piece) -> Bool {
+  every from: Spot {
+    every to: Spot {
+      if to.x - box.left == box.bottom - from.y and to.y - box.top == from.x - box.left {
+        after.at(to) == before.at(from)
+      }
+    }
+  }
+}
+
+spec fn floats_on_from(before: Piece, after: Piece) -> Bool {
+  after.is_floating
+    and identical(after.rest, before.rest)
+    and after.has_own_copy == before.has_own_copy
 }

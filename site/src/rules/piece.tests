@@ -28,3 +28,16 @@ test "in a linked design a piece leaves all four copies" {
   expect shown(piece.rest.panel) == "..... ..... ..+.. ..... ....." and piece.rest.is_fourfold
   expect picked_at(design, [at(0, 0), each(at(4, 0), at(4, 4), at(0, 4), at(2, 2))]).has_own_copy
 }
+
+test "a piece turns clockwise, and keeps the top left corner of its ink and gaps" {
+  design = Design(drawn("...... .o.... ..X... ..Xx.. ..x..."))
+  piece = picked_at(design, [at(2, 2)]).turned()
+  expect shown(Panel.filled_by(6, 4, spot => piece.at(spot))) == "...... ....o. .xXX.. ..x..."
+  expect piece.is_floating
+}
+
+test "a piece is the same after four turns, however far past an edge it is" {
+  start = picked_at(Design(drawn("..+ .#+ ... x..")), [at(2, 0)]).moved(-70, 80)
+  expect start.spots() == [at(-68, 80), at(-69, 81), at(-68, 81)]
+  expect start.turned().turned().turned().turned() == start
+}
