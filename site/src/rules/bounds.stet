@@ -30,3 +30,7 @@ pub fn Bounds.between(a: Spot, b: Spot) -> Bounds {
 pub fn Bounds.has(self, spot: Spot) -> Bool {
   @left <= spot.x <= @right and @top <= spot.y <= @bottom
 }
+
+pub fn Bounds.width(self) -> Int { @right - @left + 1 }
+
+pub fn Bounds.height(self) -> Int { @bottom - @top + 1 }

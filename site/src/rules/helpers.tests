@@ -1,4 +1,6 @@
+import ./design { Design }
 import ./panel { Cell, Panel, Spot, Stroke }
+import ./piece { Piece }
 import ./sketch
 import ./strokes
 
@@ -11,6 +13,10 @@ pub fn drawn(rows: Str) -> Panel {
 pub fn shown(panel: Panel) -> Text { sketch.write(panel).join(" ") }
 
 pub fn at(x: Int, y: Int) -> Spot { Spot { x, y } }
+
+pub fn picked_at(design: Design, spots: [Spot]) -> Piece {
+  Piece.picked(design, Set.of(spots.filter_map(spot => design.panel.at(spot).stroke?.id)))
+}
 
 pub type Coordinate = Int where 0 <= it < 9
 pub type SmallSide = Int where 3 <= it <= 9

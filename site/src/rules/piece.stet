@@ -35,7 +35,7 @@ pub fn Piece.picked(design: Design, strokes: Set<Int>) -> Piece {
   // The cells that it leaves become plain gaps, in every copy, and no other cell changes.
   claim is_left_by(design, result.sheet, result.rest.panel)
   claim result.rest.is_fourfold == design.is_fourfold
-  claim result.has_own_copy == (design.is_fourfold and has_cell_and_copy(design, result))
+  claim result.has_own_copy == has_cell_and_copy(design, result.sheet)
 
   // No stroke is split, even in the other copies.
   claim every a: Spot {
@@ -47,10 +47,6 @@ pub fn Piece.picked(design: Design, strokes: Set<Int>) -> Piece {
   }
 
   sheet = picking.cells(design.panel, strokes)
-  has_own_copy = sheet.lettering().any(spot => {
-    design.copies(spot)[1..].any(other => not sheet.at(other).is_blank())
-  })
-
   rest = without(design, sheet)
   prove every a: Spot {
     every b: Spot {
@@ -60,16 +56,23 @@ pub fn Piece.picked(design: Design, strokes: Set<Int>) -> Piece {
     stroke_leaves_whole(design, strokes, sheet, rest.panel, a, b)
   }
 
-  Piece { rest, sheet, has_own_copy }
+  Piece { rest, sheet, has_own_copy: meets_own_copy(design, sheet) }
 }
 
 fn without(design: Design, sheet: Panel) -> Design {
   claim is_left_by(design, sheet, result.panel) and result.is_fourfold == design.is_fourfold
 
-  panel = Panel.filled_by(design.panel.width, design.panel.height, spot => {
-    is_left = design.copies(spot).any(it => not sheet.at(it).is_blank())
-    if is_left { Cell {} } else { design.panel.at(spot) }
-  })
+  var panel = copy design.panel
+  spots = panel.spots()
+  for done, spot in spots {
+    invariant panel.width == design.panel.width and panel.height == design.panel.height
+    invariant every other: Spot {
+      is_emptied = spots[..done].has(other) and is_left(design, sheet, other)
+      panel.at(other) == if is_emptied { Cell {} } else { design.panel.at(other) }
+    }
+
+    if design.copies(spot).any(it => not sheet.at(it).is_blank()) { panel.put(spot, Cell {}) }
+  }
 
   prove is_left_by(design, sheet, panel)
   prove if design.is_fourfold { turning.has_alike_copies(panel) } by {
@@ -82,22 +85,32 @@ fn without(design: Design, sheet: Panel) -> Design {
 spec fn is_left_by(design: Design, sheet: Panel, rest: Panel) -> Bool {
   rest.width == design.panel.width and rest.height == design.panel.height and every spot: Spot {
     if rest.has(spot) {
-      is_left = any other: Spot {
-        design.is_copy(spot, other) and not sheet.at(other).is_blank()
-      }
-
-      rest.at(spot) == if is_left { Cell {} } else { design.panel.at(spot) }
+      rest.at(spot) == if is_left(design, sheet, spot) { Cell {} } else { design.panel.at(spot) }
     }
   }
 }
 
+spec fn is_left(design: Design, sheet: Panel, spot: Spot) -> Bool {
+  any other: Spot {
+    design.is_copy(spot, other) and not sheet.at(other).is_blank()
+  }
+}
+
+fn meets_own_copy(design: Design, sheet: Panel) -> Bool {
+  require sheet.width == design.panel.width and sheet.height == design.panel.height
+  claim result == has_cell_and_copy(design, sheet)
+
+  sheet.lettering().any(spot => design.copies(spot)[1..].any(it => not sheet.at(it).is_blank()))
+}
+
 // The middle cell is its own copy.
-spec fn has_cell_and_copy(design: Design, piece: Piece) -> Bool {
+spec fn has_cell_and_copy(design: Design, sheet: Panel) -> Bool {
   last = design.panel.width - 1
-  any a: Spot {
+  design.is_fourfold and any a: Spot {
     any b: Spot {
       is_middle = 2 * a.x == last and 2 * a.y == last
-      piece.has(a) and piece.has(b) and design.is_copy(a, b) and (a != b or is_middle)
+      are_on_sheet = not sheet.at(a).is_blank() and not sheet.at(b).is_blank()
+      are_on_sheet and design.is_copy(a, b) and (a != b or is_middle)
     }
   }
 }

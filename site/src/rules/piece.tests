@@ -1,9 +1,4 @@
-import ./bounds { Bounds }
-import ./helpers { at, drawn, shown }
-
-fn picked_at(design: Design, spots: [Spot]) -> Piece {
-  Piece.picked(design, Set.of(spots.filter_map(spot => design.panel.at(spot).stroke?.id)))
-}
+import ./helpers { at, drawn, picked_at, shown }
 
 test "a piece takes the protected gaps that touch its ink and no other" {
   design = Design(drawn("o..... .Xo#.. .x...o o....."))

@@ -119,7 +119,7 @@ pub spec fn can_turn_around(word: Panel, center: Center) -> Bool {
   is_in_reach(word, center) and not copies_collide(word, center)
 }
 
-type Quarters = Int where 0 <= it < 4
+pub type Quarters = Int where 0 <= it < 4
 
 // Where a spot of the word lands after some quarter turns clockwise, if the center is put `middle`
 // cells from the top and from the left.
