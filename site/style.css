@@ -13,6 +13,7 @@
   --clay: #b04a12;
   --red: #e5382f;
   --magenta: #e637c1;
+  --lime: #c8ff3d;
   --table: light-dark(#f6f0e4, #16151a);
   --font-heading: "Iowan Old Style", "Palatino Linotype", Palatino, Georgia, serif;
 }
@@ -54,6 +55,19 @@
 .hint, .readout { margin: 0; color: var(--muted-foreground); font-size: 0.875rem }
 .hint { padding: 0.5rem 0 }
 
+.piece-bar { display: flex; flex-wrap: wrap; align-items: center; gap: 0.25rem 1rem }
+.piece-bar .row { --gap: 0.25rem }
+
+/* It has room for two lines, so that the grid stays still when the words change. */
+.piece-bar p {
+  display: flex;
+  flex: 1 1 20rem;
+  align-items: center;
+  min-height: 2lh;
+  margin: 0;
+  font-size: 0.875rem;
+}
+
 /* The zoom buttons sit in the padding, which overlaps the footer, so they never cover a cell. */
 .easel {
   flex: 1;
@@ -72,6 +86,7 @@
   width: calc(var(--cell) * var(--columns));
   height: calc(var(--cell) * var(--rows));
   margin: auto;
+  overflow: visible;
   cursor: crosshair;
   touch-action: none;
   user-select: none;
@@ -94,6 +109,16 @@
 .board .thick { fill: var(--red); stroke: #fff; stroke-width: 0.07 }
 .board .join { fill: #fff6; stroke: var(--magenta); stroke-width: 0.16 }
 .spotlight { fill: #ffa51fd9 }
+
+.surround { fill: transparent }
+.marquee { fill: #c8ff3d40; stroke: #000; stroke-width: 0.07; stroke-dasharray: 0.25 }
+
+.held-fixed { fill: color-mix(in srgb, var(--navy) 80%, #fff) }
+.held-stretchy { fill: color-mix(in srgb, var(--cobalt) 65%, #7cc4ff) }
+.held-protected { stroke: var(--gold); stroke-width: 0.22; stroke-linecap: round }
+.piece :is(.halo, .outline) { stroke-linecap: square }
+.piece .halo { stroke: #000; stroke-width: 0.28 }
+.piece .outline { stroke: var(--lime); stroke-width: 0.16 }
 
 .cursor { display: none; fill: #fff4; stroke: #000; stroke-width: 0.07 }
 .board:is(:hover, :focus-visible):not(.movable) .cursor { display: inline }

@@ -40,7 +40,7 @@ view Bench() {
 
   fn watch_printing() {
     window.on_beforeprint(_ => {
-      workbench.let_go()
+      workbench.drop_drag()
 
       // An open dialog is printed over the page, and a chart behind it would add blank sheets.
       @is_printing = not page.exists(":modal")

@@ -1,20 +1,22 @@
 // The keyboard's shortcuts.
 import widgets/shortcuts { Command }
+import ./arranging
 import ./stage
 import ./suggesting
 import ./workbench { Hand }
 
-pub type Action = use_tool(Hand) | undo | redo | rotate | accept | drop_drag | print | help
+pub type Action = use_tool(Hand) | undo | redo | rotate | accept | let_go | print | help
 
 pub const all: List<Command<Action>> = [
   Command { id: :use_tool(:brush(:ink)), label: "Ink", keys: "i" },
   Command { id: :use_tool(:brush(:erase)), label: "Erase", keys: "e" },
   Command { id: :use_tool(:brush(:protect)), label: "Protect", keys: "p" },
   Command { id: :use_tool(:brush(:stretch)), label: "Stretch", keys: "s" },
+  Command { id: :use_tool(:arrange), label: "Arrange", keys: "v" },
   Command { id: :use_tool(:pan), label: "Pan", keys: "m" },
   Command { id: :rotate, label: "Rotate", keys: "r" },
   Command { id: :accept, label: "Accept the suggestions", keys: "a" },
-  Command { id: :drop_drag, label: "Give up a drag", keys: "escape" },
+  Command { id: :let_go, label: "Let go of a drag or a piece", keys: "escape" },
   Command { id: :undo, label: "Undo", keys: "mod+z" },
   Command { id: :redo, label: "Redo", keys: "mod+shift+z" },
   Command { id: :print, label: "Print the chart", keys: "mod+p" },
@@ -28,6 +30,11 @@ pub var is_help_open = false
 pub fn show_help(is_wanted: Bool) { @is_help_open = is_wanted }
 
 pub fn press(event: KeyEvent) {
+  if arranging.piece is not none and use_on_piece(event) {
+    event.prevent_default()
+    return
+  }
+
   command = @listener.press(event, all) else return
 
   // A held key would make steps that nobody meant, and push older ones out of the history.
@@ -41,10 +48,18 @@ pub fn press(event: KeyEvent) {
     :redo => workbench.redo()
     :rotate => workbench.rotate()
     :accept => suggesting.accept()
-    :drop_drag => workbench.let_go()
+    :let_go => workbench.let_go()
     :print => print_chart()
     :help => @is_help_open = true
   }
+}
+
+// Returns false if the key isn't one of the piece's.
+fn use_on_piece(event: KeyEvent) -> Bool {
+  if event.ctrl or event.meta or event.alt { return false }
+  if event.key != "Delete" and event.key != "Backspace" { return false }
+  arranging.delete()
+  true
 }
 
 action print_chart() {

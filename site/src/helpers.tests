@@ -79,3 +79,30 @@ pub const samarkand: List<Text> = [
   "............#..........",
   "..........+#+..........",
 ]
+
+// The ink of the piece.
+pub fn held(tab: BrowserTab) -> Set<(Int, Int)> {
+  if tab.count(css("#board .piece")) == 0 { return Set() }
+  Set.of(spots(tab, "#board .piece .held-fixed") + spots(tab, "#board .piece .held-stretchy"))
+}
+
+pub fn piece_status(tab: BrowserTab) -> Text { tab.texts(css(".piece-bar p"))[0] }
+
+// Types سلام and picks its meem.
+pub fn pick_meem(tab: BrowserTab) {
+  type_word(tab, "سلام")
+  tab.click("Arrange")
+  dab(tab, 0, 4)
+}
+
+pub const peace: List<Text> = [
+  "....+.+......",
+  "....#.#......",
+  "....#.#......",
+  "....#.#......",
+  "###.#.#.#.#.#",
+  "#o#.#.#.#.#.#",
+  "###.##+###+##",
+  "#............",
+  "+............",
+]

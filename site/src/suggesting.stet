@@ -19,7 +19,7 @@ pub live outcome = plans.accept(workbench.settled, @picked)
 pub live pockets_left = review.blocks(@outcome.panel, :pocket)
 
 pub fn choose(chosen: Style) {
-  workbench.let_go()
+  workbench.drop_drag()
   @style = chosen
   @is_shown = true
 }
@@ -27,7 +27,7 @@ pub fn choose(chosen: Style) {
 pub fn show(is_wanted: Bool) { @is_shown = is_wanted }
 
 pub fn try_others() {
-  workbench.let_go()
+  workbench.drop_drag()
   @round += 1
   @declined = []
   @is_shown = true

@@ -1,6 +1,7 @@
 // The design that's open, its history, and the drag that's under way.
 import storage
 import extra/undo
+import ./arranging
 import ./rules/brush { Drag, Tool }
 import ./rules/design { Design }
 import ./rules/lettering
@@ -9,7 +10,7 @@ import ./rules/review { Join, Review }
 import ./rules/strokes
 
 // The tool that the student is holding.
-pub type Hand = brush(Tool) | pan
+pub type Hand = brush(Tool) | arrange | pan
 
 const first_design = Design(samarkand())
 
@@ -39,8 +40,8 @@ pub live design = @drag?.draft else @settled
 pub live findings = Review.of(@design.panel)
 pub live is_first_design = @settled == first_design
 pub live is_unreadable = @store.found is none and (@store.is_unreadable or @old_store.is_unreadable)
-pub live is_dragging = @drag is not none
-pub live can_undo = @history.can_undo()
+pub live is_dragging = @drag is not none or arranging.is_dragging
+pub live can_undo = @history.can_undo() or arranging.piece is not none
 pub live can_redo = @history.can_redo()
 
 // Makes this the design, as one step that can be undone.
@@ -52,14 +53,17 @@ pub fn change_to(changed: Design) {
   @store.set(next)
 }
 
+// While there's a piece, this only lets go of it.
 pub fn undo() {
+  had_piece = arranging.piece is not none
   let_go()
+  if had_piece { return }
   var next = copy @settled
   if @history.undo(edit next) { @store.set(next) }
 }
 
 pub fn redo() {
-  let_go()
+  if @can_redo { let_go() } else { drop_drag() }
   var next = copy @settled
   if @history.redo(edit next) { @store.set(next) }
 }
@@ -70,10 +74,17 @@ fn forget_history() {
   @history.clear()
 }
 
-// Gives up any drag and spotlight, which would be out of date once the design changed under them.
+// Gives up all that would be out of date once the design changed under it.
 pub fn let_go() {
+  drop_drag()
+  arranging.let_go()
+}
+
+// Gives up any drag and spotlight, but holds on to a piece.
+pub fn drop_drag() {
   @drag = none
   @spotlight = []
+  arranging.drop_drag()
 }
 
 pub fn rotate() { change_to(@settled.turned()) }
@@ -92,15 +103,30 @@ pub fn keep_loop(gap: Spot) {
   change_to(next)
 }
 
-pub fn pick_up(chosen: Hand) { @hand = chosen }
+pub fn pick_up(chosen: Hand) {
+  if chosen != @hand { arranging.let_go() }
+  @hand = chosen
+}
 
 pub fn begin_drag(spot: Spot) {
-  if @hand is :brush(tool) { @drag = Drag(@settled, tool, spot) }
+  match @hand {
+    :brush(tool) => @drag = Drag(@settled, tool, spot)
+    :arrange => arranging.begin_drag(spot)
+    :pan => {}
+  }
 }
 
 pub fn drag_to(spot: Spot) {
-  if @drag?.last == spot { return }
-  if edit @drag is some(drag) { drag.move_to(spot) }
+  arranging.drag_to(spot)
+
+  // A brush stops just beyond the edge, however far the pointer goes.
+  (width, height) = (@settled.panel.width, @settled.panel.height)
+  near = Spot { x: spot.x.clamp(-1, width), y: spot.y.clamp(-1, height) }
+  if @drag?.last == near { return }
+  if edit @drag is some(drag) { drag.move_to(near) }
 }
 
-pub fn end_drag() { change_to(@drag?.draft else return) }
+pub fn end_drag() {
+  arranging.end_drag()
+  change_to(@drag?.draft else return)
+}

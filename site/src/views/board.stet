@@ -7,6 +7,7 @@ import ./frame
 import ./layers { Layers }
 import ./legend { Legend }
 import ./panning
+import ./piece_layers { PieceLayers }
 import ./shapes
 import ./words
 
@@ -47,7 +48,7 @@ pub view Board() {
     if workbench.is_dragging { return }
     @pointer = event.id
     @aim = spot_under(@panel, event)
-    workbench.begin_drag(@cursor)
+    workbench.begin_drag(if workbench.hand == :arrange { @aim } else { @cursor })
   }
 
   fn move(event: PointerEvent) {
@@ -116,13 +117,19 @@ pub view Board() {
       on.pointerdown={press(event)}
       on.pointermove={move(event)}
       on.pointerup={if event.id == @pointer { workbench.end_drag() }}
-      on.pointercancel={if event.id == @pointer { workbench.let_go() }}
+      on.pointercancel={if event.id == @pointer { workbench.drop_drag() }}
       on.dblclick={if workbench.hand != :pan { event.stop_propagation() }}
       on.keydown={use_key(event)}
       on.keyup={if event.key == "Shift" { lift_by_key() }}
       on.blur={lift_by_key()}
     >
+      // A box may begin anywhere around the panel.
+      if workbench.hand == :arrange {
+        <rect class="surround" x="-1000" y="-1000" width="2000" height="2000"/>
+      }
+
       <Layers panel={@panel}/>
+      <PieceLayers/>
       <rect id="cursor-cell" x={@cursor.x} y={@cursor.y} width="1" height="1" fill="none"/>
       <path class="cursor" d={shapes.cells(workbench.design.copies(@cursor))}/>
     </svg>
@@ -135,12 +142,16 @@ pub view Board() {
   </footer>
 }
 
-// It may be beyond the edge, during a drag.
+// It may be beyond the edge.
 fn spot_under(panel: Panel, event: PointerEvent) -> Spot {
   Spot {
-    x: (event.x / event.width * F64(panel.width)).floor().to_int_clamped(-1, panel.width),
-    y: (event.y / event.height * F64(panel.height)).floor().to_int_clamped(-1, panel.height),
+    x: cells_along(event.x / event.width, panel.width),
+    y: cells_along(event.y / event.height, panel.height),
   }
+}
+
+fn cells_along(share: F64, length: Int) -> Int {
+  (share * F64(length)).floor().to_int() else panic("the grid has no size")
 }
 
 fn nearest_inside(panel: Panel, spot: Spot) -> Spot {

@@ -17,6 +17,20 @@ pub fn diamonds(corners: [Spot], radius: F64) -> Text {
   corners.map(corner => "M{corner.x + 1} {corner.y + 1}{outline}").join("")
 }
 
+// The sides that these cells don't share with one another.
+pub fn outline(spots: [Spot]) -> Text {
+  inside = Set.of(spots)
+  var path = ""
+  for spot in spots {
+    if not inside.has(spot.step(:up)) { path.add("M{spot.x} {spot.y}h1") }
+    if not inside.has(spot.step(:down)) { path.add("M{spot.x} {spot.y + 1}h1") }
+    if not inside.has(spot.step(:left)) { path.add("M{spot.x} {spot.y}v1") }
+    if not inside.has(spot.step(:right)) { path.add("M{spot.x + 1} {spot.y}v1") }
+  }
+
+  path
+}
+
 // The lines between the cells.
 pub fn grid(width: Int, height: Int) -> Text {
   across = List.filled_by(height + 1, y => "M0 {y}h{width}")

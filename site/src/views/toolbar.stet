@@ -2,6 +2,7 @@ import icons { Icon }
 import ../rules/design { Design }
 import ../workbench { Hand }
 import ./frame { FrameMenu }
+import ./piece_bar { PieceBar }
 import ./turn_dialog { TurnDialog }
 
 pub view Toolbar() {
@@ -12,6 +13,9 @@ pub view Toolbar() {
       <ToolButton hand={:brush(:protect)} label="Protect"><Icon name={icons.shield}/></ToolButton>
       <ToolButton hand={:brush(:stretch)} label="Stretch">
         <Icon name={icons.move_horizontal}/>
+      </ToolButton>
+      <ToolButton hand={:arrange} label="Arrange">
+        <Icon name={icons.square_dashed_mouse_pointer}/>
       </ToolButton>
       <ToolButton hand={:pan} label="Pan"><Icon name={icons.hand}/></ToolButton>
     </div>
@@ -35,12 +39,13 @@ pub view Toolbar() {
         <Icon name={icons.redo_2}/>
       </button>
     </div>
-    <Arranging/>
+    <PanelButtons/>
   </div>
   <p id="tool-hint" class="hint">{hint(workbench.hand)}</p>
+  if workbench.hand == :arrange { <PieceBar/> }
 }
 
-view Arranging() {
+view PanelButtons() {
   var is_turning = false
 
   <div class="row end">
@@ -80,5 +85,6 @@ table hint(hand: Hand) -> Str {
   :brush(:erase)   => "Drag over ink to take it away."
   :brush(:protect) => "Mark the ink and gaps that make a letter recognizable. No suggestion changes them or grows from them."
   :brush(:stretch) => "Click a stroke to let it stretch, and again to fix it."
+  :arrange         => "Click strokes or drag a box to pick them."
   :pan             => "Zoom in with the buttons or a pinch, and drag to move around."
 }
