@@ -11,6 +11,13 @@ It's written in Stet, whose pages are experimental, and it has been tried only i
     stet test --thorough --scripts    # runs the tests, some of them in Chromium
     stet release                      # writes the site to site/dist
 
+## A question for the owner
+
+**Is case 4 of the ticket on arranging a slip?** It turns نور, and has the eye at row 4, column 3
+and the dot at row 1, column 7. In the typed word they're three rows and three columns apart, so no
+shift or turn can do that. The page keeps the rule that a piece arrives as it left, and the eye
+lands at row 4, column 4. The rest of that case holds as written.
+
 ## Using it
 
 1. **Paint a word** on a blank grid, or **type one** in Arabic and go on from the page's alphabet.

@@ -68,6 +68,8 @@
   font-size: 0.875rem;
 }
 
+.piece-bar .refused { color: light-dark(#b3261e, #ff9a8f) }
+
 /* The zoom buttons sit in the padding, which overlaps the footer, so they never cover a cell. */
 .easel {
   flex: 1;
@@ -79,6 +81,9 @@
 
 /* A view that glided after the cursor would fall cells behind a key that's held. */
 .easel.following .zoomable-picture { transition: none }
+
+/* The grid makes room for a piece only once it's let go, so until then it's drawn over the page. */
+.easel.carrying .zoomable-frame { overflow: visible }
 
 /* The pointer's place is scaled by the drawing's size, so the drawing has to fill its element. */
 .board {
@@ -113,12 +118,19 @@
 .surround { fill: transparent }
 .marquee { fill: #c8ff3d40; stroke: #000; stroke-width: 0.07; stroke-dasharray: 0.25 }
 
+.growth { fill: #eddcb966; stroke: var(--muted-foreground); stroke-width: 0.06; stroke-dasharray: 0.25 }
+.carrying .growth { display: none }
+.trace { fill: #8d9bd6; opacity: 0.4 }
+.clashes { fill: var(--red) }
+.crosses { stroke: #fff; stroke-width: 0.14; stroke-linecap: round }
+
 .held-fixed { fill: color-mix(in srgb, var(--navy) 80%, #fff) }
 .held-stretchy { fill: color-mix(in srgb, var(--cobalt) 65%, #7cc4ff) }
 .held-protected { stroke: var(--gold); stroke-width: 0.22; stroke-linecap: round }
-.piece :is(.halo, .outline) { stroke-linecap: square }
-.piece .halo { stroke: #000; stroke-width: 0.28 }
-.piece .outline { stroke: var(--lime); stroke-width: 0.16 }
+.halo { stroke: #000; stroke-width: 0.28; stroke-linecap: square }
+.outline { stroke: var(--lime); stroke-width: 0.16; stroke-linecap: square }
+.copy .halo { stroke-width: 0.16 }
+.copy .outline { stroke: #fff; stroke-width: 0.08 }
 
 .cursor { display: none; fill: #fff4; stroke: #000; stroke-width: 0.07 }
 .board:is(:hover, :focus-visible):not(.movable) .cursor { display: inline }

@@ -106,3 +106,7 @@ pub const peace: List<Text> = [
   "#............",
   "+............",
 ]
+
+pub fn glazed(tab: BrowserTab) -> Int {
+  spots(tab, "#board .fixed").size + spots(tab, "#board .stretchy").size
+}

@@ -1,4 +1,5 @@
 // The suggestions on offer for the open design, and which of them the student has picked.
+import ./arranging
 import ./rules/brush
 import ./rules/plans { Plan }
 import ./rules/review
@@ -39,6 +40,7 @@ pub fn pick(extension: Extension, is_wanted: Bool) {
 }
 
 pub fn accept() {
+  if arranging.is_floating { return }
   workbench.change_to(@outcome)
   @declined = []
 }

@@ -87,7 +87,10 @@ pub fn drop_drag() {
   arranging.drop_drag()
 }
 
-pub fn rotate() { change_to(@settled.turned()) }
+// While there's a piece, this turns it alone.
+pub fn rotate() {
+  if arranging.piece is none { change_to(@settled.turned()) } else { arranging.turn() }
+}
 
 pub fn shine_on(spots: [Spot]) { @spotlight = spots }
 

@@ -34,3 +34,7 @@ pub fn Bounds.has(self, spot: Spot) -> Bool {
 pub fn Bounds.width(self) -> Int { @right - @left + 1 }
 
 pub fn Bounds.height(self) -> Int { @bottom - @top + 1 }
+
+pub fn Bounds.widened(self, cells: Int) -> Bounds {
+  Bounds { left: @left - cells, top: @top - cells, right: @right + cells, bottom: @bottom + cells }
+}

@@ -1,13 +1,16 @@
 // The grid that the student paints on, with a pointer or the keys.
 import browser
 import extra/zoomable { Zoom, Zoomable }
+import ../arranging
+import ../rules/bounds { Bounds }
+import ../rules/landing
 import ../rules/panel { Cell, Direction, Panel, Spot }
 import ../workbench
 import ./frame
 import ./layers { Layers }
 import ./legend { Legend }
 import ./panning
-import ./piece_layers { PieceLayers }
+import ./piece_layers { Area, PieceLayers }
 import ./shapes
 import ./words
 
@@ -20,8 +23,26 @@ pub view Board() {
   // The view that the keys last panned to.
   var followed: Zoom? = none
   var is_closing_popover = false
-  live panel = workbench.design.panel
-  live size = (@panel.width, @panel.height)
+
+  // The scene when the pointer went down. If it changed in a drag, the grid would slip from under
+  // it.
+  var pressed_scene: Bounds? = none
+  live floating = if arranging.is_floating { arranging.piece } else { none }
+  live panel = @floating?.rest.panel else workbench.design.panel
+  live grown = if @floating is some(piece) { landing.frame(piece) } else { Bounds.of(@panel) }
+
+  // What's drawn, which takes in a piece that's past an edge.
+  live scene = if arranging.is_dragging
+      and @pointer is not none
+      and @pressed_scene is some(pressed) {
+    pressed
+  } else if @grown == Bounds.of(@panel) {
+    @grown
+  } else {
+    @grown.widened(1)
+  }
+
+  live size = (@scene.width(), @scene.height())
   live cursor = nearest_inside(@panel, @aim)
 
   // A `key` would do this too, but would take the focus off the grid.
@@ -47,13 +68,14 @@ pub view Board() {
     event.stop_propagation()
     if workbench.is_dragging { return }
     @pointer = event.id
-    @aim = spot_under(@panel, event)
+    @pressed_scene = @scene
+    @aim = spot_under(@scene, event)
     workbench.begin_drag(if workbench.hand == :arrange { @aim } else { @cursor })
   }
 
   fn move(event: PointerEvent) {
     if workbench.is_dragging and event.id != @pointer { return }
-    spot = spot_under(@panel, event)
+    spot = spot_under(@scene, event)
     @aim = spot
     workbench.drag_to(spot)
   }
@@ -99,16 +121,17 @@ pub view Board() {
     most={6.0}
     class="easel"
     class.following={@zoom == @followed}
-    style.--shape={F64(@panel.height) / F64(@panel.width)}
+    class.carrying={arranging.is_carrying and @zoom.scale == 1.0}
+    style.--shape={F64(@scene.height()) / F64(@scene.width())}
     zoom={edit @zoom}
   >
     <svg
       id="board"
       class="board"
       class.movable={workbench.hand == :pan}
-      viewBox="0 0 {@panel.width} {@panel.height}"
-      style.--columns={@panel.width}
-      style.--rows={@panel.height}
+      viewBox="{@scene.left} {@scene.top} {@scene.width()} {@scene.height()}"
+      style.--columns={@scene.width()}
+      style.--rows={@scene.height()}
       role="application"
       tabindex="0"
       aria-label="Grid"
@@ -124,10 +147,8 @@ pub view Board() {
       on.blur={lift_by_key()}
     >
       // A box may begin anywhere around the panel.
-      if workbench.hand == :arrange {
-        <rect class="surround" x="-1000" y="-1000" width="2000" height="2000"/>
-      }
-
+      if workbench.hand == :arrange { <Area class="surround" box={@scene.widened(1000)}/> }
+      if @grown != Bounds.of(@panel) { <Area class="growth" box={@grown}/> }
       <Layers panel={@panel}/>
       <PieceLayers/>
       <rect id="cursor-cell" x={@cursor.x} y={@cursor.y} width="1" height="1" fill="none"/>
@@ -143,10 +164,10 @@ pub view Board() {
 }
 
 // It may be beyond the edge.
-fn spot_under(panel: Panel, event: PointerEvent) -> Spot {
+fn spot_under(scene: Bounds, event: PointerEvent) -> Spot {
   Spot {
-    x: cells_along(event.x / event.width, panel.width),
-    y: cells_along(event.y / event.height, panel.height),
+    x: scene.left + cells_along(event.x / event.width, scene.width()),
+    y: scene.top + cells_along(event.y / event.height, scene.height()),
   }
 }
 

@@ -1,10 +1,13 @@
 // What's drawn on the grid, from the bottom layer up.
+import ../arranging
 import ../rules/lattice { Lattice }
 import ../rules/panel { Panel, Spot }
 import ../rules/plans
 import ../suggesting
 import ../workbench
 import ./shapes
+
+live shows_suggestions = suggesting.is_shown and not arranging.is_floating
 
 pub view Layers(panel: Panel) {
   live fixed = panel.spots().filter(spot => panel.at(spot).stroke?.may_stretch == false)
@@ -14,8 +17,13 @@ pub view Layers(panel: Panel) {
   <rect class="ground" width={panel.width} height={panel.height}/>
   <path class="wash" d={shapes.blocks(workbench.findings.pockets)}/>
   <path class="nodes" d={shapes.dots(nodes(workbench.settled.panel))}/>
-  if suggesting.is_shown {
+  if @shows_suggestions {
     <path class="suggested" d={shapes.cells(plans.cells(suggesting.picked))}/>
+  }
+
+  // A piece that floats leaves a trace where it was.
+  if arranging.is_floating {
+    <path class="trace" d={shapes.cells(workbench.settled.panel.ink())}/>
   }
 
   <path class="fixed" d={shapes.cells(@fixed)}/>
@@ -28,7 +36,7 @@ pub view Layers(panel: Panel) {
 
 view Faults() {
   <path class="pockets" d={shapes.diamonds(workbench.findings.pockets, 0.22)}/>
-  if suggesting.is_shown and not suggesting.picked.is_empty() {
+  if @shows_suggestions and not suggesting.picked.is_empty() {
     <path class="unfilled" d={shapes.diamonds(suggesting.pockets_left, 0.34)}/>
   }
   <path class="thick" d={shapes.diamonds(workbench.findings.thick, 0.4)}/>

@@ -1,33 +1,49 @@
-// Draws the piece over the grid, and the box that's being dragged.
+// Draws the piece over the grid, with its copies and its clashes, and the box that's being dragged.
 import ../arranging
 import ../rules/bounds { Bounds }
-import ../rules/panel { Spot }
+import ../rules/landing
+import ../rules/panel { Cell, Spot }
 import ../rules/piece { Piece }
+import ../rules/turning { Quarters }
 import ./shapes
 
 pub view PieceLayers() {
-  if arranging.piece is some(piece) { <Held piece={piece}/> }
+  if arranging.piece is some(piece) {
+    // If a copy was picked too, the others would only hide what was.
+    if piece.rest.is_fourfold and not piece.has_own_copy {
+      for turns in 1..4 { <Held class="copy" piece={piece} turns={turns}/> }
+    }
+
+    <Held class="piece" piece={piece} turns={0}/>
+    if not piece.has_own_copy { <Clashes spots={landing.clashes(piece)}/> }
+  }
+
   if arranging.box is some(box) { <Area class="marquee" box={box}/> }
 }
 
-view Held(piece: Piece) {
-  live spots = piece.spots()
-  live outline = shapes.outline(@spots)
+view Held(piece: Piece, turns: Quarters, ...g) {
+  live cells = piece.spots().map(it => (landing.turned_spot(piece.rest, it, turns), piece.at(it)))
+  live fixed = spots_where(@cells, cell => cell.stroke?.may_stretch == false)
+  live stretchy = spots_where(@cells, cell => cell.stroke?.may_stretch == true)
+  live protected = spots_where(@cells, cell => cell.is_protected)
+  live outline = shapes.outline(spots_where(@cells, _ => true))
 
-  <g class="piece">
-    <path class="held-fixed" d={shapes.cells(ink(piece, @spots, may_stretch: false))}/>
-    <path class="held-stretchy" d={shapes.cells(ink(piece, @spots, may_stretch: true))}/>
-    <path
-      class="held-protected"
-      d={shapes.dots(@spots.filter(spot => piece.at(spot).is_protected))}
-    />
+  <g ...>
+    <path class="held-fixed" d={shapes.cells(@fixed)}/>
+    <path class="held-stretchy" d={shapes.cells(@stretchy)}/>
+    <path class="held-protected" d={shapes.dots(@protected)}/>
     <path class="halo" d={@outline}/>
     <path class="outline" d={@outline}/>
   </g>
 }
 
-fn ink(piece: Piece, spots: [Spot], may_stretch: Bool) -> List<Spot> {
-  spots.filter(spot => piece.at(spot).stroke?.may_stretch == may_stretch)
+fn spots_where(cells: [(Spot, Cell)], is_wanted: fn(Cell) -> Bool) -> List<Spot> {
+  cells.filter(((_, cell)) => is_wanted(cell)).map(((spot, _)) => spot)
+}
+
+view Clashes(spots: [Spot]) {
+  <path class="clashes" d={shapes.cells(spots)}/>
+  <path class="crosses" d={shapes.crosses(spots)}/>
 }
 
 pub view Area(box: Bounds, ...rect) {

@@ -9,7 +9,7 @@ pub fn blocks(corners: [Spot]) -> Text {
 }
 
 // A point in the middle of each cell, which a line's cap turns into a dot.
-pub fn dots(spots: [Spot]) -> Text { spots.map(spot => "M{spot.x}.5 {spot.y}.5h0").join("") }
+pub fn dots(spots: [Spot]) -> Text { spots.map(spot => "M{spot.x} {spot.y}m.5 .5h0").join("") }
 
 // A diamond on the corner that each block's four cells share.
 pub fn diamonds(corners: [Spot], radius: F64) -> Text {
@@ -29,6 +29,10 @@ pub fn outline(spots: [Spot]) -> Text {
   }
 
   path
+}
+
+pub fn crosses(spots: [Spot]) -> Text {
+  spots.map(spot => "M{spot.x} {spot.y}m.25 .25l.5 .5m0 -.5l-.5 .5").join("")
 }
 
 // The lines between the cells.

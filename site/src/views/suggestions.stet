@@ -1,5 +1,6 @@
 // Offers ways to stretch the strokes, or says why there are none.
 import icons { Icon }
+import ../arranging
 import ../rules/panel { Panel, Spot }
 import ../rules/plans
 import ../rules/review
@@ -17,7 +18,9 @@ pub view Suggestions() {
 
   <section class="suggestions" aria-label="Suggestions" tabindex="-1">
     <h2>"Suggestions"</h2>
-    if not suggesting.extensions.is_empty() {
+    if arranging.is_floating {
+      <p class="advice">"Put the piece down to see suggestions."</p>
+    } else if not suggesting.extensions.is_empty() {
       <Offers/>
       <Picks/>
     } else if @ink.is_empty() {

@@ -85,6 +85,6 @@ table hint(hand: Hand) -> Str {
   :brush(:erase)   => "Drag over ink to take it away."
   :brush(:protect) => "Mark the ink and gaps that make a letter recognizable. No suggestion changes them or grows from them."
   :brush(:stretch) => "Click a stroke to let it stretch, and again to fix it."
-  :arrange         => "Click strokes or drag a box to pick them."
+  :arrange         => "Click strokes or drag a box to pick them. Then drag the piece, or rotate it."
   :pan             => "Zoom in with the buttons or a pinch, and drag to move around."
 }

@@ -1,0 +1,187 @@
+import test_tabs { BrowserTab, css, open_tab }
+import ../helpers {
+  board, dab, drag, glazed, held, peace, pick_meem, piece_status, point, size, spots, type_word,
+}
+
+with test_tabs
+
+test "a piece that's dragged and put down is one step, and leaves plain gaps" {
+  tab = open_tab("/")
+  pick_meem(tab)
+  drag(tab, (0, 4), (0, 0))
+  tab.click("Put down")
+  expect board(tab) == [
+    "###.+.+......",
+    "#o#.#.#......",
+    "###.#.#......",
+    "#...#.#......",
+    "+...#.#.#.#.#",
+    "....#.#.#.#.#",
+    "....##+###+##",
+    ".............",
+    ".............",
+  ]
+
+  expect held(tab).is_empty() and tab.is_visible("No accidental joins")
+  tab.click("Undo")
+  expect board(tab) == peace
+}
+
+test "a piece that clashes is refused and marked, and can then go past the edge" {
+  tab = open_tab("/")
+  pick_meem(tab)
+  tab.click("Rotate")
+  tab.click("Put down")
+  expect piece_status(tab) == "Not put down: it would land on other lettering, at the crosses."
+  expect spots(tab, ".clashes") == [(4, 4), (4, 5), (4, 6)] and held(tab).size == 10
+  drag(tab, (2, 4), (0, 4))
+  expect piece_status(tab) == "Floating. Once it's put down, the panel will be 15 × 9."
+  expect spots(tab, ".clashes").is_empty() and spots(tab, ".piece .held-protected").has((-1, 4))
+  (piece, frame) = (tab.bounding_box(css(".piece")), tab.bounding_box("The panel"))
+  expect piece.x >= frame.x and piece.x < tab.bounding_box(css("#board .ground")).x
+  tab.click("Put down")
+  expect size(tab, "#board") == (15, 9)
+  expect board(tab)[3..8].map(row => "{row[..7]}")
+    == ["......#", "+####.#", "..#o#.#", "..###.#", "......."]
+}
+
+test "a piece that lands against a stroke stays a stroke of its own" {
+  tab = open_tab("/")
+  pick_meem(tab)
+  drag(tab, (0, 4), (1, 4))
+  tab.click("Put down")
+  expect tab.is_visible("1 accidental join") and tab.is_visible("1 thick spot")
+  tab.reload()
+  expect tab.is_visible("1 accidental join") and tab.is_visible("1 thick spot")
+  tab.click("Arrange")
+  dab(tab, 1, 4)
+  expect piece_status(tab) == "Picked: 10 cells of ink and 1 protected gap."
+  tab.click("Delete")
+  expect glazed(tab) == 27 and board(tab) == peace.map(row => "...{row[3..]}")
+}
+
+test "a whole word turns by itself, in a panel that doesn't shrink" {
+  tab = open_tab("/")
+  type_word(tab, "نور")
+  tab.click("Arrange")
+  drag(tab, (0, 0), (8, 6))
+  tab.click("Rotate")
+  tab.click("Put down")
+  expect size(tab, "#board") == (9, 9) and glazed(tab) == 22
+
+  // The ticket has the eye in column 3. But it's three rows and three columns from the dot, which
+  // the ticket has in column 7, so it's in column 4. See the question in README.md.
+  expect board(tab)[5] == "#.#o#...." and board(tab)[8] == "..+##.X.."
+}
+
+fn pick_linked_meem(tab: BrowserTab) {
+  type_word(tab, "سلام")
+  for button in ["Turn four times", "Turn it", "Arrange"] { tab.click(button) }
+  expect size(tab, "#board") == (19, 19)
+  dab(tab, 6, 14)
+}
+
+test "linked copies move with the piece, unless one of them is picked too" {
+  tab = open_tab("/")
+  pick_linked_meem(tab)
+  drag(tab, (6, 14), (6, 16))
+  expect tab.count(css("#board .copy")) == 3
+  tab.click("Put down")
+  expect size(tab, "#board") == (23, 23) and glazed(tab) == 148
+  expect tab.is_visible("Unlink the copies") and tab.is_visible("No accidental joins")
+  rows = board(tab)
+  expect [(4, 10), (14, 4), (20, 14), (10, 20)].all(
+    ((row, column)) => rows[23 - row][column - 1] == 'o'
+  )
+  drag(tab, (0, 0), (22, 22))
+  drag(tab, (8, 18), (8, 17))
+  tab.click("Put down")
+  expect piece_status(tab)
+    == "Not put down: you picked both a cell and its copy. Unlink the copies first."
+  tab.click("Cancel")
+  expect board(tab) == rows
+}
+
+test "linked copies vanish together, and mayn't overlap" {
+  tab = open_tab("/")
+  pick_linked_meem(tab)
+  dab(tab, 6, 14)
+  dab(tab, 10, 14)
+  tab.click("Delete")
+  expect glazed(tab) == 4 * 10 and tab.is_visible("Unlink the copies")
+  dab(tab, 6, 14)
+  drag(tab, (6, 14), (9, 9))
+  tab.click("Put down")
+  expect piece_status(tab) == "Not put down: its copies would overlap, at the crosses."
+  expect spots(tab, ".clashes").has((9, 9))
+}
+
+test "while a piece floats, nothing more is picked and there are no suggestions" {
+  tab = open_tab("/")
+  pick_meem(tab)
+  expect tab.count(css("#board .suggested, .suggestions .primary")) == 2
+  drag(tab, (0, 4), (0, 3))
+  drag(tab, (1, 4), (1, 5))
+  floating = held(tab)
+  expect floating.has((0, 8))
+  dab(tab, 4, 0)
+  dab(tab, 0, 4)
+  drag(tab, (3, 0), (12, 8))
+  tab.press("a")
+  expect held(tab) == floating and tab.count(css("#board .suggested, .suggestions .primary")) == 0
+  tab.click("Put down")
+  expect board(tab) == peace and tab.count(css("#board .suggested")) == 1
+}
+
+test "a finger picks and carries, and an interrupted touch puts the piece back" {
+  tab = open_tab("/")
+  type_word(tab, "سلام")
+  tab.click("Arrange")
+  tab.finger_down(css("#board"), 0.5, 4.5)
+  tab.finger_up()
+  for is_interrupted in [true, false] {
+    tab.finger_down(css("#board"), 0.5, 4.5)
+    tab.finger_down(css("#board"), 4.5, 0.5, finger: 2)
+    tab.finger_up(finger: 2)
+    tab.finger_move(css("#board"), 0.5, 0.5)
+    if is_interrupted { tab.cancel_touch() } else { tab.finger_up() }
+    expect held(tab).size == 10 and held(tab).has((0, 0)) != is_interrupted
+  }
+}
+
+test "the grid stays still under a piece that's carried past its edge" {
+  tab = open_tab("/")
+  tab.resize(each(1280, 360), 800)
+  type_word(tab, "سلام")
+  tab.click("Arrange")
+  grid = tab.bounding_box(css("#board .ground"))
+  dab(tab, 0, 4)
+  tab.pointer_down()
+  for x in [3, 12] {
+    point(tab, x, 8)
+    expect held(tab).has((x, 8)) and tab.bounding_box(css("#board .ground")) == grid
+  }
+
+  tab.pointer_up()
+  expect size(tab, "#board") == (15 + 2, 13 + 2) and not tab.overflows_horizontally(css(".stage"))
+}
+
+test "Cancel, Escape and Undo only let go, and so does a change of tool or tab" {
+  set_time_limit(120s)
+  tab = open_tab("/")
+  pick_meem(tab)
+  tab.click("Rotate")
+  way = each("Cancel", "Undo", "Pan", "Wall", "escape", "ctrl+z", "i")
+  if way[0] is 'A'..='Z' { tab.click(way) } else { tab.press(way) }
+  tab.click("Draw")
+  expect held(tab).is_empty() and board(tab) == peace and tab.is_disabled("Redo")
+}
+
+test "any other change lets go of the piece first, even in another tab" {
+  (tab, other) = (open_tab("/"), open_tab("/"))
+  pick_meem(tab)
+  tab.click("Rotate")
+  changer = if each(true, false) { tab } else { other }
+  for button in ["13 × 9", "Top edge out"] { changer.click(button) }
+  expect held(tab).is_empty() and board(tab) == [".".repeat(13)] + peace
+}
