@@ -1,6 +1,8 @@
 // The keyboard's shortcuts.
+import page
 import widgets/shortcuts { Command }
 import ./arranging
+import ./rules/panel { Direction }
 import ./stage
 import ./suggesting
 import ./workbench { Hand }
@@ -54,12 +56,29 @@ pub fn press(event: KeyEvent) {
   }
 }
 
-// Returns false if the key isn't one of the piece's.
+// The piece's keys work wherever the focus is. Returns false if this isn't one of them.
 fn use_on_piece(event: KeyEvent) -> Bool {
   if event.ctrl or event.meta or event.alt { return false }
-  if event.key != "Delete" and event.key != "Backspace" { return false }
-  arranging.delete()
+  if arrow(event.key) is some(direction) and not workbench.is_dragging {
+    arranging.move(direction.dx, direction.dy)
+  } else if event.key == "Enter" and not page.exists(":is(button, summary):focus") {
+    if not event.repeat { arranging.put_down() }
+  } else if event.key == "Delete" or event.key == "Backspace" {
+    arranging.delete()
+  } else {
+    return false
+  }
+
+  Window.focus("board")
   true
+}
+
+pub table arrow(key: Str) -> Direction? {
+  "ArrowUp"    => :up
+  "ArrowRight" => :right
+  "ArrowDown"  => :down
+  "ArrowLeft"  => :left
+  else         => none
 }
 
 action print_chart() {

@@ -2,9 +2,10 @@
 import browser
 import extra/zoomable { Zoom, Zoomable }
 import ../arranging
+import ../commands
 import ../rules/bounds { Bounds }
 import ../rules/landing
-import ../rules/panel { Cell, Direction, Panel, Spot }
+import ../rules/panel { Cell, Panel, Spot }
 import ../workbench
 import ./frame
 import ./layers { Layers }
@@ -45,6 +46,9 @@ pub view Board() {
   live size = (@scene.width(), @scene.height())
   live cursor = nearest_inside(@panel, @aim)
 
+  // What the keys keep in view.
+  live sight = @floating?.bounds() else Bounds.between(@cursor, @cursor)
+
   // A `key` would do this too, but would take the focus off the grid.
   task show_all {
     restart on @size
@@ -80,15 +84,24 @@ pub view Board() {
     workbench.drag_to(spot)
   }
 
-  // Space uses the tool, and the arrows drag it for as long as Shift is held.
+  // Space uses the tool, and the arrows drag it for as long as Shift is held. While there's a piece
+  // the plain arrows move that, so in Arrange they move just the cursor if Ctrl is held.
   fn use_key(event: KeyEvent) {
     is_busy = workbench.is_dragging and @pointer is not none
-    if workbench.hand == :pan or is_busy or event.ctrl or event.meta or event.alt { return }
-    if arrow(event.key) is some(direction) {
-      if event.shift { press_by_key() } else { lift_by_key() }
-      @aim = nearest_inside(@panel, @cursor.step(direction))
-      workbench.drag_to(@cursor)
-    } else if event.key == " " or event.key == "Enter" {
+    if workbench.hand == :pan or is_busy { return }
+    has_piece = arranging.piece is not none
+    is_modified = event.ctrl or event.meta or event.alt
+    if commands.arrow(event.key) is some(direction) {
+      if is_modified and workbench.hand != :arrange { return }
+      if arranging.is_floating or (has_piece and not event.shift and not is_modified) {
+        @aim = @cursor.step(direction)
+        arranging.move(direction.dx, direction.dy)
+      } else {
+        if event.shift { press_by_key() } else { lift_by_key() }
+        @aim = nearest_inside(@panel, @cursor.step(direction))
+        workbench.drag_to(@cursor)
+      }
+    } else if not is_modified and (event.key == " " or (event.key == "Enter" and not has_piece)) {
       if not event.repeat {
         press_by_key()
         lift_by_key()
@@ -97,11 +110,11 @@ pub view Board() {
       return
     }
 
-    @zoom = panning.showing(@zoom, @panel, @cursor)
+    @zoom = panning.showing(@zoom, @scene, @sight)
     @followed = @zoom
 
     // In a small window, part of the frame may itself be scrolled out of sight.
-    Window.scroll_into_view("cursor-cell")
+    Window.scroll_into_view("sight")
     event.prevent_default()
     event.stop_propagation()
   }
@@ -151,13 +164,19 @@ pub view Board() {
       if @grown != Bounds.of(@panel) { <Area class="growth" box={@grown}/> }
       <Layers panel={@panel}/>
       <PieceLayers/>
-      <rect id="cursor-cell" x={@cursor.x} y={@cursor.y} width="1" height="1" fill="none"/>
-      <path class="cursor" d={shapes.cells(workbench.design.copies(@cursor))}/>
+      <Area id="sight" fill="none" box={@sight}/>
+      if @floating is none {
+        <path class="cursor" d={shapes.cells(workbench.design.copies(@cursor))}/>
+      }
     </svg>
   </Zoomable>
   <footer class="desk-foot">
     <p class="readout" role="status">
-      "At {words.place(@panel, @cursor)}: {describe(@panel.at(@cursor))}"
+      if @floating is none {
+        "At {words.place(@panel, @cursor)}: {describe(@panel.at(@cursor))}"
+      } else {
+        "Top left at {words.place(@panel, Spot { x: @sight.left, y: @sight.top })}"
+      }
     </p>
     <Legend/>
   </footer>
@@ -177,14 +196,6 @@ fn cells_along(share: F64, length: Int) -> Int {
 
 fn nearest_inside(panel: Panel, spot: Spot) -> Spot {
   Spot { x: spot.x.clamp(0, panel.width - 1), y: spot.y.clamp(0, panel.height - 1) }
-}
-
-table arrow(key: Str) -> Direction? {
-  "ArrowUp"    => :up
-  "ArrowRight" => :right
-  "ArrowDown"  => :down
-  "ArrowLeft"  => :left
-  else         => none
 }
 
 fn describe(cell: Cell) -> Text {

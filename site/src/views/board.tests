@@ -1,5 +1,8 @@
-import test_tabs { BoundingBox, BrowserTab, css, open_tab }
-import ../helpers { board, dab, drag, point, samarkand, size, spots, type_word }
+import test_tabs { BoundingBox, BrowserTab, css, open_tab, role }
+import ../helpers {
+  board, dab, drag, glazed, held, peace, pick_meem, piece_status, point, samarkand, size, spots,
+  type_word,
+}
 
 with test_tabs
 
@@ -199,4 +202,91 @@ test "the cursor is shown in a window that has to scroll, with the pointer resti
       )
     }
   }
+}
+
+fn press_times(tab: BrowserTab, key: Str, times: Int) {
+  for _ in 0..times { tab.press(key) }
+}
+
+test "the keys alone pick strokes, move them and put them down" {
+  tab = open_tab("/")
+  type_word(tab, "نور")
+  tab.press("v")
+  tab.focus(css("#board"))
+  press_times(tab, "right", 8)
+  tab.press(each("space", "enter"))
+  press_times(tab, "{each("ctrl", "alt")}+left", 6)
+  press_times(tab, "ctrl+down", 4)
+  tab.key_down("shift")
+  for key in ["left", "left", "down", "down"] { tab.press(key) }
+  tab.key_up("shift")
+  expect piece_status(tab) == "Picked: 6 cells of ink and 0 protected gaps."
+  for key in ["up", "up", "space"] { tab.press(key) }
+  expect tab.is_visible("Top left at row 9, column 1")
+  tab.press("enter")
+  expect board(tab) == [
+    "........X",
+    ".........",
+    ".........",
+    ".........",
+    "..#.###.#",
+    "..#.#o#.#",
+    "+#+.####+",
+    "......#..",
+    "....+#+..",
+  ]
+}
+
+test "the piece's keys work after a click on another control" {
+  tab = open_tab("/")
+  pick_meem(tab)
+  tab.press("r")
+  tab.click(each("Zoom in", "Arrange", "Put down", "3 empty pockets"))
+  for key in ["left", "left", "enter"] { tab.press(key) }
+  expect size(tab, "#board") == (15, 9) and held(tab).is_empty()
+}
+
+test "Enter puts down after a click on Rotate, but still presses a button that has the focus" {
+  tab = open_tab("/")
+  pick_meem(tab)
+  tab.click("Rotate")
+  tab.press("enter")
+  expect piece_status(tab).starts_with("Not put down")
+  tab.focus("Rotate")
+  for _ in 0..3 { tab.press("enter") }
+  tab.press_in(css("#board"), "enter")
+  expect board(tab) == peace and held(tab).is_empty()
+}
+
+test "a piece can be seen far past the edge, and isn't in what's printed or saved" {
+  set_time_limit(120s)
+  tab = open_tab("/")
+  pick_meem(tab)
+  press_times(tab, "left", 51)
+  tab.press("enter")
+  expect piece_status(tab)
+    == "Not put down: the panel would be too wide, at 64 × 9. The most is 63."
+  expect is_within(tab.bounding_box(css(".piece")), tab.bounding_box("The panel"))
+  tab.set_printing(true)
+  expect tab.texts(css(".stats dd")) == ["37", "80", "117"]
+  tab.set_printing(false)
+  tab.click(role(:button, "Save as a file"))
+  expect tab.downloads()[0].text().starts_with(`{"rows":["` + peace.join(`","`) + `"]`)
+  expect board(open_tab("/")) == peace
+  for key in ["right", "enter"] { tab.press(key) }
+  expect size(tab, "#board") == (63, 9) and glazed(tab) == 37
+}
+
+test "the view follows a piece that the arrows move" {
+  tab = open_tab("/")
+  pick_meem(tab)
+  tab.click("Zoom in")
+  test_tabs.wait(1s)
+  tab.focus(css("#board"))
+  for key in List.filled(4, "up") + List.filled(10, "right") {
+    tab.press(key)
+    expect is_within(tab.bounding_box(css(".held-stretchy")), tab.bounding_box("The panel"))
+  }
+
+  expect tab.is_enabled("Zoom out")
 }

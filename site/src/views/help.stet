@@ -32,6 +32,10 @@ pub view Help() {
         "and accept the extensions that you like. They never change a protected cell, join two strokes or close a loop."
       </li>
       <li>
+        <b>"Arrange a phrase. "</b>
+        "Pick strokes or add a typed word, move or rotate the piece, and put it down."
+      </li>
+      <li>
         <b>"Turn it four times "</b> "for a square panel. Lettering is turned, and never mirrored."
       </li>
       <li>
@@ -41,6 +45,9 @@ pub view Help() {
     </ol>
     <h3>"Keys"</h3>
     <p>"On the grid, the arrows move, Space uses the tool, and Shift with an arrow drags it."</p>
+    <p>
+      "While there's a piece, the arrows move it, Enter puts it down and Delete removes it. To pick more, move the cursor with Ctrl or Alt and an arrow."
+    </p>
     <shortcuts.Sheet commands={commands.all}/>
     <footer><button on.click={commands.show_help(false)}>"Close"</button></footer>
   </dialog.Dialog>

@@ -1,20 +1,22 @@
-// Keeps a cell of the grid in view while it's zoomed in.
+// Keeps a part of the grid in view while it's zoomed in.
 import page
 import extra/gestures { Motion }
 import extra/zoomable/zoom { Extent, Zoom, drawn_at }
-import ../rules/panel { Panel, Spot }
+import ../rules/bounds { Bounds }
 
-// The view that's panned just enough to show the whole cell.
-pub fn showing(current: Zoom, panel: Panel, spot: Spot) -> Zoom {
+// The view that's panned just enough to show these cells of the scene that's drawn.
+pub fn showing(current: Zoom, scene: Bounds, cells: Bounds) -> Zoom {
   (frame, fit) = (box(".easel .zoomable-frame"), box(".easel .zoomable-fit"))
   (across, down) = (Extent(frame.width, fit.width), Extent(frame.height, fit.height))
 
   // These two may still be gliding, but the cell's share of the picture stays the same.
   (picture, grid) = (box(".easel .zoomable-picture"), box("#board"))
-  side = grid.width / F64(panel.width)
-  (left, top) = (grid.x - picture.x + F64(spot.x) * side, grid.y - picture.y + F64(spot.y) * side)
-  dx = pan(left / picture.width, (left + side) / picture.width, current.x, current.scale, across)
-  dy = pan(top / picture.height, (top + side) / picture.height, current.y, current.scale, down)
+  side = grid.width / F64(scene.width())
+  left = grid.x - picture.x + F64(cells.left - scene.left) * side
+  top = grid.y - picture.y + F64(cells.top - scene.top) * side
+  (right, bottom) = (left + F64(cells.width()) * side, top + F64(cells.height()) * side)
+  dx = pan(left / picture.width, right / picture.width, current.x, current.scale, across)
+  dy = pan(top / picture.height, bottom / picture.height, current.y, current.scale, down)
 
   var panned = copy current
   panned.follow(Motion { x: 0.0, y: 0.0, dx, dy }, across, down, current.scale)

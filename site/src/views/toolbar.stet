@@ -1,4 +1,5 @@
 import icons { Icon }
+import ../arranging
 import ../rules/design { Design }
 import ../workbench { Hand }
 import ./frame { FrameMenu }
@@ -54,7 +55,12 @@ view PanelButtons() {
       class="ghost icon"
       aria-label="Rotate"
       data-tip="Rotate a quarter turn"
-      on.click={workbench.rotate()}
+      on.click={
+        workbench.rotate()
+
+        // After a click, Enter should put the piece down, and not turn it again.
+        if arranging.piece is not none and event.click_count > 0 { Window.focus("board") }
+      }
     >
       <Icon name={icons.rotate_cw}/>
     </button>
@@ -85,6 +91,6 @@ table hint(hand: Hand) -> Str {
   :brush(:erase)   => "Drag over ink to take it away."
   :brush(:protect) => "Mark the ink and gaps that make a letter recognizable. No suggestion changes them or grows from them."
   :brush(:stretch) => "Click a stroke to let it stretch, and again to fix it."
-  :arrange         => "Click strokes or drag a box to pick them. Then drag the piece, or rotate it."
+  :arrange         => "Click strokes or drag a box to pick them. Move the piece by a drag or the arrows. Ctrl with an arrow moves just the cursor."
   :pan             => "Zoom in with the buttons or a pinch, and drag to move around."
 }
