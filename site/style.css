@@ -124,6 +124,7 @@
 .clashes { fill: var(--red) }
 .crosses { stroke: #fff; stroke-width: 0.14; stroke-linecap: round }
 
+.held-gaps { fill: var(--brick) }
 .held-fixed { fill: color-mix(in srgb, var(--navy) 80%, #fff) }
 .held-stretchy { fill: color-mix(in srgb, var(--cobalt) 65%, #7cc4ff) }
 .held-protected { stroke: var(--gold); stroke-width: 0.22; stroke-linecap: round }
@@ -259,7 +260,7 @@
 .proof { display: grid; place-items: center; height: 9rem; color: var(--muted-foreground) }
 .proof .picture { height: 9rem }
 .proof p { max-height: 9rem; margin: 0; overflow-y: auto; overflow-wrap: anywhere }
-.options { justify-content: space-between }
+.wording .options { align-items: center; justify-content: space-between }
 .options label { margin: 0 }
 .widest { display: flex; align-items: center; gap: 0.5rem }
 .widest input { width: 5rem }

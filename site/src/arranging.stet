@@ -2,7 +2,7 @@
 // doesn't change until the piece is put down or deleted.
 import ./rules/bounds { Bounds }
 import ./rules/landing
-import ./rules/panel { Spot }
+import ./rules/panel { Panel, Spot }
 import ./rules/picking
 import ./rules/piece { Piece }
 import ./workbench
@@ -18,6 +18,9 @@ pub var piece: Piece? = none
 
 // Put down has been tried, and the piece hasn't changed since.
 pub var was_refused = false
+
+// The grid zooms out each time, so that the word can be seen.
+pub var words_added = 0
 
 pub live is_floating = @piece?.is_floating == true
 pub live is_dragging = @drag is not none
@@ -71,6 +74,13 @@ fn hold(next: Piece?) {
 
   // The spotlight may be on a suggestion, which is about to be hidden.
   if @is_floating { workbench.shine_on([]) }
+}
+
+pub fn add(word: Panel) {
+  workbench.let_go()
+  workbench.pick_up(:arrange)
+  hold(Piece.added(workbench.settled, word))
+  @words_added += 1
 }
 
 pub fn move(right: Int, down: Int) { hold(@piece?.moved(right, down)) }

@@ -59,6 +59,35 @@ pub fn Piece.picked(design: Design, strokes: Set<Int>) -> Piece {
   Piece { rest, sheet, has_own_copy: meets_own_copy(design, sheet) }
 }
 
+// A word that floats flush right, with a blank row between it and the design's lettering.
+pub fn Piece.added(design: Design, word: Panel) -> Piece {
+  claim result.is_floating and not result.has_own_copy and identical(result.rest, design)
+  claim every from: Spot {
+    every to: Spot {
+      if to.x == from.x + result.left and to.y == from.y + result.top {
+        result.at(to) == word.at(from)
+      }
+    }
+  }
+
+  claim any box: Bounds {
+    is_box_around(result, box) and is_next_line(design.panel, box)
+  }
+
+  box = Bounds.around(word.lettering()) else panic("a word has no letters")
+  first_row = Bounds.around(design.panel.lettering()).map(it => it.bottom + 2) else 0
+  (left, top) = (i32(design.panel.width - 1 - box.right), i32(first_row - box.top))
+  piece = Piece { rest: design, sheet: word, left, top, is_floating: true }
+  proof box_is_shifted(piece, box)
+  piece
+}
+
+spec fn is_next_line(panel: Panel, box: Bounds) -> Bool {
+  box.right == panel.width - 1
+    and (every spot: Spot { panel.at(spot).is_blank() or spot.y <= box.top - 2 })
+    and (box.top == 0 or any spot: Spot { not panel.at(spot).is_blank() and spot.y == box.top - 2 })
+}
+
 fn without(design: Design, sheet: Panel) -> Design {
   claim is_left_by(design, sheet, result.panel) and result.is_fourfold == design.is_fourfold
 

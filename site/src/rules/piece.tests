@@ -36,3 +36,9 @@ test "a piece is the same after four turns, however far past an edge it is" {
   expect start.spots() == [at(-68, 80), at(-69, 81), at(-68, 81)]
   expect start.turned().turned().turned().turned() == start
 }
+
+test "a word is added flush right, one row under the lowest ink or protected gap, or at the top" {
+  (rows, top) = each(("x... .... ....", 2), ("x... .... .o..", 4), (".... .... ....", 0))
+  piece = Piece.added(Design(drawn(rows)), drawn("...... +...#. ....o."))
+  expect piece.spots() == [at(-1, top), at(3, top), at(3, top + 1)]
+}

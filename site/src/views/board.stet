@@ -51,7 +51,7 @@ pub view Board() {
 
   // A `key` would do this too, but would take the focus off the grid.
   task show_all {
-    restart on @size
+    restart on @size, arranging.words_added
 
     @zoom = Zoom()
   }

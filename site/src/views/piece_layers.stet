@@ -23,12 +23,14 @@ pub view PieceLayers() {
 
 view Held(piece: Piece, turns: Quarters, ...g) {
   live cells = piece.spots().map(it => (landing.turned_spot(piece.rest, it, turns), piece.at(it)))
+  live gaps = spots_where(@cells, cell => not cell.is_ink())
   live fixed = spots_where(@cells, cell => cell.stroke?.may_stretch == false)
   live stretchy = spots_where(@cells, cell => cell.stroke?.may_stretch == true)
   live protected = spots_where(@cells, cell => cell.is_protected)
   live outline = shapes.outline(spots_where(@cells, _ => true))
 
   <g ...>
+    <path class="held-gaps" d={shapes.cells(@gaps)}/>
     <path class="held-fixed" d={shapes.cells(@fixed)}/>
     <path class="held-stretchy" d={shapes.cells(@stretchy)}/>
     <path class="held-protected" d={shapes.dots(@protected)}/>

@@ -1,6 +1,7 @@
-// Starts a design from a typed word, for the student to go on with by hand.
+// Starts a design from a typed word, or adds one to it, for the student to go on with by hand.
 import icons { Icon }
 import widgets/dialog
+import ../arranging
 import ../replacing
 import ../rules/alphabet { Letter }
 import ../rules/design { Design }
@@ -35,6 +36,14 @@ pub view WordDialog(on.close) {
     if not await replacing.replace_with(Design(panel), :word) { return }
     stage.open(:draw)
     await on.close()
+  }
+
+  fn add() {
+    :set(panel) = @setting else return
+    stage.open(:draw)
+    arranging.add(panel)
+    on.close()
+    focus_grid()
   }
 
   <dialog.Dialog aria-label="Start from a word" class="wording" on.close={on.close()}>
@@ -72,10 +81,21 @@ pub view WordDialog(on.close) {
       </div>
       <footer>
         <button type="button" on.click={on.close()}>"Cancel"</button>
+        <button type="button" disabled={@setting is not :set(_)} on.click={add()}>
+          "Add to design"
+        </button>
         <button class="primary" disabled={@setting is not :set(_)}>"Start"</button>
       </footer>
     </form>
   </dialog.Dialog>
+}
+
+// The dialog gives the focus back to its button as it closes, so this waits for that.
+action focus_grid() {
+  restart if running
+
+  await next_draw()
+  Window.focus("board")
 }
 
 // For those who have no Arabic keyboard.

@@ -1,7 +1,10 @@
-import test_tabs { css, open_tab }
-import ../helpers { board, drag, samarkand, size, spots }
+import test_tabs { BrowserTab, css, open_tab }
+import ../helpers {
+  board, drag, glazed, held, pick_meem, piece_status, samarkand, size, spots, type_word,
+}
 import ../rules/plans { Plan }
 import ../rules/review { Review }
+import ../rules/sketch
 import ../rules/turning
 
 with test_tabs
@@ -97,5 +100,75 @@ test "lines that don't fit are explained, and so is a width that can't be" {
   tab.click("Type a word")
   tab.type("Word in Arabic", text)
   tab.type("Widest line", widest)
-  expect tab.is_visible(reason) and tab.is_disabled("Start")
+  expect tab.is_visible(reason) and tab.is_disabled("Start") and tab.is_disabled("Add to design")
+}
+
+fn add_word(tab: BrowserTab, word: Str, widest: Int = 63) {
+  tab.click("Type a word")
+  tab.type("Word in Arabic", word)
+  tab.type("Widest line", "{widest}")
+  tab.click("Add to design")
+}
+
+test "an added word asks nothing, floats under the design, and counts as work once it's down" {
+  tab = open_tab("/")
+  type_word(tab, "سلام")
+  tab.click(css(".suggestions .primary"))
+  filled = board(tab)
+  expect glazed(tab) == 69
+  add_word(tab, "نور")
+  expect tab.count(css("dialog")) == 0 and held(tab).size == 22
+  tab.press("escape")
+  expect board(tab) == filled and held(tab).is_empty()
+  add_word(tab, "نور")
+  tab.press("enter")
+  word = sketch.write(lettering.set("نور", has_dots: true))
+  expect board(tab) == filled + [".".repeat(13)] + word.map(row => "....{row}")
+  expect size(tab, "#board") == (13, 17) and glazed(tab) == 91 and board(tab)[10][12] == 'X'
+  expect tab.is_visible("No accidental joins")
+  tab.click("Blank grid")
+  expect tab.count(css("dialog.replacing")) == 1
+}
+
+test "lines can be added to a blank grid, from any tab" {
+  tab = open_tab("/")
+  tab.click("Blank grid")
+  tab.click(each("Wall", "Zoom in"))
+  add_word(tab, "د د", widest: 3)
+  expect tab.is_focused(css("#board")) and tab.is_disabled("Zoom out")
+  tab.click("Put down")
+  expect board(tab)[..8].map(row => "{row[15..]}")
+    == [".+##", "...#", ".+##", "....", ".+##", "...#", ".+##", "...."]
+}
+
+test "an added word takes the place of a piece, and deleting it changes nothing" {
+  tab = open_tab("/")
+  pick_meem(tab)
+  tab.press("up")
+  add_word(tab, "ا")
+  expect held(tab) == Set.of(List.filled_by(7, i => (12, 10 + i)))
+  tab.click("Delete")
+  expect glazed(tab) == 37
+  tab.click("Undo")
+  expect board(tab) == samarkand
+}
+
+test "a word that's added to a linked design is added four times" {
+  tab = open_tab("/")
+  type_word(tab, "سلام")
+  for button in ["Turn four times", "Turn it"] { tab.click(button) }
+  add_word(tab, "نور")
+  tab.click("Put down")
+  expect size(tab, "#board") == (35, 35) and glazed(tab) == 4 * (37 + 22)
+  expect tab.is_visible("Unlink the copies") and tab.is_visible("No accidental joins")
+}
+
+test "a word that would make the panel too high goes on floating" {
+  tab = open_tab("/")
+  add_word(tab, "د ".repeat(14), widest: 3)
+  tab.press("enter")
+  expect piece_status(tab)
+    == "Not put down: the panel would be too high, at 23 × 65. The most is 63."
+  for key in ["up", "up", "enter"] { tab.press(key) }
+  expect size(tab, "#board") == (23, 63)
 }

@@ -67,3 +67,36 @@ proof fn stroke_leaves_whole(
     }
   }
 }
+
+proof fn box_is_shifted(piece: Piece, box: Bounds) {
+  require every spot: Spot { piece.sheet.at(spot).is_blank() or box.has(spot) }
+  require any spot: Spot { not piece.sheet.at(spot).is_blank() and spot.x == box.left }
+  require any spot: Spot { not piece.sheet.at(spot).is_blank() and spot.y == box.top }
+  require any spot: Spot { not piece.sheet.at(spot).is_blank() and spot.x == box.right }
+  require any spot: Spot { not piece.sheet.at(spot).is_blank() and spot.y == box.bottom }
+  claim is_box_around(piece, Bounds {
+    left: box.left + piece.left,
+    top: box.top + piece.top,
+    right: box.right + piece.left,
+    bottom: box.bottom + piece.top,
+  })
+
+  prove every spot: Spot {
+    if piece.has(spot) {
+      box.left <= spot.x - piece.left <= box.right and box.top <= spot.y - piece.top <= box.bottom
+    }
+  } by {
+    cell_is_in_box(piece.sheet, box, Spot { x: spot.x - piece.left, y: spot.y - piece.top })
+  }
+
+  prove every spot: Spot {
+    if not piece.sheet.at(spot).is_blank() {
+      piece.has(Spot { x: spot.x + piece.left, y: spot.y + piece.top })
+    }
+  }
+}
+
+proof fn cell_is_in_box(sheet: Panel, box: Bounds, spot: Spot) {
+  require every other: Spot { sheet.at(other).is_blank() or box.has(other) }
+  claim sheet.at(spot).is_blank() or box.has(spot)
+}
