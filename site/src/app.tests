@@ -1,5 +1,8 @@
+import random
 import test_tabs { css, open_tab }
-import ./helpers { board, dab, point, samarkand }
+import ./helpers {
+  board, dab, drag, glazed, held, open_sketch, point, samarkand, size, spots, type_word,
+}
 
 with test_tabs
 
@@ -55,6 +58,7 @@ test "every tab and dialog fits a phone" {
   tab.resize(360, 740)
   for button in [
     "Turn four times", "Turn it", "Wall", "Brick chart", "Type a word", "Start", "Replace",
+    "Arrange",
   ] {
     tab.click(button)
     expect ["html", ".stage", "dialog"].all(
@@ -150,4 +154,62 @@ test "no shortcut takes the focus off the grid" {
     tab.press(key)
     expect tab.is_focused(css("#board"))
   }
+}
+
+test "the largest panel can be picked whole, turned and put down" {
+  set_time_limit(120s)
+  tab = open_tab("/")
+  open_sketch(tab, List.filled(32, "{"#.".repeat(31)}X").join(" {"o".repeat(63)} "))
+  tab.click("Arrange")
+  drag(tab, (62, 62), (0, 0))
+  for key in ["r", "right", "enter"] { tab.press(key) }
+  expect held(tab).size == 32 * 32
+  for key in ["left", "enter"] { tab.press(key) }
+  expect held(tab).is_empty() and size(tab, "#board") == (63, 63)
+  expect board(tab)[62] == "{"Xo".repeat(31)}X"
+}
+
+const arranging_keys: List<Text> = [
+  "left", "up", "right", "down", "shift+left", "shift+down", "ctrl+right", "r", "space", "enter",
+  "enter", "escape", "ctrl+z", "ctrl+shift+z",
+]
+
+// One long session is much quicker in Chromium than many generated ones.
+test "no mix of keys and drags loses any ink, or changes the design while there's a piece" {
+  set_time_limit(120s)
+  tab = open_tab("/")
+  type_word(tab, "بم")
+  if each(false, true) {
+    for button in ["Turn four times", "Turn it"] { tab.click(button) }
+  }
+
+  // Undo then can't go back to another word.
+  tab.reload()
+  tab.click("Arrange")
+  tab.focus(css("#board"))
+  ink = glazed(tab)
+  var rng = random.new(1), changes = 0
+  for _ in 0..80 {
+    before = tab.stored(:unsent, "design")
+    key = arranging_keys[rng.below(arranging_keys.size)]
+    targets = spots(tab, "#board .stretchy") + held(tab).into_list()
+    (x, y) = targets[rng.below(targets.size)]
+    match rng.below(4) {
+      0 => dab(tab, x, y)
+      1 => {
+        point(tab, x, y)
+        tab.pointer_down()
+        point(tab, x + rng.below(3) - 1, y + rng.below(3) - 1)
+        tab.press(key)
+        tab.pointer_up()
+      }
+      else => tab.press(key)
+    }
+
+    is_changed = tab.stored(:unsent, "design") != before
+    if is_changed { changes += 1 }
+    if held(tab).is_empty() { expect glazed(tab) == ink } else { expect not is_changed }
+  }
+
+  expect changes > 0
 }
