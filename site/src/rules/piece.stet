@@ -32,6 +32,8 @@ pub fn Piece.picked(design: Design, strokes: Set<Int>) -> Piece {
       }
   }
 
+  claim result.left == 0 and result.top == 0 and not result.is_floating
+
   // The cells that it leaves become plain gaps, in every copy, and no other cell changes.
   claim is_left_by(design, result.sheet, result.rest.panel)
   claim result.rest.is_fourfold == design.is_fourfold
