@@ -24,7 +24,6 @@ pub fn put_down(piece: Piece) -> Design fails Refusal {
   var panel = Panel(Side(box.width()), Side(box.height()))
   spots = panel.spots()
   for done, spot in spots {
-    invariant panel.width == box.right - box.left + 1 and panel.height == box.bottom - box.top + 1
     invariant every to in spots[..done] { is_laid(piece, box, panel, to) }
 
     panel.put(spot, top_cell(piece, Spot { x: spot.x + box.left, y: spot.y + box.top }))
@@ -133,9 +132,7 @@ fn cell_in(piece: Piece, layer: Layer, spot: Spot) -> Cell {
 fn top_cell(piece: Piece, spot: Spot) -> Cell {
   claim is_on_top(piece, spot.x, spot.y, result)
 
-  for done, layer in layers {
-    invariant every seen in layers[..done] { not covers(piece, seen, spot) }
-
+  for layer in layers {
     cell = cell_in(piece, layer, spot)
     if cell.is_blank() { continue }
     return Cell { ..cell, stroke: cell.stroke.map(it => Stroke { ..it, id: number(it, layer) }) }

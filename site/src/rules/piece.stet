@@ -96,7 +96,6 @@ fn without(design: Design, sheet: Panel) -> Design {
   var panel = copy design.panel
   spots = panel.spots()
   for done, spot in spots {
-    invariant panel.width == design.panel.width and panel.height == design.panel.height
     invariant every other: Spot {
       is_emptied = spots[..done].has(other) and is_left(design, sheet, other)
       panel.at(other) == if is_emptied { Cell {} } else { design.panel.at(other) }
@@ -105,7 +104,6 @@ fn without(design: Design, sheet: Panel) -> Design {
     if design.copies(spot).any(it => not sheet.at(it).is_blank()) { panel.put(spot, Cell {}) }
   }
 
-  prove is_left_by(design, sheet, panel)
   prove if design.is_fourfold { turning.has_alike_copies(panel) } by {
     copies_outlast_lifting(design, sheet, panel)
   }

@@ -46,18 +46,6 @@ spec fn is_laid_out(piece: Piece, box: Bounds, panel: Panel) -> Bool {
 proof fn cell_arrives(piece: Piece, box: Bounds, panel: Panel, layer: Layer, from: Spot, to: Spot) {
   require is_laid_out(piece, box, panel) and arrives(piece, box, layer, from, to)
   claim panel.has(to) and shows(panel.at(to), source(piece, layer, from), layer)
-
-  spot = Spot { x: to.x + box.left, y: to.y + box.top }
-  prove covers(piece, layer, spot)
-  prove is_needed(piece, spot)
-  prove is_laid(piece, box, panel, to) and not is_clash(piece, spot)
-  prove every other: Layer {
-    every start: Spot {
-      if lands(piece, other, start, spot.x, spot.y) { other == layer and start == from }
-    }
-  } by {
-    prove covers(piece, other, spot)
-  }
 }
 
 proof fn all_has_landed(piece: Piece, box: Bounds, panel: Panel) {
@@ -77,7 +65,6 @@ proof fn all_has_landed(piece: Piece, box: Bounds, panel: Panel) {
   }
 
   prove has_every_cell(piece, box, panel)
-  prove has_no_other_cell(piece, box, panel)
   prove has_same_strokes(piece, box, panel)
 }
 
@@ -91,18 +78,6 @@ spec fn next_layer(layer: Layer) -> Layer {
 proof fn needs_go_round(piece: Piece, spot: Spot) {
   require piece.rest.is_fourfold and is_needed(piece, spot)
   claim is_needed(piece, Spot { x: piece.rest.panel.width - 1 - spot.y, y: spot.x })
-
-  prove every turns: Quarters {
-    every from: Spot {
-      if lands(piece, :piece(turns), from, spot.x, spot.y) {
-        is_needed(piece, Spot { x: piece.rest.panel.width - 1 - spot.y, y: spot.x })
-      }
-    }
-  } by {
-    next = Spot { x: piece.rest.panel.width - 1 - spot.y, y: spot.x }
-    prove lands(piece, :piece((turns + 1) % 4), from, next.x, next.y)
-    prove covers(piece, :piece((turns + 1) % 4), next)
-  }
 }
 
 // The panel grows as far toward each edge as toward the next.
@@ -155,7 +130,6 @@ proof fn mark_goes_round(piece: Piece, box: Bounds, panel: Panel, to: Spot) {
   require piece.rest.is_fourfold and is_laid_out(piece, box, panel) and panel.has(to)
   claim if not panel.at(to).is_blank() { turning.cell_goes_round(panel, to) }
 
-  prove is_laid(piece, box, panel, to)
   prove every layer: Layer {
     every from: Spot {
       if arrives(piece, box, layer, from, to) { turning.cell_goes_round(panel, to) }

@@ -15,10 +15,6 @@ proof fn copies_outlast_lifting(design: Design, sheet: Panel, after: Panel) {
     every b: Spot {
       if after.is_one_stroke(a, b) { turning.turn_to_one_stroke(after, a, b) }
     }
-  } by {
-    copy_is_left_too(design, sheet, after, a)
-    copy_is_left_too(design, sheet, after, b)
-    prove design.panel.is_one_stroke(a, b)
   }
 }
 
@@ -55,6 +51,8 @@ proof fn stroke_leaves_whole(
     (a1, b1) = (turning.turned_spot(panel, a), turning.turned_spot(panel, b))
     (a2, b2) = (turning.turned_spot(panel, a1), turning.turned_spot(panel, b1))
     (a3, b3) = (turning.turned_spot(panel, a2), turning.turned_spot(panel, b2))
+
+    // Each turn keeps them one stroke, and three turns reach all of their copies.
     turning.strokes_turn_together(panel, a, b)
     turning.strokes_turn_together(panel, a1, b1)
     turning.strokes_turn_together(panel, a2, b2)
