@@ -75,6 +75,12 @@ These are proved for every design. The claims are in site/src/rules.
 | Turning a word four times gives its four turned copies and nothing else, so nothing mirrored. No stroke is in two copies. A center is refused just when it would be too large, or the copies would overlap. | `Design.around`, `turning.rosette` |
 | The four copies of a linked design always have the same ink, marks and strokes. | the type `Design` |
 | Moving an edge or trimming only shifts the lettering. Nothing is cut off or added. An edge refuses to move just when it would cut something off, or pass the limits on size. | `Design.with_edge_moved`, `Design.trimmed` |
+| A box picks just the strokes that are wholly inside it. A piece is just the picked strokes, and the protected gaps that touch their ink and no other. | `picking.strokes_within`, `Piece.picked` |
+| The cells that a piece leaves become plain gaps, in every copy. No other cell changes, and no stroke is split. That's all that Delete does. | `Piece.picked` |
+| A piece is only shifted, or turned a quarter clockwise with its top left corner kept. So it's never mirrored, and its marks and strokes go with it. | `Piece.moved`, `Piece.turned` |
+| Putting a piece down gives the piece, its turned copies and all the other lettering, with the same marks, and nothing else. No strokes are merged or split. The panel is the smallest that holds them and the old panel. | `landing.put_down` |
+| It's refused just when two of those would share a cell, a side would pass 63, or a cell and its copy were both picked. The clashes are just the cells that would be shared. | the same, and `landing.clashes` |
+| An added word is the word as it was set, and floats flush right, one blank row under the lettering or at the top. | `Piece.added` |
 | Numbering the strokes after a change alters no ink or mark, and makes or hides no join. Each stroke is then in one piece. | `Design.renumbered` |
 | The record that's saved for a design reads back with the same ink, marks and joins, and is linked just if the design was. A record whose copies differ still opens. | `saved_designs_read_back`, `Design.from_stand_in` |
 | Laying a chart row's runs gives that row of the design, and uses just the bricks counted for it. | `bricks.rows` |
@@ -86,10 +92,12 @@ These are proved for every design. The claims are in site/src/rules.
   linked design it also checks that the copies are still alike. If either check fails, it panics and
   nothing is accepted.
 - **A file or stored design is checked as it's read,** to see whether its copies are alike. The
-  brushes, Keep, Rotate, the frame, numbering and turning a word are proved to need no such check.
+  brushes, Keep, Rotate, the frame, numbering, turning a word, and lifting or putting down a piece
+  are proved to need no such check.
 - **A claim is about the calls that return.** `rosette` is also proved to end without a panic, and
   `trimmed` never to panic.
-- **The claims take the panel's own readings on trust:** `Panel.at`, `has` and `is_ink`.
+- **The claims take the panel's own readings on trust:** `Panel.at`, `has` and `is_ink`, and
+  likewise `Piece.at`.
 - **Joins are found by the strokes' numbers.** So numbering and saving keep them as they were if each
   stroke may stretch all over or not at all. That's proved of a linked design, and of any that has
   just been numbered or read. That a brush keeps it so in an unlinked design is only tested. Keep's
@@ -106,6 +114,9 @@ These are proved for every design. The claims are in site/src/rules.
 - Gathering blocks into the thick spots and pockets that are listed, and places into joins.
 - Which cells a brush changes, that Keep hides no other join in an unlinked design, that a trim is
   tight, and Undo.
+- Which strokes a click or a drag asks for, when a piece is let go, and which reason a refusal gives.
+  Picking, moving, turning and putting down are also compared with a plain model, as a whole.
+- Breaking a phrase into lines, which is compared with a model.
 - Writing the saved record as JSON, keeping it in the browser or a file, and that its strokes come
   back with the very same numbers. That it outlasts a crash was tried by hand, by killing Chromium.
 - That the page asks before it replaces unsaved work. It can't tell whether the browser then kept the
@@ -113,7 +124,7 @@ These are proved for every design. The claims are in site/src/rules.
 - That a center is offered whenever four copies fit without touching, and that it keeps them apart.
 - The alphabet. Tests check its joins and widths, and that no letter or pair of letters makes a loop
   with no protected gap. No calligrapher has checked its shapes.
-- Panning to the cursor, which measures extra/zoomable's boxes by their class names.
+- Panning to the cursor or the piece, which measures extra/zoomable's boxes by their class names.
 - That each control calls the right rule, and all that the page draws. That includes the verdict,
   the chart's totals, what's printed, and that the grid, chart and wall aren't mirrored.
 
@@ -151,6 +162,18 @@ These are proved for every design. The claims are in site/src/rules.
   counts, so they do ask about an earlier design that Undo has brought back.
 - **The shortcuts for tools, Rotate and Accept** work only on the Draw tab, and once for each press.
 - **A press on the grid while Panel size is open** only closes it, whichever tool is in hand.
+- **While there's a piece,** the arrows, Enter and Delete or Backspace work wherever the focus is,
+  though Enter still presses a button that has it. To pick more by the keys, Ctrl or Alt with an
+  arrow moves just the cursor. Space is a click, and Shift with the arrows is a drag.
+- **A refusal is shown as soon as it applies,** before Put down is tried. The middle cell of a linked
+  design is its own copy, so a stroke through it can be deleted, but not moved.
+- **While a piece floats,** the findings and their marks are still those of the design before
+  picking, and a trace shows where the piece was. Past an edge, the grid zooms out to show it when the
+  drag ends or the key is pressed. A drag that isn't on the piece does nothing.
+- **Saving and the browser's Print keep the piece in hand.** Ctrl+P opens the chart's tab, so it lets
+  go. Escape closes a dialog, Panel size or a tooltip first, if one is open.
+- **An empty pocket** is tinted, with a diamond on each of its blocks. The diamonds that the
+  suggestions would leave are larger, and outlined.
 - **When a key moves or uses the cursor,** the view pans just enough to show its whole cell, at the
   same zoom, and a small window scrolls to it. Moving the pointer doesn't pan.
 - **Print in the browser's menu** gives the brick chart from the Draw tab, as Ctrl+P does, and leaves
@@ -158,11 +181,15 @@ These are proved for every design. The claims are in site/src/rules.
 
 ## The code
 
-site/src/rules has the rules, with no page in them. workbench.stet, suggesting.stet, replacing.stet,
-stage.stet and commands.stet hold the state, and site/src/views draws it. The letters are drawn in
-site/src/rules/alphabet.txt, and the lemmas are in site/src/rules/proofs.
+site/src/rules has the rules, with no page in them. workbench.stet, arranging.stet,
+suggesting.stet, replacing.stet, stage.stet and commands.stet hold the state, and site/src/views
+draws it. The letters are drawn in site/src/rules/alphabet.txt, and the lemmas are in
+site/src/rules/proofs.
 
 The page uses Stet's look, icons, dialogs, tabs, popover, toasts, tooltips, shortcuts and file
 button, with extra/undo, extra/zoomable and extra/data_table. It leaves extra/panes, since the notes
 need just one width and go under the grid on a phone. It also leaves extra/data_table/grid, since
 the board is a picture to paint on and not a table of records.
+Arrange leaves extra/sortable, which puts rows in order, and extra/gestures, which works in pixels
+where a piece moves by cells. The piece's keys aren't among the shortcuts, which would take Enter
+from the buttons.
