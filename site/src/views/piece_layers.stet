@@ -15,7 +15,7 @@ pub view PieceLayers() {
     }
 
     <Held class="piece" piece={piece} turns={0}/>
-    if not piece.has_own_copy { <Clashes spots={landing.clashes(piece)}/> }
+    <Clashes piece={piece}/>
   }
 
   if arranging.box is some(box) { <Area class="marquee" box={box}/> }
@@ -43,9 +43,14 @@ fn spots_where(cells: [(Spot, Cell)], is_wanted: fn(Cell) -> Bool) -> List<Spot>
   cells.filter(((_, cell)) => is_wanted(cell)).map(((spot, _)) => spot)
 }
 
-view Clashes(spots: [Spot]) {
-  <path class="clashes" d={shapes.cells(spots)}/>
-  <path class="crosses" d={shapes.crosses(spots)}/>
+// Copies that aren't drawn aren't marked either.
+view Clashes(piece: Piece) {
+  live spots = landing.clashes(piece).filter(spot => {
+    not piece.has_own_copy or (piece.has(spot) and not piece.rest.panel.at(spot).is_blank())
+  })
+
+  <path class="clashes" d={shapes.cells(@spots)}/>
+  <path class="crosses" d={shapes.crosses(@spots)}/>
 }
 
 pub view Area(box: Bounds, ...rect) {

@@ -102,6 +102,16 @@ test "linked copies move with the piece, unless one of them is picked too" {
   expect board(tab) == rows
 }
 
+test "a piece that has its own copy in it is still marked where it lands on other lettering" {
+  tab = open_tab("/")
+  pick_linked_meem(tab)
+  dab(tab, 12, 4)
+  expect piece_status(tab).ends_with("Unlink the copies first.")
+    and spots(tab, ".clashes").is_empty()
+  drag(tab, (6, 14), (8, 14))
+  expect [(10, 14), (10, 15), (10, 16)].all(spot => spots(tab, ".clashes").has(spot))
+}
+
 test "linked copies vanish together, and mayn't overlap" {
   tab = open_tab("/")
   pick_linked_meem(tab)
