@@ -13,10 +13,10 @@ It's written in Stet, whose pages are experimental, and it has been tried only i
 
 ## A question for the owner
 
-**Is case 4 of the ticket on arranging a slip?** It turns نور, and has the eye at row 4, column 3
-and the dot at row 1, column 7. In the typed word they're three rows and three columns apart, so no
-shift or turn can do that. The page keeps the rule that a piece arrives as it left, and the eye
-lands at row 4, column 4. The rest of that case holds as written.
+**Should a design with reserved space pass?** The brief says that a design passes only when it has
+no two-by-two block of all gap, and the ticket on reserving doesn't change that. So a reserved block
+still keeps a design from passing, on the grid and on the chart, even when no pocket is left. A
+sentence under the findings says so.
 
 ## Using it
 
@@ -33,6 +33,16 @@ lands at row 4, column 4. The rest of that case holds as written.
 The design is kept in the browser, even through a crash, and can be saved as a file. Press `?` for
 the keys.
 
+## Reserving a space
+
+- **A block is reserved** while its four cells are all protected gaps, however they came to be. It
+  has no tint or diamond of its own, and is in no empty pocket. Pockets are gathered from the other
+  empty blocks, so reserving part of one may split it. The same goes for the pockets that a
+  suggestion would leave. Thick spots are found whether they're protected or not.
+- **Reserve,** beside each pocket in the list, protects all its cells, and their copies in a linked
+  design, as one step of Undo. It changes nothing else. A double click reserves only that pocket.
+- **Every empty block that has an unprotected gap** is marked, and is in a listed pocket.
+
 ## Arranging
 
 - **Picking.** A click picks a whole stroke, or unpicks it. A drag that doesn't begin on picked ink
@@ -41,7 +51,8 @@ the keys.
   gap that's shared with a stroke that stays, stays too.
 - **Moving.** A drag or an arrow moves the piece. Rotate turns it a quarter clockwise, and keeps the
   top left corner of the smallest box around it. It then floats, even if it's moved back: nothing
-  more can be picked or unpicked, and suggestions are hidden and can't be accepted.
+  more can be picked or unpicked, and suggestions are hidden and can't be accepted. The page gives
+  the row and column that its top left corner will have once the panel has grown.
 - **Put down,** or Enter, is one step of Undo. The cells that the piece left become plain gaps, and
   the panel grows just enough and never shrinks. Strokes that it touches stay separate. It's refused
   if a cell of the piece would land on other ink or another protected gap, or a side would pass 63.

@@ -69,8 +69,7 @@ test "a whole word turns by itself, in a panel that doesn't shrink" {
   tab.click("Put down")
   expect size(tab, "#board") == (9, 9) and glazed(tab) == 22
 
-  // The ticket has the eye in column 3. But it's three rows and three columns from the dot, which
-  // the ticket has in column 7, so it's in column 4. See the question in README.md.
+  // The eye is at row 4, column 4, and the dot at row 1, column 7.
   expect board(tab)[5] == "#.#o#...." and board(tab)[8] == "..+##.X.."
 }
 
