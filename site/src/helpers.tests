@@ -110,3 +110,5 @@ pub const peace: List<Text> = [
 pub fn glazed(tab: BrowserTab) -> Int {
   spots(tab, "#board .fixed").size + spots(tab, "#board .stretchy").size
 }
+
+pub fn diamonds(tab: BrowserTab) -> Int { spots(tab, "#board .pockets").size }

@@ -17,7 +17,7 @@ pub live offers = Style.all.map(it => Plan.of(workbench.settled, it, @round))
 pub live extensions = @offers[Int(@style)].extensions
 pub live picked = @extensions.filter(extension => not @declined.has(extension))
 pub live outcome = plans.accept(workbench.settled, @picked)
-pub live pockets_left = review.blocks(@outcome.panel, :pocket)
+pub live pockets_left = review.pocket_blocks(@outcome.panel)
 
 pub fn choose(chosen: Style) {
   workbench.drop_drag()

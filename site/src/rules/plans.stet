@@ -50,7 +50,7 @@ fn try_once(design: Design, style: Style, nodes: Lattice?, seed: u64) -> Plan {
     style,
     extensions,
     filled,
-    pockets_left: review.blocks(filled, :pocket).size,
+    pockets_left: review.pocket_blocks(filled).size,
     clutter: found.clutter,
   }
 }

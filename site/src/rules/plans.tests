@@ -30,6 +30,11 @@ test "a pocket behind protected gaps is left, and counted" {
   expect shown(plan.filled) == "+++o. #..o. #####" and plan.pockets_left == 1
 }
 
+test "a reserved block isn't among those that a plan leaves" {
+  plan = Plan.of(Design(drawn("+..oo #..oo #####")), :shared, 0)
+  expect shown(plan.filled) == "+++oo #..oo #####" and plan.pockets_left == 0
+}
+
 test "words are filled until they pass, alone and turned" {
   word = lettering.set(each("سلام", "علم", "نور", "بركة", "حكمة", "سمرقند"), has_dots: false)
   design = each(Design(word), rosette_of(word))

@@ -12,12 +12,12 @@ pub fn has_block(panel: Panel, block: Spot) -> Bool {
   0 <= block.x < panel.width - 1 and 0 <= block.y < panel.height - 1
 }
 
-pub type Pattern = thick | pocket | checkered | sound
+pub type Pattern = thick | empty | checkered | sound
 
 // What a block is, going by whether its top left, top right, bottom left and bottom right are ink.
 table pattern(a: Bool, b: Bool, c: Bool, d: Bool) -> Pattern {
   true  | true  | true  | true  => :thick
-  false | false | false | false => :pocket
+  false | false | false | false => :empty
   true  | false | false | true  => :checkered
   false | true  | true  | false => :checkered
   _     | _     | _     | _     => :sound
@@ -30,12 +30,24 @@ pub fn pattern_at(panel: Panel, block: Spot) -> Pattern {
   pattern(panel.is_ink(a), panel.is_ink(b), panel.is_ink(c), panel.is_ink(d))
 }
 
-pub fn blocks(panel: Panel, wanted: Pattern) -> List<Spot> {
+fn blocks(panel: Panel, wanted: Pattern) -> List<Spot> {
   claim every block: Spot {
     result.has(block) == (has_block(panel, block) and pattern_at(panel, block) == wanted)
   }
 
   panel.spots().filter(block => has_block(panel, block) and pattern_at(panel, block) == wanted)
+}
+
+// An empty block is reserved if all its gaps are protected.
+fn is_reserved(panel: Panel, block: Spot) -> Bool {
+  block_cells(block).all(spot => panel.at(spot).is_protected)
+}
+
+// The blocks that pockets are gathered from.
+pub fn pocket_blocks(panel: Panel) -> List<Spot> {
+  claim every corner: Spot { result.has(corner) == is_left_to_fill(panel, corner) }
+
+  blocks(panel, :empty).filter(block => not is_reserved(panel, block))
 }
 
 // Two cells of ink that touch where they shouldn't.
@@ -87,8 +99,15 @@ fn side_joins(panel: Panel) -> List<Join> {
   joins
 }
 
-// Each of the `loops` is an accidental join too.
-pub data Review { thick: List<Spot>, pockets: List<Spot>, joins: List<Join>, loops: List<Loop> }
+// Each empty block is among either the `pockets` or the `reserved`. Each of the `loops` is an
+// accidental join too.
+pub data Review {
+  thick: List<Spot>,
+  pockets: List<Spot>,
+  reserved: List<Spot>,
+  joins: List<Join>,
+  loops: List<Loop>,
+}
 
 pub fn Review.of(panel: Panel) -> Review {
   // A design passes only when it has no two-by-two block of all ink or all gap.
@@ -98,15 +117,21 @@ pub fn Review.of(panel: Panel) -> Review {
   claim if result.passes() { loops.has_no_bare_loop(panel) }
 
   // An even design fails only for a join.
-  claim if is_even(panel) { result.thick.is_empty() and result.pockets.is_empty() }
+  claim if is_even(panel) {
+    result.thick.is_empty() and result.pockets.is_empty() and result.reserved.is_empty()
+  }
 
   claim result.passes() == (is_even(panel) and has_no_join(panel) and loops.has_no_bare_loop(panel))
 
   // The blocks that are listed are just those that are all ink, and all gap.
   claim every corner: Spot { result.thick.has(corner) == is_block_with(panel, corner, 4) }
   claim every corner: Spot {
-    result.pockets.has(corner) == is_block_with(panel, corner, 0)
+    (result.pockets.has(corner) or result.reserved.has(corner)) == is_block_with(panel, corner, 0)
   }
+
+  // An empty block is in a pocket if it has an unprotected gap, and is reserved if it hasn't.
+  claim every corner: Spot { result.pockets.has(corner) == is_left_to_fill(panel, corner) }
+  claim every corner in result.reserved { not is_left_to_fill(panel, corner) }
 
   // Each join that's listed is real, and none is missed.
   claim every join in result.joins {
@@ -120,17 +145,19 @@ pub fn Review.of(panel: Panel) -> Review {
   claim lists_corner_joins(panel, result.joins) and lists_side_joins(panel, result.joins)
   claim loops.are_listed(panel, result.loops)
 
-  (thick, pockets) = (blocks(panel, :thick), blocks(panel, :pocket))
+  (thick, empty) = (blocks(panel, :thick), blocks(panel, :empty))
   Review {
     thick,
-    pockets,
+    pockets: empty.filter(block => not is_reserved(panel, block)),
+    reserved: empty.filter(block => is_reserved(panel, block)),
     joins: side_joins(panel) + corner_joins(panel),
     loops: loops.bare(panel),
   }
 }
 
+// A reserved block is no pocket, but it's still all gap.
 pub fn Review.passes(self) -> Bool {
-  @thick.is_empty() and @pockets.is_empty() and not @has_joins()
+  @thick.is_empty() and @pockets.is_empty() and @reserved.is_empty() and not @has_joins()
 }
 
 pub fn Review.has_joins(self) -> Bool { not @joins.is_empty() or not @loops.is_empty() }
@@ -148,6 +175,13 @@ spec fn is_block_with(panel: Panel, corner: Spot, ink: Int) -> Bool {
   0 <= corner.x < panel.width - 1
     and 0 <= corner.y < panel.height - 1
     and ink_in_pair(panel, corner) + ink_in_pair(panel, Spot { ..corner, y: corner.y + 1 }) == ink
+}
+
+// The block is all gap, and at least one of its gaps isn't protected.
+spec fn is_left_to_fill(panel: Panel, corner: Spot) -> Bool {
+  is_block_with(panel, corner, 0) and any gap: Spot {
+    0 <= gap.x - corner.x <= 1 and 0 <= gap.y - corner.y <= 1 and not panel.at(gap).is_protected
+  }
 }
 
 spec fn ink_in_pair(panel: Panel, left: Spot) -> Int {
@@ -204,6 +238,13 @@ spec fn lists_side_joins_from(panel: Panel, joins: [Join], from: Spot) -> Bool {
 
 // People see blocks that overlap by half as one thick spot or one pocket.
 pub fn gathered(blocks: [Spot]) -> List<List<Spot>> {
+  // Each block is in just one of them, and they have no other blocks.
+  claim every block: Spot {
+    blocks.has(block) == any patch in result { patch.has(block) }
+  }
+
+  claim strokes.are_apart(result)
+
   strokes.patches(blocks, :side, (_, _) => true)
 }
 

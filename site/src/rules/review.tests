@@ -1,5 +1,7 @@
-import ./helpers { Doodle, at, drawn }
+import ./bounds { Bounds }
+import ./helpers { Coordinate, Doodle, at, drawn }
 import ./panel { Cell, Stroke }
+import ./sketch
 
 test "strokes and gaps that are one cell wide pass" {
   expect Review.of(drawn("xxxxx ....x xxx.x x...x xxxxx")).passes()
@@ -7,14 +9,64 @@ test "strokes and gaps that are one cell wide pass" {
 
 test "a thick spot is found in the last row and column" {
   review = Review.of(drawn("x.x. x.xx x.xx"))
-  expect review == Review { thick: [at(2, 1)], pockets: [], joins: [], loops: [] }
+  expect review == Review { thick: [at(2, 1)], pockets: [], reserved: [], joins: [], loops: [] }
   expect not review.passes()
 }
 
-test "a pocket counts even if it's protected" {
+test "a block of protected gaps is reserved, and still keeps a design from passing" {
   review = Review.of(drawn("oox oox xxx"))
-  expect review == Review { thick: [], pockets: [at(0, 0)], joins: [], loops: [] }
+  expect review == Review { thick: [], pockets: [], reserved: [at(0, 0)], joins: [], loops: [] }
   expect not review.passes()
+}
+
+test "one unprotected gap makes a block a pocket" {
+  review = Review.of(drawn(each(".ox oox xxx", "o.x oox xxx", "oox .ox xxx", "oox o.x xxx")))
+  expect review == Review { thick: [], pockets: [at(0, 0)], reserved: [], joins: [], loops: [] }
+}
+
+test "a thick spot counts even if it's protected" {
+  review = Review.of(drawn("XoX XoX XXX XX."))
+  expect review == Review { thick: [at(0, 2)], pockets: [], reserved: [], joins: [], loops: [] }
+}
+
+test "a reserved block may split a pocket" {
+  expect gathered(pocket_blocks(drawn("..oo.. ..oo.. xxxxxx")))
+    == [[at(0, 0), at(1, 0)], [at(3, 0), at(4, 0)]]
+}
+
+// Protects the gaps that are inside a box.
+fn with_protected_gaps(panel: Panel, box: Bounds) -> Panel {
+  Panel.filled_by(panel.width, panel.height, spot => {
+    if box.has(spot) and not panel.is_ink(spot) {
+      Cell { is_protected: true }
+    } else {
+      panel.at(spot)
+    }
+  })
+}
+
+test "the empty blocks are reserved or in pockets, just as their sketch says" (
+  doodle: Doodle,
+  from: (Coordinate, Coordinate),
+  to: (Coordinate, Coordinate),
+) {
+  panel = with_protected_gaps(doodle.panel(), Bounds.between(at(from.0, from.1), at(to.0, to.1)))
+  rows = sketch.write(panel)
+  var pockets = List<Spot>(), reserved = List<Spot>()
+  for y in 0..panel.height - 1 {
+    for x in 0..panel.width - 1 {
+      symbols = "{rows[y][x..x + 2]}{rows[y + 1][x..x + 2]}"
+      if symbols == "oooo" {
+        reserved.push(at(x, y))
+      } else if symbols.bytes.all(it => it is '.' | 'o') {
+        pockets.push(at(x, y))
+      }
+    }
+  }
+
+  review = Review.of(panel)
+  expect review.pockets == pockets and review.reserved == reserved
+  expect pocket_blocks(panel) == pockets
 }
 
 test "the smallest blank panel doesn't pass" { expect not Review.of(Panel(3, 3)).passes() }

@@ -42,6 +42,11 @@ pub view Findings() {
       for i, places in @joins key i { <JoinRow places={places}/> }
       for i, closed in workbench.findings.loops key i { <LoopRow closed={closed}/> }
     </Group>
+    if not workbench.findings.reserved.is_empty() {
+      <p class="advice reserved">
+        "Reserved space isn't counted as a pocket. It's still all gap, so it keeps the design from passing."
+      </p>
+    }
   </section>
 }
 

@@ -1,5 +1,5 @@
-import test_tabs { css, open_tab }
-import ../helpers { board, dab, drag, open_sketch, point, spots, type_word }
+import test_tabs { BrowserTab, css, open_tab }
+import ../helpers { board, dab, diamonds, drag, open_sketch, point, spots, type_word }
 
 with test_tabs
 
@@ -72,6 +72,7 @@ test "any one fault keeps a design from passing, on the grid and on the chart" {
     ("xxx x.. xxx", "This design passes"),
     ("xxx xx. x.. xxx", "This design doesn't pass yet"),
     ("xxx x.. x.. xxx", "This design doesn't pass yet"),
+    ("xxx xoo xoo xxx", "This design doesn't pass yet"),
     (".xx x.. xxx", "This design doesn't pass yet"),
   )
 
@@ -178,4 +179,34 @@ test "a loop is counted beside the joins that shut it in, and a double click kee
   expect spots(tab, ".spotlight") == [(1, 1), (1, 2)]
   tab.double_click("Keep the loop at row 3, column 2")
   expect board(tab).join(" ") == "+++++ +o+.+ x.+.x xxxxx"
+}
+
+// Each pocket's place and size. The list has to be open.
+fn pockets(tab: BrowserTab) -> List<Text> {
+  sizes = tab.texts(css(".found-pockets li small"))
+  places = tab.texts(css(".found-pockets li span"))
+  List.filled_by(places.size, i => "{places[i]}: {sizes[i]}")
+}
+
+test "a block loses its diamond and its tint once all four of its gaps are protected" {
+  tab = open_tab("/")
+  type_word(tab, "سلام")
+  tab.click("Protect")
+  for (x, y) in [(0, 0), (1, 0), (0, 1)] { dab(tab, x, y) }
+  expect diamonds(tab) == 35 and tab.count(css(".reserved")) == 0
+  dab(tab, 1, 1)
+  expect diamonds(tab) == 34 and tab.is_visible("3 empty pockets")
+  expect spots(tab, "#board .wash").size == 34 and not spots(tab, "#board .wash").has((0, 0))
+  tab.click(css("summary.pockets"))
+  expect pockets(tab).has("From row 9, column 2: 15 cells")
+}
+
+test "when only reserved space is empty, nothing is left to fill, and the verdict is explained" {
+  tab = open_tab("/")
+  open_sketch(tab, "xxx xoo xoo xxx")
+  expect tab.texts(css(".finding")) == ["No thick spots", "No empty pockets", "No accidental joins"]
+  expect tab.has_text(css(".reserved"), "keeps the design from passing")
+  expect tab.is_visible("There's no empty space left to fill.")
+  tab.click(each("Wall", "Brick chart"))
+  expect not tab.screen().contains("Suggestions")
 }

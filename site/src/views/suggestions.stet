@@ -25,7 +25,7 @@ pub view Suggestions() {
       <Picks/>
     } else if @ink.is_empty() {
       <p class="advice">"Paint a word, and then choose which of its strokes may stretch."</p>
-    } else if review.blocks(@panel, :pocket).is_empty() {
+    } else if review.pocket_blocks(@panel).is_empty() {
       <p class="advice">"There's no empty space left to fill."</p>
     } else if @has_fixed_strokes {
       <p class="advice">

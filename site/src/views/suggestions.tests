@@ -1,5 +1,5 @@
 import test_tabs { BrowserTab, css, open_tab }
-import ../helpers { board, dab, drag, samarkand, spots }
+import ../helpers { board, dab, drag, open_sketch, samarkand, spots }
 
 with test_tabs
 
@@ -94,4 +94,11 @@ test "each extension says how long it is, and lights up its own cells" {
   expect tab.texts(css(".extensions small")) == ["10 cells", "10 cells", "34 cells", "10 cells"]
   tab.hover("From row 1, column 13")
   expect spots(tab, ".spotlight") == List.filled_by(10, i => (13 + i, 8))
+}
+
+test "the pockets that a suggestion would leave have no reserved block, and may be split by one" {
+  tab = open_tab("/")
+  open_sketch(tab, "+..o.oo. #..o.oo. ########")
+  expect tab.is_visible("Adds 2 cells, and leaves 2 pockets.")
+  expect spots(tab, ".unfilled") == [(4, 1), (5, 1), (7, 1)]
 }

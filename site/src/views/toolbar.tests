@@ -105,6 +105,14 @@ test "when the preview says that suggestions can fill it all, those that are off
   expect tab.has_text(css(".outcome"), "fills every pocket") == is_promised
 }
 
+test "the preview doesn't count reserved space as left empty" {
+  tab = open_tab("/")
+  open_sketch(tab, "+++++.. +ooo+.. +ooo+.. +ooo+.. +++++++")
+  tab.click("Turn four times")
+  expect tab.texts(css("dialog [role=status]"))[0]
+    .ends_with("can fill all of it that isn't reserved.")
+}
+
 test "the suggestions in the preview are those that are offered after turning" {
   tab = open_tab("/")
   tab.click(each("Long lines", "Shared out", "Meanders"))

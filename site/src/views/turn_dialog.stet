@@ -65,7 +65,7 @@ pub view TurnDialog(on.close) {
 view Preview(design: Design) {
   live side = design.panel.width
   live plan = Plan.of(design, suggesting.style, suggesting.round)
-  live has_joins = Review.of(design.panel).has_joins()
+  live findings = Review.of(design.panel)
 
   <Picture
     panel={design.panel}
@@ -77,12 +77,13 @@ view Preview(design: Design) {
   </Picture>
   <p role="status">
     "{@side} × {@side} cells. "
-    if @has_joins {
+    if @findings.has_joins() {
       "It has accidental joins."
     } else if @plan.pockets_left > 0 {
       "Suggestions would leave some of it empty."
     } else if not @plan.extensions.is_empty() {
-      "Suggestions, in turquoise, can fill all of it."
+      "Suggestions, in turquoise, can fill all of it"
+      if @findings.reserved.is_empty() { "." } else { " that isn't reserved." }
     }
   </p>
 }
