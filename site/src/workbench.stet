@@ -106,6 +106,12 @@ pub fn keep_loop(gap: Spot) {
   change_to(next)
 }
 
+pub fn reserve(cells: [Spot]) {
+  var next = copy @settled
+  brush.reserve(edit next, cells)
+  change_to(next)
+}
+
 pub fn pick_up(chosen: Hand) {
   if chosen != @hand { arranging.let_go() }
   @hand = chosen

@@ -256,6 +256,33 @@ pub fn keep_loop(edit design: Design, gap: Spot) {
   design = Brush.protect(true).painted(design, [gap])
 }
 
+// Protects the cells of a pocket. The list of pockets follows a drag that's under way, so one of
+// them may still be ink here, and that's left alone.
+pub fn reserve(edit design: Design, cells: [Spot]) {
+  claim design.is_fourfold == old design.is_fourfold
+  claim have_one_size(old design.panel, design.panel)
+  claim every spot: Spot {
+    was = (old design).panel.at(spot)
+    is_wanted = any gap in cells {
+      (old design).panel.has(gap)
+        and not (old design).panel.is_ink(gap)
+        and (old design).is_copy(gap, spot)
+    }
+
+    design.panel.at(spot) == if is_wanted { Cell { ..was, is_protected: true } } else { was }
+  }
+
+  // The lettering is as it was, in every copy.
+  claim every spot: Spot {
+    if (old design).panel.is_ink(spot) or design.panel.is_ink(spot) {
+      design.panel.at(spot) == (old design).panel.at(spot)
+    }
+  }
+
+  gaps = cells.filter(spot => not design.panel.is_ink(spot))
+  design = Brush.protect(true).painted(design, gaps)
+}
+
 pub fn let_all_stretch(edit design: Design) {
   design = Brush.stretch(true).painted(design, design.panel.ink())
 }

@@ -162,3 +162,36 @@ test "no edit makes the four copies differ" (edits: List<Edit>) {
     expect turning.is_fourfold(design.panel)
   }
 }
+
+test "reserving protects gaps, and neither ink nor anything beyond the edge" {
+  var design = Design(drawn("x.o +.. X.."))
+  reserve(edit design, [at(0, 0), at(1, 0), at(2, 0), at(3, 0), at(0, 1), at(0, 2)])
+  expect shown(design.panel) == "xoo +.. X.."
+}
+
+test "reserving a pocket ends it, and protects just its cells and their copies" (
+  doodle: Doodle,
+  is_linked: Bool,
+  choice: u8,
+) {
+  word = doodle.panel()
+  before = if is_linked {
+    Design.around(word, turning.snug_center(word) else return) else panic("a snug center fits")
+  } else {
+    Design(word)
+  }
+
+  pockets = review.gathered(Review.of(before.panel).pockets)
+  if pockets.is_empty() { return }
+  pocket = pockets[choice % pockets.size]
+  var design = copy before
+  reserve(edit design, review.cells_of(pocket))
+  wanted = Set.of(pocket.flat_map(it => review.block_cells(it)).flat_map(it => before.copies(it)))
+  for spot in before.panel.spots() {
+    expect design.panel.at(spot)
+      == if wanted.has(spot) { Cell { is_protected: true } } else { before.panel.at(spot) }
+  }
+
+  reserved = Review.of(design.panel).reserved
+  expect design.is_fourfold == is_linked and pocket.all(block => reserved.has(block))
+}

@@ -8,6 +8,17 @@ pub fn block_cells(block: Spot) -> [Spot; 4] {
   [block, block.step(:right), block.step(:down), block.step(:right).step(:down)]
 }
 
+// The cells of a thick spot or a pocket, each once.
+pub fn cells_of(blocks: [Spot]) -> List<Spot> {
+  claim every spot: Spot { result.has(spot) == any block in blocks { is_in_block(spot, block) } }
+
+  Set.of(blocks.flat_map(block => block_cells(block))).into_list()
+}
+
+spec fn is_in_block(spot: Spot, block: Spot) -> Bool {
+  0 <= spot.x - block.x <= 1 and 0 <= spot.y - block.y <= 1
+}
+
 pub fn has_block(panel: Panel, block: Spot) -> Bool {
   0 <= block.x < panel.width - 1 and 0 <= block.y < panel.height - 1
 }
@@ -180,7 +191,7 @@ spec fn is_block_with(panel: Panel, corner: Spot, ink: Int) -> Bool {
 // The block is all gap, and at least one of its gaps isn't protected.
 spec fn is_left_to_fill(panel: Panel, corner: Spot) -> Bool {
   is_block_with(panel, corner, 0) and any gap: Spot {
-    0 <= gap.x - corner.x <= 1 and 0 <= gap.y - corner.y <= 1 and not panel.at(gap).is_protected
+    is_in_block(gap, corner) and not panel.at(gap).is_protected
   }
 }
 

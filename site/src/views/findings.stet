@@ -28,9 +28,9 @@ pub view Findings() {
       count={@pockets.size}
       one="empty pocket"
       many="empty pockets"
-      advice="A two-by-two block here is all gap. Stretch a stroke into it."
+      advice="A two-by-two block here is all gap. Stretch a stroke into it, or reserve it if you mean to leave it empty."
     >
-      for i, blocks in @pockets key i { <Patch blocks={blocks}/> }
+      for i, blocks in @pockets key i { <Patch blocks={blocks} can_reserve={true}/> }
     </Group>
     <Group
       kind="joins"
@@ -73,12 +73,23 @@ view Group(kind: Literal, count: Int, one: Str, many: Str, advice: Str, children
   }
 }
 
-view Patch(blocks: [Spot]) {
-  live cells = Set.of(blocks.flat_map(block => review.block_cells(block))).into_list()
+view Patch(blocks: [Spot], can_reserve: Bool = false) {
+  live cells = review.cells_of(blocks)
+  live place = words.place(workbench.design.panel, blocks[0])
 
   <PointingRow cells={@cells}>
-    <span tabindex="0">"From {words.place(workbench.design.panel, blocks[0])}"</span>
+    <span tabindex="0">"From {@place}"</span>
     <small>"{@cells.size} cells"</small>
+    if can_reserve {
+      // The second half of a double click would reserve the pocket that moves up into this row.
+      <button
+        class="small"
+        aria-label="Reserve the pocket from {@place}"
+        on.click={if event.click_count <= 1 { workbench.reserve(@cells) }}
+      >
+        "Reserve"
+      </button>
+    }
   </PointingRow>
 }
 

@@ -1,5 +1,7 @@
 import test_tabs { BrowserTab, css, open_tab }
-import ../helpers { board, dab, diamonds, drag, open_sketch, point, spots, type_word }
+import ../helpers {
+  board, dab, diamonds, drag, glazed, held, open_sketch, peace, pick_meem, point, spots, type_word,
+}
 
 with test_tabs
 
@@ -26,6 +28,7 @@ test "a thick spot is marked where it is, and lit up from the list" {
   expect tab.texts(css(".finding.thick")) == ["1 thick spot"]
   expect (tab.attribute(css("#board .thick"), "d") else "").starts_with("M15 1m")
   tab.click(css("summary.thick"))
+  expect tab.count(css(".found-thick button")) == 0
   tab.hover(css(".found-thick li"))
   expect spots(tab, ".spotlight") == [(14, 0), (15, 0), (14, 1), (15, 1)]
   tab.click("Undo")
@@ -209,4 +212,111 @@ test "when only reserved space is empty, nothing is left to fill, and the verdic
   expect tab.is_visible("There's no empty space left to fill.")
   tab.click(each("Wall", "Brick chart"))
   expect not tab.screen().contains("Suggestions")
+}
+
+fn protected_gaps(tab: BrowserTab) -> Int {
+  board(tab).sum(row => row.bytes.count(it => it == 'o'))
+}
+
+fn reserve(tab: BrowserTab, place: Str) { tab.click("Reserve the pocket from {place}") }
+
+test "Reserve protects a pocket as one step, and the suggestions fill the rest" {
+  tab = open_tab("/")
+  type_word(tab, "سلام")
+  expect (glazed(tab), protected_gaps(tab), diamonds(tab)) == (37, 1, 35)
+  tab.click("3 empty pockets")
+  reserve(tab, "row 9, column 8")
+  expect board(tab) == peace[..4].map(row => "{row[..7]}oooooo") + peace[4..]
+  expect (glazed(tab), protected_gaps(tab), diamonds(tab)) == (37, 25, 20)
+  expect tab.is_visible("2 empty pockets") and spots(tab, ".spotlight").is_empty()
+
+  // A block's tint reaches one cell to the right of its corner, and one cell down.
+  expect not spots(tab, "#board .wash").any(((x, y)) => x >= 6 and y < 4)
+  expect not spots(tab, "#board .suggested").any(((x, y)) => x >= 7 and y < 4)
+  expect tab.has_text(css(".outcome"), "fills every pocket") and spots(tab, ".unfilled").is_empty()
+  tab.click("Undo")
+  expect board(tab) == peace and tab.is_visible("3 empty pockets") and diamonds(tab) == 35
+}
+
+test "a double click reserves one pocket, which lasts until a gap of it is unprotected" {
+  tab = open_tab("/")
+  type_word(tab, "سلام")
+  tab.click("3 empty pockets")
+  tab.double_click("Reserve the pocket from row 9, column 8")
+  tab.reload()
+  expect protected_gaps(tab) == 25 and tab.is_visible("2 empty pockets")
+  tab.click("Protect")
+  dab(tab, 12, 0)
+  tab.click("3 empty pockets")
+  expect diamonds(tab) == 21 and pockets(tab).has("From row 9, column 12: 4 cells")
+}
+
+test "a reserved block splits a pocket, and one half can be reserved alone" {
+  tab = open_tab("/")
+  type_word(tab, "سلام")
+  tab.click("Protect")
+  for y in [7, 8] { drag(tab, (6, y), (7, y)) }
+  tab.click("4 empty pockets")
+  expect diamonds(tab) == 34
+  expect pockets(tab)[2..] == ["From row 2, column 2: 12 cells", "From row 2, column 8: 12 cells"]
+  reserve(tab, "row 2, column 2")
+  expect tab.is_visible("3 empty pockets") and (diamonds(tab), protected_gaps(tab)) == (29, 15)
+}
+
+test "reserving a pocket in a linked design reserves its copies" {
+  tab = open_tab("/")
+  type_word(tab, "حب")
+  for button in ["Turn four times", "Turn it", "5 empty pockets"] { tab.click(button) }
+  expect tab.is_visible("15 × 15") and glazed(tab) == 80
+  expect pockets(tab).has("From row 15, column 4: 10 cells")
+  reserve(tab, "row 15, column 4")
+  expect tab.is_visible("1 empty pocket") and (protected_gaps(tab), diamonds(tab)) == (40, 48)
+  expect tab.is_visible("Unlink the copies")
+  tab.click("Undo")
+  reserve(tab, "row 12, column 4")
+  expect tab.is_visible("4 empty pockets") and (protected_gaps(tab), diamonds(tab)) == (73, 16)
+}
+
+test "a double click on the last Reserve presses nothing that takes its place" {
+  tab = open_tab("/")
+  open_sketch(tab, each("+.. #.. ###", "x.. X.. XXX"))
+  before = board(tab)
+  tab.click("1 empty pocket")
+  tab.double_click("Reserve the pocket from row 3, column 2")
+  expect board(tab) == before.map(row => row.replace(".", "o"))
+  tab.click("Undo")
+  expect board(tab) == before
+}
+
+test "holding Enter on Reserve reserves one pocket" {
+  tab = open_tab("/")
+  tab.click("4 empty pockets")
+  tab.focus("Reserve the pocket from row 9, column 1")
+  tab.key_down("enter")
+  tab.key_repeat("enter")
+  tab.key_up("enter")
+  expect tab.is_visible("3 empty pockets")
+}
+
+test "Reserve lets go of a piece that floats, and leaves its strokes where they were" {
+  tab = open_tab("/")
+  pick_meem(tab)
+  for _ in 0..4 { tab.press("up") }
+  tab.click("3 empty pockets")
+  reserve(tab, "row 9, column 1")
+  expect held(tab).is_empty()
+  expect board(tab) == peace[..4].map(row => "oooo{row[4..]}") + peace[4..]
+}
+
+test "Reserve protects no ink that a drag was about to erase" {
+  tab = open_tab("/")
+  open_sketch(tab, "..x ..x xxx")
+  for button in ["1 empty pocket", "Erase"] { tab.click(button) }
+  point(tab, 2, 0)
+  tab.pointer_down()
+  point(tab, 2, 1)
+  expect pockets(tab) == ["From row 3, column 1: 6 cells"]
+  tab.press_in("Reserve the pocket from row 3, column 1", "enter")
+  tab.pointer_up()
+  expect board(tab).join(" ") == "oox oox xxx"
 }
