@@ -175,7 +175,7 @@ pub view Board() {
       if @floating is none {
         "At {words.place(@panel, @cursor)}: {describe(@panel.at(@cursor))}"
       } else {
-        "Top left at {words.place(@panel, Spot { x: @sight.left, y: @sight.top })}"
+        "Top left at {words.place_within(@grown, Spot { x: @sight.left, y: @sight.top })}"
       }
     </p>
     <Legend/>

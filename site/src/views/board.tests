@@ -237,6 +237,16 @@ test "the keys alone pick strokes, move them and put them down" {
   ]
 }
 
+test "a piece past an edge has the row and column that it will have in the grown panel" {
+  tab = open_tab("/")
+  pick_meem(tab)
+  press_times(tab, "left", 2)
+  press_times(tab, "up", 6)
+  expect tab.is_visible("Top left at row 11, column 1")
+  tab.press("enter")
+  expect size(tab, "#board") == (15, 11) and board(tab)[0].starts_with("###.")
+}
+
 test "the piece's keys work after a click on another control" {
   tab = open_tab("/")
   pick_meem(tab)

@@ -1,6 +1,6 @@
 import test_tabs { BrowserTab, css, open_tab }
 import ../helpers {
-  board, drag, glazed, held, pick_meem, piece_status, samarkand, size, spots, type_word,
+  board, dab, drag, glazed, held, pick_meem, piece_status, samarkand, size, spots, type_word,
 }
 import ../rules/plans { Plan }
 import ../rules/review { Review }
@@ -130,6 +130,17 @@ test "an added word asks nothing, floats under the design, and counts as work on
   expect tab.count(css("dialog.replacing")) == 1
 }
 
+test "an added word has the row and column that it will have in the grown panel" {
+  tab = open_tab("/")
+  type_word(tab, "سلام")
+  add_word(tab, "نور")
+  expect tab.is_visible("Top left at row 7, column 5")
+  tab.click("Cancel")
+  dab(tab, 0, 4)
+  for key in List.filled(2, "left") + List.filled(6, "up") { tab.press(key) }
+  expect tab.is_visible("Top left at row 11, column 1")
+}
+
 test "lines can be added to a blank grid, from any tab" {
   tab = open_tab("/")
   tab.click("Blank grid")
@@ -158,6 +169,9 @@ test "a word that's added to a linked design is added four times" {
   type_word(tab, "سلام")
   for button in ["Turn four times", "Turn it"] { tab.click(button) }
   add_word(tab, "نور")
+
+  // The panel grows by eight cells on every side.
+  expect tab.is_visible("Top left at row 7, column 19")
   tab.click("Put down")
   expect size(tab, "#board") == (35, 35) and glazed(tab) == 4 * (37 + 22)
   expect tab.is_visible("Unlink the copies") and tab.is_visible("No accidental joins")
