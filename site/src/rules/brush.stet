@@ -97,9 +97,16 @@ fn unused_id(panel: Panel) -> Int {
 fn Brush.painted(self, design: Design, spots: [Spot]) -> Design {
   proved require @suits(design)
   claim @suits(result) and result.is_fourfold == design.is_fourfold
+  claim if self is :protect(is_protected) {
+    is_marked_around(design, result.panel, spots, is_protected)
+  }
 
   var panel = copy design.panel
-  for spot in spots {
+  for done, spot in spots {
+    invariant if self is :protect(is_protected) {
+      is_marked_around(design, panel, spots[..done], is_protected)
+    }
+
     invariant if design.is_fourfold { turning.has_alike_copies(panel) }
     invariant if design.is_fourfold and self is :ink(inks) { inks.go_round(panel) }
 

@@ -10,7 +10,9 @@ pub fn block_cells(block: Spot) -> [Spot; 4] {
 
 // The cells of a thick spot or a pocket, each once.
 pub fn cells_of(blocks: [Spot]) -> List<Spot> {
-  claim every spot: Spot { result.has(spot) == any block in blocks { is_in_block(spot, block) } }
+  claim every spot: Spot {
+    result.has(spot) == any block in blocks { is_in_block(spot, block) }
+  }
 
   Set.of(blocks.flat_map(block => block_cells(block))).into_list()
 }
@@ -157,10 +159,14 @@ pub fn Review.of(panel: Panel) -> Review {
   claim loops.are_listed(panel, result.loops)
 
   (thick, empty) = (blocks(panel, :thick), blocks(panel, :empty))
+  pockets = empty.filter(block => not is_reserved(panel, block))
+  reserved = empty.filter(block => is_reserved(panel, block))
+  prove (pockets.is_empty() and reserved.is_empty()) == empty.is_empty()
+  prove (thick.is_empty() and empty.is_empty()) == is_even(panel)
   Review {
     thick,
-    pockets: empty.filter(block => not is_reserved(panel, block)),
-    reserved: empty.filter(block => is_reserved(panel, block)),
+    pockets,
+    reserved,
     joins: side_joins(panel) + corner_joins(panel),
     loops: loops.bare(panel),
   }
@@ -190,9 +196,8 @@ spec fn is_block_with(panel: Panel, corner: Spot, ink: Int) -> Bool {
 
 // The block is all gap, and at least one of its gaps isn't protected.
 spec fn is_left_to_fill(panel: Panel, corner: Spot) -> Bool {
-  is_block_with(panel, corner, 0) and any gap: Spot {
-    is_in_block(gap, corner) and not panel.at(gap).is_protected
-  }
+  is_block_with(panel, corner, 0)
+    and any gap: Spot { is_in_block(gap, corner) and not panel.at(gap).is_protected }
 }
 
 spec fn ink_in_pair(panel: Panel, left: Spot) -> Int {

@@ -26,7 +26,10 @@ pub view Help() {
       <li>
         <b>"Paint a word, "</b> "or type one. Keep its strokes one cell wide and one cell apart."
       </li>
-      <li><b>"Protect "</b> "the teeth, loops and dots that make each letter recognizable. Reserve any pocket that you mean to leave empty."</li>
+      <li>
+        <b>"Protect "</b>
+        "the teeth, loops and dots that make each letter recognizable. Reserve any pocket that you mean to leave empty."
+      </li>
       <li>
         <b>"Let strokes stretch, "</b>
         "and accept the extensions that you like. They never change a protected cell, join two strokes or close a loop."

@@ -43,6 +43,15 @@ spec fn is_marked(before: Panel, after: Panel, targets: [Spot], is_protected: Bo
   }
 }
 
+// Just these spots and their copies have been marked.
+spec fn is_marked_around(before: Design, after: Panel, spots: [Spot], is_protected: Bool) -> Bool {
+  have_one_size(before.panel, after) and every spot: Spot {
+    was = before.panel.at(spot)
+    is_target = any from in spots { before.panel.has(from) and before.is_copy(from, spot) }
+    after.at(spot) == if is_target { Cell { ..was, is_protected } } else { was }
+  }
+}
+
 proof fn marking_goes_round(before: Panel, after: Panel, targets: [Spot], is_protected: Bool) {
   require is_marked(before, after, targets, is_protected)
   claim if is_fourfold_edit(before, targets) { turning.has_alike_copies(after) }
