@@ -190,6 +190,11 @@
 .places small { margin: 0; color: var(--muted-foreground) }
 .places label { margin: 0; font-weight: normal }
 
+/* A pocket's row has its place, its size and a button to fit on one line. */
+.found-pockets li { gap: 0.375rem }
+.found-pockets small { white-space: nowrap }
+.found-pockets button { padding-inline: 0.5rem }
+
 .offers { display: grid; grid-template-columns: repeat(3, minmax(0, 1fr)); gap: 0.375rem }
 
 .offer {

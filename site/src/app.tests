@@ -169,6 +169,16 @@ test "the largest panel can be picked whole, turned and put down" {
   expect board(tab)[62] == "{"Xo".repeat(31)}X"
 }
 
+test "the largest pocket can be reserved" {
+  set_time_limit(120s)
+  tab = open_tab("/")
+  open_sketch(tab, List.filled(63, ".".repeat(63)).join(" "))
+  tab.click("1 empty pocket")
+  tab.click("Reserve the pocket from row 63, column 1")
+  expect tab.is_visible("No empty pockets") and spots(tab, "#board .protected").size == 63 * 63
+  expect spots(tab, "#board .wash").is_empty() and spots(tab, "#board .pockets").is_empty()
+}
+
 const arranging_keys: List<Text> = [
   "left", "up", "right", "down", "shift+left", "shift+down", "ctrl+right", "r", "space", "enter",
   "enter", "escape", "ctrl+z", "ctrl+shift+z",
