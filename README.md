@@ -21,7 +21,8 @@ sentence under the findings says so.
 ## Using it
 
 1. **Paint a word** on a blank grid, or **type one** in Arabic and go on from the page's alphabet.
-2. **Protect** the ink and gaps that make each letter recognizable.
+2. **Protect** the ink and gaps that make each letter recognizable, and **reserve** any pocket that
+   you mean to leave empty.
 3. Click the strokes that may **stretch**. The page offers three ways to fill the space, and you
    accept the extensions that you like. A typed word comes already marked.
 4. **Arrange** a phrase: pick strokes, move or turn them, and put them down. Type a word can add
@@ -80,6 +81,8 @@ These are proved for every design. The claims are in site/src/rules.
 | They leave no stray dot. New ink is connected to old ink of its own stroke, and lies only against that stroke, where it may stretch and isn't protected. | the same |
 | A design passes just when no two-by-two block is all ink or all gap, and it has no accidental join. The blocks that are found are just those. | `Review.of` |
 | Each touch of corners is found, and each place where two strokes touch. So is each loop that has no protected gap, once, at the leftmost gap of its top row. Nothing else is called an accidental join. | the same, and `loops.bare` |
+| Each empty block that has an unprotected gap is in just one pocket. No other block is in any, so no reserved block is. | `Review.of`, `review.pocket_blocks`, `review.gathered` |
+| Reserve protects the gaps in a pocket's blocks, and their copies. It changes no ink and no other gap, and a linked design stays linked. | `brush.reserve`, `review.cells_of` |
 | Keep makes one stroke of two that touch. It changes no ink or protection, and never lets a fixed stroke stretch. | `brush.keep_join` |
 | Keep on a loop protects that gap and its copies, and changes nothing else. | `brush.keep_loop` |
 | Rotate moves every cell by a quarter turn, and a quarter turn never mirrors. | `Design.turned`, `turns_never_mirror` |
@@ -103,8 +106,8 @@ These are proved for every design. The claims are in site/src/rules.
   linked design it also checks that the copies are still alike. If either check fails, it panics and
   nothing is accepted.
 - **A file or stored design is checked as it's read,** to see whether its copies are alike. The
-  brushes, Keep, Rotate, the frame, numbering, turning a word, and lifting or putting down a piece
-  are proved to need no such check.
+  brushes, Keep, Reserve, Rotate, the frame, numbering, turning a word, and lifting or putting down
+  a piece are proved to need no such check.
 - **A claim is about the calls that return.** `rosette` is also proved to end without a panic, and
   `trimmed` never to panic.
 - **The claims take the panel's own readings on trust:** `Panel.at`, `has` and `is_ink`, and
@@ -122,7 +125,7 @@ These are proved for every design. The claims are in site/src/rules.
   isn't exhaustive. It may leave a pocket that a person could fill, mostly where strokes stray from
   the grid's faint dots or letters shut a space in. Of 400 words of random letters, it left a pocket
   in 143. The page says how many pockets a suggestion leaves.
-- Gathering blocks into the thick spots and pockets that are listed, and places into joins.
+- Which blocks are gathered into the same thick spot or pocket, and which places into a join.
 - Which cells a brush changes, that Keep hides no other join in an unlinked design, that a trim is
   tight, and Undo.
 - Which strokes a click or a drag asks for, when a piece is let go, and which reason a refusal gives.
@@ -137,7 +140,8 @@ These are proved for every design. The claims are in site/src/rules.
   with no protected gap. No calligrapher has checked its shapes.
 - Panning to the cursor or the piece, which measures extra/zoomable's boxes by their class names.
 - That each control calls the right rule, and all that the page draws. That includes the verdict,
-  the chart's totals, what's printed, and that the grid, chart and wall aren't mirrored.
+  the pockets' marks, a piece's row and column, the chart's totals, what's printed, and that the
+  grid, chart and wall aren't mirrored.
 
 ## What was decided where the brief is silent
 
@@ -185,6 +189,9 @@ These are proved for every design. The claims are in site/src/rules.
   go. Escape closes a dialog, Panel size or a tooltip first, if one is open.
 - **An empty pocket** is tinted, with a diamond on each of its blocks. The diamonds that the
   suggestions would leave are larger, and outlined.
+- **Reserved gaps are ordinary protected gaps.** So a trim keeps them, a piece can't land on them, and
+  a picked stroke takes along those that touch it alone. Reserving a pocket inside a loop keeps that
+  loop. Reserve lets go of a piece, as any change does.
 - **When a key moves or uses the cursor,** the view pans just enough to show its whole cell, at the
   same zoom, and a small window scrolls to it. Moving the pointer doesn't pan.
 - **Print in the browser's menu** gives the brick chart from the Draw tab, as Ctrl+P does, and leaves
