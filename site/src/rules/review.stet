@@ -53,7 +53,8 @@ fn blocks(panel: Panel, wanted: Pattern) -> List<Spot> {
 
 // An empty block is reserved if all its gaps are protected.
 fn is_reserved(panel: Panel, block: Spot) -> Bool {
-  block_cells(block).all(spot => panel.at(spot).is_protected)
+  // This is asked of every empty block as a drag moves, and the first cell settles most of them.
+  panel.at(block).is_protected and block_cells(block).all(spot => panel.at(spot).is_protected)
 }
 
 // The blocks that pockets are gathered from.
