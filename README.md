@@ -71,53 +71,57 @@ the keys.
 
 ## The rules, and what's proved
 
-These are proved for every design. The claims are in site/src/rules.
+These are proved for every design, within the limits under "Where the proofs stop". The claims are
+in site/src/rules.
 
 | Rule | Where |
 |-|-|
 | Accepting suggestions inks just the cells that were offered, which were blank. No other cell changes, so no protected cell does. | `plans.accept`, `plans.cells` |
 | Suggestions never join separate strokes, by a side or by a corner. | `plans.accept` |
-| They never close a new loop, or make a new thick spot, empty block or touch of corners. No gap comes to be in a loop with no protected gap, unless it was in one already. | the same |
-| They leave no stray dot. New ink is connected to old ink of its own stroke, and lies only against that stroke, where it may stretch and isn't protected. | the same |
-| A design passes just when no two-by-two block is all ink or all gap, and it has no accidental join. The blocks that are found are just those. | `Review.of` |
-| Each touch of corners is found, and each place where two strokes touch. So is each loop that has no protected gap, once, at the leftmost gap of its top row. Nothing else is called an accidental join. | the same, and `loops.bare` |
+| They never close a new loop, or make a new thick spot, empty block or touch of corners. | the same |
+| They leave no stray dot. New ink grows from a stroke that may stretch, and shares no side with another stroke or with protected ink. | the same |
+| A design passes just when it has no accidental join, and no two-by-two block of all ink or all gap. A reserved block counts as all gap. | `Review.of` |
+| Every block of all ink or all gap is found, and no other. | the same |
+| Every accidental join is found, and nothing else is called one. Those are corners that touch, two strokes that touch, and loops with no protected gap. Each such loop is listed once, at the leftmost gap of its top row. | the same, and `loops.bare` |
 | Each empty block that has an unprotected gap is in just one pocket. No other block is in any, so no reserved block is. | `Review.of`, `review.pocket_blocks`, `review.gathered` |
-| Reserve protects the gaps in a pocket's blocks, and their copies. It changes no ink and no other gap, and a linked design stays linked. | `brush.reserve`, `review.cells_of` |
+| Reserve protects a pocket's gaps and their copies. It changes no ink and no other gap, and a linked design stays linked. | `brush.reserve`, `review.cells_of` |
 | Keep makes one stroke of two that touch. It changes no ink or protection, and never lets a fixed stroke stretch. | `brush.keep_join` |
-| Keep on a loop protects that gap and its copies, and changes nothing else. | `brush.keep_loop` |
+| Keep on a loop protects one gap and its copies, and changes nothing else. | `brush.keep_loop` |
 | Rotate moves every cell by a quarter turn, and a quarter turn never mirrors. | `Design.turned`, `turns_never_mirror` |
-| Turning a word four times gives its four turned copies and nothing else, so nothing mirrored. No stroke is in two copies. A center is refused just when it would be too large, or the copies would overlap. | `Design.around`, `turning.rosette` |
-| The four copies of a linked design always have the same ink, marks and strokes. | the type `Design` |
-| Moving an edge or trimming only shifts the lettering. Nothing is cut off or added. An edge refuses to move just when it would cut something off, or pass the limits on size. | `Design.with_edge_moved`, `Design.trimmed` |
+| Turning a word four times gives its four turned copies and nothing else, so nothing mirrored. No stroke is in two copies. A center is refused just when the panel would be too large, or the copies would overlap. | `Design.around`, `turning.rosette` |
+| The four copies of a linked design always have the same ink and strokes, with the same protection and the same strokes allowed to stretch. | the type `Design` |
+| Moving an edge or trimming only shifts the lettering. Nothing is cut off or added. An edge refuses to move just when it would cut something off, or make a side less than 3 or more than 63. | `Design.with_edge_moved`, `Design.trimmed` |
 | A box picks just the strokes that are wholly inside it. A piece is just the picked strokes, and the protected gaps that touch their ink and no other. | `picking.strokes_within`, `Piece.picked` |
-| The cells that a piece leaves become plain gaps, in every copy. No other cell changes, and no stroke is split. That's all that Delete does. | `Piece.picked` |
-| A piece is only shifted, or turned a quarter clockwise with its top left corner kept. So it's never mirrored, and its marks and strokes go with it. | `Piece.moved`, `Piece.turned` |
-| Putting a piece down gives the piece, its turned copies and all the other lettering, with the same marks, and nothing else. No strokes are merged or split. The panel is the smallest that holds them and the old panel. | `landing.put_down` |
-| It's refused just when two of those would share a cell, a side would pass 63, or a cell and its copy were both picked. The clashes are just the cells that would be shared. | the same, and `landing.clashes` |
-| An added word is the word as it was set, and floats flush right, one blank row under the lettering or at the top. | `Piece.added` |
-| Numbering the strokes after a change alters no ink or mark, and makes or hides no join. Each stroke is then in one piece. | `Design.renumbered` |
-| The record that's saved for a design reads back with the same ink, marks and joins, and is linked just if the design was. A record whose copies differ still opens. | `saved_designs_read_back`, `Design.from_stand_in` |
-| Laying a chart row's runs gives that row of the design, and uses just the bricks counted for it. | `bricks.rows` |
+| When a piece is moved or deleted, the cells that it leaves become plain gaps, in every copy. No other cell changes, and no stroke is split. | `Piece.picked` |
+| A piece is only shifted, or turned a quarter clockwise with its top left corner kept. So it's never mirrored, and what was protected or could stretch stays so. | `Piece.moved`, `Piece.turned` |
+| Put down gives the piece, its turned copies and all the other lettering, each as it was, and nothing else. No strokes are merged or split. The panel grows just enough, and never shrinks. | `landing.put_down` |
+| Put down is refused just when the piece or a copy would land on other lettering or on each other, a side would pass 63, or a cell and its copy were both picked. The clashes are just the cells where lettering would overlap. | the same, and `landing.clashes` |
+| Add to design leaves the typed word's shape as it is. The word floats flush right, one blank row under the lettering, or at the top if there's none. | `Piece.added` |
+| After each change the page sorts the ink into strokes again, so a stroke that's cut in two becomes two. That changes no ink, protection or stretching, and makes or hides no join. | `Design.renumbered` |
+| The record that's saved for a design reads back with the same ink, protection, stretching and joins, and is linked just if the design was. A record whose copies differ still opens. | `saved_designs_read_back`, `Design.from_stand_in` |
+| Laying the bricks as a row of the chart lists them gives that row of the design, and uses just the bricks counted for it. | `bricks.rows` |
 
 ### Where the proofs stop
 
-- **The search for suggestions isn't proved, and is checked on every call.** `accept` checks each
-  cell as it's added, and the proof is that this check is enough to keep the first four rules. In a
-  linked design it also checks that the copies are still alike. If either check fails, it panics and
-  nothing is accepted.
-- **A file or stored design is checked as it's read,** to see whether its copies are alike. The
-  brushes, Keep, Reserve, Rotate, the frame, numbering, turning a word, and lifting or putting down
-  a piece are proved to need no such check.
-- **A claim is about the calls that return.** `rosette` is also proved to end without a panic, and
-  `trimmed` never to panic.
-- **The claims take the panel's own readings on trust:** `Panel.at`, `has` and `is_ink`, and
-  likewise `Piece.at`.
-- **Joins are found by the strokes' numbers.** So numbering and saving keep them as they were if each
-  stroke may stretch all over or not at all. That's proved of a linked design, and of any that has
-  just been numbered or read. That a brush keeps it so in an unlinked design is only tested. Keep's
-  rule is for a design that has just been numbered or read, as the page's always has.
-- **`stet prove` lists one assumption,** that vars, live values and views behave as Stet's
-  experimental model of a page says.
+- **The proofs are about the rules, and not the page.** That a click or a key asks for the right
+  change, at the right cell, is only tested. So is all that the page draws.
+- **The four rules on suggestions are checked on every call.** The search for suggestions isn't
+  proved. Each cell is checked as it's added, and the proof is that this check is enough. In a linked
+  design, the copies are then checked to be alike. If a check fails, nothing is accepted.
+- **A file or stored design is checked as it's read,** to see whether its copies are alike. Painting,
+  arranging and the other changes by hand are proved to keep them so.
+- **Finding two strokes that touch relies on knowing which stroke each cell belongs to.** That
+  painted ink is given to the right stroke is only tested. So is that Keep merges no strokes but the
+  two, in an unlinked design. In a linked one it may merge more.
+- **A loop that has a protected gap is taken for a letter's eye,** even if it was a slip. So a design
+  can pass with one.
+- **The rules on joins, Keep and saving take it that no stroke is partly fixed and partly free to
+  stretch.** That's proved of a linked design, and of any once it has been sorted into strokes. That
+  it holds in the middle of a drag, in an unlinked design, is only tested.
+- **The rules say what a change does if it finishes.** That it won't stop with an error is proved
+  only of turning four times around a given center (`rosette`), and of trimming.
+- **The proofs trust** the small functions that read a cell (`Panel.at`, `has`, `is_ink` and
+  `Piece.at`), and that the page behaves as Stet's experimental model of a page says.
 
 ### Only tested
 
@@ -126,22 +130,20 @@ These are proved for every design. The claims are in site/src/rules.
   the grid's faint dots or letters shut a space in. Of 400 words of random letters, it left a pocket
   in 143. The page says how many pockets a suggestion leaves.
 - Which blocks are gathered into the same thick spot or pocket, and which places into a join.
-- Which cells a brush changes, that Keep hides no other join in an unlinked design, that a trim is
-  tight, and Undo.
+- Which cells a brush changes, that a trim is tight, and Undo.
 - Which strokes a click or a drag asks for, when a piece is let go, and which reason a refusal gives.
   Picking, moving, turning and putting down are also compared with a plain model, as a whole.
 - Breaking a phrase into lines, which is compared with a model.
-- Writing the saved record as JSON, keeping it in the browser or a file, and that its strokes come
-  back with the very same numbers. That it outlasts a crash was tried by hand, by killing Chromium.
+- Writing the saved record as JSON, and keeping it in the browser or a file. That it outlasts a crash
+  was tried by hand, by killing Chromium.
 - That the page asks before it replaces unsaved work. It can't tell whether the browser then kept the
   file that it was given to save.
 - That a center is offered whenever four copies fit without touching, and that it keeps them apart.
 - The alphabet. Tests check its joins and widths, and that no letter or pair of letters makes a loop
   with no protected gap. No calligrapher has checked its shapes.
 - Panning to the cursor or the piece, which measures extra/zoomable's boxes by their class names.
-- That each control calls the right rule, and all that the page draws. That includes the verdict,
-  the pockets' marks, a piece's row and column, the chart's totals, what's printed, and that the
-  grid, chart and wall aren't mirrored.
+- What's shown: the verdict, the marks and counts of pockets, the crosses on clashes, a piece's row
+  and column, the chart's totals, what's printed, and that the grid, chart and wall aren't mirrored.
 
 ## What was decided where the brief is silent
 
