@@ -1,6 +1,6 @@
 // Steps and readings that the page tests share.
 import json
-import test_tabs { BrowserTab, css }
+import test_tabs { BrowserTab, css, open_blank_tab }
 import ./rules/design { Design }
 import ./rules/sketch
 
@@ -112,3 +112,60 @@ pub fn glazed(tab: BrowserTab) -> Int {
 }
 
 pub fn diamonds(tab: BrowserTab) -> Int { spots(tab, "#board .pockets").size }
+
+pub type Pointer = mouse | finger
+
+// Someone at a window of the page. Places are pixels from the window's corner, so a press lands on
+// whatever is there by then.
+pub data Student { tab: BrowserTab, pointer: Pointer }
+
+pub fn Student.new(width: Int, height: Int, pointer: Pointer, browser: Str = "tab") -> Student {
+  tab = open_blank_tab(browser)
+  if pointer == :finger { tab.add_touch_screen() }
+  tab.resize(width, height)
+  tab.visit("/")
+  Student { tab, pointer }
+}
+
+pub fn Student.press(self, at: (F64, F64)) {
+  front = [css(".replacing"), css("dialog")].first_where(it => @tab.count(it) > 0) else css("body")
+  box = @tab.bounding_box(front)
+  (x, y) = (at.0 - box.x, at.1 - box.y)
+  match @pointer {
+    :mouse => {
+      @tab.point_at(front, x, y)
+      @tab.pointer_down()
+    }
+    :finger => @tab.finger_down(front, x, y)
+  }
+}
+
+pub fn Student.lift(self) {
+  match @pointer {
+    :mouse => @tab.pointer_up()
+    :finger => @tab.finger_up()
+  }
+}
+
+pub fn Student.tap(self, at: (F64, F64)) {
+  @press(at)
+  @lift()
+}
+
+pub fn middle(tab: BrowserTab, target: Str) -> (F64, F64) {
+  box = tab.bounding_box(target)
+  (box.x + box.width / 2.0, box.y + box.height / 2.0)
+}
+
+// Where the middle of a cell is drawn. Rows count from the bottom, and both count from 1.
+pub fn cell_at(tab: BrowserTab, row: Int, column: Int) -> (F64, F64) {
+  grid = tab.bounding_box(css("#board"))
+  side = grid.width / F64(size(tab, "#board").0)
+  (grid.x + (F64(column) - 0.5) * side, grid.y + grid.height - (F64(row) - 0.5) * side)
+}
+
+// Types سلام and accepts the first offer, which makes 69 glazed bricks.
+pub fn fill_peace(tab: BrowserTab) {
+  type_word(tab, "سلام")
+  tab.click(css(".suggestions .primary"))
+}
