@@ -127,16 +127,21 @@ pub fn Student.new(width: Int, height: Int, pointer: Pointer, browser: Str = "ta
   Student { tab, pointer }
 }
 
+// The selector of the dialog that's on top, or else of the page.
+pub fn front(tab: BrowserTab) -> Text {
+  [".replacing", "dialog"].first_where(it => tab.count(css(it)) > 0) else "body"
+}
+
 pub fn Student.press(self, at: (F64, F64)) {
-  front = [css(".replacing"), css("dialog")].first_where(it => @tab.count(it) > 0) else css("body")
-  box = @tab.bounding_box(front)
+  layer = css(front(@tab))
+  box = @tab.bounding_box(layer)
   (x, y) = (at.0 - box.x, at.1 - box.y)
   match @pointer {
     :mouse => {
-      @tab.point_at(front, x, y)
+      @tab.point_at(layer, x, y)
       @tab.pointer_down()
     }
-    :finger => @tab.finger_down(front, x, y)
+    :finger => @tab.finger_down(layer, x, y)
   }
 }
 
@@ -168,4 +173,9 @@ pub fn cell_at(tab: BrowserTab, row: Int, column: Int) -> (F64, F64) {
 pub fn fill_peace(tab: BrowserTab) {
   type_word(tab, "سلام")
   tab.click(css(".suggestions .primary"))
+}
+
+pub fn scroll_to_foot(tab: BrowserTab) {
+  tab.scroll_by(css(".desk-foot"), 0.0, 5000.0)
+  test_tabs.wait(1s)
 }

@@ -1,5 +1,9 @@
-import test_tabs { css, wait }
-import ../helpers { Pointer, Student, board, cell_at, fill_peace, glazed, middle, peace, type_word }
+import random
+import test_tabs { BoundingBox, BrowserTab, css, wait }
+import ../helpers {
+  Pointer, Student, board, cell_at, fill_peace, front, glazed, middle, open_sketch, peace,
+  scroll_to_foot, type_word,
+}
 
 with test_tabs
 
@@ -49,4 +53,92 @@ test "a double tap on Turn it leaves just the four copies" {
   tab.click("Turn four times")
   press_twice(student, "Turn it", 150ms)
   expect glazed(tab) == 148 and tab.is_visible("No accidental joins")
+}
+
+// Each button that answers a dialog, after the buttons that lead to it.
+const answers: List<List<Text>> = [
+  ["Blank grid", "Cancel"],
+  ["Blank grid", "Replace"],
+  ["Blank grid", "Save and replace"],
+  ["Type a word", "Cancel"],
+  ["Type a word", "Add to design"],
+  ["Type a word", "Start"],
+  ["Type a word", "Start", "Cancel"],
+  ["Type a word", "Start", "Replace"],
+  ["Wall", "Type a word", "Start", "Replace"],
+  ["Turn four times", "Cancel"],
+  ["Turn four times", "Turn it"],
+  ["Help", "Close"],
+]
+
+// The line under the grid is left out, since it follows the pointer.
+fn all_that_shows(tab: BrowserTab) -> (Text, Text?, BoundingBox, Bool, Int) {
+  readout = tab.texts(css(".readout")).first() else "no readout"
+  (
+    tab.screen().replace(readout, ""),
+    tab.stored(:unsent, "design"),
+    tab.bounding_box(css("#board")),
+    tab.count(css(".easel :focus")) > 0,
+    tab.downloads().size,
+  )
+}
+
+test "the rest of a double or triple press on any answer does nothing, whatever is behind it" {
+  set_time_limit(120s)
+  i = each(0..answers.size)
+  pointer = each(Pointer.all)
+  var rng = random.new(u64(2 * i + Int(pointer)))
+  student = Student(380 + rng.below(1000), 700 + rng.below(400), pointer)
+  tab = student.tab
+  fill_peace(tab)
+  tab.click(["Ink", "Erase", "Protect", "Stretch", "Arrange", "Pan"][rng.below(6)])
+  (answer, way) = (answers[i].last() else panic("no answer"), answers[i][..answers[i].size - 1])
+  for button in way {
+    wait(1s)
+    tab.click(button)
+  }
+
+  wait(1s)
+  button = css("{front(tab)} button", text: answer)
+  tab.focus(button)
+  at = middle(tab, button)
+  student.tap(at)
+  once = all_that_shows(tab)
+
+  // A finger seldom comes down in just the same place.
+  slip = if pointer == :finger { 12.0 } else { 3.0 }
+  for _ in 0..2 {
+    wait(Duration.from_ms(50 + rng.below(400)))
+    student.tap((at.0 + slip * rng.float(), at.1 - slip * rng.float()))
+    expect all_that_shows(tab) == once
+  }
+}
+
+test "a double press on a list's heading doesn't paint the grid that slides under it" {
+  student = Student(390, 800, each(Pointer.all))
+  tab = student.tab
+  open_sketch(tab, List.filled(4, "xx.xx.xx. xx.xx.xx. .........").join(" "))
+  for button in ["Protect", "12 thick spots"] { tab.click(button) }
+  scroll_to_foot(tab)
+  (before, at) = (board(tab), middle(tab, "12 thick spots"))
+  student.tap(at)
+  grid = tab.bounding_box(css("#board"))
+  expect grid.y < at.1 < grid.y + grid.height
+  wait(150ms)
+  student.tap(at)
+  expect board(tab) == before
+}
+
+test "a quick press somewhere else paints, and a letter's button counts each press" {
+  student = Student(1280, 800, each(Pointer.all))
+  tab = student.tab
+  tab.click("Type a word")
+  tab.type("Word in Arabic", "ا")
+  press_twice(student, "ل", 150ms)
+  expect tab.value("Word in Arabic") == "الل"
+  tab.click("Peace")
+  student.tap(middle(tab, "Start"))
+  wait(100ms)
+  student.tap(cell_at(tab, 9, 13))
+  expect glazed(tab) == 38
 }
