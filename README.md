@@ -178,6 +178,10 @@ in site/src/rules.
   it was when last typed, opened or saved as a file since the page loaded. Only the latest of those
   counts, so they do ask about an earlier design that Undo has brought back.
 - **The shortcuts for tools, Rotate and Accept** work only on the Draw tab, and once for each press.
+- **A double click or tap on a button that answers a dialog** does just what one click does. Its
+  second half is a press within half a second, and within 8 pixels for a mouse or 40 for a finger.
+  The grid doesn't take the second half of one on any other button, or on a list's heading, either.
+  Buttons that leave a dialog open, such as the letters, count every press, so لل can be typed.
 - **A press on the grid while Panel size is open** only closes it, whichever tool is in hand.
 - **While there's a piece,** the arrows, Enter and Delete or Backspace work wherever the focus is,
   though Enter still presses a button that has it. To pick more by the keys, Ctrl or Alt with an
