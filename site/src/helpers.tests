@@ -119,8 +119,8 @@ pub type Pointer = mouse | finger
 // whatever is there by then.
 pub data Student { tab: BrowserTab, pointer: Pointer }
 
-pub fn Student.new(width: Int, height: Int, pointer: Pointer, browser: Str = "tab") -> Student {
-  tab = open_blank_tab(browser)
+pub fn Student.new(width: Int, height: Int, pointer: Pointer) -> Student {
+  tab = open_blank_tab()
   if pointer == :finger { tab.add_touch_screen() }
   tab.resize(width, height)
   tab.visit("/")
@@ -142,6 +142,13 @@ pub fn Student.press(self, at: (F64, F64)) {
       @tab.pointer_down()
     }
     :finger => @tab.finger_down(layer, x, y)
+  }
+}
+
+pub fn Student.slide(self, to: (F64, F64)) {
+  match @pointer {
+    :mouse => @tab.point_at(css("body"), to.0, to.1)
+    :finger => @tab.finger_move(css("body"), to.0, to.1)
   }
 }
 

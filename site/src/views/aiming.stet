@@ -1,0 +1,1 @@
+// Finds the cell that a pointer means.
