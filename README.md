@@ -178,6 +178,11 @@ in site/src/rules.
   it was when last typed, opened or saved as a file since the page loaded. Only the latest of those
   counts, so they do ask about an earlier design that Undo has brought back.
 - **The shortcuts for tools, Rotate and Accept** work only on the Draw tab, and once for each press.
+- **A drag goes by the grid as it was drawn at the press,** unless you zoom, scroll or resize during
+  it. Then it goes by the grid as it's now drawn. A brush that comes down outside the panel does
+  nothing.
+- **Painting and pointing don't move the grid.** If the notes get shorter while the page is scrolled
+  to its foot, the space that they leave stays blank until you scroll up.
 - **A double click or tap on a button that answers a dialog** does just what one click does. Its
   second half is a press within half a second, and within 8 pixels for a mouse or 40 for a finger.
   The grid doesn't take the second half of one on any other button, or on a list's heading, either.

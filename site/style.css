@@ -41,6 +41,7 @@
 .bench { display: flex; height: 100% }
 
 .desk {
+  position: relative;
   display: flex;
   flex: 1;
   flex-direction: column;
@@ -49,11 +50,17 @@
   background: var(--table);
 }
 
+/* It takes no room, but the page can always be scrolled to its end. */
+.strut { position: absolute; top: 0; width: 1px; visibility: hidden }
+
 .toolbar { display: flex; flex-wrap: wrap; align-items: center; gap: 0.5rem 0.75rem }
 .toolbar .row { --gap: 0.25rem }
 
 .hint, .readout { margin: 0; color: var(--muted-foreground); font-size: 0.875rem }
 .hint { padding: 0.5rem 0 }
+
+/* Its size doesn't follow its words, which would wrap the footer and so resize the grid. */
+.readout { flex: 1 1 46ch; overflow: hidden; white-space: nowrap; text-overflow: ellipsis }
 
 .piece-bar { display: flex; flex-wrap: wrap; align-items: center; gap: 0.25rem 1rem }
 .piece-bar .row { --gap: 0.25rem }
@@ -336,6 +343,9 @@
 @media screen and (max-width: 56rem) {
   .masthead { padding-inline: 0.75rem }
   .bench { flex-direction: column; height: auto }
+
+  /* A scroll bar that came and went with the notes would shift the grid. */
+  .stage:has(> .bench) { scrollbar-gutter: stable }
   .desk { padding-inline: 0.5rem }
   .easel { flex: none; height: min(100vw * var(--shape) + 6rem, 75dvh) }
   .notes { flex: none; border-left: 0 }

@@ -7,6 +7,7 @@ import ../rules/bounds { Bounds }
 import ../rules/landing
 import ../rules/panel { Cell, Panel, Spot }
 import ../workbench
+import ./aiming { Press }
 import ./frame
 import ./layers { Layers }
 import ./legend { Legend }
@@ -25,18 +26,24 @@ pub view Board() {
   var followed: Zoom? = none
   var is_closing_popover = false
 
-  // The scene when the pointer went down. If it changed in a drag, the grid would slip from under
-  // it.
-  var pressed_scene: Bounds? = none
+  // The page is kept at least this long. If it shrank while it's scrolled to its foot, as it does
+  // when a listed fault is erased, the grid would slide down.
+  var least_length = 0.0
+  var latest_press: Press? = none
+  live held_press = if workbench.is_dragging and @pointer is not none {
+    @latest_press
+  } else {
+    none
+  }
+
   live floating = if arranging.is_floating { arranging.piece } else { none }
   live panel = @floating?.rest.panel else workbench.design.panel
   live grown = if @floating is some(piece) { landing.frame(piece) } else { Bounds.of(@panel) }
 
-  // What's drawn, which takes in a piece that's past an edge.
-  live scene = if arranging.is_dragging
-      and @pointer is not none
-      and @pressed_scene is some(pressed) {
-    pressed
+  // What's drawn, which takes in a piece that's past an edge. If that changed in a drag, the grid
+  // would slip from under the pointer.
+  live scene = if @held_press is some(held) {
+    held.scene
   } else if @grown == Bounds.of(@panel) {
     @grown
   } else {
@@ -56,9 +63,11 @@ pub view Board() {
     @zoom = Zoom()
   }
 
-  // A press closes the popover before it reaches the grid, so this has to look earlier still.
-  fn watch_presses() {
+  fn watch_window() {
+    // A press closes the popover before it reaches the grid, so this has to look earlier still.
     window.on_pointerdown(_ => @is_closing_popover = frame.is_open(), capture: true)
+    window.on_scroll(_ => @least_length = min(@least_length, aiming.scrolled_to()), capture: true)
+    window.on_resize(_ => @least_length = 0.0)
   }
 
   fn press(event: PointerEvent) {
@@ -71,17 +80,20 @@ pub view Board() {
     if workbench.hand == :pan or event.button != 0 or event.ctrl { return }
     event.stop_propagation()
     if workbench.is_dragging { return }
+    @aim = aiming.spot_under(@scene, event)
+
+    // A browser may hand the grid a touch that's just outside it.
+    if workbench.hand != :arrange and not @panel.has(@aim) { return }
     @pointer = event.id
-    @pressed_scene = @scene
-    @aim = spot_under(@scene, event)
-    workbench.begin_drag(if workbench.hand == :arrange { @aim } else { @cursor })
+    @latest_press = Press(@scene, @zoom)
+    @least_length = aiming.scrolled_to()
+    workbench.begin_drag(@aim)
   }
 
   fn move(event: PointerEvent) {
     if workbench.is_dragging and event.id != @pointer { return }
-    spot = spot_under(@scene, event)
-    @aim = spot
-    workbench.drag_to(spot)
+    @aim = @held_press?.spot_under(@zoom, event) else aiming.spot_under(@scene, event)
+    workbench.drag_to(@aim)
   }
 
   // Space uses the tool, and the arrows drag it for as long as Shift is held. While there's a piece
@@ -149,7 +161,7 @@ pub view Board() {
       tabindex="0"
       aria-label="Grid"
       aria-describedby="tool-hint"
-      on.mount={watch_presses()}
+      on.mount={watch_window()}
       on.pointerdown={press(event)}
       on.pointermove={move(event)}
       on.pointerup={if event.id == @pointer { workbench.end_drag() }}
@@ -180,18 +192,7 @@ pub view Board() {
     </p>
     <Legend/>
   </footer>
-}
-
-// It may be beyond the edge.
-fn spot_under(scene: Bounds, event: PointerEvent) -> Spot {
-  Spot {
-    x: scene.left + cells_along(event.x / event.width, scene.width()),
-    y: scene.top + cells_along(event.y / event.height, scene.height()),
-  }
-}
-
-fn cells_along(share: F64, length: Int) -> Int {
-  (share * F64(length)).floor().to_int() else panic("the grid has no size")
+  <div class="strut" style.height="{@least_length}px"></div>
 }
 
 fn nearest_inside(panel: Panel, spot: Spot) -> Spot {

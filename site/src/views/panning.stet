@@ -23,7 +23,7 @@ pub fn showing(current: Zoom, scene: Bounds, cells: Bounds) -> Zoom {
   panned
 }
 
-fn box(selector: Str) -> page.Rect { page.rect(selector) else panic("the grid isn't drawn") }
+pub fn box(selector: Str) -> page.Rect { page.rect(selector) else panic("the grid isn't drawn") }
 
 // The fewest pixels to move the picture, so that this part of it is in the frame. A part that's
 // too large for that fills the frame.
