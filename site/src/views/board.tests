@@ -1,7 +1,7 @@
 import test_tabs { BoundingBox, BrowserTab, css, open_tab, role }
 import ../helpers {
-  board, dab, drag, glazed, held, peace, pick_meem, piece_status, point, samarkand, size, spots,
-  type_word,
+  Student, board, dab, drag, glazed, held, middle, peace, pick_meem, piece_status, point, samarkand,
+  size, spots, type_word,
 }
 
 with test_tabs
@@ -299,4 +299,45 @@ test "the view follows a piece that the arrows move" {
   }
 
   expect tab.is_enabled("Zoom out")
+}
+
+fn longer_side(tab: BrowserTab) -> F64 {
+  grid = tab.bounding_box(css("#board"))
+  max(grid.width, grid.height)
+}
+
+// Scrolls by the wheel, as she would, until the target's middle is in the middle of what shows.
+fn scroll_to(tab: BrowserTab, target: Str) {
+  distance = middle(tab, target).1 - middle(tab, css(".stage")).1
+  tab.scroll_by(css(".stage"), 0.0, distance)
+  test_tabs.wait(1s)
+}
+
+fn add_light(tab: BrowserTab) {
+  for button in ["Type a word", "Light", "Add to design"] { tab.click(button) }
+}
+
+test "on a phone that's held sideways, a word can be seen, dragged and put down" {
+  student = Student(932, 340, :finger)
+  tab = student.tab
+  type_word(tab, "سلام")
+  expect tab.bounding_box(css("#board")).width >= 150.0
+  add_light(tab)
+  expect longer_side(tab) >= 150.0
+  scroll_to(tab, css("#board"))
+  before = held(tab)
+  expect before.has((12, 14))
+  tab.finger_down(css("#board"), 12.5, 14.5)
+  tab.finger_move(css("#board"), 10.5, 14.5)
+  tab.finger_up()
+  expect held(tab) == Set.of(before.into_list().map(((x, y)) => (x - 2, y)))
+  scroll_to(tab, "Put down")
+  student.tap(middle(tab, "Put down"))
+  expect held(tab).is_empty() and size(tab, "#board") == (13, 17) and glazed(tab) == 37 + 22
+}
+
+test "on a phone that's held sideways, the opening example can be seen in Arrange" {
+  tab = Student(915, 412, :finger).tab
+  tab.click("Arrange")
+  expect tab.bounding_box(css("#board")).width >= 150.0
 }
