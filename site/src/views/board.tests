@@ -1,7 +1,8 @@
+import random
 import test_tabs { BoundingBox, BrowserTab, css, open_tab, role }
 import ../helpers {
-  Student, board, dab, drag, glazed, held, middle, peace, pick_meem, piece_status, point, samarkand,
-  size, spots, type_word,
+  Pointer, Student, board, dab, drag, glazed, held, middle, open_sketch, peace, pick_meem,
+  piece_status, point, samarkand, size, spots, type_word,
 }
 
 with test_tabs
@@ -340,4 +341,29 @@ test "on a phone that's held sideways, the opening example can be seen in Arrang
   tab = Student(915, 412, :finger).tab
   tab.click("Arrange")
   expect tab.bounding_box(css("#board")).width >= 150.0
+}
+
+// The widths are on both sides of each change of layout.
+test "in any window, with any tool, design or piece, the grid is large enough and can be reached" {
+  set_time_limit(120s)
+  tab = Student(1280, 800, each(Pointer.all)).tab
+  (columns, rows) = each((3, 3), (63, 3), (3, 63))
+  open_sketch(tab, List.filled(rows, ".".repeat(columns)).join(" "))
+  var rng = random.new(u64(columns + 2 * rows))
+  for has_piece in [false, true] {
+    if has_piece { add_light(tab) }
+    for width in [340, 544, 545, 896, 897, 898 + rng.below(1000)] {
+      for height in [340, 341 + rng.below(300)] {
+        tab.resize(width, height)
+        if not has_piece { tab.press(["i", "e", "p", "s", "v", "m"][rng.below(6)]) }
+        expect longer_side(tab) >= 150.0
+        scroll_to(tab, css("#board"))
+        (grid, stage) = (tab.bounding_box(css("#board")), tab.bounding_box(css(".stage")))
+        shown = min(grid.y + grid.height, stage.y + stage.height) - max(grid.y, stage.y)
+        expect shown >= min(grid.height, 150.0) - slack and stage.y + stage.height <= F64(height)
+        expect is_within(grid, tab.bounding_box("The panel"))
+        expect not tab.overflows_horizontally(css(".stage"))
+      }
+    }
+  }
 }
