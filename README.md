@@ -183,6 +183,8 @@ in site/src/rules.
   nothing.
 - **Painting and pointing don't move the grid.** If the notes get shorter while the page is scrolled
   to its foot, the space that they leave stays blank until you scroll up.
+- **The grid's longer side is at least 150 pixels,** in any window of at least 340 each way. A low
+  window scrolls. While a piece is past an edge, that's the side of all that's drawn.
 - **A double click or tap on a button that answers a dialog** does just what one click does. Its
   second half is a press within half a second, and within 8 pixels for a mouse or 40 for a finger.
   The grid doesn't take the second half of one on any other button, or on a list's heading, either.

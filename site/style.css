@@ -38,7 +38,7 @@
 .masthead [role="tablist"] { margin: 0; border: 0; box-shadow: none }
 
 .stage { height: 100%; margin: 0; padding: 0; overflow-y: auto }
-.bench { display: flex; height: 100% }
+.bench { display: flex; min-height: 100% }
 
 .desk {
   position: relative;
@@ -77,10 +77,11 @@
 
 .piece-bar .refused { color: light-dark(#b3261e, #ff9a8f) }
 
-/* The zoom buttons sit in the padding, which overlaps the footer, so they never cover a cell. */
+/* The zoom buttons sit in the padding, which overlaps the footer, so they never cover a cell. In a
+   low window the grid keeps its room, and the page scrolls. */
 .easel {
   flex: 1;
-  min-height: 0;
+  min-height: 18rem;
   margin-bottom: -2.5rem;
   padding-bottom: 3rem;
   container-type: size;
@@ -143,7 +144,7 @@
 .cursor { display: none; fill: #fff4; stroke: #000; stroke-width: 0.07 }
 .board:is(:hover, :focus-visible):not(.movable) .cursor { display: inline }
 
-/* The notes beside the grid. */
+/* The notes beside the grid, which are as high as the desk and scroll by themselves. */
 .notes {
   display: flex;
   flex: 0 0 21rem;
@@ -152,6 +153,7 @@
   padding: 1rem 1.25rem;
   overflow-y: auto;
   border-left: 1px solid var(--border);
+  contain: size;
 }
 
 .notes h2 { margin: 0 0 0.5rem; font-size: 1.125rem }
@@ -342,13 +344,19 @@
 /* On a narrow screen the notes go under the grid, and the whole page scrolls. */
 @media screen and (max-width: 56rem) {
   .masthead { padding-inline: 0.75rem }
-  .bench { flex-direction: column; height: auto }
+  .bench { flex-direction: column; min-height: 0 }
 
   /* A scroll bar that came and went with the notes would shift the grid. */
   .stage:has(> .bench) { scrollbar-gutter: stable }
   .desk { padding-inline: 0.5rem }
-  .easel { flex: none; height: min(100vw * var(--shape) + 6rem, 75dvh) }
-  .notes { flex: none; border-left: 0 }
+  .toolbar .segmented { flex-wrap: wrap; max-width: 100% }
+  .easel { flex: none; height: min(100vw * var(--shape) + 6rem, 75dvh); min-height: 0 }
+  .notes { flex: none; border-left: 0; contain: none }
+}
+
+/* The grid's frame may fill a low window, so a finger needs room beside it to scroll by. */
+@media screen and (max-width: 56rem) and (max-height: 36rem) and (any-pointer: coarse) {
+  .easel { padding-inline: 1.5rem }
 }
 
 @media screen and (max-width: 34rem) {

@@ -367,3 +367,15 @@ test "in any window, with any tool, design or piece, the grid is large enough an
     }
   }
 }
+
+test "a finger can scroll back to the tools when the grid's frame fills the window" {
+  student = Student(340, 340, :finger)
+  tab = student.tab
+  add_light(tab)
+  scroll_to(tab, css("#board"))
+  top = tab.bounding_box(css("#board")).y
+  student.press((24.0, 200.0))
+  student.slide((24.0, 320.0))
+  student.lift()
+  expect tab.bounding_box(css("#board")).y > top + 50.0
+}
