@@ -1,5 +1,5 @@
 import test_tabs { BrowserTab, css, open_tab }
-import ../helpers { board, dab, drag, open_sketch, samarkand, spots }
+import ../helpers { board, dab, drag, glazed, open_sketch, samarkand, spots, type_word }
 
 with test_tabs
 
@@ -101,4 +101,20 @@ test "the pockets that a suggestion would leave have no reserved block, and may 
   open_sketch(tab, "+..o.oo. #..o.oo. ########")
   expect tab.is_visible("Adds 2 cells, and leaves 2 pockets.")
   expect spots(tab, ".unfilled") == [(4, 1), (5, 1), (7, 1)]
+}
+
+test "the A key does nothing while the suggestions are hidden, and the button still accepts" {
+  tab = open_tab("/")
+  type_word(tab, "سلام")
+  tab.click("Show them on the grid")
+  tab.press("a")
+  expect glazed(tab) == 37
+  tab.click("Show them on the grid")
+  tab.press("a")
+  expect glazed(tab) == 69
+  for target in ["Undo", "Show them on the grid", css(".suggestions .primary")] {
+    tab.click(target)
+  }
+
+  expect glazed(tab) == 69
 }
