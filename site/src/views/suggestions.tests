@@ -118,3 +118,37 @@ test "the A key does nothing while the suggestions are hidden, and the button st
 
   expect glazed(tab) == 69
 }
+
+type Step = switch | choose | try_others | tick | rotate | undo
+
+fn ink(tab: BrowserTab) -> Set<(Int, Int)> {
+  Set.of(spots(tab, "#board .fixed") + spots(tab, "#board .stretchy"))
+}
+
+test "whatever came before, the A key inks just the suggestions that the grid shows" (
+  steps: [Step; 4],
+) {
+  set_time_limit(120s)
+
+  // A small design is quick to draw.
+  tab = open_tab("/")
+  open_sketch(tab, "+.... #.... #.... #.... +....")
+  for step in steps {
+    has_offers = tab.count(css(".offers")) > 0
+    match step {
+      :switch => if has_offers { tab.click("Show them on the grid") }
+      :choose => if has_offers { tab.click("Meanders") }
+      :try_others => if has_offers { tab.click("Try others") }
+      :tick => if has_offers { tab.click(css(".extensions li:first-child input")) }
+      :rotate => tab.press("r")
+      :undo => tab.press("ctrl+z")
+    }
+
+    var wanted = ink(tab)
+    if tab.count(css("#board .suggested")) > 0 { wanted.extend(suggested(tab)) }
+    before = ink(tab)
+    tab.press("a")
+    expect ink(tab) == wanted
+    if wanted != before { tab.press("ctrl+z") }
+  }
+}
