@@ -178,6 +178,7 @@ in site/src/rules.
   it was when last typed, opened or saved as a file since the page loaded. Only the latest of those
   counts, so they do ask about an earlier design that Undo has brought back.
 - **The shortcuts for tools, Rotate and Accept** work only on the Draw tab, and once for each press.
+  `a` does nothing while "Show them on the grid" is off, though the Accept button still works.
 - **A drag goes by the grid as it was drawn at the press,** unless you zoom, scroll or resize during
   it. Then it goes by the grid as it's now drawn. A brush that comes down outside the panel does
   nothing.
