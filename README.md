@@ -11,12 +11,16 @@ It's written in Stet, whose pages are experimental, and it has been tried only i
     stet test --thorough --scripts    # runs the tests, some of them in Chromium
     stet release                      # writes the site to site/dist
 
-## A question for the owner
+## Known limits
 
-**Should a design with reserved space pass?** The brief says that a design passes only when it has
-no two-by-two block of all gap, and the ticket on reserving doesn't change that. So a reserved block
-still keeps a design from passing, on the grid and on the chart, even when no pocket is left. A
-sentence under the findings says so.
+- **Some different words are typed as the same bricks, even with their dots.** A sheen next to a noon
+  has the same ink in either order, so **نشق (to inhale) and شنق (to hang) can't be told apart.** The
+  page doesn't warn of it, so have someone read a design before it's built.
+- **The Wall tab prints as a thin strip,** with its controls over it.
+- **A phone doesn't show a floating piece's row and column,** since the line under the grid is hidden.
+- **The letter shortcuts do nothing on an Arabic keyboard layout.** Ctrl+Z and Ctrl+Shift+Z work.
+- **The letter buttons in Type a word have no space,** and the space bar presses the last letter that
+  was clicked again.
 
 ## Using it
 
@@ -40,6 +44,9 @@ the keys.
   has no tint or diamond of its own, and is in no empty pocket. Pockets are gathered from the other
   empty blocks, so reserving part of one may split it. The same goes for the pockets that a
   suggestion would leave. Thick spots are found whether they're protected or not.
+- **A design with reserved space doesn't pass,** on the grid or on the chart, even when no pocket is
+  left. A reserved block is still all gap, which the brief rules out. A sentence under the findings
+  says so.
 - **Reserve,** beside each pocket in the list, protects all its cells, and their copies in a linked
   design, as one step of Undo. It changes nothing else. A double click reserves only that pocket.
 - **Every empty block that has an unprotected gap** is marked, and is in a listed pocket.
@@ -141,7 +148,12 @@ in site/src/rules.
 - That a center is offered whenever four copies fit without touching, and that it keeps them apart.
 - The alphabet. Tests check its joins and widths, and that no letter or pair of letters makes a loop
   with no protected gap. No calligrapher has checked its shapes.
-- Panning to the cursor or the piece, which measures extra/zoomable's boxes by their class names.
+- That a press or a drag changes only the cells that were pointed at, that answering a dialog does
+  only what its button says, and that the grid can be seen and reached. These are tried in Chromium
+  on a sample of windows, with a mouse and with emulated touch.
+- That `a` accepts just the suggestions that the grid shows.
+- Panning to the cursor or the piece, and keeping a double press off the grid. Both find
+  extra/zoomable's boxes by their class names.
 - What's shown: the verdict, the marks and counts of pockets, the crosses on clashes, a piece's row
   and column, the chart's totals, what's printed, and that the grid, chart and wall aren't mirrored.
 
@@ -223,5 +235,6 @@ button, with extra/undo, extra/zoomable and extra/data_table. It leaves extra/pa
 need just one width and go under the grid on a phone. It also leaves extra/data_table/grid, since
 the board is a picture to paint on and not a table of records.
 Arrange leaves extra/sortable, which puts rows in order, and extra/gestures, which works in pixels
-where a piece moves by cells. The piece's keys aren't among the shortcuts, which would take Enter
+where a piece moves by cells. Its `Taps` is left too, since that knows a double tap only as the
+finger lifts, and the grid paints as it comes down. The piece's keys aren't among the shortcuts, which would take Enter
 from the buttons.
