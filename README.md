@@ -236,5 +236,5 @@ need just one width and go under the grid on a phone. It also leaves extra/data_
 the board is a picture to paint on and not a table of records.
 Arrange leaves extra/sortable, which puts rows in order, and extra/gestures, which works in pixels
 where a piece moves by cells. Its `Taps` is left too, since that knows a double tap only as the
-finger lifts, and the grid paints as it comes down. The piece's keys aren't among the shortcuts, which would take Enter
-from the buttons.
+finger lifts, and the grid paints as it comes down. The piece's keys aren't among the shortcuts,
+which would take Enter from the buttons.
