@@ -192,7 +192,8 @@ in site/src/rules.
 - **The shortcuts for tools, Rotate and Accept** work only on the Draw tab, and once for each press.
   `a` does nothing while "Show them on the grid" is off, though the Accept button still works.
 - **A drag goes by the grid as it was drawn at the press,** unless you zoom, scroll or resize during
-  it. Then it goes by the grid as it's now drawn. A brush that comes down outside the panel does
+  it. Then it goes by the grid as it's now drawn. A drag that leaves a zoomed or scrolled view goes
+  on painting the cells that are out of sight. A brush that comes down outside the panel does
   nothing.
 - **Painting and pointing don't move the grid.** If the notes get shorter while the page is scrolled
   to its foot, the space that they leave stays blank until you scroll up.
