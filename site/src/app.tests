@@ -1,7 +1,8 @@
 import random
 import test_tabs { css, open_tab }
 import ./helpers {
-  board, dab, drag, glazed, held, open_sketch, point, samarkand, size, spots, type_word,
+  accept_offer, board, dab, drag, glazed, held, open_sketch, point, samarkand, size, spots,
+  turn_four_times, type_word,
 }
 
 with test_tabs
@@ -72,11 +73,8 @@ test "every tab and dialog fits a phone" {
 test "the largest panel can be painted and filled" {
   set_time_limit(120s)
   tab = open_tab("/")
-  tab.click("Type a word")
-  tab.type("Word in Arabic", "سمرقند سمرقند سر")
-  tab.click("Start")
-  tab.click("Turn four times")
-  tab.click("Turn it")
+  type_word(tab, "سمرقند سمرقند سر")
+  turn_four_times(tab)
   expect tab.is_visible("63 × 63")
   point(tab, 30, 30)
   tab.pointer_down()
@@ -84,7 +82,7 @@ test "the largest panel can be painted and filled" {
   tab.pointer_up()
   tab.click("Unlink the copies")
   tab.click("Try others")
-  tab.click(css(".suggestions .primary"))
+  accept_offer(tab)
   expect tab.is_visible("This design passes")
 }
 
@@ -189,15 +187,13 @@ test "no mix of keys and drags loses any ink, or changes the design while there'
   set_time_limit(120s)
   tab = open_tab("/")
   type_word(tab, "بم")
-  if each(false, true) {
-    for button in ["Turn four times", "Turn it"] { tab.click(button) }
-  }
+  if each(false, true) { turn_four_times(tab) }
 
   // Undo then can't go back to another word.
   tab.reload()
   tab.click("Arrange")
   tab.focus(css("#board"))
-  ink = glazed(tab)
+  bricks = glazed(tab)
   var rng = random.new(1), changes = 0
   for _ in 0..80 {
     before = tab.stored(:unsent, "design")
@@ -218,7 +214,7 @@ test "no mix of keys and drags loses any ink, or changes the design while there'
 
     is_changed = tab.stored(:unsent, "design") != before
     if is_changed { changes += 1 }
-    if held(tab).is_empty() { expect glazed(tab) == ink } else { expect not is_changed }
+    if held(tab).is_empty() { expect glazed(tab) == bricks } else { expect not is_changed }
   }
 
   expect changes > 0

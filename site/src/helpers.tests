@@ -4,11 +4,15 @@ import test_tabs { BrowserTab, css, open_blank_tab }
 import ./rules/design { Design }
 import ./rules/sketch
 
+pub fn open_file(tab: BrowserTab, contents: [u8]) {
+  tab.add_file("mine.json", "application/json", contents)
+  tab.type(css("input[type=file]"), "mine.json")
+}
+
 // Opens a sketch as a file. Its rows are set apart by spaces.
 pub fn open_sketch(tab: BrowserTab, rows: Str) {
   panel = sketch.read(rows.split(' ').list().map(row => "{row}")) else panic("not a sketch")
-  tab.add_file("sketch.json", "application/json", json.encode(Design(panel)).bytes)
-  tab.type(css("input[type=file]"), "sketch.json")
+  open_file(tab, json.encode(Design(panel)).bytes)
 }
 
 pub fn type_word(tab: BrowserTab, word: Str) {
@@ -16,6 +20,21 @@ pub fn type_word(tab: BrowserTab, word: Str) {
   tab.type("Word in Arabic", word)
   tab.click("Start")
 }
+
+pub fn add_word(tab: BrowserTab, word: Str, widest: Int = 63) {
+  tab.click("Type a word")
+  tab.type("Word in Arabic", word)
+  tab.type("Widest line", "{widest}")
+  tab.click("Add to design")
+}
+
+// Turns the design around the center that's first offered.
+pub fn turn_four_times(tab: BrowserTab) {
+  tab.click("Turn four times")
+  tab.click("Turn it")
+}
+
+pub fn accept_offer(tab: BrowserTab) { tab.click(css(".suggestions .primary")) }
 
 pub fn point(tab: BrowserTab, x: Int, y: Int) {
   tab.point_at(css("#board"), F64(x) + 0.5, F64(y) + 0.5)
@@ -107,9 +126,12 @@ pub const peace: List<Text> = [
   "+............",
 ]
 
-pub fn glazed(tab: BrowserTab) -> Int {
-  spots(tab, "#board .fixed").size + spots(tab, "#board .stretchy").size
+// The ink that the board draws, apart from a piece that floats.
+pub fn ink(tab: BrowserTab) -> List<(Int, Int)> {
+  spots(tab, "#board .fixed") + spots(tab, "#board .stretchy")
 }
+
+pub fn glazed(tab: BrowserTab) -> Int { ink(tab).size }
 
 pub fn diamonds(tab: BrowserTab) -> Int { spots(tab, "#board .pockets").size }
 
@@ -179,7 +201,7 @@ pub fn cell_at(tab: BrowserTab, row: Int, column: Int) -> (F64, F64) {
 // Types سلام and accepts the first offer, which makes 69 glazed bricks.
 pub fn fill_peace(tab: BrowserTab) {
   type_word(tab, "سلام")
-  tab.click(css(".suggestions .primary"))
+  accept_offer(tab)
 }
 
 pub fn scroll_to_foot(tab: BrowserTab) {

@@ -2,7 +2,7 @@ import random
 import test_tabs { css, wait }
 import ../helpers {
   Pointer, Student, board, cell_at, dab, fill_peace, glazed, open_sketch, piece_status, point,
-  samarkand, scroll_to_foot,
+  samarkand, scroll_to_foot, turn_four_times,
 }
 
 with test_tabs
@@ -29,7 +29,7 @@ test "erasing a listed join at the foot of the page erases just that cell" {
 test "a level drag near a row's lower edge inks just that row" {
   student = Student(each(1120, 1080), 768, :mouse)
   tab = student.tab
-  for button in ["Turn four times", "Turn it"] { tab.click(button) }
+  turn_four_times(tab)
   wait(1s)
   before = board(tab)
   ((from, middle), (to, _)) = (cell_at(tab, 2, 2), cell_at(tab, 2, 5))
@@ -104,7 +104,7 @@ test "in any window, with any list open, a drag changes just its cells and the g
 test "at no width does pointing at cells move or resize the grid" {
   set_time_limit(120s)
   tab = Student(1280, 768, :mouse).tab
-  for button in ["Turn four times", "Turn it"] { tab.click(button) }
+  turn_four_times(tab)
   for width in 540..1400 by 40 {
     tab.resize(width, 768)
 

@@ -1,7 +1,7 @@
 import random
 import test_tabs { BoundingBox, BrowserTab, css, open_tab, role }
 import ../helpers {
-  Pointer, Student, board, dab, drag, glazed, held, middle, open_sketch, peace, pick_meem,
+  Pointer, Student, add_word, board, dab, drag, glazed, held, middle, open_sketch, peace, pick_meem,
   piece_status, point, samarkand, size, spots, type_word,
 }
 
@@ -314,16 +314,12 @@ fn scroll_to(tab: BrowserTab, target: Str) {
   test_tabs.wait(1s)
 }
 
-fn add_light(tab: BrowserTab) {
-  for button in ["Type a word", "Light", "Add to design"] { tab.click(button) }
-}
-
 test "on a phone that's held sideways, a word can be seen, dragged and put down" {
   student = Student(932, 340, :finger)
   tab = student.tab
   type_word(tab, "سلام")
   expect tab.bounding_box(css("#board")).width >= 150.0
-  add_light(tab)
+  add_word(tab, "نور")
   expect longer_side(tab) >= 150.0
   scroll_to(tab, css("#board"))
   before = held(tab)
@@ -351,7 +347,7 @@ test "in any window, with any tool, design or piece, the grid is large enough an
   open_sketch(tab, List.filled(rows, ".".repeat(columns)).join(" "))
   var rng = random.new(u64(columns + 2 * rows))
   for has_piece in [false, true] {
-    if has_piece { add_light(tab) }
+    if has_piece { add_word(tab, "نور") }
     for width in [340, 544, 545, 896, 897, 898 + rng.below(1000)] {
       for height in [340, 341 + rng.below(300)] {
         tab.resize(width, height)
@@ -371,7 +367,7 @@ test "in any window, with any tool, design or piece, the grid is large enough an
 test "a finger can scroll back to the tools when the grid's frame fills the window" {
   student = Student(340, 340, :finger)
   tab = student.tab
-  add_light(tab)
+  add_word(tab, "نور")
   scroll_to(tab, css("#board"))
   top = tab.bounding_box(css("#board")).y
   student.press((24.0, 200.0))

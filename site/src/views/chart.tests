@@ -1,5 +1,5 @@
 import test_tabs { css, open_tab }
-import ../helpers { board, point, samarkand, spots, type_word }
+import ../helpers { accept_offer, board, point, samarkand, spots, type_word }
 
 with test_tabs
 
@@ -9,7 +9,7 @@ test "the chart counts the bricks of the design, and not those that are only sug
   expect tab.texts(css(".stats dd")) == ["53", "154", "207"]
   expect tab.is_visible("This design doesn't pass yet")
   tab.click("Draw")
-  tab.click(css(".suggestions .primary"))
+  accept_offer(tab)
   tab.click("Brick chart")
   expect tab.texts(css(".stats dd")) == ["117", "90", "207"]
     and tab.is_visible("This design passes")
@@ -41,9 +41,7 @@ test "the drawing is the right way around, with row 1 at the bottom" {
 
 test "the tallest panel has all of its rows on paper, with no buttons" {
   tab = open_tab("/")
-  tab.click("Type a word")
-  tab.type("Word in Arabic", "ا".repeat(32))
-  tab.click("Start")
+  type_word(tab, "ا".repeat(32))
   tab.click("Rotate")
   tab.click("Brick chart")
   expect tab.is_visible("Print")

@@ -1,5 +1,5 @@
 import test_tabs { css, open_blank_tab, open_tab }
-import ../helpers { board, dab, drag, open_sketch, point, samarkand }
+import ../helpers { board, dab, drag, open_file, open_sketch, point, samarkand, turn_four_times }
 
 with test_tabs
 
@@ -15,19 +15,16 @@ test "a design lasts through a reload, with its accidental joins" {
 
 test "a saved file opens as it was, in another browser" {
   tab = open_tab("/")
-  tab.click("Turn four times")
-  tab.click("Turn it")
+  turn_four_times(tab)
   tab.click("Save as a file")
   other = open_tab("/", browser: "teacher")
-  other.add_file("mine.json", "application/json", tab.downloads()[0].body)
-  other.type(css("input[type=file]"), "mine.json")
+  open_file(other, tab.downloads()[0].body)
   expect board(other) == board(tab) and other.is_visible("Unlink the copies")
 }
 
 test "a file that isn't a design is refused" {
   tab = open_tab("/")
-  tab.add_file("notes.json", "application/json", `{"rows":["x"]}`.bytes)
-  tab.type(css("input[type=file]"), "notes.json")
+  open_file(tab, `{"rows":["x"]}`.bytes)
   expect tab.is_visible("That file isn't a design from this workbench.") and board(tab) == samarkand
 }
 
@@ -79,8 +76,7 @@ test "a file whose copies have unlike strokes opens unlinked, and lasts through 
   tab = open_tab("/")
   rows = `"rows":["xx..x","....x",".....","x....","x..xx"]`
   file = "\{{rows},\"stroke_ids\":[0,1,2,2,3,4,4,3],\"is_fourfold\":true}"
-  tab.add_file("odd.json", "application/json", file.bytes)
-  tab.type(css("input[type=file]"), "odd.json")
+  open_file(tab, file.bytes)
   tab.click("Stretch")
   dab(tab, 0, 0)
   tab.reload()
@@ -104,8 +100,7 @@ test "a linked design whose copies have come to look different opens unlinked" {
     tab.visit("/")
   } else {
     tab.visit("/")
-    tab.add_file("mine.json", "application/json", saved.bytes)
-    tab.type(css("input[type=file]"), "mine.json")
+    open_file(tab, saved.bytes)
   }
 
   expect board(tab) == ["+x..x", "....x", ".....", "x....", "x..xx"]

@@ -1,6 +1,7 @@
 import test_tabs { BrowserTab, css, open_tab }
 import ../helpers {
-  board, dab, diamonds, drag, glazed, held, open_sketch, peace, pick_meem, point, spots, type_word,
+  accept_offer, board, dab, diamonds, drag, glazed, held, open_sketch, peace, pick_meem, point,
+  spots, turn_four_times, type_word,
 }
 
 with test_tabs
@@ -108,7 +109,7 @@ test "a stroke that closes on itself is a join until its gap is kept" {
   expect (tab.attribute(css(".join"), "cx"), tab.attribute(css(".join"), "cy"))
     == (some("5.5"), some("1.5"))
 
-  tab.click(css(".suggestions .primary"))
+  accept_offer(tab)
   expect tab.is_visible("No empty pockets") and tab.is_visible("This design doesn't pass yet")
   tab.click("Brick chart")
   expect tab.is_visible("This design doesn't pass yet")
@@ -161,7 +162,7 @@ test "gaps that reach the edge aren't a loop" {
 test "keeping a loop in a linked design keeps its copies" {
   tab = open_tab("/")
   type_word(tab, "سلام")
-  for button in ["Turn four times", "Turn it"] { tab.click(button) }
+  turn_four_times(tab)
   expect tab.is_visible("19 × 19")
   dab(tab, 11, 10)
   tab.click(css("summary.joins"))
@@ -266,7 +267,8 @@ test "a reserved block splits a pocket, and one half can be reserved alone" {
 test "reserving a pocket in a linked design reserves its copies" {
   tab = open_tab("/")
   type_word(tab, "حب")
-  for button in ["Turn four times", "Turn it", "5 empty pockets"] { tab.click(button) }
+  turn_four_times(tab)
+  tab.click("5 empty pockets")
   expect tab.is_visible("15 × 15") and glazed(tab) == 80
   expect pockets(tab).has("From row 15, column 4: 10 cells")
   reserve(tab, "row 15, column 4")

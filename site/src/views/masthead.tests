@@ -1,16 +1,11 @@
 import test_tabs { BrowserTab, css, open_blank_tab, open_tab, role }
-import ../helpers { board, dab, open_sketch, samarkand, type_word }
+import ../helpers { accept_offer, board, dab, open_file, open_sketch, samarkand, type_word }
 
 with test_tabs
 
 fn is_asking(tab: BrowserTab) -> Bool { tab.count(css("dialog.replacing")) > 0 }
 
 fn answer(tab: BrowserTab, choice: Str) { tab.click(css("dialog.replacing button", text: choice)) }
-
-fn open_file(tab: BrowserTab, contents: [u8]) {
-  tab.add_file("mine.json", "application/json", contents)
-  tab.type(css("input[type=file]"), "mine.json")
-}
 
 const blank: List<Text> = List.filled(11, ".".repeat(19))
 
@@ -20,7 +15,7 @@ test "Blank grid asks before it replaces work, and can save it first" {
   type_word(tab, "نور")
   expect not is_asking(tab)
   typed = board(tab)
-  tab.click(css(".suggestions .primary"))
+  accept_offer(tab)
   filled = board(tab)
   tab.click("Blank grid")
   expect tab.texts(css("dialog button")) == ["Cancel", "Replace", "Save and replace"]

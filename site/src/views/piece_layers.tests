@@ -1,6 +1,7 @@
 import test_tabs { BrowserTab, css, open_tab }
 import ../helpers {
-  board, dab, drag, glazed, held, peace, pick_meem, piece_status, point, size, spots, type_word,
+  board, dab, drag, glazed, held, peace, pick_meem, piece_status, point, size, spots,
+  turn_four_times, type_word,
 }
 
 with test_tabs
@@ -75,7 +76,8 @@ test "a whole word turns by itself, in a panel that doesn't shrink" {
 
 fn pick_linked_meem(tab: BrowserTab) {
   type_word(tab, "سلام")
-  for button in ["Turn four times", "Turn it", "Arrange"] { tab.click(button) }
+  turn_four_times(tab)
+  tab.click("Arrange")
   expect size(tab, "#board") == (19, 19)
   dab(tab, 6, 14)
 }

@@ -1,5 +1,7 @@
 import test_tabs { BrowserTab, css, open_tab }
-import ../helpers { board, dab, drag, glazed, open_sketch, samarkand, spots, type_word }
+import ../helpers {
+  accept_offer, board, dab, drag, glazed, ink, open_sketch, samarkand, spots, type_word,
+}
 
 with test_tabs
 
@@ -23,7 +25,7 @@ test "accepting inks just the cells that were shown, and the design passes" {
 
   // The lattice has 60 nodes and the word is on 28. Each of the others takes two cells to reach.
   expect shown.size == 64 and tab.is_visible("Adds 64 cells, and fills every pocket.")
-  tab.click(css(".suggestions .primary"))
+  accept_offer(tab)
   expect board(tab) == samarkand_with(shown)
   expect tab.is_visible("This design passes")
     and tab.is_visible("There's no empty space left to fill.")
@@ -121,10 +123,6 @@ test "the A key does nothing while the suggestions are hidden, and the button st
 
 type Step = switch | choose | try_others | tick | rotate | undo
 
-fn ink(tab: BrowserTab) -> Set<(Int, Int)> {
-  Set.of(spots(tab, "#board .fixed") + spots(tab, "#board .stretchy"))
-}
-
 test "whatever came before, the A key inks just the suggestions that the grid shows" (
   steps: [Step; 4],
 ) {
@@ -144,11 +142,11 @@ test "whatever came before, the A key inks just the suggestions that the grid sh
       :undo => tab.press("ctrl+z")
     }
 
-    var wanted = ink(tab)
+    before = Set.of(ink(tab))
+    var wanted = copy before
     if tab.count(css("#board .suggested")) > 0 { wanted.extend(suggested(tab)) }
-    before = ink(tab)
     tab.press("a")
-    expect ink(tab) == wanted
+    expect Set.of(ink(tab)) == wanted
     if wanted != before { tab.press("ctrl+z") }
   }
 }

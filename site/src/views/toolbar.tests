@@ -1,5 +1,8 @@
 import test_tabs { css, open_tab, wait }
-import ../helpers { board, dab, drag, open_sketch, point, samarkand, size, spots, type_word }
+import ../helpers {
+  accept_offer, board, dab, drag, ink, open_sketch, point, samarkand, size, spots, turn_four_times,
+  type_word,
+}
 
 with test_tabs
 
@@ -37,9 +40,9 @@ test "a turned word is what the preview showed, is the right way around, and can
   expect tab.is_visible("31 × 31 cells. Suggestions, in turquoise, can fill all of it.")
   previewed = spots(tab, "dialog .lettering")
   tab.click("Turn it")
-  expect Set.of(previewed) == Set.of(spots(tab, "#board .fixed") + spots(tab, "#board .stretchy"))
+  expect Set.of(previewed) == Set.of(ink(tab))
   expect board(tab)[26..].map(row => "{row[8..]}") == samarkand[4..]
-  tab.click(css(".suggestions .primary"))
+  accept_offer(tab)
   expect tab.is_visible("This design passes") and board(tab) == clockwise(board(tab))
 }
 
@@ -60,8 +63,7 @@ test "the center can be moved until the copies would overlap, and Cancel changes
 
 test "the copies are painted together until they're unlinked" {
   tab = open_tab("/")
-  tab.click("Turn four times")
-  tab.click("Turn it")
+  turn_four_times(tab)
   dab(tab, 0, 0)
   corners = [(0, 0), (30, 0), (0, 30), (30, 30)]
   expect corners.all(corner => spots(tab, "#board .fixed").has(corner))
@@ -73,7 +75,8 @@ test "the copies are painted together until they're unlinked" {
 
 test "a linked design can shrink from under the cursor" {
   tab = open_tab("/")
-  for button in ["Turn four times", "Turn it", "31 × 31", "Every edge out"] { tab.click(button) }
+  turn_four_times(tab)
+  for button in ["31 × 31", "Every edge out"] { tab.click(button) }
   tab.press("escape")
   point(tab, 32, 32)
   tab.press("ctrl+z")
@@ -83,8 +86,7 @@ test "a linked design can shrink from under the cursor" {
 test "a word's blank margins aren't turned with it" {
   tab = open_tab("/")
   open_sketch(tab, "........... ..x........ ..x........ ..xxx...... ...........")
-  tab.click("Turn four times")
-  tab.click("Turn it")
+  turn_four_times(tab)
   expect tab.is_visible("7 × 7")
 }
 

@@ -1,13 +1,13 @@
 import test_tabs { css, open_tab }
-import ../helpers { spots }
+import ../helpers { ink, spots }
 
 with test_tabs
 
 test "the wall repeats the design one cell apart, straight or on the diagonal" {
   tab = open_tab("/")
-  ink = spots(tab, "#board .fixed") + spots(tab, "#board .stretchy")
+  drawn = ink(tab)
   tab.click("Wall")
-  expect Set.of(spots(tab, "#bond g:nth-of-type(4) path")) == Set.of(ink)
+  expect Set.of(spots(tab, "#bond g:nth-of-type(4) path")) == Set.of(drawn)
   expect tab.attribute(css("#bond g:nth-of-type(4)"), "transform") == "translate(24 10)"
   expect tab.attribute(css("#bond"), "patternTransform") == "rotate(-45) scale(10)"
   tab.click("On the diagonal")

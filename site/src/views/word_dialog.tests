@@ -1,6 +1,7 @@
 import test_tabs { BrowserTab, css, open_tab }
 import ../helpers {
-  board, dab, drag, glazed, held, pick_meem, piece_status, samarkand, size, spots, type_word,
+  accept_offer, add_word, board, dab, drag, glazed, held, ink, pick_meem, piece_status, samarkand,
+  size, spots, turn_four_times, type_word,
 }
 import ../rules/plans { Plan }
 import ../rules/review { Review }
@@ -55,9 +56,7 @@ test "every sample can be filled until it passes, alone and turned" {
 
 test "a word that's too long to turn says so" {
   tab = open_tab("/")
-  tab.click("Type a word")
-  tab.type("Word in Arabic", "ا".repeat(32))
-  tab.click("Start")
+  type_word(tab, "ا".repeat(32))
   tab.click("Turn four times")
   expect tab.is_disabled("Turn it") and tab.has_text(css("dialog"), "Try a shorter one.")
 }
@@ -69,7 +68,7 @@ test "a stroke that's painted on a blank grid fills it, once it may stretch" {
   drag(tab, (4, 6), (14, 6))
   expect spots(tab, "#board .suggested").is_empty()
   tab.click("Let every stroke stretch")
-  tab.click(css(".suggestions .primary"))
+  accept_offer(tab)
   expect tab.is_visible("This design passes")
 }
 
@@ -84,8 +83,8 @@ test "the preview and Start both keep to the widest line" {
   previewed = spots(tab, ".proof .lettering")
   tab.click("Start")
   expect size(tab, "#board") == (21, 29) and previewed.size == 161
-  expect Set.of(previewed) == Set.of(spots(tab, "#board .fixed") + spots(tab, "#board .stretchy"))
-  tab.click(css(".suggestions .primary"))
+  expect Set.of(previewed) == Set.of(ink(tab))
+  accept_offer(tab)
   expect tab.is_visible("This design passes")
 }
 
@@ -103,17 +102,10 @@ test "lines that don't fit are explained, and so is a width that can't be" {
   expect tab.is_visible(reason) and tab.is_disabled("Start") and tab.is_disabled("Add to design")
 }
 
-fn add_word(tab: BrowserTab, word: Str, widest: Int = 63) {
-  tab.click("Type a word")
-  tab.type("Word in Arabic", word)
-  tab.type("Widest line", "{widest}")
-  tab.click("Add to design")
-}
-
 test "an added word asks nothing, floats under the design, and counts as work once it's down" {
   tab = open_tab("/")
   type_word(tab, "سلام")
-  tab.click(css(".suggestions .primary"))
+  accept_offer(tab)
   filled = board(tab)
   expect glazed(tab) == 69
   add_word(tab, "نور")
@@ -167,7 +159,7 @@ test "an added word takes the place of a piece, and deleting it changes nothing"
 test "a word that's added to a linked design is added four times" {
   tab = open_tab("/")
   type_word(tab, "سلام")
-  for button in ["Turn four times", "Turn it"] { tab.click(button) }
+  turn_four_times(tab)
   add_word(tab, "نور")
 
   // The panel grows by eight cells on every side.
