@@ -1,6 +1,6 @@
 // Steps and readings that the page tests share.
 import json
-import test_tabs { BrowserTab, css, open_blank_tab }
+import test_tabs { BoundingBox, BrowserTab, css, open_blank_tab }
 import ./rules/design { Design }
 import ./rules/sketch
 
@@ -189,6 +189,16 @@ pub fn Student.tap(self, at: (F64, F64)) {
 pub fn middle(tab: BrowserTab, target: Str) -> (F64, F64) {
   box = tab.bounding_box(target)
   (box.x + box.width / 2.0, box.y + box.height / 2.0)
+}
+
+// The browser rounds its layout to a fraction of a pixel.
+pub const slack = 0.5
+
+pub fn is_within(inner: BoundingBox, outer: BoundingBox) -> Bool {
+  inner.x >= outer.x - slack
+    and inner.y >= outer.y - slack
+    and inner.x + inner.width <= outer.x + outer.width + slack
+    and inner.y + inner.height <= outer.y + outer.height + slack
 }
 
 // Where the middle of a cell is drawn. Rows count from the bottom, and both count from 1.
