@@ -1,8 +1,8 @@
 import random
 import test_tabs { css, open_tab }
 import ./helpers {
-  accept_offer, board, dab, drag, glazed, held, open_sketch, point, samarkand, size, spots,
-  turn_four_times, type_word,
+  accept_offer, board, board_row, dab, drag, glazed, held, open_sketch, places, point, samarkand,
+  size, turn_four_times, type_word,
 }
 
 with test_tabs
@@ -22,28 +22,28 @@ test "shortcuts accept, undo, redo and pick a tool" {
 
 test "a drag that's interrupted leaves no ink, and the next one works" {
   tab = open_tab("/")
-  point(tab, 12, 0)
+  point(tab, 9, 13)
   tab.pointer_down()
-  point(tab, 14, 0)
-  expect board(tab)[0] == "......X.X...xxx........"
+  point(tab, 9, 15)
+  expect board_row(tab, 9) == "......X.X...xxx........"
   tab.press(each("escape", "ctrl+z"))
-  point(tab, 16, 0)
+  point(tab, 9, 17)
   tab.pointer_up()
   expect board(tab) == samarkand
-  dab(tab, 12, 0)
-  expect board(tab)[0] == "......X.X...x.........."
+  dab(tab, 9, 13)
+  expect board_row(tab, 9) == "......X.X...x.........."
 }
 
 test "printing from the grid prints the chart, and gives up a drag" {
   tab = open_tab("/")
-  point(tab, 12, 0)
+  point(tab, 9, 13)
   tab.pointer_down()
   tab.press("ctrl+p")
   tab.pointer_up()
   expect tab.is_visible("Glazed bricks")
   tab.click("Draw")
-  dab(tab, 14, 0)
-  expect board(tab)[0] == "......X.X.....x........"
+  dab(tab, 9, 15)
+  expect board_row(tab, 9) == "......X.X.....x........"
 }
 
 test "help opens and closes, and keys in a dialog don't edit the design" {
@@ -76,9 +76,9 @@ test "the largest panel can be painted and filled" {
   type_word(tab, "سمرقند سمرقند سر")
   turn_four_times(tab)
   expect tab.is_visible("63 × 63")
-  point(tab, 30, 30)
+  point(tab, 33, 31)
   tab.pointer_down()
-  for y in 20..30 { point(tab, 30, 49 - y) }
+  for row in 34..=43 { point(tab, row, 31) }
   tab.pointer_up()
   tab.click("Unlink the copies")
   tab.click("Try others")
@@ -159,12 +159,12 @@ test "the largest panel can be picked whole, turned and put down" {
   tab = open_tab("/")
   open_sketch(tab, List.filled(32, "{"#.".repeat(31)}X").join(" {"o".repeat(63)} "))
   tab.click("Arrange")
-  drag(tab, (62, 62), (0, 0))
+  drag(tab, (1, 63), (63, 1))
   for key in ["r", "right", "enter"] { tab.press(key) }
   expect held(tab).size == 32 * 32
   for key in ["left", "enter"] { tab.press(key) }
   expect held(tab).is_empty() and size(tab, "#board") == (63, 63)
-  expect board(tab)[62] == "{"Xo".repeat(31)}X"
+  expect board_row(tab, 1) == "{"Xo".repeat(31)}X"
 }
 
 test "the largest pocket can be reserved" {
@@ -173,8 +173,8 @@ test "the largest pocket can be reserved" {
   open_sketch(tab, List.filled(63, ".".repeat(63)).join(" "))
   tab.click("1 empty pocket")
   tab.click("Reserve the pocket from row 63, column 1")
-  expect tab.is_visible("No empty pockets") and spots(tab, "#board .protected").size == 63 * 63
-  expect spots(tab, "#board .wash").is_empty() and spots(tab, "#board .pockets").is_empty()
+  expect tab.is_visible("No empty pockets") and places(tab, "#board .protected").size == 63 * 63
+  expect places(tab, "#board .wash").is_empty() and places(tab, "#board .pockets").is_empty()
 }
 
 const arranging_keys: List<Text> = [
@@ -198,14 +198,15 @@ test "no mix of keys and drags loses any ink, or changes the design while there'
   for _ in 0..80 {
     before = tab.stored(:unsent, "design")
     key = arranging_keys[rng.below(arranging_keys.size)]
-    targets = spots(tab, "#board .stretchy") + held(tab).into_list()
-    (x, y) = targets[rng.below(targets.size)]
+    targets = places(tab, "#board .stretchy") + held(tab).into_list()
+    (row, column) = targets[rng.below(targets.size)]
     match rng.below(4) {
-      0 => dab(tab, x, y)
+      0 => dab(tab, row, column)
       1 => {
-        point(tab, x, y)
+        point(tab, row, column)
         tab.pointer_down()
-        point(tab, x + rng.below(3) - 1, y + rng.below(3) - 1)
+        (right, down) = (rng.below(3) - 1, rng.below(3) - 1)
+        point(tab, row - down, column + right)
         tab.press(key)
         tab.pointer_up()
       }

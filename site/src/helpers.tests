@@ -36,25 +36,56 @@ pub fn turn_four_times(tab: BrowserTab) {
 
 pub fn accept_offer(tab: BrowserTab) { tab.click(css(".suggestions .primary")) }
 
-pub fn point(tab: BrowserTab, x: Int, y: Int) {
-  tab.point_at(css("#board"), F64(x) + 0.5, F64(y) + 0.5)
+// A cell's row and column, which is how every page test names one. As on the page, rows count from
+// the bottom and columns from the left, and both count from 1. A cell that's below the panel or
+// left of it has 0 or less.
+pub type Place = (Int, Int)
+
+fn row_count(tab: BrowserTab) -> Int {
+  tab.attribute(css("#board .ground"), "height")?.to_int() else panic("there's no grid")
 }
 
-pub fn drag(tab: BrowserTab, from: (Int, Int), to: (Int, Int)) {
+// The middle of a cell, in the units of the board's drawing.
+fn in_drawing(tab: BrowserTab, row: Int, column: Int) -> (F64, F64) {
+  (F64(column) - 0.5, F64(row_count(tab) - row) + 0.5)
+}
+
+pub fn point(tab: BrowserTab, row: Int, column: Int) {
+  (x, y) = in_drawing(tab, row, column)
+  tab.point_at(css("#board"), x, y)
+}
+
+pub fn drag(tab: BrowserTab, from: Place, to: Place) {
   point(tab, from.0, from.1)
   tab.pointer_down()
   point(tab, to.0, to.1)
   tab.pointer_up()
 }
 
-pub fn dab(tab: BrowserTab, x: Int, y: Int) { drag(tab, (x, y), (x, y)) }
+pub fn dab(tab: BrowserTab, row: Int, column: Int) { drag(tab, (row, column), (row, column)) }
 
-// The whole numbers at which each part of a path starts.
-pub fn spots(tab: BrowserTab, selector: Str) -> List<(Int, Int)> {
+pub fn touch(tab: BrowserTab, row: Int, column: Int, finger: Int = 1) {
+  (x, y) = in_drawing(tab, row, column)
+  tab.finger_down(css("#board"), x, y, finger: finger)
+}
+
+pub fn slide_finger(tab: BrowserTab, row: Int, column: Int, finger: Int = 1) {
+  (x, y) = in_drawing(tab, row, column)
+  tab.finger_move(css("#board"), x, y, finger: finger)
+}
+
+// The cell in which each part of a path on the board starts. That's the top left cell of a tinted
+// block, and the bottom right cell of one that has a diamond.
+pub fn places(tab: BrowserTab, selector: Str) -> List<Place> {
+  places_in_picture(tab, selector, row_count(tab))
+}
+
+// The same, for any picture of a panel that has this many rows.
+pub fn places_in_picture(tab: BrowserTab, selector: Str, rows: Int) -> List<Place> {
   path = tab.attribute(css(selector), "d") else ""
   path.split('M').list().filter_map(part => {
-    (x, rest) = part.cut('h').0.cut('m').0.cut(' ')
-    (try x.cut('.').0.to_int(), try (try rest).cut('.').0.to_int())
+    (x, y) = part.cut('h').0.cut('m').0.cut(' ')
+    (rows - try (try y).cut('.').0.to_int(), 1 + try x.cut('.').0.to_int())
   })
 }
 
@@ -64,28 +95,34 @@ pub fn size(tab: BrowserTab, svg: Str) -> (Int, Int) {
   (numbers[2], numbers[3])
 }
 
-// What the board draws, in the symbols of a sketch.
+// What the board draws, as a sketch. Like any picture, it has its top row first.
 pub fn board(tab: BrowserTab) -> List<Text> {
-  (width, height) = size(tab, "#board")
-  (fixed, stretchy) = (spots(tab, "#board .fixed"), spots(tab, "#board .stretchy"))
-  protected = spots(tab, "#board .protected")
+  (columns, rows) = size(tab, "#board")
+  fixed = places_in_picture(tab, "#board .fixed", rows)
+  stretchy = places_in_picture(tab, "#board .stretchy", rows)
+  protected = places_in_picture(tab, "#board .protected", rows)
   List.filled_by(
-    height,
+    rows,
     y => List
-      .filled_by(width, x => {
-        symbols = if fixed.has((x, y)) {
+      .filled_by(columns, x => {
+        place = (rows - y, x + 1)
+        symbols = if fixed.has(place) {
           ["x", "X"]
-        } else if stretchy.has((x, y)) {
+        } else if stretchy.has(place) {
           ["+", "#"]
         } else {
           [".", "o"]
         }
 
-        symbols[if protected.has((x, y)) { 1 } else { 0 }]
+        symbols[if protected.has(place) { 1 } else { 0 }]
       })
       .join(""),
   )
 }
+
+pub fn board_row(tab: BrowserTab, row: Int) -> Text { board(tab)[row_count(tab) - row] }
+
+pub fn symbol_at(tab: BrowserTab, row: Int, column: Int) -> u8 { board_row(tab, row)[column - 1] }
 
 pub const samarkand: List<Text> = [
   "......X.X..............",
@@ -100,9 +137,9 @@ pub const samarkand: List<Text> = [
 ]
 
 // The ink of the piece.
-pub fn held(tab: BrowserTab) -> Set<(Int, Int)> {
+pub fn held(tab: BrowserTab) -> Set<Place> {
   if tab.count(css("#board .piece")) == 0 { return Set() }
-  Set.of(spots(tab, "#board .piece .held-fixed") + spots(tab, "#board .piece .held-stretchy"))
+  Set.of(places(tab, "#board .piece .held-fixed") + places(tab, "#board .piece .held-stretchy"))
 }
 
 pub fn piece_status(tab: BrowserTab) -> Text { tab.texts(css(".piece-bar p"))[0] }
@@ -111,7 +148,7 @@ pub fn piece_status(tab: BrowserTab) -> Text { tab.texts(css(".piece-bar p"))[0]
 pub fn pick_meem(tab: BrowserTab) {
   type_word(tab, "سلام")
   tab.click("Arrange")
-  dab(tab, 0, 4)
+  dab(tab, 5, 1)
 }
 
 pub const peace: List<Text> = [
@@ -127,18 +164,18 @@ pub const peace: List<Text> = [
 ]
 
 // The ink that the board draws, apart from a piece that floats.
-pub fn ink(tab: BrowserTab) -> List<(Int, Int)> {
-  spots(tab, "#board .fixed") + spots(tab, "#board .stretchy")
+pub fn ink(tab: BrowserTab) -> List<Place> {
+  places(tab, "#board .fixed") + places(tab, "#board .stretchy")
 }
 
 pub fn glazed(tab: BrowserTab) -> Int { ink(tab).size }
 
-pub fn diamonds(tab: BrowserTab) -> Int { spots(tab, "#board .pockets").size }
+pub fn diamonds(tab: BrowserTab) -> Int { places(tab, "#board .pockets").size }
 
 pub type Pointer = mouse | finger
 
-// Someone at a window of the page. Places are pixels from the window's corner, so a press lands on
-// whatever is there by then.
+// Someone at a window of the page. She aims in pixels from the window's corner, so a press lands
+// on whatever is there by then.
 pub data Student { tab: BrowserTab, pointer: Pointer }
 
 pub fn Student.new(width: Int, height: Int, pointer: Pointer) -> Student {
@@ -201,7 +238,7 @@ pub fn is_within(inner: BoundingBox, outer: BoundingBox) -> Bool {
     and inner.y + inner.height <= outer.y + outer.height + slack
 }
 
-// Where the middle of a cell is drawn. Rows count from the bottom, and both count from 1.
+// The pixel of the window at which a cell's middle is drawn.
 pub fn cell_at(tab: BrowserTab, row: Int, column: Int) -> (F64, F64) {
   grid = tab.bounding_box(css("#board"))
   side = grid.width / F64(size(tab, "#board").0)

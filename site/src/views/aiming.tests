@@ -1,8 +1,8 @@
 import random
 import test_tabs { css, wait }
 import ../helpers {
-  Pointer, Student, board, cell_at, dab, fill_peace, glazed, open_sketch, piece_status, point,
-  samarkand, scroll_to_foot, turn_four_times,
+  Place, Pointer, Student, board, board_row, cell_at, dab, fill_peace, glazed, open_sketch,
+  piece_status, point, samarkand, scroll_to_foot, turn_four_times,
 }
 
 with test_tabs
@@ -15,7 +15,7 @@ test "erasing a listed join at the foot of the page erases just that cell" {
   fill_peace(tab)
   filled = board(tab)
   wait(1s)
-  dab(tab, 8, 7)
+  dab(tab, 2, 9)
   for button in ["Erase", "1 accidental join"] { tab.click(button) }
   scroll_to_foot(tab)
   (x, y) = cell_at(tab, 2, 9)
@@ -37,15 +37,15 @@ test "a level drag near a row's lower edge inks just that row" {
   student.press((from, y))
   for step in 1..=12 { student.slide((from + (to - from) * F64(step) / 12.0, y)) }
   student.lift()
-  inked = [1, 3, 4].flat_map(x => [(x, 29), (1, x), (30 - x, 1), (29, 30 - x)])
+  inked = [2, 4, 5].flat_map(it => [(2, it), (32 - it, 2), (30, 32 - it), (it, 30)])
   expect changed(before, board(tab)) == Set.of(inked)
 }
 
-fn changed(before: [Text], after: [Text]) -> Set<(Int, Int)> {
-  var cells = Set<(Int, Int)>()
+fn changed(before: [Text], after: [Text]) -> Set<Place> {
+  var cells = Set<Place>()
   for y, row in before {
     for x in 0..row.size {
-      if row[x] != after[y][x] { cells.add((x, y)) }
+      if row[x] != after[y][x] { cells.add((before.size - y, x + 1)) }
     }
   }
 
@@ -54,7 +54,7 @@ fn changed(before: [Text], after: [Text]) -> Set<(Int, Int)> {
 
 // Drags through the middles of these columns of a row, as they're drawn before the press, and calls
 // `midway` after each move. Returns the cells that changed.
-fn drag_along(student: Student, row: Int, columns: [Int], midway: fn()) -> Set<(Int, Int)> {
+fn drag_along(student: Student, row: Int, columns: [Int], midway: fn()) -> Set<Place> {
   before = board(student.tab)
   way = columns.map(column => cell_at(student.tab, row, column))
   student.press(way[0])
@@ -87,10 +87,10 @@ test "in any window, with any list open, a drag changes just its cells and the g
     tab.scroll_by(css(".notes h2.verdict"), 0.0, min(cell_at(tab, 2, 1).1 - stage.y - 5.0, 0.0))
     wait(1s)
     (row, drawn) = (1 + rng.below(2), tab.bounding_box(css("#board")))
-    cells = board(tab)[6 - row]
-    wanted = List
-      .filled_by(9, x => (x, 6 - row))
-      .filter(((x, _)) => { tool == "Protect" or (cells[x] == 'x') == (tool == "Erase") })
+    cells = board_row(tab, row)
+    wanted = List.filled_by(9, i => (row, i + 1)).filter(((_, column)) => {
+      tool == "Protect" or (cells[column - 1] == 'x') == (tool == "Erase")
+    })
 
     painted = drag_along(student, row, [1, 2, 4, 7, 9], () => {
       expect tab.bounding_box(css("#board")) == drawn
@@ -109,9 +109,9 @@ test "at no width does pointing at cells move or resize the grid" {
     tab.resize(width, 768)
 
     // The line under the grid is at its shortest and its longest.
-    point(tab, 1, 29)
+    point(tab, 2, 2)
     grid = tab.bounding_box(css("#board"))
-    point(tab, 28, 2)
+    point(tab, 29, 29)
     expect tab.bounding_box(css("#board")) == grid
   }
 }
@@ -123,11 +123,11 @@ test "at no width does carrying a piece move or resize the grid, whatever is sai
   tab.click("Arrange")
   for width in [340, 420, 560, 640, 900, 960, 1100] {
     tab.resize(width, 900)
-    dab(tab, 0, 0)
+    dab(tab, 3, 1)
     grid = tab.bounding_box(css("#board"))
     tab.pointer_down()
-    for (x, status) in [(4, "Floating"), (2, "other lettering"), (-1, "too wide")] {
-      point(tab, x, 0)
+    for (column, status) in [(5, "Floating"), (3, "other lettering"), (0, "too wide")] {
+      point(tab, 3, column)
       expect piece_status(tab).contains(status) and tab.bounding_box(css("#board")) == grid
     }
 
@@ -139,7 +139,7 @@ test "at no width does carrying a piece move or resize the grid, whatever is sai
 test "a drag keeps to its cells when a change of tool moves the grid" {
   student = Student(each(1280, 600), 800, :mouse)
   expect drag_along(student, 9, [13, 14, 15], () => student.tab.press("v"))
-    == Set.of([(12, 0), (13, 0), (14, 0)])
+    == Set.of([(9, 13), (9, 14), (9, 15)])
 }
 
 test "after a scroll, a zoom or a resize, a drag goes on over the grid as it's now drawn" {

@@ -1,5 +1,5 @@
 import test_tabs { css, open_tab }
-import ../helpers { accept_offer, board, point, samarkand, spots, type_word }
+import ../helpers { accept_offer, board, places_in_picture, point, samarkand, type_word }
 
 with test_tabs
 
@@ -30,9 +30,9 @@ test "rows are listed from the bottom, and their runs from the left" {
 test "the drawing is the right way around, with row 1 at the bottom" {
   tab = open_tab("/")
   tab.click("Brick chart")
-  drawn = spots(tab, ".elevation .lettering")
+  drawn = places_in_picture(tab, ".elevation .lettering", 9)
   for y, row in samarkand {
-    for x, mark in row.bytes { expect drawn.has((x, y)) == "#+X".has(mark) }
+    for x, mark in row.bytes { expect drawn.has((9 - y, x + 1)) == "#+X".has(mark) }
   }
 
   expect tab.attribute(css(".row-number", text: "1"), "y") == "8.7"
@@ -79,7 +79,7 @@ test "whatever is under way on the Draw tab, the browser prints the sheet that C
     match doing {
       :nothing => {}
       :dragging => {
-        point(tab, 12, 0)
+        point(tab, 9, 13)
         tab.pointer_down()
       }
       :zooming => tab.click("Zoom in")
@@ -89,7 +89,11 @@ test "whatever is under way on the Draw tab, the browser prints the sheet that C
 
     if is_by_keys { tab.press("ctrl+p") }
     tab.set_printing(true)
-    (tab.screen(), tab.bounding_box(css(".chart")), spots(tab, ".elevation .lettering"))
+    (
+      tab.screen(),
+      tab.bounding_box(css(".chart")),
+      places_in_picture(tab, ".elevation .lettering", 9),
+    )
   })
 
   expect sheets[0] == sheets[1]

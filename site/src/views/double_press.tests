@@ -2,7 +2,7 @@ import random
 import test_tabs { BoundingBox, BrowserTab, css, wait }
 import ../helpers {
   Pointer, Student, board, cell_at, fill_peace, front, glazed, middle, open_sketch, peace,
-  scroll_to_foot, type_word,
+  scroll_to_foot, symbol_at, type_word,
 }
 
 with test_tabs
@@ -24,7 +24,7 @@ test "a double click on Cancel erases nothing, and a click a second later does" 
   expect glazed(tab) == 69 and tab.is_visible("This design passes")
   wait(1s)
   student.tap(cell_at(tab, 5, 9))
-  expect glazed(tab) == 68 and board(tab)[4][8] == '.'
+  expect glazed(tab) == 68 and symbol_at(tab, 5, 9) == '.'
 }
 
 test "a double click on Replace leaves a blank grid, as one step of Undo" {

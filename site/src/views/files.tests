@@ -5,9 +5,9 @@ with test_tabs
 
 test "a design lasts through a reload, with its accidental joins" {
   tab = open_tab("/")
-  drag(tab, (20, 0), (20, 3))
+  drag(tab, (9, 21), (6, 21))
   tab.click("Stretch")
-  dab(tab, 20, 0)
+  dab(tab, 9, 21)
   before = board(tab)
   tab.reload()
   expect board(tab) == before and tab.is_visible("1 accidental join")
@@ -30,8 +30,8 @@ test "a file that isn't a design is refused" {
 
 test "another tab's work isn't lost to this tab's Undo or its unfinished drag" {
   (tab, other) = (open_tab("/"), open_tab("/"))
-  dab(tab, 12, 0)
-  point(tab, 16, 0)
+  dab(tab, 9, 13)
+  point(tab, 9, 17)
   tab.pointer_down()
   other.click("Rotate")
   tab.pointer_up()
@@ -78,7 +78,7 @@ test "a file whose copies have unlike strokes opens unlinked, and lasts through 
   file = "\{{rows},\"stroke_ids\":[0,1,2,2,3,4,4,3],\"is_fourfold\":true}"
   open_file(tab, file.bytes)
   tab.click("Stretch")
-  dab(tab, 0, 0)
+  dab(tab, 5, 1)
   tab.reload()
   expect board(tab) == ["+x..x", "....x", ".....", "x....", "x..xx"]
   expect not tab.is_visible("Unlink the copies")

@@ -1,7 +1,7 @@
 import test_tabs { BrowserTab, css, open_tab }
 import ../helpers {
-  accept_offer, board, dab, diamonds, drag, glazed, held, open_sketch, peace, pick_meem, point,
-  spots, turn_four_times, type_word,
+  accept_offer, board, board_row, dab, diamonds, drag, glazed, held, open_sketch, peace, pick_meem,
+  places, point, turn_four_times, type_word,
 }
 
 with test_tabs
@@ -24,43 +24,43 @@ test "the pockets of the first design are counted, placed and measured" {
 
 test "a thick spot is marked where it is, and lit up from the list" {
   tab = open_tab("/")
-  drag(tab, (14, 0), (15, 0))
-  drag(tab, (14, 1), (15, 1))
+  drag(tab, (9, 15), (9, 16))
+  drag(tab, (8, 15), (8, 16))
   expect tab.texts(css(".finding.thick")) == ["1 thick spot"]
   expect (tab.attribute(css("#board .thick"), "d") else "").starts_with("M15 1m")
   tab.click(css("summary.thick"))
   expect tab.count(css(".found-thick button")) == 0
   tab.hover(css(".found-thick li"))
-  expect spots(tab, ".spotlight") == [(14, 0), (15, 0), (14, 1), (15, 1)]
+  expect places(tab, ".spotlight") == [(9, 15), (9, 16), (8, 15), (8, 16)]
   tab.click("Undo")
-  expect tab.is_visible("No thick spots") and spots(tab, ".spotlight").is_empty()
+  expect tab.is_visible("No thick spots") and places(tab, ".spotlight").is_empty()
 }
 
 test "a stroke that runs into another is a join until it's kept" {
   tab = open_tab("/")
-  drag(tab, (20, 0), (20, 3))
+  drag(tab, (9, 21), (6, 21))
   expect tab.texts(css(".finding.joins")) == ["1 accidental join"]
   expect (tab.attribute(css(".join"), "cx"), tab.attribute(css(".join"), "cy"))
     == (some("20.5"), some("4"))
   tab.click(css("summary.joins"))
   tab.click("Keep the join at row 6, column 21")
   expect tab.is_visible("No accidental joins")
-  expect board(tab)[6] == "+###+#+##...XXxXXXXXxXX"
+  expect board_row(tab, 3) == "+###+#+##...XXxXXXXXxXX"
 }
 
 test "a join at a corner can't be kept" {
   tab = open_tab("/")
-  dab(tab, 13, 3)
+  dab(tab, 6, 14)
   tab.click(css("summary.joins"))
   expect tab.texts(css(".found-joins li > *")) == ["At row 6, column 14", "corners touch"]
 }
 
 test "each empty block is marked on the grid, at the corner that its cells share" {
   tab = open_tab("/")
-  marks = spots(tab, "#board .pockets")
+  marks = places(tab, "#board .pockets")
 
   // The four pockets have 11, 51, 9 and 9 blocks.
-  expect marks.size == 80 and marks.has((1, 1)) and marks.has((22, 8)) and not marks.has((4, 2))
+  expect marks.size == 80 and marks.has((8, 2)) and marks.has((1, 23)) and not marks.has((7, 5))
 }
 
 test "a pocket is tinted all over, and its marks are nearly half a cell wide" {
@@ -95,7 +95,7 @@ test "two strokes that touch twice are marked in both places, and Keep says that
   expect tab.texts(css(".found-joins li > *"))
     == ["At row 3, column 1, and 1 more place", "Keep all"]
   tab.hover(css(".found-joins li"))
-  expect spots(tab, ".spotlight") == [(0, 1), (0, 2), (4, 1), (4, 2)]
+  expect places(tab, ".spotlight") == [(3, 1), (2, 1), (3, 5), (2, 5)]
   tab.click(css(".found-joins button"))
   expect tab.is_visible("No accidental joins")
 }
@@ -104,7 +104,7 @@ test "a stroke that closes on itself is a join until its gap is kept" {
   tab = open_tab("/")
   type_word(tab, "سلام")
   expect tab.is_visible("13 × 9") and tab.is_visible("No accidental joins")
-  dab(tab, 5, 0)
+  dab(tab, 9, 6)
   expect tab.texts(css(".finding.joins")) == ["1 accidental join"]
   expect (tab.attribute(css(".join"), "cx"), tab.attribute(css(".join"), "cy"))
     == (some("5.5"), some("1.5"))
@@ -129,20 +129,20 @@ test "a stroke that closes on itself is a join until its gap is kept" {
 test "a painted eye is a loop until it's protected, and isn't one if a corner is open" {
   tab = open_tab("/")
   tab.click("Blank grid")
-  point(tab, 2, 2)
+  point(tab, 9, 3)
   tab.pointer_down()
-  for (x, y) in [(4, 2), (4, 4), (2, 4), (2, 3)] { point(tab, x, y) }
+  for (row, column) in [(9, 5), (7, 5), (7, 3), (8, 3)] { point(tab, row, column) }
   tab.pointer_up()
   tab.click(css("summary.joins"))
   expect tab.is_visible("1 accidental join")
   expect tab.texts(css(".found-joins li > *")) == ["At row 8, column 4", "closed loop", "Keep"]
   expect tab.has_text(css(".found-joins .advice"), "needs protecting before the design passes")
   tab.click("Protect")
-  dab(tab, 3, 3)
+  dab(tab, 8, 4)
   expect tab.is_visible("No accidental joins")
   tab.click("Undo")
   tab.click("Erase")
-  dab(tab, 2, 2)
+  dab(tab, 9, 3)
   tab.click(css("summary.joins"))
   expect tab.is_visible("1 accidental join")
   expect tab.texts(css(".found-joins small")) == ["corners touch"]
@@ -151,9 +151,9 @@ test "a painted eye is a loop until it's protected, and isn't one if a corner is
 test "gaps that reach the edge aren't a loop" {
   tab = open_tab("/")
   tab.click("Blank grid")
-  point(tab, 2, 10)
+  point(tab, 1, 3)
   tab.pointer_down()
-  for (x, y) in [(2, 8), (4, 8), (4, 10)] { point(tab, x, y) }
+  for (row, column) in [(3, 3), (3, 5), (1, 5)] { point(tab, row, column) }
   tab.pointer_up()
   expect board(tab)[8..].map(row => "{row[..6]}") == ["..xxx.", "..x.x.", "..x.x."]
   expect tab.is_visible("No accidental joins")
@@ -164,13 +164,13 @@ test "keeping a loop in a linked design keeps its copies" {
   type_word(tab, "سلام")
   turn_four_times(tab)
   expect tab.is_visible("19 × 19")
-  dab(tab, 11, 10)
+  dab(tab, 9, 12)
   tab.click(css("summary.joins"))
   expect tab.is_visible("4 accidental joins")
   expect tab.texts(css(".found-joins small")) == List.filled(4, "closed loop")
-  protected = spots(tab, "#board .protected")
+  protected = places(tab, "#board .protected")
   tab.click(css(".found-joins li:nth-child({each(1..=4)}) button"))
-  expect spots(tab, "#board .protected").size == protected.size + 4
+  expect places(tab, "#board .protected").size == protected.size + 4
   expect tab.is_visible("No accidental joins") and tab.is_visible("Unlink the copies")
 }
 
@@ -180,7 +180,7 @@ test "a loop is counted beside the joins that shut it in, and a double click kee
   tab.click(css("summary.joins"))
   expect tab.is_visible("3 accidental joins") and tab.count(css("#board .join")) == 5
   tab.hover("Keep the loop at row 3, column 2")
-  expect spots(tab, ".spotlight") == [(1, 1), (1, 2)]
+  expect places(tab, ".spotlight") == [(3, 2), (2, 2)]
   tab.double_click("Keep the loop at row 3, column 2")
   expect board(tab).join(" ") == "+++++ +o+.+ x.+.x xxxxx"
 }
@@ -188,19 +188,19 @@ test "a loop is counted beside the joins that shut it in, and a double click kee
 // Each pocket's place and size. The list has to be open.
 fn pockets(tab: BrowserTab) -> List<Text> {
   sizes = tab.texts(css(".found-pockets li small"))
-  places = tab.texts(css(".found-pockets li span"))
-  List.filled_by(places.size, i => "{places[i]}: {sizes[i]}")
+  names = tab.texts(css(".found-pockets li span"))
+  List.filled_by(names.size, i => "{names[i]}: {sizes[i]}")
 }
 
 test "a block loses its diamond and its tint once all four of its gaps are protected" {
   tab = open_tab("/")
   type_word(tab, "سلام")
   tab.click("Protect")
-  for (x, y) in [(0, 0), (1, 0), (0, 1)] { dab(tab, x, y) }
+  for (row, column) in [(9, 1), (9, 2), (8, 1)] { dab(tab, row, column) }
   expect diamonds(tab) == 35 and tab.count(css(".reserved")) == 0
-  dab(tab, 1, 1)
+  dab(tab, 8, 2)
   expect diamonds(tab) == 34 and tab.is_visible("3 empty pockets")
-  expect spots(tab, "#board .wash").size == 34 and not spots(tab, "#board .wash").has((0, 0))
+  expect places(tab, "#board .wash").size == 34 and not places(tab, "#board .wash").has((9, 1))
   tab.click(css("summary.pockets"))
   expect pockets(tab).has("From row 9, column 2: 15 cells")
 }
@@ -229,12 +229,12 @@ test "Reserve protects a pocket as one step, and the suggestions fill the rest" 
   reserve(tab, "row 9, column 8")
   expect board(tab) == peace[..4].map(row => "{row[..7]}oooooo") + peace[4..]
   expect (glazed(tab), protected_gaps(tab), diamonds(tab)) == (37, 25, 20)
-  expect tab.is_visible("2 empty pockets") and spots(tab, ".spotlight").is_empty()
+  expect tab.is_visible("2 empty pockets") and places(tab, ".spotlight").is_empty()
 
   // A block's tint reaches one cell to the right of its corner, and one cell down.
-  expect not spots(tab, "#board .wash").any(((x, y)) => x >= 6 and y < 4)
-  expect not spots(tab, "#board .suggested").any(((x, y)) => x >= 7 and y < 4)
-  expect tab.has_text(css(".outcome"), "fills every pocket") and spots(tab, ".unfilled").is_empty()
+  expect not places(tab, "#board .wash").any(((row, column)) => row >= 6 and column >= 7)
+  expect not places(tab, "#board .suggested").any(((row, column)) => row >= 6 and column >= 8)
+  expect tab.has_text(css(".outcome"), "fills every pocket") and places(tab, ".unfilled").is_empty()
   tab.click("Undo")
   expect board(tab) == peace and tab.is_visible("3 empty pockets") and diamonds(tab) == 35
 }
@@ -247,7 +247,7 @@ test "a double click reserves one pocket, which lasts until a gap of it is unpro
   tab.reload()
   expect protected_gaps(tab) == 25 and tab.is_visible("2 empty pockets")
   tab.click("Protect")
-  dab(tab, 12, 0)
+  dab(tab, 9, 13)
   tab.click("3 empty pockets")
   expect diamonds(tab) == 21 and pockets(tab).has("From row 9, column 12: 4 cells")
 }
@@ -256,7 +256,7 @@ test "a reserved block splits a pocket, and one half can be reserved alone" {
   tab = open_tab("/")
   type_word(tab, "سلام")
   tab.click("Protect")
-  for y in [7, 8] { drag(tab, (6, y), (7, y)) }
+  for row in [2, 1] { drag(tab, (row, 7), (row, 8)) }
   tab.click("4 empty pockets")
   expect diamonds(tab) == 34
   expect pockets(tab)[2..] == ["From row 2, column 2: 12 cells", "From row 2, column 8: 12 cells"]
@@ -314,9 +314,9 @@ test "Reserve protects no ink that a drag was about to erase" {
   tab = open_tab("/")
   open_sketch(tab, "..x ..x xxx")
   for button in ["1 empty pocket", "Erase"] { tab.click(button) }
-  point(tab, 2, 0)
+  point(tab, 3, 3)
   tab.pointer_down()
-  point(tab, 2, 1)
+  point(tab, 2, 3)
   expect pockets(tab) == ["From row 3, column 1: 6 cells"]
   tab.press_in("Reserve the pocket from row 3, column 1", "enter")
   tab.pointer_up()

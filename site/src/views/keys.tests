@@ -1,7 +1,8 @@
 // Painting and arranging by the keys.
 import test_tabs { BrowserTab, css, open_tab, role }
 import ../helpers {
-  board, glazed, held, is_within, peace, pick_meem, piece_status, samarkand, size, type_word,
+  board, board_row, glazed, held, is_within, peace, pick_meem, piece_status, samarkand, size,
+  type_word,
 }
 
 with test_tabs
@@ -20,7 +21,7 @@ test "a drag by the keys lasts while Shift is held, so it protects every cell on
   tab.key_down("shift")
   for _ in 0..3 { tab.press("right") }
   tab.key_up("shift")
-  expect board(tab)[0] == "oooo..X.X.............."
+  expect board_row(tab, 9) == "oooo..X.X.............."
   tab.click("Undo")
   expect board(tab) == samarkand
 }
@@ -29,7 +30,7 @@ test "the keys go on painting after a rotation" {
   tab = open_tab("/")
   tab.focus(css("#board"))
   for key in ["r", "space"] { tab.press(key) }
-  expect board(tab)[0] == "x.+.+...."
+  expect board_row(tab, 23) == "x.+.+...."
 }
 
 fn press_times(tab: BrowserTab, key: Str, times: Int) {
@@ -72,7 +73,7 @@ test "a piece past an edge has the row and column that it will have in the grown
   press_times(tab, "up", 6)
   expect tab.is_visible("Top left at row 11, column 1")
   tab.press("enter")
-  expect size(tab, "#board") == (15, 11) and board(tab)[0].starts_with("###.")
+  expect size(tab, "#board") == (15, 11) and board_row(tab, 11).starts_with("###.")
 }
 
 test "the piece's keys work after a click on another control" {

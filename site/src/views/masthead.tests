@@ -157,7 +157,7 @@ test "Cancel leaves the tab and the tool as they were, and Undo brings back what
 test "Escape closes just the question, which fits a phone, and the word can then be started" {
   tab = open_tab("/")
   tab.resize(360, 740)
-  dab(tab, 12, 0)
+  dab(tab, 9, 13)
   type_word(tab, "ت")
   expect not tab.overflows_horizontally(css("dialog.replacing"))
   tab.press("escape")

@@ -1,6 +1,6 @@
 // Zooming, and the view that follows the keys.
 import test_tabs { BoundingBox, BrowserTab, css, open_tab }
-import ../helpers { board, dab, is_within, pick_meem, size, slack, spots, type_word }
+import ../helpers { board_row, dab, is_within, pick_meem, places, size, slack, type_word }
 
 with test_tabs
 
@@ -8,13 +8,13 @@ test "the view stays zoomed in while painting, and shows all of a panel that cha
   tab = open_tab("/")
   tab.click("Zoom in")
   test_tabs.wait(1s)
-  dab(tab, 11, 3)
+  dab(tab, 6, 12)
   expect tab.is_enabled("Zoom out")
   tab.press("r")
   test_tabs.wait(1s)
   expect tab.is_disabled("Zoom out")
-  dab(tab, 8, 22)
-  expect board(tab)[22] == "..###...x"
+  dab(tab, 1, 9)
+  expect board_row(tab, 1) == "..###...x"
 }
 
 fn zoom_all_the_way(tab: BrowserTab) {
@@ -26,8 +26,9 @@ fn zoom_all_the_way(tab: BrowserTab) {
 
 // Where the cursor's cell is on the screen.
 fn cursor_box(tab: BrowserTab) -> BoundingBox {
-  (grid, (x, y)) = (tab.bounding_box(css("#board")), spots(tab, "#board .cursor")[0])
-  side = grid.width / F64(size(tab, "#board").0)
+  (grid, (row, column)) = (tab.bounding_box(css("#board")), places(tab, "#board .cursor")[0])
+  (columns, rows) = size(tab, "#board")
+  (x, y, side) = (column - 1, rows - row, grid.width / F64(columns))
   BoundingBox { x: grid.x + F64(x) * side, y: grid.y + F64(y) * side, width: side, height: side }
 }
 
@@ -85,11 +86,11 @@ test "the cursor is shown in a window that has to scroll, with the pointer resti
   zoom_all_the_way(tab)
   tab.hover("The panel")
   tab.focus(css("#board"))
-  for (key, dy) in [("down", 1), ("up", -1)] {
+  for (key, rise) in [("down", -1), ("up", 1)] {
     for _ in 0..23 {
-      (x, y) = spots(tab, "#board .cursor")[0]
+      (row, column) = places(tab, "#board .cursor")[0]
       tab.press(key)
-      expect spots(tab, "#board .cursor") == [(x, (y + dy).clamp(0, 22))]
+      expect places(tab, "#board .cursor") == [((row + rise).clamp(1, 23), column)]
       expect ["The panel", css(".stage")].all(
         it => is_within(cursor_box(tab), tab.bounding_box(it))
       )

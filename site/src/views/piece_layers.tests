@@ -1,7 +1,7 @@
 import test_tabs { BrowserTab, css, open_tab }
 import ../helpers {
-  board, dab, drag, glazed, held, peace, pick_meem, piece_status, point, size, spots,
-  turn_four_times, type_word,
+  board, board_row, dab, drag, glazed, held, peace, pick_meem, piece_status, places, point, size,
+  slide_finger, symbol_at, touch, turn_four_times, type_word,
 }
 
 with test_tabs
@@ -9,7 +9,7 @@ with test_tabs
 test "a piece that's dragged and put down is one step, and leaves plain gaps" {
   tab = open_tab("/")
   pick_meem(tab)
-  drag(tab, (0, 4), (0, 0))
+  drag(tab, (5, 1), (9, 1))
   tab.click("Put down")
   expect board(tab) == [
     "###.+.+......",
@@ -34,10 +34,10 @@ test "a piece that clashes is refused and marked, and can then go past the edge"
   tab.click("Rotate")
   tab.click("Put down")
   expect piece_status(tab) == "Not put down: it would land on other lettering, at the crosses."
-  expect spots(tab, ".clashes") == [(4, 4), (4, 5), (4, 6)] and held(tab).size == 10
-  drag(tab, (2, 4), (0, 4))
+  expect places(tab, ".clashes") == [(5, 5), (4, 5), (3, 5)] and held(tab).size == 10
+  drag(tab, (5, 3), (5, 1))
   expect piece_status(tab) == "Floating. Once it's put down, the panel will be 15 × 9."
-  expect spots(tab, ".clashes").is_empty() and spots(tab, ".piece .held-protected").has((-1, 4))
+  expect places(tab, ".clashes").is_empty() and places(tab, ".piece .held-protected").has((5, 0))
   (piece, frame) = (tab.bounding_box(css(".piece")), tab.bounding_box("The panel"))
   expect piece.x >= frame.x and piece.x < tab.bounding_box(css("#board .ground")).x
   tab.click("Put down")
@@ -49,13 +49,13 @@ test "a piece that clashes is refused and marked, and can then go past the edge"
 test "a piece that lands against a stroke stays a stroke of its own" {
   tab = open_tab("/")
   pick_meem(tab)
-  drag(tab, (0, 4), (1, 4))
+  drag(tab, (5, 1), (5, 2))
   tab.click("Put down")
   expect tab.is_visible("1 accidental join") and tab.is_visible("1 thick spot")
   tab.reload()
   expect tab.is_visible("1 accidental join") and tab.is_visible("1 thick spot")
   tab.click("Arrange")
-  dab(tab, 1, 4)
+  dab(tab, 5, 2)
   expect piece_status(tab) == "Picked: 10 cells of ink and 1 protected gap."
   tab.click("Delete")
   expect glazed(tab) == 27 and board(tab) == peace.map(row => "...{row[3..]}")
@@ -65,13 +65,13 @@ test "a whole word turns by itself, in a panel that doesn't shrink" {
   tab = open_tab("/")
   type_word(tab, "نور")
   tab.click("Arrange")
-  drag(tab, (0, 0), (8, 6))
+  drag(tab, (7, 1), (1, 9))
   tab.click("Rotate")
   tab.click("Put down")
   expect size(tab, "#board") == (9, 9) and glazed(tab) == 22
 
   // The eye is at row 4, column 4, and the dot at row 1, column 7.
-  expect board(tab)[5] == "#.#o#...." and board(tab)[8] == "..+##.X.."
+  expect board_row(tab, 4) == "#.#o#...." and board_row(tab, 1) == "..+##.X.."
 }
 
 fn pick_linked_meem(tab: BrowserTab) {
@@ -79,23 +79,23 @@ fn pick_linked_meem(tab: BrowserTab) {
   turn_four_times(tab)
   tab.click("Arrange")
   expect size(tab, "#board") == (19, 19)
-  dab(tab, 6, 14)
+  dab(tab, 5, 7)
 }
 
 test "linked copies move with the piece, unless one of them is picked too" {
   tab = open_tab("/")
   pick_linked_meem(tab)
-  drag(tab, (6, 14), (6, 16))
+  drag(tab, (5, 7), (3, 7))
   expect tab.count(css("#board .copy")) == 3
   tab.click("Put down")
   expect size(tab, "#board") == (23, 23) and glazed(tab) == 148
   expect tab.is_visible("Unlink the copies") and tab.is_visible("No accidental joins")
   rows = board(tab)
   expect [(4, 10), (14, 4), (20, 14), (10, 20)].all(
-    ((row, column)) => rows[23 - row][column - 1] == 'o'
+    ((row, column)) => symbol_at(tab, row, column) == 'o'
   )
-  drag(tab, (0, 0), (22, 22))
-  drag(tab, (8, 18), (8, 17))
+  drag(tab, (23, 1), (1, 23))
+  drag(tab, (5, 9), (6, 9))
   tab.click("Put down")
   expect piece_status(tab)
     == "Not put down: you picked both a cell and its copy. Unlink the copies first."
@@ -106,38 +106,38 @@ test "linked copies move with the piece, unless one of them is picked too" {
 test "a piece that has its own copy in it is still marked where it lands on other lettering" {
   tab = open_tab("/")
   pick_linked_meem(tab)
-  dab(tab, 12, 4)
+  dab(tab, 15, 13)
   expect piece_status(tab).ends_with("Unlink the copies first.")
-    and spots(tab, ".clashes").is_empty()
-  drag(tab, (6, 14), (8, 14))
-  expect [(10, 14), (10, 15), (10, 16)].all(spot => spots(tab, ".clashes").has(spot))
+    and places(tab, ".clashes").is_empty()
+  drag(tab, (5, 7), (5, 9))
+  expect [(5, 11), (4, 11), (3, 11)].all(place => places(tab, ".clashes").has(place))
 }
 
 test "linked copies vanish together, and mayn't overlap" {
   tab = open_tab("/")
   pick_linked_meem(tab)
-  dab(tab, 6, 14)
-  dab(tab, 10, 14)
+  dab(tab, 5, 7)
+  dab(tab, 5, 11)
   tab.click("Delete")
   expect glazed(tab) == 4 * 10 and tab.is_visible("Unlink the copies")
-  dab(tab, 6, 14)
-  drag(tab, (6, 14), (9, 9))
+  dab(tab, 5, 7)
+  drag(tab, (5, 7), (10, 10))
   tab.click("Put down")
   expect piece_status(tab) == "Not put down: its copies would overlap, at the crosses."
-  expect spots(tab, ".clashes").has((9, 9))
+  expect places(tab, ".clashes").has((10, 10))
 }
 
 test "while a piece floats, nothing more is picked and there are no suggestions" {
   tab = open_tab("/")
   pick_meem(tab)
   expect tab.count(css("#board .suggested, .suggestions .primary")) == 2
-  drag(tab, (0, 4), (0, 3))
-  drag(tab, (1, 4), (1, 5))
+  drag(tab, (5, 1), (6, 1))
+  drag(tab, (5, 2), (4, 2))
   floating = held(tab)
-  expect floating.has((0, 8))
-  dab(tab, 4, 0)
-  dab(tab, 0, 4)
-  drag(tab, (3, 0), (12, 8))
+  expect floating.has((1, 1))
+  dab(tab, 9, 5)
+  dab(tab, 5, 1)
+  drag(tab, (9, 4), (1, 13))
   tab.press("a")
   expect held(tab) == floating and tab.count(css("#board .suggested, .suggestions .primary")) == 0
   tab.click("Put down")
@@ -148,15 +148,15 @@ test "a finger picks and carries, and an interrupted touch puts the piece back" 
   tab = open_tab("/")
   type_word(tab, "سلام")
   tab.click("Arrange")
-  tab.finger_down(css("#board"), 0.5, 4.5)
+  touch(tab, 5, 1)
   tab.finger_up()
   for is_interrupted in [true, false] {
-    tab.finger_down(css("#board"), 0.5, 4.5)
-    tab.finger_down(css("#board"), 4.5, 0.5, finger: 2)
+    touch(tab, 5, 1)
+    touch(tab, 9, 5, finger: 2)
     tab.finger_up(finger: 2)
-    tab.finger_move(css("#board"), 0.5, 0.5)
+    slide_finger(tab, 9, 1)
     if is_interrupted { tab.cancel_touch() } else { tab.finger_up() }
-    expect held(tab).size == 10 and held(tab).has((0, 0)) != is_interrupted
+    expect held(tab).size == 10 and held(tab).has((9, 1)) != is_interrupted
   }
 }
 
@@ -166,11 +166,11 @@ test "the grid stays still under a piece that's carried past its edge" {
   type_word(tab, "سلام")
   tab.click("Arrange")
   grid = tab.bounding_box(css("#board .ground"))
-  dab(tab, 0, 4)
+  dab(tab, 5, 1)
   tab.pointer_down()
-  for x in [3, 12] {
-    point(tab, x, 8)
-    expect held(tab).has((x, 8)) and tab.bounding_box(css("#board .ground")) == grid
+  for column in [4, 13] {
+    point(tab, 1, column)
+    expect held(tab).has((1, column)) and tab.bounding_box(css("#board .ground")) == grid
   }
 
   tab.pointer_up()

@@ -1,18 +1,19 @@
 import test_tabs { BrowserTab, css, open_tab }
 import ../helpers {
-  accept_offer, board, dab, drag, glazed, ink, open_sketch, samarkand, spots, type_word,
+  Place, accept_offer, board, board_row, dab, drag, glazed, ink, open_sketch, places,
+  places_in_picture, samarkand, type_word,
 }
 
 with test_tabs
 
-fn suggested(tab: BrowserTab) -> List<(Int, Int)> { spots(tab, "#board .suggested") }
+fn suggested(tab: BrowserTab) -> List<Place> { places(tab, "#board .suggested") }
 
 // The first design, with these cells added as ink that may stretch.
-fn samarkand_with(added: [(Int, Int)]) -> List<Text> {
+fn samarkand_with(added: [Place]) -> List<Text> {
   List.filled_by(
     9,
     y => List
-      .filled_by(23, x => if added.has((x, y)) { "+" } else { "{samarkand[y][x..x + 1]}" })
+      .filled_by(23, x => if added.has((9 - y, x + 1)) { "+" } else { "{samarkand[y][x..x + 1]}" })
       .join(""),
   )
 }
@@ -21,7 +22,7 @@ test "accepting inks just the cells that were shown, and the design passes" {
   tab = open_tab("/")
   tab.click(each("Long lines", "Shared out", "Meanders"))
   shown = suggested(tab)
-  expect shown == spots(tab, ".offer[aria-pressed=true] .added")
+  expect shown == places_in_picture(tab, ".offer[aria-pressed=true] .added", 9)
 
   // The lattice has 60 nodes and the word is on 28. Each of the others takes two cells to reach.
   expect shown.size == 64 and tab.is_visible("Adds 64 cells, and fills every pocket.")
@@ -37,9 +38,9 @@ test "an extension that's unticked is left out" {
   tab = open_tab("/")
   tab.click("From row 1, column 13")
   expect tab.is_visible("Adds 54 cells, and leaves 1 pocket.")
-  expect spots(tab, ".unfilled").size == 9
+  expect places(tab, ".unfilled").size == 9
   tab.click("Accept 3 extensions")
-  expect board(tab)[8] == "+++++++++.+#+.........."
+  expect board_row(tab, 1) == "+++++++++.+#+.........."
   expect tab.is_visible("1 empty pocket") and tab.is_visible("Accept 1 extension")
 }
 
@@ -66,18 +67,18 @@ test "other suggestions can be tried, and hidden" {
 
 test "suggestions go around gaps that are protected" {
   tab = open_tab("/")
-  expect suggested(tab).has((16, 0))
+  expect suggested(tab).has((9, 17))
   tab.click("Protect")
-  drag(tab, (16, 0), (16, 2))
-  expect [0, 1, 2].all(y => not suggested(tab).has((16, y))) and suggested(tab).has((14, 0))
+  drag(tab, (9, 17), (7, 17))
+  expect [9, 8, 7].all(row => not suggested(tab).has((row, 17))) and suggested(tab).has((9, 15))
 }
 
 test "only strokes that may stretch do so" {
   tab = open_tab("/")
   tab.click("Stretch")
-  dab(tab, 22, 6)
-  expect not suggested(tab).has((9, 8)) and not suggested(tab).has((13, 8))
-  dab(tab, 0, 6)
+  dab(tab, 3, 23)
+  expect not suggested(tab).has((1, 10)) and not suggested(tab).has((1, 14))
+  dab(tab, 3, 1)
   expect suggested(tab).is_empty()
   tab.click("Let every stroke stretch")
   expect suggested(tab).size == 64
@@ -95,14 +96,14 @@ test "each extension says how long it is, and lights up its own cells" {
   tab = open_tab("/")
   expect tab.texts(css(".extensions small")) == ["10 cells", "10 cells", "34 cells", "10 cells"]
   tab.hover("From row 1, column 13")
-  expect spots(tab, ".spotlight") == List.filled_by(10, i => (13 + i, 8))
+  expect places(tab, ".spotlight") == List.filled_by(10, i => (1, 14 + i))
 }
 
 test "the pockets that a suggestion would leave have no reserved block, and may be split by one" {
   tab = open_tab("/")
   open_sketch(tab, "+..o.oo. #..o.oo. ########")
   expect tab.is_visible("Adds 2 cells, and leaves 2 pockets.")
-  expect spots(tab, ".unfilled") == [(4, 1), (5, 1), (7, 1)]
+  expect places(tab, ".unfilled") == [(2, 5), (2, 6), (2, 8)]
 }
 
 test "the A key does nothing while the suggestions are hidden, and the button still accepts" {

@@ -1,7 +1,7 @@
 import test_tabs { css, open_tab, wait }
 import ../helpers {
-  accept_offer, board, dab, drag, ink, open_sketch, point, samarkand, size, spots, turn_four_times,
-  type_word,
+  accept_offer, board, board_row, dab, drag, ink, open_sketch, places, places_in_picture, point,
+  samarkand, size, touch, turn_four_times, type_word,
 }
 
 with test_tabs
@@ -14,7 +14,7 @@ fn clockwise(rows: [Text]) -> List<Text> {
 test "Rotate turns the panel clockwise" {
   tab = open_tab("/")
   tab.click("Rotate")
-  expect board(tab)[0] == "..+.+...." and board(tab) == clockwise(samarkand)
+  expect board_row(tab, 23) == "..+.+...." and board(tab) == clockwise(samarkand)
   expect tab.is_visible("9 × 23")
 }
 
@@ -29,7 +29,7 @@ test "edges move out and in, but never through the lettering" {
   expect board(tab) == [".".repeat(24)] + samarkand.map(row => "{row}.")
   tab.click("Left edge out")
   tab.click("Bottom edge out")
-  expect board(tab)[1] == ".{samarkand[0]}." and board(tab)[10] == ".".repeat(25)
+  expect board_row(tab, 10) == ".{samarkand[0]}." and board_row(tab, 1) == ".".repeat(25)
   tab.click("Trim to the lettering")
   expect board(tab) == samarkand
 }
@@ -38,7 +38,7 @@ test "a turned word is what the preview showed, is the right way around, and can
   tab = open_tab("/")
   tab.click("Turn four times")
   expect tab.is_visible("31 × 31 cells. Suggestions, in turquoise, can fill all of it.")
-  previewed = spots(tab, "dialog .lettering")
+  previewed = places_in_picture(tab, "dialog .lettering", 31)
   tab.click("Turn it")
   expect Set.of(previewed) == Set.of(ink(tab))
   expect board(tab)[26..].map(row => "{row[8..]}") == samarkand[4..]
@@ -64,13 +64,13 @@ test "the center can be moved until the copies would overlap, and Cancel changes
 test "the copies are painted together until they're unlinked" {
   tab = open_tab("/")
   turn_four_times(tab)
-  dab(tab, 0, 0)
-  corners = [(0, 0), (30, 0), (0, 30), (30, 30)]
-  expect corners.all(corner => spots(tab, "#board .fixed").has(corner))
+  dab(tab, 31, 1)
+  corners = [(31, 1), (31, 31), (1, 1), (1, 31)]
+  expect corners.all(corner => places(tab, "#board .fixed").has(corner))
   tab.click("Unlink the copies")
   tab.click("Erase")
-  dab(tab, 0, 0)
-  expect corners.count(corner => spots(tab, "#board .fixed").has(corner)) == 3
+  dab(tab, 31, 1)
+  expect corners.count(corner => places(tab, "#board .fixed").has(corner)) == 3
 }
 
 test "a linked design can shrink from under the cursor" {
@@ -78,9 +78,9 @@ test "a linked design can shrink from under the cursor" {
   turn_four_times(tab)
   for button in ["31 × 31", "Every edge out"] { tab.click(button) }
   tab.press("escape")
-  point(tab, 32, 32)
+  point(tab, 1, 33)
   tab.press("ctrl+z")
-  expect spots(tab, "#board .cursor") == [(30, 30), (0, 30), (0, 0), (30, 0)]
+  expect places(tab, "#board .cursor") == [(1, 31), (1, 1), (31, 1), (31, 31)]
 }
 
 test "a word's blank margins aren't turned with it" {
@@ -120,9 +120,9 @@ test "the suggestions in the preview are those that are offered after turning" {
   tab.click(each("Long lines", "Shared out", "Meanders"))
   for _ in 0..each(0, 2) { tab.click("Try others") }
   tab.click("Turn four times")
-  previewed = spots(tab, "dialog .added")
+  previewed = places_in_picture(tab, "dialog .added", 31)
   tab.click("Turn it")
-  expect previewed.size > 0 and spots(tab, "#board .suggested") == previewed
+  expect previewed.size > 0 and places(tab, "#board .suggested") == previewed
 }
 
 test "a click that puts Panel size away doesn't paint, and the next one does" {
@@ -131,10 +131,10 @@ test "a click that puts Panel size away doesn't paint, and the next one does" {
   before = board(tab)
   tab.click("13 × 9")
   expect tab.is_visible("Top edge out")
-  dab(tab, 8, 8)
+  dab(tab, 1, 9)
   expect not tab.is_visible("Top edge out") and board(tab) == before
-  dab(tab, 8, 8)
-  expect board(tab)[8] == "+.......x...."
+  dab(tab, 1, 9)
+  expect board_row(tab, 1) == "+.......x...."
 }
 
 type Gesture = click | drag | tap
@@ -150,14 +150,14 @@ test "a press on the grid only closes Panel size, with any tool and any pointer"
 
   // Ink would change the gap, and the other brushes would change the dot.
   gesture = each(Gesture.all)
-  for x in [3, 4] {
+  for column in [4, 5] {
     tab.click("9 × 5")
     expect tab.is_visible("Top edge out")
     match gesture {
-      :click => dab(tab, x, 2)
-      :drag => drag(tab, (x, 2), (5, 3))
+      :click => dab(tab, 3, column)
+      :drag => drag(tab, (3, column), (2, 6))
       :tap => {
-        tab.finger_down(css("#board"), F64(x) + 0.5, 2.5)
+        touch(tab, 3, column)
         tab.finger_up()
       }
     }

@@ -1,5 +1,5 @@
 import test_tabs { css, open_tab }
-import ../helpers { ink, spots }
+import ../helpers { ink, places_in_picture }
 
 with test_tabs
 
@@ -7,7 +7,7 @@ test "the wall repeats the design one cell apart, straight or on the diagonal" {
   tab = open_tab("/")
   drawn = ink(tab)
   tab.click("Wall")
-  expect Set.of(spots(tab, "#bond g:nth-of-type(4) path")) == Set.of(drawn)
+  expect Set.of(places_in_picture(tab, "#bond g:nth-of-type(4) path", 9)) == Set.of(drawn)
   expect tab.attribute(css("#bond g:nth-of-type(4)"), "transform") == "translate(24 10)"
   expect tab.attribute(css("#bond"), "patternTransform") == "rotate(-45) scale(10)"
   tab.click("On the diagonal")

@@ -2,7 +2,8 @@
 import random
 import test_tabs { BrowserTab, css }
 import ../helpers {
-  Pointer, Student, add_word, glazed, held, is_within, middle, open_sketch, size, slack, type_word,
+  Pointer, Student, add_word, glazed, held, is_within, middle, open_sketch, size, slack,
+  slide_finger, touch, type_word,
 }
 
 with test_tabs
@@ -27,12 +28,14 @@ test "on a phone that's held sideways, a word can be seen, dragged and put down"
   add_word(tab, "نور")
   expect longer_side(tab) >= 150.0
   scroll_to(tab, css("#board"))
+
+  // The word floats below the panel.
   before = held(tab)
-  expect before.has((12, 14))
-  tab.finger_down(css("#board"), 12.5, 14.5)
-  tab.finger_move(css("#board"), 10.5, 14.5)
+  expect before.has((-5, 13))
+  touch(tab, -5, 13)
+  slide_finger(tab, -5, 11)
   tab.finger_up()
-  expect held(tab) == Set.of(before.into_list().map(((x, y)) => (x - 2, y)))
+  expect held(tab) == Set.of(before.into_list().map(((row, column)) => (row, column - 2)))
   scroll_to(tab, "Put down")
   student.tap(middle(tab, "Put down"))
   expect held(tab).is_empty() and size(tab, "#board") == (13, 17) and glazed(tab) == 37 + 22

@@ -1,7 +1,7 @@
 import test_tabs { BrowserTab, css, open_tab }
 import ../helpers {
-  accept_offer, add_word, board, dab, drag, glazed, held, ink, pick_meem, piece_status, samarkand,
-  size, spots, turn_four_times, type_word,
+  accept_offer, add_word, board, dab, drag, glazed, held, ink, pick_meem, piece_status, places,
+  places_in_picture, samarkand, size, symbol_at, turn_four_times, type_word,
 }
 import ../rules/plans { Plan }
 import ../rules/review { Review }
@@ -15,7 +15,8 @@ test "a word can be picked out letter by letter, and Undo brings back the last d
   tab.click("Type a word")
   tab.type("Word in Arabic", "")
   for key in ["ح", "س", "Delete the last letter", "ب"] { tab.click(key) }
-  expect tab.value("Word in Arabic") == "حب" and spots(tab, ".proof .lettering").size == 20
+  expect tab.value("Word in Arabic") == "حب"
+    and places_in_picture(tab, ".proof .lettering", 5).size == 20
   tab.click("Start")
   expect board(tab) == ["....#.+####", "....#.....#", "+#+#####+##", "...........", "..X........"]
   tab.click("Undo")
@@ -65,8 +66,8 @@ test "a stroke that's painted on a blank grid fills it, once it may stretch" {
   tab = open_tab("/")
   tab.click("Blank grid")
   expect tab.is_disabled("Turn four times") and tab.is_visible("This design doesn't pass yet")
-  drag(tab, (4, 6), (14, 6))
-  expect spots(tab, "#board .suggested").is_empty()
+  drag(tab, (5, 5), (5, 15))
+  expect places(tab, "#board .suggested").is_empty()
   tab.click("Let every stroke stretch")
   accept_offer(tab)
   expect tab.is_visible("This design passes")
@@ -80,7 +81,7 @@ test "the preview and Start both keep to the widest line" {
   tab.type("Word in Arabic", basmala)
   expect tab.value("Widest line") == "63" and size(tab, ".proof .picture") == (43 + 2, 19 + 2)
   tab.type("Widest line", "21")
-  previewed = spots(tab, ".proof .lettering")
+  previewed = places_in_picture(tab, ".proof .lettering", 29)
   tab.click("Start")
   expect size(tab, "#board") == (21, 29) and previewed.size == 161
   expect Set.of(previewed) == Set.of(ink(tab))
@@ -116,7 +117,7 @@ test "an added word asks nothing, floats under the design, and counts as work on
   tab.press("enter")
   word = sketch.write(lettering.set("نور", has_dots: true))
   expect board(tab) == filled + [".".repeat(13)] + word.map(row => "....{row}")
-  expect size(tab, "#board") == (13, 17) and glazed(tab) == 91 and board(tab)[10][12] == 'X'
+  expect size(tab, "#board") == (13, 17) and glazed(tab) == 91 and symbol_at(tab, 7, 13) == 'X'
   expect tab.is_visible("No accidental joins")
   tab.click("Blank grid")
   expect tab.count(css("dialog.replacing")) == 1
@@ -128,7 +129,7 @@ test "an added word has the row and column that it will have in the grown panel"
   add_word(tab, "نور")
   expect tab.is_visible("Top left at row 7, column 5")
   tab.click("Cancel")
-  dab(tab, 0, 4)
+  dab(tab, 5, 1)
   for key in List.filled(2, "left") + List.filled(6, "up") { tab.press(key) }
   expect tab.is_visible("Top left at row 11, column 1")
 }
@@ -149,7 +150,9 @@ test "an added word takes the place of a piece, and deleting it changes nothing"
   pick_meem(tab)
   tab.press("up")
   add_word(tab, "ا")
-  expect held(tab) == Set.of(List.filled_by(7, i => (12, 10 + i)))
+
+  // Row 0 is the blank one under the panel.
+  expect held(tab) == Set.of(List.filled_by(7, i => (-1 - i, 13)))
   tab.click("Delete")
   expect glazed(tab) == 37
   tab.click("Undo")
