@@ -1,11 +1,36 @@
 import random
 import test_tabs { css, open_tab }
 import ./helpers {
-  accept_offer, board, board_row, dab, drag, glazed, held, open_sketch, places, point, samarkand,
-  size, turn_four_times, type_word,
+  accept_offer, board, board_row, dab, drag, glazed, held, open_sketch, peace, places, point,
+  samarkand, size, symbol_at, turn_four_times, type_word,
 }
 
 with test_tabs
+
+test "the README's example runs as shown" {
+  tab = open_tab("/")
+  for button in ["Type a word", "Start"] { tab.click(button) }
+  expect board(tab) == peace and tab.is_visible("13 × 9") and tab.is_visible("3 empty pockets")
+  tab.click("Accept 3 extensions")
+  tab.click("Brick chart")
+  expect tab.is_visible("This design passes") and tab.texts(css(".stats dd")) == ["69", "48", "117"]
+  expect tab.texts(css("tbody tr:nth-child(1) .runs span")) == ["13"]
+  expect tab.texts(css("tbody tr:nth-child(1) .glazed")) == ["13"]
+}
+
+test "Undo goes back just 100 steps, and a change ends Redo" {
+  set_time_limit(120s)
+  tab = open_tab("/")
+  tab.press("r")
+  turned_once = board(tab)
+  for _ in 0..100 { tab.press("r") }
+  for _ in 0..100 { tab.click("Undo") }
+  expect tab.is_disabled("Undo") and tab.is_visible("9 × 23") and board(tab) == turned_once
+  tab.click("Redo")
+  expect tab.is_enabled("Redo")
+  dab(tab, 9, 1)
+  expect symbol_at(tab, 9, 1) == 'x' and tab.is_disabled("Redo")
+}
 
 test "shortcuts accept, undo, redo and pick a tool" {
   tab = open_tab("/")

@@ -157,6 +157,20 @@ test "after a scroll, a zoom or a resize, a drag goes on over the grid as it's n
   expect tab.is_visible("At row 6, column 14: fixed ink")
 }
 
+test "a drag that leaves a zoomed view goes on painting" {
+  student = Student(1280, 800, :mouse)
+  tab = student.tab
+  for button in ["Blank grid", "Zoom in", "Zoom in"] {
+    tab.click(button)
+    wait(1s)
+  }
+
+  frame = tab.bounding_box("The panel")
+  expect cell_at(tab, 6, 14).0 > frame.x + frame.width
+  expect drag_along(student, 6, [10, 14], () => {})
+    == Set.of([(6, 10), (6, 11), (6, 12), (6, 13), (6, 14)])
+}
+
 test "a touch just outside the grid changes nothing" {
   student = Student(820, 1100, :finger)
   grid = student.tab.bounding_box(css("#board"))

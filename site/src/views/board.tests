@@ -72,3 +72,10 @@ test "a touch that's interrupted leaves no ink" {
   tab.cancel_touch()
   expect board(tab) == samarkand and tab.is_disabled("Undo")
 }
+
+test "the cursor and the zoom start afresh after a visit to another tab" {
+  tab = open_tab("/")
+  point(tab, 6, 12)
+  for button in ["Zoom in", "Wall", "Draw"] { tab.click(button) }
+  expect tab.is_visible("At row 9, column 1: gap") and tab.is_disabled("Zoom out")
+}

@@ -1,7 +1,7 @@
 import random
 import test_tabs { BoundingBox, BrowserTab, css, wait }
 import ../helpers {
-  Pointer, Student, board, cell_at, fill_peace, front, glazed, middle, open_sketch, peace,
+  Pointer, Student, board, cell_at, drag, fill_peace, front, glazed, middle, open_sketch, peace,
   scroll_to_foot, symbol_at, type_word,
 }
 
@@ -141,4 +141,37 @@ test "a quick press somewhere else paints, and a letter's button counts each pre
   wait(100ms)
   student.tap(cell_at(tab, 9, 13))
   expect glazed(tab) == 38
+}
+
+test "a double press on Keep doesn't keep the join that moves up into its row" {
+  (width, height, pointer) = each((1280, 800, Pointer.mouse), (820, 1100, Pointer.finger))
+  student = Student(width, height, pointer)
+  tab = student.tab
+  tab.click("Blank grid")
+  wait(1s)
+  for row in [9, 5] {
+    drag(tab, (row, 2), (row, 3))
+    drag(tab, (row, 7), (row, 4))
+  }
+
+  tab.click("2 accidental joins")
+  scroll_to_foot(tab)
+
+  // Keep goes by the browser's count of clicks, and a test's mouse counts two only in this step.
+  keep = "Keep the join at row 9, column 3"
+  if pointer == :mouse { tab.double_click(keep) } else { press_twice(student, keep, 150ms) }
+  expect tab.is_visible("1 accidental join")
+  expect tab.texts(css(".found-joins li span")) == ["At row 5, column 3"]
+}
+
+test "both halves of a double click count on Rotate and on Undo" {
+  student = Student(1280, 800, :mouse)
+  tab = student.tab
+  type_word(tab, "سلام")
+  press_twice(student, "Rotate", 150ms)
+  half_turned =
+    peace.reversed().map(row => List.filled_by(13, i => "{row[12 - i..13 - i]}").join(""))
+  expect board(tab) == half_turned
+  press_twice(student, "Undo", 150ms)
+  expect board(tab) == peace
 }

@@ -1,8 +1,8 @@
 // Painting and arranging by the keys.
 import test_tabs { BrowserTab, css, open_tab, role }
 import ../helpers {
-  board, board_row, glazed, held, is_within, peace, pick_meem, piece_status, samarkand, size,
-  type_word,
+  board, board_row, dab, glazed, held, ink, is_within, open_sketch, peace, pick_meem, piece_status,
+  point, samarkand, size, symbol_at, type_word,
 }
 
 with test_tabs
@@ -114,4 +114,58 @@ test "a piece can be seen far past the edge, and isn't in what's printed or save
   expect board(open_tab("/")) == peace
   for key in ["right", "enter"] { tab.press(key) }
   expect size(tab, "#board") == (63, 9) and glazed(tab) == 37
+}
+
+test "a click with Ctrl only moves the cursor, and Space paints there unless Pan is in hand" {
+  tab = open_tab("/")
+  type_word(tab, "سلام")
+  tab.key_down("ctrl")
+  dab(tab, 9, 13)
+  tab.key_up("ctrl")
+  expect glazed(tab) == 37
+  tab.focus(css("#board"))
+  for key in ["m", "space"] { tab.press(key) }
+  expect glazed(tab) == 37
+  for key in ["i", "space"] { tab.press(key) }
+  expect glazed(tab) == 38 and symbol_at(tab, 9, 13) == 'x'
+}
+
+test "a drag by the keys ends as one step when the focus leaves the grid" {
+  tab = open_tab("/")
+  tab.click("Blank grid")
+  tab.focus(css("#board"))
+  expect tab.is_visible("At row 11, column 1: gap")
+  tab.key_down("shift")
+  press_times(tab, "right", 3)
+  tab.press("tab")
+  tab.key_up("shift")
+  expect ink(tab) == [(11, 1), (11, 2), (11, 3), (11, 4)]
+  tab.click("Undo")
+  expect glazed(tab) == 0 and size(tab, "#board") == (19, 11)
+}
+
+test "whether an arrow moves the piece goes by the focus, the keys held and whether it floats" {
+  set_time_limit(120s)
+  tab = open_tab("/")
+  open_sketch(tab, "x...x ..... .....")
+  tab.click("Arrange")
+  cases: List<(Text, Bool, List<Text>)> = [
+    (css("#board"), false, ["down"]),
+    (css("#board"), true, ["down", "shift+down", "ctrl+down", "alt+down"]),
+    ("Arrange", false, ["down", "shift+down"]),
+    ("Arrange", true, ["down", "shift+down"]),
+  ]
+
+  for (focus, is_floating, moving_keys) in cases {
+    for key in ["down", "shift+down", "ctrl+down", "alt+down"] {
+      dab(tab, 3, 1)
+      if is_floating { tab.press("r") }
+
+      // A drag that began on the piece would carry it.
+      point(tab, 3, 3)
+      tab.press_in(focus, key)
+      expect held(tab) == Set.of([(if moving_keys.has(key) { 2 } else { 3 }, 1)])
+      tab.press("escape")
+    }
+  }
 }
