@@ -8,13 +8,7 @@ import ./review
 import ./search { Extension, Style }
 import ./turning
 
-pub data Plan {
-  style: Style,
-  extensions: List<Extension>,
-  filled: Panel,
-  pockets_left: Int,
-  clutter: Int,
-}
+pub data Plan { style: Style, extensions: List<Extension>, pockets_left: Int, clutter: Int }
 
 // How many cells the tries for one plan may cover in all, so that a large panel stays quick.
 const effort = 12_000
@@ -45,14 +39,8 @@ fn try_once(design: Design, style: Style, nodes: Lattice?, seed: u64) -> Plan {
   found = search.attempt(design, style, nodes, seed)
   pruned = found.extensions.map(extension => without_stubs(design.panel, extension))
   extensions = pruned.filter(extension => not extension.advances.is_empty())
-  filled = accept(design, extensions).panel
-  Plan {
-    style,
-    extensions,
-    filled,
-    pockets_left: review.pocket_blocks(filled).size,
-    clutter: found.clutter,
-  }
+  pockets_left = review.pocket_blocks(accept(design, extensions).panel).size
+  Plan { style, extensions, pockets_left, clutter: found.clutter }
 }
 
 // An advance always fills a pocket, unless it comes to the edge. There it's kept only if it

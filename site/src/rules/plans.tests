@@ -9,9 +9,13 @@ fn rosette_of(word: Panel) -> Design {
   Design(turning.rosette(word, center), is_fourfold: true)
 }
 
+// The panel once all of a plan is accepted.
+fn filled(design: Design, plan: Plan) -> Panel { accept(design, plan.extensions).panel }
+
 test "a stroke is stretched from its end, into the only place that it can go" {
-  plan = Plan.of(Design(drawn("+.... #.... #####")), each(Style.all), 0)
-  expect shown(plan.filled) == "+++++ #.... #####"
+  design = Design(drawn("+.... #.... #####"))
+  plan = Plan.of(design, each(Style.all), 0)
+  expect shown(filled(design, plan)) == "+++++ #.... #####"
   expect plan.extensions.map(it => it.root) == [at(0, 0)] and plan.pockets_left == 0
 }
 
@@ -26,19 +30,21 @@ test "nothing is suggested for fixed strokes, or for a design with no pockets" {
 }
 
 test "a pocket behind protected gaps is left, and counted" {
-  plan = Plan.of(Design(drawn("+..o. #..o. #####")), :shared, 0)
-  expect shown(plan.filled) == "+++o. #..o. #####" and plan.pockets_left == 1
+  design = Design(drawn("+..o. #..o. #####"))
+  plan = Plan.of(design, :shared, 0)
+  expect shown(filled(design, plan)) == "+++o. #..o. #####" and plan.pockets_left == 1
 }
 
 test "a reserved block isn't among those that a plan leaves" {
-  plan = Plan.of(Design(drawn("+..oo #..oo #####")), :shared, 0)
-  expect shown(plan.filled) == "+++oo #..oo #####" and plan.pockets_left == 0
+  design = Design(drawn("+..oo #..oo #####"))
+  plan = Plan.of(design, :shared, 0)
+  expect shown(filled(design, plan)) == "+++oo #..oo #####" and plan.pockets_left == 0
 }
 
 test "words are filled until they pass, alone and turned" {
   word = lettering.set(each("سلام", "علم", "نور", "بركة", "حكمة", "سمرقند"), has_dots: false)
   design = each(Design(word), rosette_of(word))
-  expect Review.of(Plan.of(design, each(Style.all), 0).filled).passes()
+  expect Review.of(filled(design, Plan.of(design, each(Style.all), 0))).passes()
 }
 
 // Each loop adds a link between neighbors without adding a cell or taking away a piece.
@@ -64,8 +70,8 @@ test "each extension helps by itself, and so does the whole plan" (doodle: Doodl
   for extension in plan.extensions { expect_fair(design.panel, accept(design, [extension]).panel) }
 
   // The page gives this number as the cells that a plan adds.
-  expect cells(plan.extensions).size == plan.filled.ink().size - design.panel.ink().size
-  if plan.extensions.size > 0 { expect_fair(design.panel, plan.filled) }
+  expect cells(plan.extensions).size == filled(design, plan).ink().size - design.panel.ink().size
+  if plan.extensions.size > 0 { expect_fair(design.panel, filled(design, plan)) }
 }
 
 test "a fourfold design stays fourfold" (doodle: Doodle, style: Style, x: i8, y: i8) {
@@ -79,7 +85,8 @@ test "a fourfold design stays fourfold" (doodle: Doodle, style: Style, x: i8, y:
 test "a stroke on the lattice fills any open panel" (x: u8, y: u8, style: Style) {
   var panel = Panel(9, 7)
   panel.put(at(x % 5 * 2, y % 4 * 2), drawn("+.. ... ...").at(at(0, 0)))
-  expect Review.of(Plan.of(Design(panel), style, 0).filled).passes()
+  design = Design(panel)
+  expect Review.of(filled(design, Plan.of(design, style, 0))).passes()
 }
 
 test "the four copies of a cell have one extension between them" {
@@ -89,6 +96,7 @@ test "the four copies of a cell have one extension between them" {
 }
 
 test "no stub is put on the edge, where it would fill nothing" {
-  plan = Plan.of(Design(drawn("....... .##+... .......")), each(Style.all), 0)
-  expect plan.filled.ink().all(spot => spot.y == 1 or spot.x >= 5)
+  design = Design(drawn("....... .##+... ......."))
+  plan = Plan.of(design, each(Style.all), 0)
+  expect filled(design, plan).ink().all(spot => spot.y == 1 or spot.x >= 5)
 }

@@ -52,7 +52,8 @@ test "every sample can be filled until it passes, alone and turned" {
   word = lettering.set(each(Sample.all).word, has_dots: true)
   whole = turning.rosette(word, turning.snug_center(word) else panic("no center"))
   start = each(Design(word), Design(whole, is_fourfold: true))
-  expect Review.of(Plan.of(start, :long_lines, 0).filled).passes()
+  filled = plans.accept(start, Plan.of(start, :long_lines, 0).extensions)
+  expect Review.of(filled.panel).passes()
 }
 
 test "a word that's too long to turn says so" {
