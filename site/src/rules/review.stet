@@ -57,11 +57,15 @@ fn is_reserved(panel: Panel, block: Spot) -> Bool {
   panel.at(block).is_protected and block_cells(block).all(spot => panel.at(spot).is_protected)
 }
 
+fn unreserved(panel: Panel, empty: [Spot]) -> List<Spot> {
+  empty.filter(block => not is_reserved(panel, block))
+}
+
 // The blocks that pockets are gathered from.
 pub fn pocket_blocks(panel: Panel) -> List<Spot> {
   claim every corner: Spot { result.has(corner) == is_left_to_fill(panel, corner) }
 
-  blocks(panel, :empty).filter(block => not is_reserved(panel, block))
+  unreserved(panel, blocks(panel, :empty))
 }
 
 // Two cells of ink that touch where they shouldn't.
@@ -124,17 +128,8 @@ pub data Review {
 }
 
 pub fn Review.of(panel: Panel) -> Review {
-  // A design passes only when it has no two-by-two block of all ink or all gap.
-  claim if result.passes() { is_even(panel) }
-
-  // Nor does it pass while it has a loop with no protected gap.
-  claim if result.passes() { loops.has_no_bare_loop(panel) }
-
-  // An even design fails only for a join.
-  claim if is_even(panel) {
-    result.thick.is_empty() and result.pockets.is_empty() and result.reserved.is_empty()
-  }
-
+  // The brief's rule: a design passes only when it has no two-by-two block of all ink or all gap.
+  // It must have no accidental join either, and nothing else keeps it from passing.
   claim result.passes() == (is_even(panel) and has_no_join(panel) and loops.has_no_bare_loop(panel))
 
   // The blocks that are listed are just those that are all ink, and all gap.
@@ -160,7 +155,7 @@ pub fn Review.of(panel: Panel) -> Review {
   claim loops.are_listed(panel, result.loops)
 
   (thick, empty) = (blocks(panel, :thick), blocks(panel, :empty))
-  pockets = empty.filter(block => not is_reserved(panel, block))
+  pockets = unreserved(panel, empty)
   reserved = empty.filter(block => is_reserved(panel, block))
   prove (pockets.is_empty() and reserved.is_empty()) == empty.is_empty()
   prove (thick.is_empty() and empty.is_empty()) == is_even(panel)
