@@ -4,7 +4,7 @@ import json { Json }
 import ./panel { Cell, Direction, Panel, Side, Spot, Walk, ink_is_in_order, max_side, min_side }
 import ./sketch
 import ./strokes
-import ./turning { Center }
+import ./turning { Center, Quarters }
 
 part proofs/design
 
@@ -26,9 +26,19 @@ pub fn Design.copies(self, spot: Spot) -> List<Spot> {
   }
 
   if not @is_fourfold { return [spot] }
-  next = turning.turned_spot(@panel, spot)
-  opposite = turning.turned_spot(@panel, next)
-  [spot, next, opposite, turning.turned_spot(@panel, opposite)]
+  [spot, @copy_of(spot, 1), @copy_of(spot, 2), @copy_of(spot, 3)]
+}
+
+// Where a spot is in the copy that's some quarter turns clockwise around the middle of a linked
+// design. It may be beyond an edge, as a piece's spots are.
+pub fn Design.copy_of(self, spot: Spot, turns: Quarters) -> Spot {
+  last = @panel.width - 1
+  match turns {
+    0 => spot
+    1 => Spot { x: last - spot.y, y: spot.x }
+    2 => Spot { x: last - spot.x, y: last - spot.y }
+    else => Spot { x: spot.y, y: last - spot.x }
+  }
 }
 
 // The two are one spot, or the design is linked and some quarter turns take one to the other.

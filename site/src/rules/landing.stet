@@ -92,20 +92,9 @@ pub fn covered(piece: Piece) -> List<Spot> {
   spots = piece.spots()
   if not piece.rest.is_fourfold { return spots }
   spots
-    + spots.map(spot => turned_spot(piece.rest, spot, 1))
-    + spots.map(spot => turned_spot(piece.rest, spot, 2))
-    + spots.map(spot => turned_spot(piece.rest, spot, 3))
-}
-
-// Where a spot is after some quarter turns clockwise around the middle of a linked design.
-pub fn turned_spot(design: Design, spot: Spot, turns: Quarters) -> Spot {
-  last = design.panel.width - 1
-  match turns {
-    0 => spot
-    1 => Spot { x: last - spot.y, y: spot.x }
-    2 => Spot { x: last - spot.x, y: last - spot.y }
-    else => Spot { x: spot.y, y: last - spot.x }
-  }
+    + spots.map(spot => piece.rest.copy_of(spot, 1))
+    + spots.map(spot => piece.rest.copy_of(spot, 2))
+    + spots.map(spot => piece.rest.copy_of(spot, 3))
 }
 
 // What's laid on the new panel: the rest of the design, and the piece after some quarter turns.
@@ -125,7 +114,7 @@ fn cell_in(piece: Piece, layer: Layer, spot: Spot) -> Cell {
   match layer {
     :rest => piece.rest.panel.at(spot)
     :piece(turns) if turns > 0 and not piece.rest.is_fourfold => Cell {}
-    :piece(turns) => piece.at(turned_spot(piece.rest, spot, (4 - turns) % 4))
+    :piece(turns) => piece.at(piece.rest.copy_of(spot, (4 - turns) % 4))
   }
 }
 
@@ -141,14 +130,21 @@ fn top_cell(piece: Piece, spot: Spot) -> Cell {
   Cell {}
 }
 
-// No two strokes get one number, so those that touch are found to be joined.
+// A stroke's number on the new panel. No two strokes get the same one, so those that touch are
+// found to be joined. Two layers may use one number, so the layer is packed in. So is stretching,
+// since a Panel doesn't promise that the cells with one number agree on it, and those that differ
+// mustn't come to be one stroke.
 fn number(stroke: Stroke, layer: Layer) -> Int {
-  digit = match layer {
-    :piece(turns) => turns
-    :rest => 4
-  }
+  within_layer = 2 * stroke.id + if stroke.may_stretch { 1 } else { 0 }
+  within_layer * layers.size + layer.index()
+}
 
-  stroke.id * 10 + digit + if stroke.may_stretch { 5 } else { 0 }
+// Each layer has its own, from 0 up to the number of layers. The piece's four turns come first.
+fn Layer.index(self) -> Int {
+  match self {
+    :piece(turns) => turns
+    :rest => layers.size - 1
+  }
 }
 
 // A layer's cell, at the spot where it is before any turn.

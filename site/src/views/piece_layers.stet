@@ -22,7 +22,7 @@ pub view PieceLayers() {
 }
 
 view Held(piece: Piece, turns: Quarters, ...g) {
-  live cells = piece.spots().map(it => (landing.turned_spot(piece.rest, it, turns), piece.at(it)))
+  live cells = piece.spots().map(it => (piece.rest.copy_of(it, turns), piece.at(it)))
   live gaps = spots_where(@cells, cell => not cell.is_ink())
   live fixed = spots_where(@cells, cell => cell.stroke?.may_stretch == false)
   live stretchy = spots_where(@cells, cell => cell.stroke?.may_stretch == true)

@@ -15,6 +15,7 @@ spec fn is_on_top(piece: Piece, x: Int, y: Int, cell: Cell) -> Bool {
   }
 }
 
+// The cell is the original, with a last digit added to its number for its layer and its stretching.
 spec fn shows(cell: Cell, original: Cell, layer: Layer) -> Bool {
   digit = match layer {
     :piece(turns) => turns
