@@ -78,7 +78,7 @@ fn hold(next: Piece?) {
 
 pub fn add(word: Panel) {
   workbench.let_go()
-  workbench.pick_up(:arrange)
+  workbench.choose_tool(:arrange)
   hold(Piece.added(workbench.settled, word))
   @words_added += 1
 }

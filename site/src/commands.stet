@@ -45,7 +45,7 @@ pub fn press(event: KeyEvent) {
   // These work on the grid and its suggestions, which the other tabs don't show.
   if stage.current != :draw and command is :use_tool(_) | :rotate | :accept { return }
   match command {
-    :use_tool(hand) => workbench.pick_up(hand)
+    :use_tool(hand) => workbench.choose_tool(hand)
     :undo => workbench.undo()
     :redo => workbench.redo()
     :rotate => workbench.rotate()

@@ -112,7 +112,7 @@ pub fn reserve(cells: [Spot]) {
   change_to(next)
 }
 
-pub fn pick_up(chosen: Hand) {
+pub fn choose_tool(chosen: Hand) {
   if chosen != @hand { arranging.let_go() }
   @hand = chosen
 }

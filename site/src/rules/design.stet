@@ -83,7 +83,7 @@ pub fn Design.around(word: Panel, center: Center) -> Design? {
   Design { panel, is_fourfold: true }
 }
 
-// How far an edge of the frame is moved, in cells.
+// How far an edge of the panel is moved, in cells.
 pub type Distance = Int where -max_side <= it <= max_side
 
 // Moves an edge outward, or inward if `cells` is negative. A fourfold design moves all four.
@@ -106,9 +106,9 @@ pub fn Design.with_edge_moved(self, edge: Direction, cells: Distance) -> Design?
   (top, bottom) = (@shift(:up, edge, cells), @shift(:down, edge, cells))
   width = try Side.of(@panel.width + left + right)
   height = try Side.of(@panel.height + top + bottom)
-  panel = try reframed(@panel, -left, -top, width, height)
+  panel = try with_new_edges(@panel, -left, -top, width, height)
   prove if @is_fourfold { turning.has_alike_copies(panel) } by {
-    copies_outlast_framing(@panel, panel, -left)
+    copies_outlast_resizing(@panel, panel, -left)
   }
 
   Design { ..self, panel }
@@ -133,11 +133,11 @@ pub fn Design.trimmed(self) -> Design {
   prove is_shifted(@panel, @panel, 0, 0)
   (left, width) = extent(marked.map(spot => spot.x), shortest) else return self
   (top, height) = extent(marked.map(spot => spot.y), shortest) else return self
-  panel = reframed(@panel, left, top, width, height) else panic("a trim cut a mark")
+  panel = with_new_edges(@panel, left, top, width, height) else panic("a trim cut a mark")
   prove if @is_fourfold { turning.has_alike_copies(panel) } by {
     marks_go_round(@panel, marked)
     prove left == top and width == height and width == @panel.width - 2 * left
-    copies_outlast_framing(@panel, panel, left)
+    copies_outlast_resizing(@panel, panel, left)
   }
 
   Design { ..self, panel }
@@ -150,12 +150,18 @@ fn extent(places: [Int], shortest: Side) -> (Int, Side)? {
   (low - (length - (high - low + 1)) / 2, try Side.of(length))
 }
 
-// The same lettering in a new frame, which begins at `left` and `top`. It's none if that would cut
+// The same lettering on a new panel, which begins at `left` and `top`. It's none if that would cut
 // off any ink or protected gap.
-fn reframed(panel: Panel, left: Distance, top: Distance, width: Side, height: Side) -> Panel? {
+fn with_new_edges(
+  panel: Panel,
+  left: Distance,
+  top: Distance,
+  width: Side,
+  height: Side,
+) -> Panel? {
   claim (result is not none) == holds_lettering(panel, left, top, width, height)
-  claim if result is some(framed) {
-    is_shifted(panel, framed, left, top) and framed.width == width and framed.height == height
+  claim if result is some(resized) {
+    is_shifted(panel, resized, left, top) and resized.width == width and resized.height == height
   }
 
   for spot in panel.spots() {
@@ -181,7 +187,7 @@ spec fn is_shifted(before: Panel, after: Panel, left: Distance, top: Distance) -
     }
 }
 
-// All the ink and protected gaps are inside this frame.
+// All the ink and protected gaps are inside this box.
 spec fn holds_lettering(panel: Panel, left: Int, top: Int, width: Int, height: Int) -> Bool {
   every spot: Spot {
     if panel.is_ink(spot) or panel.at(spot).is_protected {

@@ -95,7 +95,7 @@ spec fn is_rooted(before: Panel, after: Panel, added: Spot) -> Bool {
 pub spec fn is_fair(before: Panel, after: Panel) -> Bool {
   only_fills_blanks(before, after)
     and joins_nothing(before, after)
-    and closes_no_loop(before, after)
+    and closes_no_ring(before, after)
 }
 
 // Protected cells and ink stay just as they were.
@@ -118,10 +118,10 @@ spec fn joins_nothing(before: Panel, after: Panel) -> Bool {
   }
 }
 
-// Every loop of ink was there before.
-spec fn closes_no_loop(before: Panel, after: Panel) -> Bool {
+// Every ring of ink was there before.
+spec fn closes_no_ring(before: Panel, after: Panel) -> Bool {
   every ring: List<Spot> {
-    if is_loop(after, ring) { is_loop(before, ring) }
+    if is_ring(after, ring) { is_ring(before, ring) }
   }
 }
 
@@ -169,9 +169,9 @@ spec fn are_linked(panel: Panel, a: Spot, b: Spot, contact: Contact) -> Bool {
   }
 }
 
-// A loop is a walk that ends beside its start, and visits no cell twice. A thick spot is the
-// smallest one.
-spec fn is_loop(panel: Panel, ring: [Spot]) -> Bool {
+// A ring is a walk over ink that ends beside its start, and visits no cell twice. A thick spot is
+// the smallest one. The gaps that a ring shuts in are a `loops.Loop`.
+spec fn is_ring(panel: Panel, ring: [Spot]) -> Bool {
   ring.size >= 4
     and is_walk(panel, ring, :side)
     and touch(ring[0], ring[ring.size - 1], :side)

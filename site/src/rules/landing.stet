@@ -12,14 +12,14 @@ pub type Refusal = own_copy | too_wide | too_high | on_lettering | copies_overla
 // The design with the piece in it.
 pub fn put_down(piece: Piece) -> Design fails Refusal {
   claim any box: Bounds {
-    is_frame(piece, box)
+    is_grown_bounds(piece, box)
       and succeeds == can_land(piece, box)
       and if succeeds { has_landed(piece, box, result.panel) }
   }
 
   claim if succeeds { result.is_fourfold == piece.rest.is_fourfold }
 
-  box = frame(piece)
+  box = grown_bounds(piece)
   if refusal(piece, box) is some(why) { fail why }
   var panel = Panel(Side(box.width()), Side(box.height()))
   spots = panel.spots()
@@ -50,8 +50,8 @@ pub fn refusal(piece: Piece, box: Bounds) -> Refusal? {
 }
 
 // The smallest box that holds the panel, the piece and its copies.
-pub fn frame(piece: Piece) -> Bounds {
-  claim is_frame(piece, result)
+pub fn grown_bounds(piece: Piece) -> Bounds {
+  claim is_grown_bounds(piece, result)
 
   panel = piece.rest.panel
   corners = [Spot { x: 0, y: 0 }, Spot { x: panel.width - 1, y: panel.height - 1 }]
@@ -179,7 +179,7 @@ spec fn is_clash(piece: Piece, spot: Spot) -> Bool {
 }
 
 // The box holds the old panel and all that's put down, and couldn't be any smaller.
-spec fn is_frame(piece: Piece, box: Bounds) -> Bool {
+spec fn is_grown_bounds(piece: Piece, box: Bounds) -> Bool {
   (every spot: Spot {
     if is_needed(piece, spot) { box.has(spot) }
   })

@@ -47,8 +47,8 @@ test "words are filled until they pass, alone and turned" {
   expect Review.of(filled(design, Plan.of(design, each(Style.all), 0))).passes()
 }
 
-// Each loop adds a link between neighbors without adding a cell or taking away a piece.
-fn count_loops(panel: Panel) -> Int {
+// Each ring of ink adds a link between neighbors without adding a cell or taking away a piece.
+fn count_rings(panel: Panel) -> Int {
   ink = panel.ink()
   links = ink.sum(spot => [spot.step(:right), spot.step(:down)].count(it => panel.is_ink(it)))
   links - ink.size + count_pieces(panel)
@@ -57,7 +57,7 @@ fn count_loops(panel: Panel) -> Int {
 fn count_pieces(panel: Panel) -> Int { strokes.patches(panel.ink(), :side, (_, _) => true).size }
 
 fn expect_fair(before: Panel, after: Panel) {
-  expect count_pieces(after) == count_pieces(before) and count_loops(after) == count_loops(before)
+  expect count_pieces(after) == count_pieces(before) and count_rings(after) == count_rings(before)
   expect before.spots().all(spot => before.at(spot).is_blank() or after.at(spot) == before.at(spot))
   expect Review.of(after).joins == Review.of(before).joins
   expect Review.of(after).loops.size == Review.of(before).loops.size

@@ -130,7 +130,8 @@ pub data Review {
 pub fn Review.of(panel: Panel) -> Review {
   // The brief's rule: a design passes only when it has no two-by-two block of all ink or all gap.
   // It must have no accidental join either, and nothing else keeps it from passing.
-  claim result.passes() == (is_even(panel) and has_no_join(panel) and loops.has_no_bare_loop(panel))
+  claim result.passes()
+    == (has_no_uniform_block(panel) and has_no_join(panel) and loops.has_no_bare_loop(panel))
 
   // The blocks that are listed are just those that are all ink, and all gap.
   claim every corner: Spot { result.thick.has(corner) == is_block_with(panel, corner, 4) }
@@ -158,7 +159,7 @@ pub fn Review.of(panel: Panel) -> Review {
   pockets = unreserved(panel, empty)
   reserved = empty.filter(block => is_reserved(panel, block))
   prove (pockets.is_empty() and reserved.is_empty()) == empty.is_empty()
-  prove (thick.is_empty() and empty.is_empty()) == is_even(panel)
+  prove (thick.is_empty() and empty.is_empty()) == has_no_uniform_block(panel)
   Review {
     thick,
     pockets,
@@ -176,7 +177,7 @@ pub fn Review.passes(self) -> Bool {
 pub fn Review.has_joins(self) -> Bool { not @joins.is_empty() or not @loops.is_empty() }
 
 // Every square of four cells has both ink and gap in it.
-spec fn is_even(panel: Panel) -> Bool {
+spec fn has_no_uniform_block(panel: Panel) -> Bool {
   every corner: Spot {
     if 0 <= corner.x < panel.width - 1 and 0 <= corner.y < panel.height - 1 {
       1 <= ink_in_pair(panel, corner) + ink_in_pair(panel, Spot { ..corner, y: corner.y + 1 }) <= 3

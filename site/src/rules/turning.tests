@@ -56,8 +56,8 @@ test "a word that's too long for a rosette has no snug center" {
   expect snug_center(lettering.set("ا".repeat(32), has_dots: true)) is none
 }
 
-// A frame full of dots, which put the lattice where they are.
-fn dotted_frame(width: Side, height: Side, dots: Lattice) -> Panel {
+// A box of ink that's full of dots, which put the lattice where they are.
+fn dotted_box(width: Side, height: Side, dots: Lattice) -> Panel {
   ink = drawn("x.. ... ...").at(Spot { x: 0, y: 0 })
   Panel.filled_by(width, height, spot => {
     depth = min(min(spot.x, width - 1 - spot.x), min(spot.y, height - 1 - spot.y))
@@ -66,7 +66,7 @@ fn dotted_frame(width: Side, height: Side, dots: Lattice) -> Panel {
 }
 
 test "a word that just fits has a snug center, even off its lattice" {
-  word = dotted_frame(31, 31, Lattice { x: 1, y: 1 })
+  word = dotted_box(31, 31, Lattice { x: 1, y: 1 })
   expect Review.of(rosette(word, Center { x: 31, y: 31 })).joins.is_empty()
   expect snug_center(word) is some(center) and Review.of(rosette(word, center)).joins.is_empty()
 }
@@ -75,6 +75,6 @@ test "a word that just fits has a snug center, even off its lattice" {
 test "a center is found just when four copies fit" {
   set_time_limit(120s)
   (width, side) = (each(30, 31, 44, 45), each(62, 63, 64))
-  word = dotted_frame(width, side - 1 - width, each(lattice.all))
+  word = dotted_box(width, side - 1 - width, each(lattice.all))
   expect (snug_center(word) is not none) == (side <= 63)
 }

@@ -8,13 +8,13 @@ import ../rules/landing
 import ../rules/panel { Cell, Panel, Spot }
 import ../workbench
 import ./aiming { Press }
-import ./frame
+import ./panel_size
 import ./layers { Layers }
 import ./legend { Legend }
 import ./panning
 import ./piece_layers { Area, PieceLayers }
 import ./shapes
-import ./words
+import ./place_names
 
 pub view Board() {
   // The pointer that began the latest drag, or none if the keys did.
@@ -38,7 +38,11 @@ pub view Board() {
 
   live floating = if arranging.is_floating { arranging.piece } else { none }
   live panel = @floating?.rest.panel else workbench.design.panel
-  live grown = if @floating is some(piece) { landing.frame(piece) } else { Bounds.of(@panel) }
+  live grown = if @floating is some(piece) {
+    landing.grown_bounds(piece)
+  } else {
+    Bounds.of(@panel)
+  }
 
   // What's drawn, which takes in a piece that's past an edge. If that changed in a drag, the grid
   // would slip from under the pointer.
@@ -65,7 +69,7 @@ pub view Board() {
 
   fn watch_window() {
     // A press closes the popover before it reaches the grid, so this has to look earlier still.
-    window.on_pointerdown(_ => @is_closing_popover = frame.is_open(), capture: true)
+    window.on_pointerdown(_ => @is_closing_popover = panel_size.is_open(), capture: true)
     window.on_scroll(_ => @least_length = min(@least_length, aiming.scrolled_to()), capture: true)
     window.on_resize(_ => @least_length = 0.0)
   }
@@ -185,9 +189,9 @@ pub view Board() {
   <footer class="desk-foot">
     <p class="readout" role="status">
       if @floating is none {
-        "At {words.place(@panel, @cursor)}: {describe(@panel.at(@cursor))}"
+        "At {place_names.of(@panel, @cursor)}: {describe(@panel.at(@cursor))}"
       } else {
-        "Top left at {words.place_within(@grown, Spot { x: @sight.left, y: @sight.top })}"
+        "Top left at {place_names.within(@grown, Spot { x: @sight.left, y: @sight.top })}"
       }
     </p>
     <Legend/>

@@ -4,8 +4,8 @@ import ../rules/loops { Loop }
 import ../rules/panel { Spot }
 import ../rules/review { Join }
 import ../workbench
-import ./pointing { PointingRow }
-import ./words
+import ./spotlight_row { SpotlightRow }
+import ./place_names
 
 pub view Findings() {
   live thick = review.gathered(workbench.findings.thick)
@@ -75,9 +75,9 @@ view Group(kind: Literal, count: Int, one: Str, many: Str, advice: Str, children
 
 view Patch(blocks: [Spot], can_reserve: Bool = false) {
   live cells = review.cells_of(blocks)
-  live place = words.place(workbench.design.panel, blocks[0])
+  live place = place_names.of(workbench.design.panel, blocks[0])
 
-  <PointingRow cells={@cells}>
+  <SpotlightRow cells={@cells}>
     <span tabindex="0">"From {@place}"</span>
     <small>"{@cells.size} cells"</small>
     if can_reserve {
@@ -90,15 +90,15 @@ view Patch(blocks: [Spot], can_reserve: Bool = false) {
         "Reserve"
       </button>
     }
-  </PointingRow>
+  </SpotlightRow>
 }
 
 view JoinRow(places: [Join]) {
   live join = places[0]
-  live place = words.place(workbench.design.panel, @join.from)
+  live place = place_names.of(workbench.design.panel, @join.from)
   live others = places.size - 1
 
-  <PointingRow cells={places.flat_map(it => [it.from, it.to])}>
+  <SpotlightRow cells={places.flat_map(it => [it.from, it.to])}>
     <span tabindex="0">
       "At {@place}"
       if @others > 0 { ", and {@others.with_noun("more place", "more places")}" }
@@ -120,13 +120,13 @@ view JoinRow(places: [Join]) {
         if @others > 0 { "Keep all" } else { "Keep" }
       </button>
     }
-  </PointingRow>
+  </SpotlightRow>
 }
 
 view LoopRow(closed: Loop) {
-  live place = words.place(workbench.design.panel, closed.place)
+  live place = place_names.of(workbench.design.panel, closed.place)
 
-  <PointingRow cells={closed.gaps}>
+  <SpotlightRow cells={closed.gaps}>
     <span tabindex="0">"At {@place}"</span>
     <small>"closed loop"</small>
     <button
@@ -136,5 +136,5 @@ view LoopRow(closed: Loop) {
     >
       "Keep"
     </button>
-  </PointingRow>
+  </SpotlightRow>
 }

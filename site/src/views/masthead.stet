@@ -47,7 +47,7 @@ action start_blank() {
   skip if running
 
   if not await replacing.replace_with(Design(Panel(19, 11)), :blank) { return }
-  workbench.pick_up(:brush(:ink))
+  workbench.choose_tool(:brush(:ink))
   stage.open(:draw)
   toasts.show("Here's a blank grid. Undo brings back your last design.")
 }

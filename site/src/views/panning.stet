@@ -1,4 +1,5 @@
-// Keeps a part of the grid in view while it's zoomed in.
+// Keeps a part of the grid in view while it's zoomed in. The frame is extra/zoomable's name for the
+// box that the grid is seen through.
 import page
 import extra/gestures { Motion }
 import extra/zoomable/zoom { Extent, Zoom, drawn_at }

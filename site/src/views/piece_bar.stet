@@ -39,9 +39,9 @@ view PieceButton(children: view(), on.use, ...button) {
 }
 
 fn describe(piece: Piece, was_refused: Bool) -> Text {
-  frame = landing.frame(piece)
-  size = "{frame.width()} × {frame.height()}"
-  if landing.refusal(piece, frame) is some(why) {
+  grown = landing.grown_bounds(piece)
+  size = "{grown.width()} × {grown.height()}"
+  if landing.refusal(piece, grown) is some(why) {
     return "{if was_refused { "Not put down" } else { "Can't be put down" }}: {explain(why, size)}"
   }
 

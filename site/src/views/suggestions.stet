@@ -8,8 +8,8 @@ import ../rules/search { Extension }
 import ../suggesting
 import ../workbench
 import ./picture { Picture }
-import ./pointing { PointingRow }
-import ./words
+import ./spotlight_row { SpotlightRow }
+import ./place_names
 
 pub view Suggestions() {
   live panel = workbench.settled.panel
@@ -105,15 +105,15 @@ view Picks() {
 }
 
 view Pick(extension: Extension) {
-  <PointingRow cells={plans.cells([extension])}>
+  <SpotlightRow cells={plans.cells([extension])}>
     <label>
       <input
         type="checkbox"
         checked={suggesting.picked.has(extension)}
         on.change={suggesting.pick(extension, checked)}
       />
-      "From {words.place(workbench.settled.panel, extension.root)}"
+      "From {place_names.of(workbench.settled.panel, extension.root)}"
     </label>
     <small>{extension.advances.size.with_noun("cell", "cells")}</small>
-  </PointingRow>
+  </SpotlightRow>
 }

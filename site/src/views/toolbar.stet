@@ -2,7 +2,7 @@ import icons { Icon }
 import ../arranging
 import ../rules/design { Design }
 import ../workbench { Hand }
-import ./frame { FrameMenu }
+import ./panel_size { PanelSizeMenu }
 import ./piece_bar { PieceBar }
 import ./turn_dialog { TurnDialog }
 
@@ -50,7 +50,7 @@ view PanelButtons() {
   var is_turning = false
 
   <div class="row end">
-    <FrameMenu/>
+    <PanelSizeMenu/>
     <button
       class="ghost icon"
       aria-label="Rotate"
@@ -81,7 +81,7 @@ view PanelButtons() {
 }
 
 view ToolButton(hand: Hand, label: Str, children: view()) {
-  <button aria-pressed={workbench.hand == hand} on.click={workbench.pick_up(hand)}>
+  <button aria-pressed={workbench.hand == hand} on.click={workbench.choose_tool(hand)}>
     children() {label}
   </button>
 }

@@ -71,8 +71,8 @@ spec fn go_round(panel: Panel, a: Spot, b: Spot) -> Bool {
     and if panel.is_one_stroke(a, b) { turning.turn_to_one_stroke(panel, a, b) }
 }
 
-// The new frame has the same center.
-proof fn copies_outlast_framing(before: Panel, after: Panel, margin: Distance) {
+// The new panel has the same center.
+proof fn copies_outlast_resizing(before: Panel, after: Panel, margin: Distance) {
   require turning.has_alike_copies(before) and is_shifted(before, after, margin, margin)
   require after.width == before.width - 2 * margin and after.height == after.width
   claim turning.has_alike_copies(after)
@@ -84,12 +84,12 @@ proof fn copies_outlast_framing(before: Panel, after: Panel, margin: Distance) {
   } by {
     old_a = Spot { x: a.x + margin, y: a.y + margin }
     old_b = Spot { x: b.x + margin, y: b.y + margin }
-    framed_cell_turns(before, after, margin, a, old_a)
-    framed_cell_turns(before, after, margin, b, old_b)
+    shifted_cell_turns(before, after, margin, a, old_a)
+    shifted_cell_turns(before, after, margin, b, old_b)
   }
 }
 
-proof fn framed_cell_turns(before: Panel, after: Panel, margin: Distance, spot: Spot, was: Spot) {
+proof fn shifted_cell_turns(before: Panel, after: Panel, margin: Distance, spot: Spot, was: Spot) {
   require is_shifted(before, after, margin, margin) and before.width == before.height
   require after.width == before.width - 2 * margin and after.height == after.width
   require after.has(spot) and was.x == spot.x + margin and was.y == spot.y + margin

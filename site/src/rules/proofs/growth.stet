@@ -25,9 +25,9 @@ proof fn leaf_is_fair(before: Panel, after: Panel, stem: Spot, leaf: Spot) {
   claim is_fair(before, after)
 
   prove every ring: List<Spot> {
-    if is_loop(after, ring) { is_loop(before, ring) }
+    if is_ring(after, ring) { is_ring(before, ring) }
   } by {
-    loop_misses_leaf(before, after, stem, leaf, ring)
+    ring_misses_leaf(before, after, stem, leaf, ring)
   }
 
   prove every a: Spot {
@@ -43,18 +43,18 @@ proof fn leaf_is_fair(before: Panel, after: Panel, stem: Spot, leaf: Spot) {
   }
 }
 
-// A cell in a loop has two neighbors in it, and a leaf has only one.
-proof fn loop_misses_leaf(before: Panel, after: Panel, stem: Spot, leaf: Spot, ring: [Spot]) {
-  require adds_leaf(before, after, stem, leaf) and is_loop(after, ring)
-  claim is_loop(before, ring)
+// A cell in a ring has two neighbors in it, and a leaf has only one.
+proof fn ring_misses_leaf(before: Panel, after: Panel, stem: Spot, leaf: Spot, ring: [Spot]) {
+  require adds_leaf(before, after, stem, leaf) and is_ring(after, ring)
+  claim is_ring(before, ring)
 
   prove every i in 0..ring.size { ring[i] != leaf } by {
-    not_in_loop(before, after, stem, leaf, ring, i)
+    not_in_ring(before, after, stem, leaf, ring, i)
   }
 }
 
-proof fn not_in_loop(before: Panel, after: Panel, stem: Spot, leaf: Spot, ring: [Spot], i: Int) {
-  require adds_leaf(before, after, stem, leaf) and is_loop(after, ring) and 0 <= i < ring.size
+proof fn not_in_ring(before: Panel, after: Panel, stem: Spot, leaf: Spot, ring: [Spot], i: Int) {
+  require adds_leaf(before, after, stem, leaf) and is_ring(after, ring) and 0 <= i < ring.size
   claim ring[i] != leaf
 
   previous = ring[if i == 0 { ring.size - 1 } else { i - 1 }]

@@ -34,7 +34,7 @@ spec fn is_laid(piece: Piece, box: Bounds, panel: Panel, to: Spot) -> Bool {
 }
 
 spec fn is_laid_out(piece: Piece, box: Bounds, panel: Panel) -> Bool {
-  is_frame(piece, box)
+  is_grown_bounds(piece, box)
     and can_land(piece, box)
     and panel.width == box.right - box.left + 1
     and panel.height == box.bottom - box.top + 1
@@ -82,9 +82,9 @@ proof fn needs_go_round(piece: Piece, spot: Spot) {
 }
 
 // The panel grows as far toward each edge as toward the next.
-proof fn frame_is_even(piece: Piece, box: Bounds) {
-  require piece.rest.is_fourfold and is_frame(piece, box)
-  claim is_even(piece, box)
+proof fn panel_grows_evenly(piece: Piece, box: Bounds) {
+  require piece.rest.is_fourfold and is_grown_bounds(piece, box)
+  claim is_centered(piece, box)
 
   last = piece.rest.panel.width - 1
   prove every spot: Spot {
@@ -96,7 +96,7 @@ proof fn frame_is_even(piece: Piece, box: Bounds) {
   }
 }
 
-spec fn is_even(piece: Piece, box: Bounds) -> Bool {
+spec fn is_centered(piece: Piece, box: Bounds) -> Bool {
   box.left == box.top
     and box.right == box.bottom
     and box.left + box.right == piece.rest.panel.width - 1
@@ -123,7 +123,7 @@ proof fn next_cell_arrives(
   )
   claim source(piece, next_layer(layer), start).looks_like(source(piece, layer, from))
 
-  frame_is_even(piece, box)
+  panel_grows_evenly(piece, box)
   cell_arrives(piece, box, panel, next_layer(layer), start, turning.turned_spot(panel, to))
 }
 
@@ -188,7 +188,7 @@ proof fn copies_land_alike(piece: Piece, box: Bounds, panel: Panel) {
   require piece.rest.is_fourfold and is_laid_out(piece, box, panel)
   claim turning.has_alike_copies(panel)
 
-  frame_is_even(piece, box)
+  panel_grows_evenly(piece, box)
 
   // A blank cell's next copy is blank too, since three more turns lead back to it.
   prove every spot: Spot {

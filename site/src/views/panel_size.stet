@@ -1,17 +1,17 @@
-// Moves the edges of the panel.
+// The Panel size menu, which moves the edges of the panel.
 import icons { Icon }
 import page
 import widgets/menus
 import ../rules/panel { Direction }
 import ../workbench
 
-pub fn is_open() -> Bool { page.exists("#frame[aria-expanded=true]") }
+pub fn is_open() -> Bool { page.exists("#panel-size[aria-expanded=true]") }
 
-pub view FrameMenu() {
+pub view PanelSizeMenu() {
   live design = workbench.settled
   live trimmed = @design.trimmed()
 
-  <menus.Popover popup_label="Panel size" class="ghost" id="frame">
+  <menus.Popover popup_label="Panel size" class="ghost" id="panel-size">
     view label() {
       <Icon name={icons.frame}/>"{@design.panel.width} × {@design.panel.height}"
     }

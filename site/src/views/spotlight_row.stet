@@ -2,7 +2,7 @@ import ../rules/panel { Spot }
 import ../workbench
 
 // A row of a list that lights up its cells on the grid, under the pointer or with the focus.
-pub view PointingRow(cells: [Spot], children: view()) {
+pub view SpotlightRow(cells: [Spot], children: view()) {
   <li
     on.pointerenter={workbench.shine_on(cells)}
     on.pointerleave={if not event.touch { workbench.shine_on([]) }}
