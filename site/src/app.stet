@@ -41,7 +41,7 @@ view Bench() {
 
   fn watch_printing() {
     window.on_beforeprint(_ => {
-      workbench.drop_drag()
+      workbench.drop_drag_and_spotlight()
 
       // An open dialog is printed over the page, and a chart behind it would add blank sheets.
       @is_printing = not page.exists(":modal")

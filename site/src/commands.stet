@@ -62,9 +62,9 @@ fn use_on_piece(event: KeyEvent) -> Bool {
   if arrow(event.key) is some(direction) and not workbench.is_dragging {
     arranging.move(direction.dx, direction.dy)
   } else if event.key == "Enter" and not page.exists(":is(button, summary):focus") {
-    if not event.repeat { arranging.put_down() }
+    if not event.repeat { workbench.put_piece_down() }
   } else if event.key == "Delete" or event.key == "Backspace" {
-    arranging.delete()
+    workbench.delete_piece()
   } else {
     return false
   }

@@ -10,6 +10,6 @@ pub table Stage | label: Str {
 pub var current = Stage.draw
 
 pub fn open(chosen: Stage) {
-  if chosen == @current { workbench.drop_drag() } else { workbench.let_go() }
+  if chosen == @current { workbench.drop_drag_and_spotlight() } else { workbench.let_go() }
   @current = chosen
 }

@@ -20,7 +20,7 @@ pub live outcome = plans.accept(workbench.settled, @picked)
 pub live pockets_left = review.pocket_blocks(@outcome.panel)
 
 pub fn choose(chosen: Style) {
-  workbench.drop_drag()
+  workbench.drop_drag_and_spotlight()
   @style = chosen
   @is_shown = true
 }
@@ -28,7 +28,7 @@ pub fn choose(chosen: Style) {
 pub fn show(is_wanted: Bool) { @is_shown = is_wanted }
 
 pub fn try_others() {
-  workbench.drop_drag()
+  workbench.drop_drag_and_spotlight()
   @round += 1
   @declined = []
   @is_shown = true

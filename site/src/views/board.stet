@@ -150,7 +150,7 @@ pub view Board() {
     most={6.0}
     class="easel"
     class.following={@zoom == @followed}
-    class.carrying={arranging.is_carrying and @zoom.scale == 1.0}
+    class.carrying={workbench.is_carrying and @zoom.scale == 1.0}
     style.--shape={F64(@scene.height()) / F64(@scene.width())}
     zoom={edit @zoom}
   >
@@ -169,7 +169,7 @@ pub view Board() {
       on.pointerdown={press(event)}
       on.pointermove={move(event)}
       on.pointerup={if event.id == @pointer { workbench.end_drag() }}
-      on.pointercancel={if event.id == @pointer { workbench.drop_drag() }}
+      on.pointercancel={if event.id == @pointer { workbench.drop_drag_and_spotlight() }}
       on.dblclick={if workbench.hand != :pan { event.stop_propagation() }}
       on.keydown={use_key(event)}
       on.keyup={if event.key == "Shift" { lift_by_key() }}

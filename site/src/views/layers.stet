@@ -3,6 +3,7 @@ import ../arranging
 import ../rules/lattice { Lattice }
 import ../rules/panel { Panel, Spot }
 import ../rules/plans
+import ../spotlight
 import ../suggesting
 import ../workbench
 import ./shapes
@@ -30,7 +31,7 @@ pub view Layers(panel: Panel) {
   <path class="stretchy" d={shapes.cells(@stretchy)}/>
   <path class="joints" d={shapes.grid(panel.width, panel.height)}/>
   <path class="protected" d={shapes.dots(@protected)}/>
-  <path class="spotlight" d={shapes.cells(workbench.spotlight)}/>
+  <path class="spotlight" d={shapes.cells(spotlight.cells)}/>
   <Faults/>
 }
 

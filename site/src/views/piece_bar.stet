@@ -10,8 +10,10 @@ import ../workbench
 pub view PieceBar() {
   <div class="piece-bar">
     <div class="row" role="group" aria-label="Piece">
-      <PieceButton class="primary" on.use={arranging.put_down()}>"Put down"</PieceButton>
-      <PieceButton on.use={arranging.delete()}><Icon name={icons.trash}/>"Delete"</PieceButton>
+      <PieceButton class="primary" on.use={workbench.put_piece_down()}>"Put down"</PieceButton>
+      <PieceButton on.use={workbench.delete_piece()}>
+        <Icon name={icons.trash}/>"Delete"
+      </PieceButton>
       <PieceButton class="ghost" on.use={workbench.let_go()}>"Cancel"</PieceButton>
     </div>
     <p role="status" class.refused={arranging.was_refused}>

@@ -5,6 +5,7 @@ import ../rules/landing
 import ../rules/panel { Cell, Spot }
 import ../rules/piece { Piece }
 import ../rules/turning { Quarters }
+import ../workbench
 import ./shapes
 
 pub view PieceLayers() {
@@ -18,7 +19,7 @@ pub view PieceLayers() {
     <Clashes piece={piece}/>
   }
 
-  if arranging.box is some(box) { <Area class="marquee" box={box}/> }
+  if workbench.picking_box is some(box) { <Area class="marquee" box={box}/> }
 }
 
 view Held(piece: Piece, turns: Quarters, ...g) {

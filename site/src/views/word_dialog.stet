@@ -1,13 +1,13 @@
 // Starts a design from a typed word, or adds one to it, for the student to go on with by hand.
 import icons { Icon }
 import widgets/dialog
-import ../arranging
 import ../replacing
 import ../rules/alphabet { Letter }
 import ../rules/design { Design }
 import ../rules/lettering { Refusal }
 import ../rules/panel { Panel, Side, max_side, min_side }
 import ../stage
+import ../workbench
 import ./picture { Picture }
 
 table Sample | word: Str | meaning: Str {
@@ -41,7 +41,7 @@ pub view WordDialog(on.close) {
   fn add() {
     :set(panel) = @setting else return
     stage.open(:draw)
-    arranging.add(panel)
+    workbench.add_word(panel)
     on.close()
     focus_grid()
   }
