@@ -49,7 +49,7 @@ pub fn press(event: KeyEvent) {
     :undo => workbench.undo()
     :redo => workbench.redo()
     :rotate => workbench.rotate()
-    :accept => if suggesting.is_shown { suggesting.accept() }
+    :accept => if suggesting.are_on_grid { suggesting.accept() }
     :let_go => workbench.let_go()
     :print => print_chart()
     :help => @is_help_open = true

@@ -1,6 +1,5 @@
 // The suggestions on offer for the open design, and which of them the student has picked.
 import ./arranging
-import ./rules/brush
 import ./rules/plans { Plan }
 import ./rules/review
 import ./rules/search { Extension, Style }
@@ -10,7 +9,12 @@ var declined: List<Extension> = []
 
 pub var round: u32 = 0
 pub var style = Style.long_lines
-pub var is_shown = true
+
+// The switch that says "Show them on the grid".
+pub var is_switched_on = true
+
+// While a piece floats there's no offer at all, on the grid or beside it.
+pub live are_on_grid = @is_switched_on and not arranging.is_floating
 
 // These follow the settled design, so nothing is searched for in the middle of a drag.
 pub live offers = Style.all.map(it => Plan.of(workbench.settled, it, @round))
@@ -22,16 +26,16 @@ pub live pockets_left = review.pocket_blocks(@outcome.panel)
 pub fn choose(chosen: Style) {
   workbench.drop_drag_and_spotlight()
   @style = chosen
-  @is_shown = true
+  @is_switched_on = true
 }
 
-pub fn show(is_wanted: Bool) { @is_shown = is_wanted }
+pub fn show(is_wanted: Bool) { @is_switched_on = is_wanted }
 
 pub fn try_others() {
   workbench.drop_drag_and_spotlight()
   @round += 1
   @declined = []
-  @is_shown = true
+  @is_switched_on = true
 }
 
 pub fn pick(extension: Extension, is_wanted: Bool) {
@@ -40,13 +44,6 @@ pub fn pick(extension: Extension, is_wanted: Bool) {
 }
 
 pub fn accept() {
-  if arranging.is_floating { return }
   workbench.change_to(@outcome)
   @declined = []
-}
-
-pub fn let_all_stretch() {
-  var next = copy workbench.settled
-  brush.let_all_stretch(edit next)
-  workbench.change_to(next)
 }

@@ -57,6 +57,12 @@ pub fn change_to(changed: Design) {
   @store.set(next)
 }
 
+fn change_by(change: fn(edit Design)) {
+  var next = copy @settled
+  change(edit next)
+  change_to(next)
+}
+
 // While there's a piece, this only lets go of it.
 pub fn undo() {
   had_piece = arranging.piece is not none
@@ -89,23 +95,13 @@ pub fn rotate() {
   if arranging.piece is none { change_to(@settled.turned()) } else { arranging.turn() }
 }
 
-pub fn keep_join(join: Join) {
-  var next = copy @settled
-  brush.keep_join(edit next, join)
-  change_to(next)
-}
+pub fn keep_join(join: Join) { change_by((edit next) => brush.keep_join(edit next, join)) }
 
-pub fn keep_loop(gap: Spot) {
-  var next = copy @settled
-  brush.keep_loop(edit next, gap)
-  change_to(next)
-}
+pub fn keep_loop(gap: Spot) { change_by((edit next) => brush.keep_loop(edit next, gap)) }
 
-pub fn reserve(cells: [Spot]) {
-  var next = copy @settled
-  brush.reserve(edit next, cells)
-  change_to(next)
-}
+pub fn reserve(cells: [Spot]) { change_by((edit next) => brush.reserve(edit next, cells)) }
+
+pub fn let_all_stretch() { change_by(brush.let_all_stretch) }
 
 pub fn add_word(word: Panel) {
   let_go()

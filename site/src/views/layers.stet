@@ -8,8 +8,6 @@ import ../suggesting
 import ../workbench
 import ./shapes
 
-live shows_suggestions = suggesting.is_shown and not arranging.is_floating
-
 pub view Layers(panel: Panel) {
   live fixed = panel.spots().filter(spot => panel.at(spot).stroke?.may_stretch == false)
   live stretchy = panel.spots().filter(spot => panel.at(spot).stroke?.may_stretch == true)
@@ -18,7 +16,7 @@ pub view Layers(panel: Panel) {
   <rect class="ground" width={panel.width} height={panel.height}/>
   <path class="wash" d={shapes.blocks(workbench.findings.pockets)}/>
   <path class="nodes" d={shapes.dots(nodes(workbench.settled.panel))}/>
-  if @shows_suggestions {
+  if suggesting.are_on_grid {
     <path class="suggested" d={shapes.cells(plans.cells(suggesting.picked))}/>
   }
 
@@ -37,7 +35,7 @@ pub view Layers(panel: Panel) {
 
 view Faults() {
   <path class="pockets" d={shapes.diamonds(workbench.findings.pockets, 0.22)}/>
-  if @shows_suggestions and not suggesting.picked.is_empty() {
+  if suggesting.are_on_grid and not suggesting.picked.is_empty() {
     <path class="unfilled" d={shapes.diamonds(suggesting.pockets_left, 0.34)}/>
   }
   <path class="thick" d={shapes.diamonds(workbench.findings.thick, 0.4)}/>

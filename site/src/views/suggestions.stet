@@ -31,7 +31,7 @@ pub view Suggestions() {
       <p class="advice">
         "Protect what makes each letter recognizable. Then click strokes with the Stretch tool, or free them all."
       </p>
-      <button on.click={suggesting.let_all_stretch()}>"Let every stroke stretch"</button>
+      <button on.click={workbench.let_all_stretch()}>"Let every stroke stretch"</button>
     } else {
       <p class="advice">
         "No way was found into the pockets that are left. Unprotect a cell beside one, move a stroke, or paint a dot there."
@@ -97,7 +97,7 @@ view Picks() {
     <input
       type="checkbox"
       role="switch"
-      checked={suggesting.is_shown}
+      checked={suggesting.is_switched_on}
       on.change={suggesting.show(checked)}
     />
     "Show them on the grid"
