@@ -7,17 +7,17 @@ import ./commands
 import ./stage
 import ./views/board { Board }
 import ./views/chart { Chart }
-import ./views/double_press
 import ./views/findings { Findings }
 import ./views/help { Help, Welcome }
 import ./views/masthead { Masthead }
 import ./views/suggestions { Suggestions }
 import ./views/toolbar { Toolbar }
+import ./views/unmeant_presses
 import ./views/wall { Wall }
 import ./workbench
 
 view Page() {
-  <div class="app" on.mount={double_press.watch()} on.keydown={commands.press(event)}>
+  <div class="app" on.mount={unmeant_presses.watch()} on.keydown={commands.press(event)}>
     <Masthead/>
     <main>
       <tabs.Panel id="stages" class="stage">

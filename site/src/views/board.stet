@@ -8,12 +8,12 @@ import ../rules/landing
 import ../rules/panel { Cell, Panel, Spot }
 import ../workbench
 import ./aiming { Press }
-import ./panel_size
 import ./layers { Layers }
 import ./legend { Legend }
 import ./panning
 import ./piece_layers { Area, PieceLayers }
 import ./shapes
+import ./unmeant_presses
 import ./place_names
 
 pub view Board() {
@@ -24,7 +24,6 @@ pub view Board() {
 
   // The view that the keys last panned to.
   var followed: Zoom? = none
-  var is_closing_popover = false
 
   // The page is kept at least this long. If it shrank while it's scrolled to its foot, as it does
   // when a listed fault is erased, the grid would slide down.
@@ -68,14 +67,12 @@ pub view Board() {
   }
 
   fn watch_window() {
-    // A press closes the popover before it reaches the grid, so this has to look earlier still.
-    window.on_pointerdown(_ => @is_closing_popover = panel_size.is_open(), capture: true)
     window.on_scroll(_ => @least_length = min(@least_length, aiming.scrolled_to()), capture: true)
     window.on_resize(_ => @least_length = 0.0)
   }
 
   fn press(event: PointerEvent) {
-    if @is_closing_popover {
+    if unmeant_presses.closes_menu {
       event.stop_propagation()
       return
     }

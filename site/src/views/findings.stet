@@ -4,8 +4,9 @@ import ../rules/loops { Loop }
 import ../rules/panel { Spot }
 import ../rules/review { Join }
 import ../workbench
-import ./spotlight_row { SpotlightRow }
 import ./place_names
+import ./spotlight_row { SpotlightRow }
+import ./unmeant_presses { OnceButton }
 
 pub view Findings() {
   live thick = review.gathered(workbench.findings.thick)
@@ -81,14 +82,13 @@ view Patch(blocks: [Spot], can_reserve: Bool = false) {
     <span tabindex="0">"From {@place}"</span>
     <small>"{@cells.size} cells"</small>
     if can_reserve {
-      // The second half of a double click would reserve the pocket that moves up into this row.
-      <button
+      <OnceButton
         class="small"
         aria-label="Reserve the pocket from {@place}"
-        on.click={if event.click_count <= 1 { workbench.reserve(@cells) }}
+        on.use={workbench.reserve(@cells)}
       >
         "Reserve"
-      </button>
+      </OnceButton>
     }
   </SpotlightRow>
 }
@@ -106,7 +106,7 @@ view JoinRow(places: [Join]) {
     if @join.is_at_corner() {
       <small>"corners touch"</small>
     } else {
-      <button
+      <OnceButton
         class="small"
         aria-label={
           if @others > 0 {
@@ -115,10 +115,10 @@ view JoinRow(places: [Join]) {
             "Keep the join at {@place}"
           }
         }
-        on.click={if event.click_count <= 1 { workbench.keep_join(@join) }}
+        on.use={workbench.keep_join(@join)}
       >
         if @others > 0 { "Keep all" } else { "Keep" }
-      </button>
+      </OnceButton>
     }
   </SpotlightRow>
 }
@@ -129,12 +129,12 @@ view LoopRow(closed: Loop) {
   <SpotlightRow cells={closed.gaps}>
     <span tabindex="0">"At {@place}"</span>
     <small>"closed loop"</small>
-    <button
+    <OnceButton
       class="small"
       aria-label="Keep the loop at {@place}"
-      on.click={if event.click_count <= 1 { workbench.keep_loop(closed.place) }}
+      on.use={workbench.keep_loop(closed.place)}
     >
       "Keep"
-    </button>
+    </OnceButton>
   </SpotlightRow>
 }

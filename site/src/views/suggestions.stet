@@ -8,8 +8,9 @@ import ../rules/search { Extension }
 import ../suggesting
 import ../workbench
 import ./picture { Picture }
-import ./spotlight_row { SpotlightRow }
 import ./place_names
+import ./spotlight_row { SpotlightRow }
+import ./unmeant_presses { OnceButton }
 
 pub view Suggestions() {
   live panel = workbench.settled.panel
@@ -78,14 +79,9 @@ view Picks() {
     }
   </p>
   <div class="row">
-    // The second half of a double click would accept the next plan, which nobody has seen.
-    <button
-      class="primary"
-      disabled={@count == 0}
-      on.click={if event.click_count <= 1 { suggesting.accept() }}
-    >
+    <OnceButton class="primary" disabled={@count == 0} on.use={suggesting.accept()}>
       "Accept {@count.with_noun("extension", "extensions")}"
-    </button>
+    </OnceButton>
     <button on.click={suggesting.try_others()}><Icon name={icons.shuffle}/>"Try others"</button>
   </div>
   <ul class="places extensions">

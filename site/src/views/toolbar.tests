@@ -1,7 +1,7 @@
-import test_tabs { css, open_tab, wait }
+import test_tabs { css, open_tab }
 import ../helpers {
-  accept_offer, board, board_row, dab, drag, ink, open_sketch, places, places_in_picture, point,
-  samarkand, size, touch, turn_four_times, type_word,
+  accept_offer, board, board_row, dab, ink, open_sketch, places, places_in_picture, point,
+  samarkand, size, turn_four_times,
 }
 
 with test_tabs
@@ -123,47 +123,4 @@ test "the suggestions in the preview are those that are offered after turning" {
   previewed = places_in_picture(tab, "dialog .added", 31)
   tab.click("Turn it")
   expect previewed.size > 0 and places(tab, "#board .suggested") == previewed
-}
-
-test "a click that puts Panel size away doesn't paint, and the next one does" {
-  tab = open_tab("/")
-  type_word(tab, "سلام")
-  before = board(tab)
-  tab.click("13 × 9")
-  expect tab.is_visible("Top edge out")
-  dab(tab, 1, 9)
-  expect not tab.is_visible("Top edge out") and board(tab) == before
-  dab(tab, 1, 9)
-  expect board_row(tab, 1) == "+.......x...."
-}
-
-type Gesture = click | drag | tap
-
-test "a press on the grid only closes Panel size, with any tool and any pointer" {
-  set_time_limit(120s)
-  tab = open_tab("/")
-  open_sketch(tab, "......... ......... ...x..... ......... .........")
-  tab.click(each("Ink", "Erase", "Protect", "Stretch", "Pan"))
-  tab.click("Zoom in")
-  wait(1s)
-  (before, view) = (board(tab), tab.bounding_box(css("#board")))
-
-  // Ink would change the gap, and the other brushes would change the dot.
-  gesture = each(Gesture.all)
-  for column in [4, 5] {
-    tab.click("9 × 5")
-    expect tab.is_visible("Top edge out")
-    match gesture {
-      :click => dab(tab, 3, column)
-      :drag => drag(tab, (3, column), (2, 6))
-      :tap => {
-        touch(tab, 3, column)
-        tab.finger_up()
-      }
-    }
-
-    wait(1s)
-    expect not tab.is_visible("Top edge out")
-    expect board(tab) == before and tab.bounding_box(css("#board")) == view
-  }
 }

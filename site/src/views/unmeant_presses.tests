@@ -1,8 +1,8 @@
 import random
-import test_tabs { BoundingBox, BrowserTab, css, wait }
+import test_tabs { BoundingBox, BrowserTab, css, open_tab, wait }
 import ../helpers {
-  Pointer, Student, board, cell_at, drag, fill_peace, front, glazed, middle, open_sketch, peace,
-  scroll_to_foot, symbol_at, type_word,
+  Pointer, Student, board, board_row, cell_at, dab, drag, fill_peace, front, glazed, middle,
+  open_sketch, peace, scroll_to_foot, symbol_at, touch, type_word,
 }
 
 with test_tabs
@@ -174,4 +174,47 @@ test "both halves of a double click count on Rotate and on Undo" {
   expect board(tab) == half_turned
   press_twice(student, "Undo", 150ms)
   expect board(tab) == peace
+}
+
+test "a click that puts Panel size away doesn't paint, and the next one does" {
+  tab = open_tab("/")
+  type_word(tab, "سلام")
+  before = board(tab)
+  tab.click("13 × 9")
+  expect tab.is_visible("Top edge out")
+  dab(tab, 1, 9)
+  expect not tab.is_visible("Top edge out") and board(tab) == before
+  dab(tab, 1, 9)
+  expect board_row(tab, 1) == "+.......x...."
+}
+
+type Gesture = click | drag | tap
+
+test "a press on the grid only closes Panel size, with any tool and any pointer" {
+  set_time_limit(120s)
+  tab = open_tab("/")
+  open_sketch(tab, "......... ......... ...x..... ......... .........")
+  tab.click(each("Ink", "Erase", "Protect", "Stretch", "Pan"))
+  tab.click("Zoom in")
+  wait(1s)
+  (before, view) = (board(tab), tab.bounding_box(css("#board")))
+
+  // Ink would change the gap, and the other brushes would change the dot.
+  gesture = each(Gesture.all)
+  for column in [4, 5] {
+    tab.click("9 × 5")
+    expect tab.is_visible("Top edge out")
+    match gesture {
+      :click => dab(tab, 3, column)
+      :drag => drag(tab, (3, column), (2, 6))
+      :tap => {
+        touch(tab, 3, column)
+        tab.finger_up()
+      }
+    }
+
+    wait(1s)
+    expect not tab.is_visible("Top edge out")
+    expect board(tab) == before and tab.bounding_box(css("#board")) == view
+  }
 }
