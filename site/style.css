@@ -50,9 +50,6 @@
   background: var(--table);
 }
 
-/* It takes no room, but the page can always be scrolled to its end. */
-.strut { position: absolute; top: 0; width: 1px; visibility: hidden }
-
 .toolbar { display: flex; flex-wrap: wrap; align-items: center; gap: 0.5rem 0.75rem }
 .toolbar .row { --gap: 0.25rem }
 

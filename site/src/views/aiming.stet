@@ -4,27 +4,28 @@ import page
 import extra/zoomable { Zoom }
 import ../rules/bounds { Bounds }
 import ../rules/panel { Spot }
-import ./panning { box }
+import ./measuring { box }
 
 // What changes when the student herself zooms, scrolls or resizes.
 data Outlook { zoom: Zoom, scrolled_to: F64, window: (Int, Int) }
 
 fn Outlook.now(zoom: Zoom) -> Outlook {
-  Outlook { zoom, scrolled_to: scrolled_to(), window: Window.size() }
+  Outlook { zoom, scrolled_to: measuring.scrolled_to(), window: Window.size() }
 }
 
-// How far down the page the window's foot is.
-pub fn scrolled_to() -> F64 {
-  stage = box(".stage")
-  stage.y + stage.height - box(".desk").y
+// A pointer that has gone down, and the grid as it then was.
+pub type Press {
+  pub readonly pointer_id: Int,
+  pub readonly scene: Bounds,
+  grid: page.Rect,
+  outlook: Outlook,
 }
 
-// The grid as it was when a pointer went down.
-pub type Press { pub readonly scene: Bounds, grid: page.Rect, outlook: Outlook }
-
-pub fn Press.new(scene: Bounds, zoom: Zoom) -> Press {
-  Press { scene, grid: box("#board"), outlook: Outlook.now(zoom) }
+pub fn Press.new(event: PointerEvent, scene: Bounds, zoom: Zoom) -> Press {
+  Press { pointer_id: event.id, scene, grid: box("#board"), outlook: Outlook.now(zoom) }
 }
+
+pub fn Press.scrolled_to(self) -> F64 { @outlook.scrolled_to }
 
 // Once she has moved the grid herself, she's aiming at it where it is now.
 pub fn Press.spot_under(self, zoom: Zoom, event: PointerEvent) -> Spot {

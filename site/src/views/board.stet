@@ -1,5 +1,4 @@
 // The grid that the student paints on, with a pointer or the keys.
-import browser
 import extra/zoomable { Zoom, Zoomable }
 import ../arranging
 import ../commands
@@ -8,32 +7,22 @@ import ../rules/landing
 import ../rules/panel { Cell, Panel, Spot }
 import ../workbench
 import ./aiming { Press }
+import ./holding
 import ./layers { Layers }
 import ./legend { Legend }
 import ./panning
 import ./piece_layers { Area, PieceLayers }
 import ./shapes
+import ./strut { Strut }
 import ./unmeant_presses
 import ./place_names
 
 pub view Board() {
-  // The pointer that began the latest drag, or none if the keys did.
-  var pointer: Int? = none
   var aim = Spot { x: 0, y: 0 }
   var zoom = Zoom()
 
   // The view that the keys last panned to.
   var followed: Zoom? = none
-
-  // The page is kept at least this long. If it shrank while it's scrolled to its foot, as it does
-  // when a listed fault is erased, the grid would slide down.
-  var least_length = 0.0
-  var latest_press: Press? = none
-  live held_press = if workbench.is_dragging and @pointer is not none {
-    @latest_press
-  } else {
-    none
-  }
 
   live floating = if arranging.is_floating { arranging.piece } else { none }
   live panel = @floating?.rest.panel else workbench.design.panel
@@ -45,7 +34,7 @@ pub view Board() {
 
   // What's drawn, which takes in a piece that's past an edge. If that changed in a drag, the grid
   // would slip from under the pointer.
-  live scene = if @held_press is some(held) {
+  live scene = if holding.holder is :pointer(held) {
     held.scene
   } else if @grown == Bounds.of(@panel) {
     @grown
@@ -66,11 +55,6 @@ pub view Board() {
     @zoom = Zoom()
   }
 
-  fn watch_window() {
-    window.on_scroll(_ => @least_length = min(@least_length, aiming.scrolled_to()), capture: true)
-    window.on_resize(_ => @least_length = 0.0)
-  }
-
   fn press(event: PointerEvent) {
     if unmeant_presses.closes_menu {
       event.stop_propagation()
@@ -85,23 +69,27 @@ pub view Board() {
 
     // A browser may hand the grid a touch that's just outside it.
     if workbench.hand != :arrange and not @panel.has(@aim) { return }
-    @pointer = event.id
-    @latest_press = Press(@scene, @zoom)
-    @least_length = aiming.scrolled_to()
-    workbench.begin_drag(@aim)
+    holding.begin_drag(:pointer(Press(event, @scene, @zoom)), @aim)
   }
 
   fn move(event: PointerEvent) {
-    if workbench.is_dragging and event.id != @pointer { return }
-    @aim = @held_press?.spot_under(@zoom, event) else aiming.spot_under(@scene, event)
+    @aim = match holding.holder {
+      :nobody => aiming.spot_under(@scene, event)
+      :pointer(held) if held.pointer_id == event.id => held.spot_under(@zoom, event)
+      else => return
+    }
+
     workbench.drag_to(@aim)
+  }
+
+  fn holds_drag(event: PointerEvent) -> Bool {
+    holding.holder is :pointer(held) and held.pointer_id == event.id
   }
 
   // Space uses the tool, and the arrows drag it for as long as Shift is held. While there's a piece
   // the plain arrows move that, so in Arrange they move just the cursor if Ctrl is held.
   fn use_key(event: KeyEvent) {
-    is_busy = workbench.is_dragging and @pointer is not none
-    if workbench.hand == :pan or is_busy { return }
+    if workbench.hand == :pan or holding.holder is :pointer(_) { return }
     has_piece = arranging.piece is not none
     is_modified = event.ctrl or event.meta or event.alt
     if commands.arrow(event.key) is some(direction) {
@@ -132,13 +120,10 @@ pub view Board() {
     event.stop_propagation()
   }
 
-  fn press_by_key() {
-    @pointer = none
-    if not workbench.is_dragging { workbench.begin_drag(@cursor) }
-  }
+  fn press_by_key() { holding.begin_drag(:keys, @cursor) }
 
   fn lift_by_key() {
-    if @pointer is none { workbench.end_drag() }
+    if holding.holder is :keys { workbench.end_drag() }
   }
 
   <Zoomable
@@ -162,11 +147,10 @@ pub view Board() {
       tabindex="0"
       aria-label="Grid"
       aria-describedby="tool-hint"
-      on.mount={watch_window()}
       on.pointerdown={press(event)}
       on.pointermove={move(event)}
-      on.pointerup={if event.id == @pointer { workbench.end_drag() }}
-      on.pointercancel={if event.id == @pointer { workbench.drop_drag_and_spotlight() }}
+      on.pointerup={if holds_drag(event) { workbench.end_drag() }}
+      on.pointercancel={if holds_drag(event) { workbench.drop_drag_and_spotlight() }}
       on.dblclick={if workbench.hand != :pan { event.stop_propagation() }}
       on.keydown={use_key(event)}
       on.keyup={if event.key == "Shift" { lift_by_key() }}
@@ -193,7 +177,7 @@ pub view Board() {
     </p>
     <Legend/>
   </footer>
-  <div class="strut" style.height="{@least_length}px"></div>
+  <Strut/>
 }
 
 fn nearest_inside(panel: Panel, spot: Spot) -> Spot {

@@ -1,9 +1,9 @@
 // Keeps a part of the grid in view while it's zoomed in. The frame is extra/zoomable's name for the
 // box that the grid is seen through.
-import page
 import extra/gestures { Motion }
 import extra/zoomable/zoom { Extent, Zoom, drawn_at }
 import ../rules/bounds { Bounds }
+import ./measuring { box }
 
 // The view that's panned just enough to show these cells of the scene that's drawn.
 pub fn showing(current: Zoom, scene: Bounds, cells: Bounds) -> Zoom {
@@ -23,8 +23,6 @@ pub fn showing(current: Zoom, scene: Bounds, cells: Bounds) -> Zoom {
   panned.follow(Motion { x: 0.0, y: 0.0, dx, dy }, across, down, current.scale)
   panned
 }
-
-pub fn box(selector: Str) -> page.Rect { page.rect(selector) else panic("the grid isn't drawn") }
 
 // The fewest pixels to move the picture, so that this part of it is in the frame. A part that's
 // too large for that fills the frame.
