@@ -16,31 +16,31 @@ fn Outlook.now(zoom: Zoom) -> Outlook {
 // A pointer that has gone down, and the grid as it then was.
 pub type Press {
   pub readonly pointer_id: Int,
-  pub readonly scene: Bounds,
+  pub readonly shown: Bounds,
   grid: page.Rect,
   outlook: Outlook,
 }
 
-pub fn Press.new(event: PointerEvent, scene: Bounds, zoom: Zoom) -> Press {
-  Press { pointer_id: event.id, scene, grid: box("#board"), outlook: Outlook.now(zoom) }
+pub fn Press.new(event: PointerEvent, shown: Bounds, zoom: Zoom) -> Press {
+  Press { pointer_id: event.id, shown, grid: box("#board"), outlook: Outlook.now(zoom) }
 }
 
 pub fn Press.scrolled_to(self) -> F64 { @outlook.scrolled_to }
 
 // Once she has moved the grid herself, she's aiming at it where it is now.
 pub fn Press.spot_under(self, zoom: Zoom, event: PointerEvent) -> Spot {
-  spot_in(@scene, if Outlook.now(zoom) == @outlook { @grid } else { box("#board") }, event)
+  spot_in(@shown, if Outlook.now(zoom) == @outlook { @grid } else { box("#board") }, event)
 }
 
-pub fn spot_under(scene: Bounds, event: PointerEvent) -> Spot {
-  spot_in(scene, box("#board"), event)
+pub fn spot_under(shown: Bounds, event: PointerEvent) -> Spot {
+  spot_in(shown, box("#board"), event)
 }
 
 // It may be beyond the edge.
-fn spot_in(scene: Bounds, grid: page.Rect, event: PointerEvent) -> Spot {
+fn spot_in(shown: Bounds, grid: page.Rect, event: PointerEvent) -> Spot {
   Spot {
-    x: scene.left + cells_along((event.client_x - grid.x) / grid.width, scene.width()),
-    y: scene.top + cells_along((event.client_y - grid.y) / grid.height, scene.height()),
+    x: shown.left + cells_along((event.client_x - grid.x) / grid.width, shown.width()),
+    y: shown.top + cells_along((event.client_y - grid.y) / grid.height, shown.height()),
   }
 }
 
