@@ -9,6 +9,7 @@ import ./views/board { Board }
 import ./views/chart { Chart }
 import ./views/findings { Findings }
 import ./views/help { Help, Welcome }
+import ./views/keys
 import ./views/masthead { Masthead }
 import ./views/suggestions { Suggestions }
 import ./views/toolbar { Toolbar }
@@ -17,7 +18,11 @@ import ./views/wall { Wall }
 import ./workbench
 
 view Page() {
-  <div class="app" on.mount={unmeant_presses.watch()} on.keydown={commands.press(event)}>
+  <div
+    class="app"
+    on.mount={unmeant_presses.watch()}
+    on.keydown={if not keys.use_anywhere(event) { commands.press(event) }}
+  >
     <Masthead/>
     <main>
       <tabs.Panel id="stages" class="stage">

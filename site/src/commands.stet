@@ -1,8 +1,5 @@
-// The keyboard's shortcuts.
-import page
+// The keyboard's shortcuts. The keys of the grid and of a piece are in views/keys.stet.
 import widgets/shortcuts { Command }
-import ./arranging
-import ./rules/panel { Direction }
 import ./stage
 import ./suggesting
 import ./workbench { Hand }
@@ -32,11 +29,6 @@ pub var is_help_open = false
 pub fn show_help(is_wanted: Bool) { @is_help_open = is_wanted }
 
 pub fn press(event: KeyEvent) {
-  if arranging.piece is not none and use_on_piece(event) {
-    event.prevent_default()
-    return
-  }
-
   command = @listener.press(event, all) else return
 
   // A held key would make steps that nobody meant, and push older ones out of the history.
@@ -54,31 +46,6 @@ pub fn press(event: KeyEvent) {
     :print => print_chart()
     :help => @is_help_open = true
   }
-}
-
-// The piece's keys work wherever the focus is. Returns false if this isn't one of them.
-fn use_on_piece(event: KeyEvent) -> Bool {
-  if event.ctrl or event.meta or event.alt { return false }
-  if arrow(event.key) is some(direction) and not workbench.is_dragging {
-    arranging.move(direction.dx, direction.dy)
-  } else if event.key == "Enter" and not page.exists(":is(button, summary):focus") {
-    if not event.repeat { workbench.put_piece_down() }
-  } else if event.key == "Delete" or event.key == "Backspace" {
-    workbench.delete_piece()
-  } else {
-    return false
-  }
-
-  Window.focus("board")
-  true
-}
-
-pub table arrow(key: Str) -> Direction? {
-  "ArrowUp"    => :up
-  "ArrowRight" => :right
-  "ArrowDown"  => :down
-  "ArrowLeft"  => :left
-  else         => none
 }
 
 action print_chart() {

@@ -1,9 +1,7 @@
 // The grid that the student paints on, with a pointer or the keys.
-import ../arranging
-import ../commands
 import ../workbench
-import ./cursor { grid_cursor, nearest_cell }
-import ./holding
+import ./cursor { grid_cursor }
+import ./keys
 import ./layers { Layers }
 import ./legend { Legend }
 import ./panning { Easel, Viewpoint }
@@ -18,43 +16,11 @@ pub view Board() {
   var viewpoint = Viewpoint {}
   live cursor = grid_cursor()
 
-  // Space uses the tool, and the arrows drag it for as long as Shift is held. While there's a piece
-  // the plain arrows move that, so in Arrange they move just the cursor if Ctrl is held.
-  fn use_key(event: KeyEvent) {
-    if workbench.hand == :pan or holding.holder is :pointer(_) { return }
-    has_piece = arranging.piece is not none
-    is_modified = event.ctrl or event.meta or event.alt
-    if commands.arrow(event.key) is some(direction) {
-      if is_modified and workbench.hand != :arrange { return }
-      if arranging.is_floating or (has_piece and not event.shift and not is_modified) {
-        @cursor.aim_at(@cursor.spot.step(direction))
-        arranging.move(direction.dx, direction.dy)
-      } else {
-        if event.shift { press_by_key() } else { lift_by_key() }
-        @cursor.aim_at(nearest_cell(@cursor.spot.step(direction)))
-        workbench.drag_to(@cursor.spot)
-      }
-    } else if not is_modified and (event.key == " " or (event.key == "Enter" and not has_piece)) {
-      if not event.repeat {
-        press_by_key()
-        lift_by_key()
-      }
-    } else {
-      return
-    }
-
+  fn follow_keys() {
     @viewpoint = panning.following(@viewpoint.zoom, @cursor.sight)
 
     // In a small window, part of the frame may itself be scrolled out of sight.
     Window.scroll_into_view("sight")
-    event.prevent_default()
-    event.stop_propagation()
-  }
-
-  fn press_by_key() { holding.begin_drag(:keys, @cursor.spot) }
-
-  fn lift_by_key() {
-    if holding.holder is :keys { workbench.end_drag() }
   }
 
   <Easel viewpoint={edit @viewpoint}>
@@ -74,9 +40,9 @@ pub view Board() {
       on.pointerup={pointer.lift(event)}
       on.pointercancel={pointer.cancel(event)}
       on.dblclick={pointer.double_click(event)}
-      on.keydown={use_key(event)}
-      on.keyup={if event.key == "Shift" { lift_by_key() }}
-      on.blur={lift_by_key()}
+      on.keydown={if keys.use_on_grid(event, @cursor) { follow_keys() }}
+      on.keyup={if event.key == "Shift" { keys.lift() }}
+      on.blur={keys.lift()}
     >
       <Drawing cursor={@cursor}/>
     </svg>
