@@ -6,7 +6,6 @@ import ../rules/review { Join }
 import ../workbench
 import ./place_names
 import ./spotlight_row { SpotlightRow }
-import ./unmeant_presses { OnceButton }
 
 pub view Findings() {
   live thick = review.gathered(workbench.findings.thick)
@@ -82,13 +81,14 @@ view Patch(blocks: [Spot], can_reserve: Bool = false) {
     <span tabindex="0">"From {@place}"</span>
     <small>"{@cells.size} cells"</small>
     if can_reserve {
-      <OnceButton
+      <button
         class="small"
         aria-label="Reserve the pocket from {@place}"
-        on.use={workbench.reserve(@cells)}
+        data-ignore-double-press=""
+        on.click={workbench.reserve(@cells)}
       >
         "Reserve"
-      </OnceButton>
+      </button>
     }
   </SpotlightRow>
 }
@@ -106,7 +106,7 @@ view JoinRow(places: [Join]) {
     if @join.is_at_corner() {
       <small>"corners touch"</small>
     } else {
-      <OnceButton
+      <button
         class="small"
         aria-label={
           if @others > 0 {
@@ -115,10 +115,11 @@ view JoinRow(places: [Join]) {
             "Keep the join at {@place}"
           }
         }
-        on.use={workbench.keep_join(@join)}
+        data-ignore-double-press=""
+        on.click={workbench.keep_join(@join)}
       >
         if @others > 0 { "Keep all" } else { "Keep" }
-      </OnceButton>
+      </button>
     }
   </SpotlightRow>
 }
@@ -129,12 +130,13 @@ view LoopRow(closed: Loop) {
   <SpotlightRow cells={closed.gaps}>
     <span tabindex="0">"At {@place}"</span>
     <small>"closed loop"</small>
-    <OnceButton
+    <button
       class="small"
       aria-label="Keep the loop at {@place}"
-      on.use={workbench.keep_loop(closed.place)}
+      data-ignore-double-press=""
+      on.click={workbench.keep_loop(closed.place)}
     >
       "Keep"
-    </OnceButton>
+    </button>
   </SpotlightRow>
 }

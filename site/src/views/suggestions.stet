@@ -10,7 +10,6 @@ import ../workbench
 import ./picture { Picture }
 import ./place_names
 import ./spotlight_row { SpotlightRow }
-import ./unmeant_presses { OnceButton }
 
 pub view Suggestions() {
   live panel = workbench.settled.panel
@@ -79,9 +78,14 @@ view Picks() {
     }
   </p>
   <div class="row">
-    <OnceButton class="primary" disabled={@count == 0} on.use={suggesting.accept()}>
+    <button
+      class="primary"
+      disabled={@count == 0}
+      data-ignore-double-press=""
+      on.click={suggesting.accept()}
+    >
       "Accept {@count.with_noun("extension", "extensions")}"
-    </OnceButton>
+    </button>
     <button on.click={suggesting.try_others()}><Icon name={icons.shuffle}/>"Try others"</button>
   </div>
   <ul class="places extensions">

@@ -1,11 +1,12 @@
 // Ignores a press that the student didn't mean for what it lands on.
 //
 // When you add a button, ask just one thing: could the second half of a double click on it accept
-// something that she hasn't seen? If so, make it a `OnceButton`. Any other is a plain <button>,
-// which counts every press. The rest is seen to here, for the whole page:
+// something that she hasn't seen, such as the row that moves up into its place, or the next plan?
+// If so, give it `data-ignore-double-press=""`. The rest needs no mark:
 // - After a button in a dialog's footer, nothing takes the second half of a double click or tap.
 // - After any other button or a list's heading, the grid doesn't take it.
 // - A press on the grid while Panel size is open only closes that.
+// - Otherwise a button counts every press.
 import browser
 import ./panel_size
 
@@ -24,14 +25,6 @@ var is_dropped = false
 
 // Such a press isn't dropped, since the menu has to hear it. The grid asks, and leaves it alone.
 pub var closes_menu = false
-
-// A button that takes only the first half of a double click or tap. The second would act on the
-// row that has moved up into this one's place, or on the next plan, which nobody has seen.
-pub view OnceButton(children: view(), on.use, ...button) {
-  <button on.click={if event.click_count <= 1 { on.use() }} ...>
-    children()
-  </button>
-}
 
 pub fn watch() {
   window.on_pointerdown(event => hear_press(event), capture: true)
@@ -71,6 +64,9 @@ fn hear_mouse_press(press: MouseEvent) {
 fn hear_click(event: MouseEvent) {
   // The keys click too, with no press.
   if event.detail == 0 { return }
+
+  // A marked button hears only the first of the clicks that the browser counts in a row.
+  if event.detail > 1 and is_in(event, "[data-ignore-double-press]") { event.stop_propagation() }
   drop(event)
   if @is_dropped {
     // A third press may follow.
