@@ -286,6 +286,16 @@ pub fn reserve(edit design: Design, cells: [Spot]) {
     }
   }
 
+  prove every gap: Spot {
+    every spot: Spot {
+      if design.panel.has(gap) and design.is_copy(gap, spot) {
+        design.panel.is_ink(spot) == design.panel.is_ink(gap)
+      }
+    }
+  } by {
+    copies_have_like_ink(design, gap, spot)
+  }
+
   gaps = cells.filter(spot => not design.panel.is_ink(spot))
   design = Brush.protect(true).painted(design, gaps)
 }

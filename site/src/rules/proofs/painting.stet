@@ -234,3 +234,17 @@ proof fn inked_cell_goes_round(
   targets_go_round(before, targets, spot)
   prove inks.go_round_at(before, spot)
 }
+
+// A copy of a gap is a gap, so reserving one protects no ink.
+proof fn copies_have_like_ink(design: Design, spot: Spot, other: Spot) {
+  require design.panel.has(spot) and design.is_copy(spot, other)
+  claim design.panel.is_ink(other) == design.panel.is_ink(spot)
+
+  if design.is_fourfold {
+    next = turning.turned_spot(design.panel, spot)
+    opposite = turning.turned_spot(design.panel, next)
+    prove turning.cell_goes_round(design.panel, spot)
+    prove turning.cell_goes_round(design.panel, next)
+    prove turning.cell_goes_round(design.panel, opposite)
+  }
+}
